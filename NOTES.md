@@ -1,0 +1,19 @@
+# Notes
+
+## Open questions
+SPEC.md is a brief, so these were decided here.
+- **Which motions?** A part slides and spins at steady rates, which may change at given times. It
+  doesn't accelerate smoothly, tilt or change size, and there's no lens, noise or color.
+- **How does light become a gray level?** A pixel is its shade times the lamp's level, averaged over
+  the exposure. So a longer exposure blurs more but isn't brighter, as if the gain followed it.
+- **When is a part's "true position"?** A rolling shutter has no one moment, so it's the middle of
+  the whole frame's exposure. The truth file also says when each row was labeled.
+
+## Rules that must always hold
+1. With no delay between rows and steady light, my picture is exactly an all-at-once exposure.
+2. Each pixel's label is the topmost part at the middle of its row's exposure.
+3. A row that a flash misses gets none of its light, and a row that it overlaps gets just the overlap.
+4. No light is lost or counted twice, however fast or thin a part is, and two parts that share an
+   edge leave no seam.
+5. The true positions that I score against belong to the picture and the map beside them.
+6. A run never overwrites my files, or mixes its frames with another run's.
