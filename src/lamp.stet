@@ -1,0 +1,99 @@
+// The lamp is the sum of a steady glow, a flicker and any number of flashes. Light is a level, in
+// millionths, added up over ticks. Each source has a closed form for the light that it has given
+// before a tick, so a long span costs no more than a short one.
+import json { Json }
+import math { tau }
+import ./ticks { Interval, Span, Tick, Time }
+
+// At a level of 1, a surface is pictured in its own shade.
+pub type Level = Decimal(6) where 0 <= it <= 1_000_000
+
+pub const full_level = 1_000_000
+
+// A cosine wave that swings between nothing and its level.
+pub data Flicker { level: Level, period_us: Interval, peak_us: Time = 0 }
+
+// With every_us it repeats for ever, as a strobe or a dimmed LED does.
+pub data Flash { level: Level, start_us: Time, duration_us: Interval, every_us: Interval? = none }
+  where lasts_at_most(duration_us, every_us), "duration_us can't be longer than every_us"
+
+pub data Lamp { steady: Level = 0, flicker: Flicker? = none, flashes: List<Flash> = [] }
+
+pub Lamp is Json
+
+fn lasts_at_most(duration: Interval, period: Interval?) -> Bool {
+  duration <= (period else duration)
+}
+
+pub spec fn Flash.is_lit(self, tick: Int) -> Bool {
+  since = tick - @start_us.units
+  if since < 0 { return false }
+  if @every_us is some(period) {
+    since % period.units < @duration_us.units
+  } else {
+    since < @duration_us.units
+  }
+}
+
+fn Flash.lit_ticks_before(self, tick: Tick) -> Int {
+  since = max(tick - @start_us.units, 0)
+  period = @every_us else return min(since, @duration_us.units)
+  since / period.units * @duration_us.units + min(since % period.units, @duration_us.units)
+}
+
+fn Flash.light_before(self, tick: Tick) -> i128 { i128(@level.units) * @lit_ticks_before(tick) }
+
+// The wave holds its level for each of this many equal steps of its period.
+const wave_steps = 1024
+
+type Step { first_tick: Int, level: Int, light_before: i128 }
+
+// One period of a flicker, from a peak to the next.
+type Wave { period: Int where it > 0, lead: Int, steps: List<Step>, light_per_period: i128 }
+
+fn Wave.new(flicker: Flicker) -> Wave {
+  period = flicker.period_us.units
+  var steps = List<Step>(), light = i128(0)
+  for index in 0..wave_steps {
+    height = (1.0 + (tau * (F64(index) + 0.5) / F64(wave_steps)).cos()) / 2.0
+    level = (F64(flicker.level.units) * height).round().to_int() else panic("a height is 0 to 1")
+    first_tick = (index * period).ceil_div(wave_steps)
+    steps.push(Step { first_tick, level, light_before: light })
+    light += i128(level) * (((index + 1) * period).ceil_div(wave_steps) - first_tick)
+  }
+
+  Wave { period, lead: (-flicker.peak_us.units).floor_mod(period), steps, light_per_period: light }
+}
+
+// Counts from the last peak at or before tick 0, which was `lead` ticks earlier.
+fn Wave.light_before(self, tick: Tick) -> i128 {
+  periods = (tick + @lead) / @period
+  phase = (tick + @lead) % @period
+  step = @steps[phase * wave_steps / @period]
+  @light_per_period * periods + step.light_before + i128(step.level) * (phase - step.first_tick)
+}
+
+// A lamp that's ready to be measured.
+pub type Meter { steady: Level, wave: Frozen<Wave>?, flashes: List<Flash> }
+
+pub fn Meter.new(lamp: Lamp) -> Meter {
+  wave = lamp.flicker.map(flicker => Frozen.of(Wave(flicker)))
+  Meter { steady: lamp.steady, wave, flashes: lamp.flashes }
+}
+
+// Returns a quicker meter that measures the same inside the span, by leaving out the flashes that
+// miss it.
+pub fn Meter.during(self, span: Span) -> Meter {
+  flashes = @flashes.filter(flash => flash.light_before(span.end) > flash.light_before(span.start))
+  Meter { steady: @steady, wave: @wave, flashes }
+}
+
+// A running total of the light. Only the difference between two readings means anything.
+pub fn Meter.reading(self, tick: Tick) -> i128 {
+  var light = i128(@steady.units) * tick
+  if @wave is some(wave) { light += wave.light_before(tick) }
+  for flash in @flashes { light += flash.light_before(tick) }
+  light
+}
+
+pub fn Meter.light(self, span: Span) -> i128 { @reading(span.end) - @reading(span.start) }

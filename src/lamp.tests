@@ -1,0 +1,60 @@
+import json
+import ./model
+import ./ticks { Micros, last_tick }
+
+fn light(lamp: Lamp, start: Tick, end: Tick) -> i128 { Meter(lamp).light(Span { start, end }) }
+
+test "a flash gives light for just the ticks that it overlaps" {
+  lamp = Lamp { flashes: [Flash { level: 2, start_us: 0.1, duration_us: 0.05 }] }
+  expect light(lamp, 0, 100) == 0 and light(lamp, 150, last_tick) == 0
+  expect light(lamp, 0, 101) == 2 * full_level and light(lamp, 149, 999) == 2 * full_level
+  expect light(lamp, 0, last_tick) == 100 * full_level
+}
+
+test "a strobe repeats after its start, and not before it" {
+  lamp = Lamp { flashes: [Flash { level: 1, start_us: 5, duration_us: 0.01, every_us: 1 }] }
+  expect light(lamp, 0, 5000) == 0 and light(lamp, 5010, 6000) == 0
+  expect light(lamp, 5005, 7005) == 20 * full_level
+  expect light(lamp, last_tick - 1000, last_tick) == 10 * full_level
+}
+
+test "a flicker is brightest at its peak, and averages half its level" {
+  lamp = Lamp { flicker: Flicker { level: 1, period_us: 10_240, peak_us: 3000 } }
+  expect light(lamp, 3_000_000, 3_000_001) == 999_998
+  expect light(lamp, 8_120_000, 8_120_001) == 2
+  start = each(0, 1234, last_tick - 10_240_000)
+  expect light(lamp, start, start + 10_240_000) == 10_240_000 * full_level / 2
+}
+
+test "a flash can't last longer than its period" {
+  text = `{"level": 1, "start_us": 0, "duration_us": 2, "every_us": 1}`
+  expect json.decode<Lamp>("\{\"flashes\": [{text}]}") fails json.Error { path: "flashes[0]", .. }
+}
+
+test "any lamp's light is the sum of its levels, tick by tick" (lamp: Lamp, start: Tick, size: u8) {
+  span = Span { start, end: min(start + size, last_tick) }
+  var expected = i128(0)
+  for tick in span.start..span.end { expected += model.level_at(lamp, tick) }
+  expect Meter(lamp).light(span) == expected
+  expect Meter(lamp).during(span).light(span) == expected
+}
+
+test "so is that of a lamp that changes within the span" (times: [u8; 7], level: Level) {
+  micros = times.map(time => Micros.units(time))
+  duration_us = micros[0] + 0.001
+  lamp = Lamp {
+    flicker: Flicker { level, period_us: micros[1] * 9 + 0.001, peak_us: micros[2] },
+    flashes: [
+      Flash { level: 3, start_us: micros[3], duration_us },
+      Flash { level: 5, start_us: micros[4], duration_us, every_us: duration_us + micros[5] },
+    ],
+  }
+
+  start = Int(times[6])
+  var expected = i128(0)
+  for end in start..start + 600 {
+    span = Span { start, end }
+    if end % 7 == 0 { expect Meter(lamp).during(span).light(span) == expected }
+    expected += model.level_at(lamp, end)
+  }
+}
