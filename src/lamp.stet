@@ -3,7 +3,7 @@
 // before a tick, so a long span costs no more than a short one.
 import json { Json }
 import math { tau }
-import ./ticks { Interval, Span, Tick, Time }
+import ./ticks { Interval, Span, Tick, Time, last_tick }
 
 // At a level of 1, a surface is pictured in its own shade.
 pub type Level = Decimal(6) where 0 <= it <= 1_000_000
@@ -49,7 +49,8 @@ const wave_steps = 1024
 type Step { first_tick: Int, level: Int, light_before: i128 }
 
 // One period of a flicker, from a peak to the next.
-type Wave { period: Int where it > 0, lead: Int, steps: List<Step>, light_per_period: i128 }
+type Wave { period: Int where it > 0, lead: Tick, steps: List<Step>, light_per_period: i128 }
+  where steps.size == wave_steps
 
 fn Wave.new(flicker: Flicker) -> Wave {
   period = flicker.period_us.units
@@ -90,10 +91,43 @@ pub fn Meter.during(self, span: Span) -> Meter {
 
 // A running total of the light. Only the difference between two readings means anything.
 pub fn Meter.reading(self, tick: Tick) -> i128 {
-  var light = i128(@steady.units) * tick
-  if @wave is some(wave) { light += wave.light_before(tick) }
-  for flash in @flashes { light += flash.light_before(tick) }
-  light
+  @unflashed_reading(tick) + @flashes.sum(flash => flash.light_before(tick))
 }
 
-pub fn Meter.light(self, span: Span) -> i128 { @reading(span.end) - @reading(span.start) }
+fn Meter.unflashed_reading(self, tick: Tick) -> i128 {
+  glow = i128(@steady.units) * tick
+  if @wave is some(wave) { glow + wave.light_before(tick) } else { glow }
+}
+
+pub proof fn a_flash_lights_just_its_own_ticks(flash: Flash, tick: Tick) {
+  require tick < last_tick
+
+  claim flash.light_before(tick + 1) - flash.light_before(tick)
+    == if flash.is_lit(tick) { flash.level.units } else { 0 }
+}
+
+proof fn a_missed_flash_gives_nothing(flash: Flash, start: Tick, end: Tick) {
+  require start <= end, every tick in start..end { not flash.is_lit(tick) }
+  claim flash.light_before(end) == flash.light_before(start)
+
+  if start < end {
+    a_missed_flash_gives_nothing(flash, start, end - 1)
+    a_flash_lights_just_its_own_ticks(flash, end - 1)
+  }
+}
+
+// A span that every flash misses gets only the steady light and the flicker's.
+pub proof fn missed_flashes_add_nothing(meter: Meter, span: Span) {
+  require every flash in meter.flashes {
+    every tick in span.start..span.end { not flash.is_lit(tick) }
+  }
+
+  claim meter.reading(span.end) - meter.reading(span.start)
+    == meter.unflashed_reading(span.end) - meter.unflashed_reading(span.start)
+
+  prove every flash in meter.flashes {
+    flash.light_before(span.end) == flash.light_before(span.start)
+  } by {
+    a_missed_flash_gives_nothing(flash, span.start, span.end)
+  }
+}

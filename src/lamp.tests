@@ -1,6 +1,8 @@
 import json
 import ./model
-import ./ticks { Micros, last_tick }
+import ./ticks { Micros }
+
+fn Meter.light(self, span: Span) -> i128 { @reading(span.end) - @reading(span.start) }
 
 fn light(lamp: Lamp, start: Tick, end: Tick) -> i128 { Meter(lamp).light(Span { start, end }) }
 
