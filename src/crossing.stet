@@ -105,6 +105,17 @@ pub fn Crossing.ticks_behind(self, column: Column) -> Span {
   not_negative(@span, @side.at(column, 0), @side.per_tick)
 }
 
+// If so, a sample that the edge passes is behind it first, and otherwise last.
+pub fn Crossing.is_moving_right(self) -> Bool { @side.per_tick < 0 }
+
+// Returns the first tick after the edge has passed a sample.
+pub fn Crossing.passing_tick(self, column: Column) -> Tick {
+  require @first <= column < @full
+
+  behind = @ticks_behind(column)
+  if @is_moving_right() { behind.end } else { behind.start }
+}
+
 // The next three are the definition at the top of this file, for one sample at one tick.
 spec fn is_behind(edge: Edge, leg: Leg, line: Line, column: Int, tick: Int) -> Bool {
   meets(edge, leg, line, tick) and cross_product(edge, leg, line, column, tick) >= 0
