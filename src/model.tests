@@ -2,7 +2,8 @@
 // real one with it, so it shares the scene's types and none of the code.
 import math { tau }
 import ./lamp { Lamp }
-import ./part { Part }
+import ./part { Part, Pixels }
+import ./scene { Scene }
 
 const billion = 1_000_000_000
 
@@ -45,4 +46,75 @@ pub fn place_at(part: Part, tick: Int) -> Place {
     y: y + i128(velocity[1].units) * (tick - now),
     angle: angle.floor_mod(360_000 * billion),
   }
+}
+
+fn turned(point: [Pixels; 2], angle: i128) -> (i128, i128) {
+  radians = F64(Int(angle)) / 360e12 * tau
+  (x, y) = (F64(point[0].units), F64(point[1].units))
+  (
+    i128((x * radians.cos() - y * radians.sin()).round().to_int() else panic("it's finite")),
+    i128((x * radians.sin() + y * radians.cos()).round().to_int() else panic("it's finite")),
+  )
+}
+
+// A part as it lies during one tick, with its corners in thousandths of a pixel from its origin.
+data Shape { number: Int, shade: Int, place: Place, rings: List<List<(i128, i128)>> }
+
+fn shape_at(part: Part, place: Place) -> Shape {
+  rings = ([part.outline] + part.holes).map(ring => ring.map(point => turned(point, place.angle)))
+  Shape { number: part.number, shade: part.shade, place, rings }
+}
+
+// Casts a ray to the right, where the real camera looks left, and counts the edges that it crosses.
+fn Shape.covers(self, sample_x: Int, sample_y: Int) -> Bool {
+  (x, y) = (sample_x - @place.x, sample_y - @place.y)
+  var is_inside = false
+  for ring in @rings {
+    for index, (ax, ay) in ring {
+      (bx, by) = ring[(index + 1) % ring.size]
+      if (ay * billion > y) == (by * billion > y) { continue }
+      gap = (y - ay * billion) * (bx - ax) - (x - ax * billion) * (by - ay)
+      if gap * (by - ay).sign() > 0 { is_inside = not is_inside }
+    }
+  }
+
+  is_inside
+}
+
+// Exposes some rows all at once, by adding up a still picture for each tick.
+pub fn expose_at_once(scene: Scene, rows: [Int], start: Int) -> List<List<u8>> {
+  (width, samples) = (scene.sensor.width, scene.sensor.samples)
+  ticks = scene.sensor.exposure_us.units
+  var totals = rows.map(_ => List.filled(width, i128(0)))
+  for tick in start..start + ticks {
+    level = level_at(scene.lamp, tick)
+    shapes = scene.parts.map(part => shape_at(part, place_at(part, tick)))
+    for index, row in rows {
+      for down in row * samples..(row + 1) * samples {
+        for across in 0..width * samples {
+          x = (2 * across + 1) * 500 * billion / samples
+          y = (2 * down + 1) * 500 * billion / samples
+          shade = shapes.last_where(shape => shape.covers(x, y))?.shade else Int(scene.background)
+          totals[index][across / samples] += i128(level) * shade
+        }
+      }
+    }
+  }
+
+  whole = i128(ticks * 1_000_000 * samples * samples)
+  totals.map(row => row.map(total => u8(min((2 * total + whole) / (2 * whole), 255))))
+}
+
+fn row_start(scene: Scene, frame: Int, row: Int) -> Int {
+  sensor = scene.sensor
+  fastest = max(sensor.exposure_us, sensor.row_delay_us * sensor.height)
+  (
+    sensor.start_us + (sensor.frame_period_us else fastest) * frame + sensor.row_delay_us * row
+  ).units
+}
+
+pub fn picture(scene: Scene, frame: Int) -> List<List<u8>> {
+  List.filled_by(scene.sensor.height, row => {
+    expose_at_once(scene, [row], row_start(scene, frame, row))[0]
+  })
 }

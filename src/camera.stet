@@ -1,0 +1,140 @@
+// Renders a scene, one sensor row at a time.
+import parallel
+import ./body { Body }
+import ./crossing { Column, Line, solve }
+import ./lamp { Meter, full_level }
+import ./motion { fine_per_pixel }
+import ./scene { Scene, TimedSensor }
+import ./sensor { FrameNumber, Row, Samples }
+import ./sweep { History, Layer, Sweep }
+import ./ticks { Span }
+
+// A body's index is its layer.
+pub type Camera {
+  pub readonly sensor: TimedSensor,
+  pub readonly bodies: List<Body>,
+  meter: Meter,
+  background: u8,
+}
+
+pub fn Camera.new(scene: Scene) -> Camera {
+  bodies = scene.parts.map(part => Body(part))
+  Camera { sensor: scene.sensor, bodies, meter: Meter(scene.lamp), background: scene.background }
+}
+
+pub data Scanline { grays: List<u8> }
+
+// Returns a frame's rows, from the top.
+pub fn Camera.shoot(self, frame: FrameNumber) -> List<Scanline> {
+  parallel.filled_by(@sensor.height, row => {
+    Scanline { grays: @expose(row, @sensor.row_exposure(frame, row)) }
+  })
+}
+
+// Returns a sweep for each line of samples in a row, with the crossings that it has during the
+// span.
+fn Camera.trace(self, row: Row, span: Span, samples: Samples) -> List<Sweep> {
+  half_pitch = fine_per_pixel / samples / 2
+  columns = @sensor.width * samples
+  lines = List.filled_by(samples, index => {
+    Line { y: row * fine_per_pixel + (2 * index + 1) * half_pitch, half_pitch, columns }
+  })
+
+  var sweeps = List.filled_by(samples, _ => Sweep(span, columns))
+  for layer, body in @bodies {
+    body.each_edge(span, (edge, leg) => {
+      for index, line in lines {
+        if solve(edge, leg, line) is some(crossing) { sweeps[index].add(crossing, layer) }
+      }
+    })
+  }
+
+  sweeps
+}
+
+fn Camera.expose(self, row: Row, exposure: Span) -> List<u8> {
+  var wells = Wells(@sensor.width, @sensor.samples), present = List<Layer>()
+  meter = @meter.during(exposure)
+  var sweeps = @trace(row, exposure, @sensor.samples)
+  for edit sweep in sweeps {
+    var previous = i128(0)
+    sweep.run((column, history) => {
+      light = @reflected(history, exposure, meter, edit present)
+      wells.add_from(column, light - previous)
+      previous = light
+    })
+  }
+
+  wells.grays(exposure.size() * full_level)
+}
+
+// Returns the light that reaches one sample: in each tick, the lamp's level times the shade of
+// what's on top. `present` is scratch space for the layers that cover the sample, and is left
+// empty.
+fn Camera.reflected(
+  self,
+  history: History,
+  span: Span,
+  meter: Meter,
+  edit present: List<Layer>,
+) -> i128 {
+  var light = i128(0), shade = @background, now = span.start, reading = meter.reading(now)
+  history.each((tick, layer) => {
+    if tick > now {
+      next_reading = meter.reading(tick)
+      light += (next_reading - reading) * shade
+      (now, reading) = (tick, next_reading)
+    }
+
+    place = present.partition_point(other => other < layer)
+    if present.get(place) == layer {
+      _ = present.remove(place)
+    } else {
+      present.insert(place, layer)
+    }
+
+    shade = if present.last() is some(top) { @bodies[top].shade } else { @background }
+  })
+
+  light + (meter.reading(span.end) - reading) * shade
+}
+
+// The light that a row's pixels have collected. Each entry is how much more a pixel has than the
+// one to its left, so a stretch of equal samples costs the same however long it is.
+type Wells { samples: Samples, rises: List<i128> }
+
+fn Wells.new(width: Size, samples: Samples) -> Wells {
+  Wells { samples, rises: List.filled(width + 1, i128(0)) }
+}
+
+// Adds light to each sample of a line, from a column to the end.
+fn Wells.add_from(edit self, column: Column, light: i128) {
+  (pixel, skipped) = (column / @samples, column % @samples)
+  @rises[pixel] += light * (@samples - skipped)
+  @rises[pixel + 1] += light * skipped
+}
+
+// `light_per_gray` is what one sample has to collect for each gray level.
+fn Wells.grays(self, light_per_gray: Int) -> List<u8> {
+  var grays = List.filled(@rises.size - 1, u8(0)), light = i128(0), gray = u8(0)
+  for pixel, rise in @rises[..grays.size] {
+    if rise != 0 {
+      light += rise
+      gray = to_gray(light, light_per_gray * @samples * @samples)
+    }
+
+    grays[pixel] = gray
+  }
+
+  grays
+}
+
+// This is the only place where light is rounded. A pixel that gets too much is white, as on a
+// sensor.
+fn to_gray(light: i128, per_gray: Int) -> u8 {
+  require light >= 0, per_gray > 0
+  claim result == 0 or (2 * result - 1) * per_gray <= 2 * light
+  claim result == 255 or 2 * light < (2 * result + 1) * per_gray
+
+  u8(min((light + per_gray / 2) / per_gray, 255))
+}

@@ -1,0 +1,94 @@
+import ./lamp { Flash, Lamp }
+import ./model
+import ./part { Part }
+import ./scenes { rectangle, small_scene }
+import ./sensor { Sensor }
+import ./ticks { Micros }
+
+fn picture(scene: Scene, frame: FrameNumber = 0) -> List<List<u8>> {
+  Camera(scene).shoot(frame).map(row => row.grays)
+}
+
+test "a bar on a conveyor leans, and its edges blur" {
+  // It moves a pixel from row to row, and another during each exposure.
+  scene = Scene {
+    sensor: Sensor { width: 6, height: 3, exposure_us: 1000, row_delay_us: 1000 },
+    parts: [Part { ..rectangle(1, 200, 0, 0, 2, 3), velocity: [1000, 0] }],
+  }
+
+  expect picture(scene)
+    == [[100, 200, 100, 0, 0, 0], [0, 100, 200, 100, 0, 0], [0, 0, 100, 200, 100, 0]]
+}
+
+test "any picture is what the model sees, tick by tick" (seed: u32, is_second: Bool) {
+  scene = small_scene(seed)
+  expect picture(scene, Int(is_second)) == model.picture(scene, Int(is_second))
+}
+
+test "with no delay and steady light, a picture is an all-at-once exposure" (seed: u32) {
+  drawn = small_scene(seed)
+  sensor = Sensor { ..drawn.sensor, row_delay_us: 0 }
+  scene = Scene { ..drawn, sensor, lamp: Lamp { steady: drawn.lamp.steady } }
+  rows = List.filled_by(sensor.height, row => row)
+  expect picture(scene) == model.expose_at_once(scene, rows, sensor.start_us.units)
+}
+
+test "a flash lights only the rows that are open, by as much as it overlaps them" {
+  // Row n is open from 10n to 10n + 20, so row 1 closes as the flash starts, and row 5 opens as it
+  // ends.
+  scene = Scene {
+    sensor: Sensor { width: 1, height: 7, exposure_us: 20, row_delay_us: 10 },
+    lamp: Lamp { flashes: [Flash { level: 1, start_us: 30, duration_us: 20 }] },
+    background: 200,
+    parts: [],
+  }
+
+  expect picture(scene) == [[0], [0], [100], [200], [100], [0], [0]]
+}
+
+test "the brightest flash changes no row that it misses" (seed: u32, offset: u8, length: u8) {
+  drawn = small_scene(seed)
+  scene = Scene {
+    ..drawn,
+    background: 1,
+    parts: drawn.parts.map(part => Part { ..part, shade: part.shade | 1 }),
+  }
+
+  (start, size) = (scene.sensor.start_us.units + offset % 40, Int(length % 8) + 1)
+  var flashed = copy scene
+  flashed.lamp.flashes.push(Flash {
+    level: 1_000_000,
+    start_us: Micros.units(start),
+    duration_us: Micros.units(size),
+  })
+
+  (before, after) = (picture(scene), picture(flashed))
+  for row in 0..scene.sensor.height {
+    opens = (scene.sensor.start_us + scene.sensor.row_delay_us * row).units
+    is_missed = start + size <= opens or start >= opens + scene.sensor.exposure_us.units
+    expect after[row] == if is_missed { before[row] } else { before[row].map(_ => u8(255)) }
+  }
+}
+
+test "a hair that crosses the whole sensor during an exposure leaves all its light" {
+  // It covers each sample for 1 us of the 1000.
+  scene = Scene {
+    sensor: Sensor { width: 5, height: 2, exposure_us: 1000, row_delay_us: 1 },
+    lamp: Lamp { steady: 1000 },
+    parts: [Part { ..rectangle(1, 77, -1.01, 0, -1, 2), velocity: [10_000, 0] }],
+  }
+
+  expect picture(scene) == [[77, 77, 77, 77, 77], [77, 77, 77, 77, 77]]
+}
+
+test "two halves that share an edge look like the whole" (seed: u32) {
+  drawn = small_scene(seed)
+  moving = drawn.parts.first() else return
+  whole = Part { ..moving, holes: [], outline: [[-2, -2], [2, -2], [2, 2], [-2, 2]] }
+  halves: List<Part> = [
+    Part { ..whole, number: 1, outline: [[-2, -2], [2, -2], [2, 2]] },
+    Part { ..whole, number: 2, outline: [[-2, -2], [-2, 2], [2, 2]] },
+  ]
+
+  expect picture(Scene { ..drawn, parts: halves }) == picture(Scene { ..drawn, parts: [whole] })
+}

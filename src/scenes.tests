@@ -1,0 +1,114 @@
+// Scenes for the tests to share.
+import random
+import ./lamp { Flash, Flicker, Lamp, Level }
+import ./part { Change, Degrees, Part, PartNumber, PerSecond, Pixels, Ring }
+import ./scene { Scene }
+import ./sensor { Sensor }
+import ./ticks { Micros }
+
+pub fn rectangle(
+  number: PartNumber,
+  shade: u8,
+  left: Pixels,
+  top: Pixels,
+  right: Pixels,
+  bottom: Pixels,
+) -> Part {
+  Part { number, shade, outline: [[left, top], [right, top], [right, bottom], [left, bottom]] }
+}
+
+// Makes scenes that are small enough for the model, in which everything happens within a few dozen
+// ticks. Half of them use round numbers, so that edges and corners fall exactly on samples.
+type Dice { rng: random.Rng, is_round: Bool, start: Int }
+
+fn Dice.between(edit self, low: Int, high: Int) -> Int { low + @rng.below(high - low + 1) }
+
+fn Dice.is_one_in(edit self, count: Int) -> Bool { @between(1, count) == 1 }
+
+fn Dice.ticks(edit self, low: Int, high: Int) -> Micros { Micros.units(@between(low, high)) }
+
+fn Dice.level(edit self) -> Level { Level.units(@between(0, 900_000)) }
+
+fn Dice.length(edit self, low: Int, high: Int) -> Pixels {
+  Pixels.units(
+    if @is_round { 250 * @between(4 * low, 4 * high) } else { @between(1000 * low, 1000 * high) }
+  )
+}
+
+fn Dice.ring(edit self) -> Ring {
+  var points = List<[Pixels; 2]>()
+  for _ in 0..@between(3, 6) { points.push([@length(-4, 4), @length(-4, 4)]) }
+  points
+}
+
+// Up to a quarter of a pixel a tick.
+fn Dice.speed(edit self) -> PerSecond {
+  if @is_one_in(3) { return 0 }
+  PerSecond.units(
+    if @is_round {
+      62_500_000_000 * @between(-4, 4)
+    } else {
+      @between(-250_000_000_000, 250_000_000_000)
+    }
+  )
+}
+
+// The part waits until about when the camera starts, so that it's still in sight.
+fn Dice.part(edit self, number: PartNumber) -> Part {
+  var changes = List<Change>(), tick = @start
+  for _ in 0..@between(0, 3) {
+    changes.push(Change { time_us: Micros.units(tick), velocity: [@speed(), @speed()] })
+    tick += @between(1, 20)
+  }
+
+  Part {
+    number,
+    shade: u8(@between(0, 255)),
+    outline: @ring(),
+    holes: if @is_one_in(3) { [@ring()] } else { [] },
+    position: [@length(0, 7), @length(0, 5)],
+    angle: Degrees.units(
+      if @is_round { 90_000 * @between(-4, 4) } else { @between(-360_000, 360_000) }
+    ),
+    changes,
+  }
+}
+
+fn Dice.lamp(edit self) -> Lamp {
+  var lamp = Lamp { steady: @level() }
+  if @is_one_in(2) {
+    lamp.flicker = Flicker { level: @level(), period_us: @ticks(1, 60), peak_us: @ticks(0, 60) }
+  }
+
+  for _ in 0..@between(0, 2) {
+    duration_us = @ticks(1, 9)
+    every_us: Micros? = if @is_one_in(2) { duration_us + @ticks(0, 20) } else { none }
+    lamp.flashes.push(Flash {
+      level: @level() * 4,
+      start_us: @ticks(@start, @start + 40),
+      duration_us,
+      every_us,
+    })
+  }
+
+  lamp
+}
+
+pub fn small_scene(seed: u32) -> Scene {
+  var dice = Dice { rng: random.new(seed), is_round: seed % 2 == 0, start: 0 }
+  if dice.is_one_in(3) { dice.start = 99_999_999_999_000 }
+  sensor = Sensor {
+    width: dice.between(1, 7),
+    height: dice.between(1, 5),
+    exposure_us: dice.ticks(1, 20),
+    row_delay_us: dice.ticks(0, 5),
+    start_us: Micros.units(dice.start),
+    frames: 2,
+    frame_period_us: if dice.is_one_in(2) { dice.ticks(1, 20) } else { none },
+    samples: [1, 1, 1, 1, 2, 2, 2, 4, 8][dice.between(0, 8)],
+  }
+
+  var parts = List<Part>()
+  for index in 0..dice.between(0, 4) { parts.push(dice.part(65_535 - 300 * index)) }
+  Scene { sensor, lamp: dice.lamp(), background: u8(dice.between(0, 255)), parts }
+}
