@@ -7,7 +7,7 @@ import ./motion { fine_per_pixel }
 import ./scene { Scene, TimedSensor }
 import ./sensor { FrameNumber, Row, Samples }
 import ./sweep { History, Layer, Sweep }
-import ./ticks { Span }
+import ./ticks { Span, Tick }
 
 // A body's index is its layer.
 pub type Camera {
@@ -22,12 +22,14 @@ pub fn Camera.new(scene: Scene) -> Camera {
   Camera { sensor: scene.sensor, bodies, meter: Meter(scene.lamp), background: scene.background }
 }
 
-pub data Scanline { grays: List<u8> }
+// A label is a part's number, or 0 for the background.
+pub data Scanline { grays: List<u8>, labels: List<u16> }
 
 // Returns a frame's rows, from the top.
 pub fn Camera.shoot(self, frame: FrameNumber) -> List<Scanline> {
   parallel.filled_by(@sensor.height, row => {
-    Scanline { grays: @expose(row, @sensor.row_exposure(frame, row)) }
+    exposure = @sensor.row_exposure(frame, row)
+    Scanline { grays: @expose(row, exposure), labels: @label(row, exposure.middle()) }
   })
 }
 
@@ -50,6 +52,22 @@ fn Camera.trace(self, row: Row, span: Span, samples: Samples) -> List<Sweep> {
   }
 
   sweeps
+}
+
+// Returns the number of the topmost part at each pixel's center.
+fn Camera.label(self, row: Row, tick: Tick) -> List<u16> {
+  var sweeps = @trace(row, Span { start: tick, end: tick + 1 }, 1)
+  var labels = List<u16>(), label = u16(0)
+  sweeps[0].run((column, history) => {
+    labels.grow_to(column, label)
+
+    // In a single tick, the parts that toggle are those that are present, and the last is on top.
+    label = 0
+    history.each((_, layer) => label = u16(@bodies[layer].number))
+  })
+
+  labels.grow_to(@sensor.width, label)
+  labels
 }
 
 fn Camera.expose(self, row: Row, exposure: Span) -> List<u8> {

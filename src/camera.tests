@@ -92,3 +92,35 @@ test "two halves that share an edge look like the whole" (seed: u32) {
 
   expect picture(Scene { ..drawn, parts: halves }) == picture(Scene { ..drawn, parts: [whole] })
 }
+
+fn labels(scene: Scene, frame: FrameNumber = 0) -> List<List<u16>> {
+  Camera(scene).shoot(frame).map(row => row.labels)
+}
+
+test "the part that's listed last is on top, and a hole shows what's under it" {
+  // The scene is dark, which makes no difference to a label.
+  scene = Scene {
+    sensor: Sensor { width: 7, height: 1, exposure_us: 1, row_delay_us: 1 },
+    lamp: Lamp {},
+    parts: [
+      rectangle(900, 1, 0, 0, 4, 1),
+      Part { ..rectangle(5, 1, 1, 0, 6, 1), holes: [rectangle(1, 1, 3, 0.2, 5, 0.8).outline] },
+    ],
+  }
+
+  expect labels(scene) == [[900, 5, 5, 900, 0, 5, 0]]
+}
+
+test "a label is taken at the middle of its own row's exposure" {
+  scene = Scene {
+    sensor: Sensor { width: 6, height: 3, exposure_us: 4000, row_delay_us: 1000 },
+    parts: [Part { ..rectangle(7, 200, 0, 0, 1, 3), velocity: [1000, 0] }],
+  }
+
+  expect labels(scene) == [[0, 0, 7, 0, 0, 0], [0, 0, 0, 7, 0, 0], [0, 0, 0, 0, 7, 0]]
+}
+
+test "any map is what the model sees" (seed: u32, is_second: Bool) {
+  scene = small_scene(seed)
+  expect labels(scene, Int(is_second)) == model.labels(scene, Int(is_second))
+}

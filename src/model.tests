@@ -118,3 +118,14 @@ pub fn picture(scene: Scene, frame: Int) -> List<List<u8>> {
     expose_at_once(scene, [row], row_start(scene, frame, row))[0]
   })
 }
+
+pub fn labels(scene: Scene, frame: Int) -> List<List<u16>> {
+  List.filled_by(scene.sensor.height, row => {
+    tick = row_start(scene, frame, row) + scene.sensor.exposure_us.units / 2
+    shapes = scene.parts.map(part => shape_at(part, place_at(part, tick)))
+    List.filled_by(scene.sensor.width, column => {
+      (x, y) = ((2 * column + 1) * 500 * billion, (2 * row + 1) * 500 * billion)
+      u16(shapes.last_where(shape => shape.covers(x, y))?.number else 0)
+    })
+  })
+}
