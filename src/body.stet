@@ -1,9 +1,9 @@
 // A part that's ready to be drawn: its edges, and how they move.
 import math { tau }
 import ./crossing { Edge, Leg, Milli, Point }
-import ./motion { Angle, Motion, fine_per_degree }
+import ./motion { Angle, Motion, Rate, fine_per_degree }
 import ./part { Part, PartNumber }
-import ./ticks { Span }
+import ./ticks { Span, last_tick }
 
 // `points` has the outline and then each hole, and `rings` has where each of those ends.
 pub type Body {
@@ -12,6 +12,7 @@ pub type Body {
   pub readonly motion: Motion,
   points: List<Point>,
   rings: List<Size>,
+  reach: Int where it > 0,  // Every point is nearer to the origin than this.
 }
 
 pub fn Body.new(part: Part) -> Body {
@@ -21,7 +22,16 @@ pub fn Body.new(part: Part) -> Body {
     rings.push(points.size)
   }
 
-  Body { number: part.number, shade: part.shade, motion: Motion(part), points, rings }
+  farthest =
+    points.map(point => point.x * point.x + point.y * point.y).max() else panic("a ring has points")
+  Body {
+    number: part.number,
+    shade: part.shade,
+    motion: Motion(part),
+    points,
+    rings,
+    reach: farthest.isqrt() + 1,
+  }
 }
 
 type Turn { cos: F64, sin: F64 }
@@ -41,11 +51,30 @@ fn nearest(length: F64) -> Milli {
   length.round().to_int() else panic("a turned point is finite")
 }
 
-// Visits each edge that isn't level, with each leg that it travels during the span.
-pub fn Body.each_edge(self, span: Span, visit: fn(Edge, Leg)) {
-  for stage in @motion.stages_during(span) {
-    leg = Leg { span: stage.span.overlap(span), x: stage.x, y: stage.y }
-    @each_turned_edge(stage.angle_at(leg.span.start), edge => visit(edge, leg))
+// A corner that's a thousandth of a pixel from the origin, and spins at a thousandth of a degree a
+// second, takes a little over this many ticks to go an eighth of a pixel.
+const ticks_per_eighth = 7_000_000_000_000_000
+
+// A crossing can only be solved exactly for an edge that doesn't turn. So a spinning part turns in
+// steps, and holds each angle for this many ticks, in which no corner would go an eighth of a
+// pixel.
+fn Body.hold(self, spin: Rate) -> Int {
+  claim result >= 1
+
+  if spin == 0 { return last_tick }
+  max(ticks_per_eighth / @reach / spin.abs(), 1)
+}
+
+// Visits each edge that isn't level, with each leg that it travels during an exposure. A leg has
+// the true angle of its middle tick.
+pub fn Body.each_edge(self, exposure: Span, visit: fn(Edge, Leg)) {
+  for stage in @motion.stages_during(exposure) {
+    whole = stage.span.overlap(exposure)
+    hold = @hold(stage.angle.rate)
+    for start in whole.start..whole.end by hold {
+      leg = Leg { span: Span { start, end: min(start + hold, whole.end) }, x: stage.x, y: stage.y }
+      @each_turned_edge(stage.angle_at(leg.span.middle()), edge => visit(edge, leg))
+    }
   }
 }
 

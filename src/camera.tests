@@ -124,3 +124,10 @@ test "any map is what the model sees" (seed: u32, is_second: Bool) {
   scene = small_scene(seed)
   expect labels(scene, Int(is_second)) == model.labels(scene, Int(is_second))
 }
+
+test "a blade that spins a whole turn spreads its light evenly around its hub" {
+  // It's a right-angled wedge, so it covers each sample for a quarter of the time.
+  blade = Part { ..rectangle(1, 200, 0, 0, 9, 9), position: [3, 3], spin: each(360_000, -360_000) }
+  sensor = Sensor { width: 6, height: 6, exposure_us: 1000, row_delay_us: 37 }
+  expect picture(Scene { sensor, parts: [blade] }) == List.filled(6, List.filled(6, u8(50)))
+}

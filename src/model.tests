@@ -32,19 +32,21 @@ pub data Place { x: i128, y: i128, angle: i128 }
 // Adds up how far the part has gone at each of its rates.
 pub fn place_at(part: Part, tick: Int) -> Place {
   var x = i128(part.position[0].units) * billion, y = i128(part.position[1].units) * billion
-  angle = i128(part.angle.units) * billion
-  var velocity = part.velocity, now = 0
+  var angle = i128(part.angle.units) * billion
+  var velocity = part.velocity, spin = part.spin, now = 0
   for change in part.changes.filter(each => each.time_us.units <= tick) {
     x += i128(velocity[0].units) * (change.time_us.units - now)
     y += i128(velocity[1].units) * (change.time_us.units - now)
+    angle += i128(spin.units) * (change.time_us.units - now)
     velocity = change.velocity else velocity
+    spin = change.spin else spin
     now = change.time_us.units
   }
 
   Place {
     x: x + i128(velocity[0].units) * (tick - now),
     y: y + i128(velocity[1].units) * (tick - now),
-    angle: angle.floor_mod(360_000 * billion),
+    angle: (angle + i128(spin.units) * (tick - now)).floor_mod(360_000 * billion),
   }
 }
 
@@ -81,6 +83,34 @@ fn Shape.covers(self, sample_x: Int, sample_y: Int) -> Bool {
   is_inside
 }
 
+// In a picture, a spinning part turns in steps. They're counted from the start of the exposure, or
+// from a change of motion within it, and each has the angle of its middle tick.
+fn stepped_place_at(part: Part, tick: Int, opens: Int, closes: Int) -> Place {
+  var from = opens, to = closes, spin = part.spin.units
+  for change in part.changes {
+    time = change.time_us.units
+    if time > tick {
+      to = min(to, time)
+      break
+    }
+
+    from = max(from, time)
+    if change.spin is some(rate) { spin = rate.units }
+  }
+
+  if spin == 0 { return place_at(part, tick) }
+  var reach = 0
+  for ring in [part.outline] + part.holes {
+    for [x, y] in ring {
+      reach = max(reach, (x.units * x.units + y.units * y.units).isqrt() + 1)
+    }
+  }
+
+  hold = max(Int(7_000_000 * billion / (i128(reach) * spin.abs())), 1)
+  first = tick - (tick - from) % hold
+  Place { ..place_at(part, tick), angle: place_at(part, (first + min(first + hold, to)) / 2).angle }
+}
+
 // Exposes some rows all at once, by adding up a still picture for each tick.
 pub fn expose_at_once(scene: Scene, rows: [Int], start: Int) -> List<List<u8>> {
   (width, samples) = (scene.sensor.width, scene.sensor.samples)
@@ -88,7 +118,8 @@ pub fn expose_at_once(scene: Scene, rows: [Int], start: Int) -> List<List<u8>> {
   var totals = rows.map(_ => List.filled(width, i128(0)))
   for tick in start..start + ticks {
     level = level_at(scene.lamp, tick)
-    shapes = scene.parts.map(part => shape_at(part, place_at(part, tick)))
+    shapes =
+      scene.parts.map(part => shape_at(part, stepped_place_at(part, tick, start, start + ticks)))
     for index, row in rows {
       for down in row * samples..(row + 1) * samples {
         for across in 0..width * samples {

@@ -47,7 +47,7 @@ pub fn Motion.new(part: Part) -> Motion {
     span: Span { start: 0, end: last_tick },
     x: Ramp { at_zero: part.position[0].units * fine_per_milli, rate: part.velocity[0].units },
     y: Ramp { at_zero: part.position[1].units * fine_per_milli, rate: part.velocity[1].units },
-    angle: Ramp { at_zero: part.angle.units * fine_per_milli, rate: 0 },
+    angle: Ramp { at_zero: part.angle.units * fine_per_milli, rate: part.spin.units },
   }
 
   for change in part.changes {
@@ -58,6 +58,8 @@ pub fn Motion.new(part: Part) -> Motion {
       stage.x = stage.x.continued(tick, velocity[0].units)
       stage.y = stage.y.continued(tick, velocity[1].units)
     }
+
+    if change.spin is some(spin) { stage.angle = stage.angle.continued(tick, spin.units) }
   }
 
   stages.push(stage)

@@ -12,7 +12,7 @@ pub type PerSecond = Decimal(3) where -1_000_000_000 <= it <= 1_000_000_000
 pub type Ring = List<[Pixels; 2]> where it.size >= 3, "needs at least three points"
 
 // From its time on, the part moves at a new rate. What's left out stays as it was.
-pub data Change { time_us: Time, velocity: [PerSecond; 2]? = none }
+pub data Change { time_us: Time, velocity: [PerSecond; 2]? = none, spin: PerSecond? = none }
 
 pub type Changes = List<Change> where is_in_order(it), "each must be later than the one before"
 
@@ -26,6 +26,7 @@ pub data Part {
   position: [Pixels; 2] = [0, 0],
   angle: Degrees = 0,
   velocity: [PerSecond; 2] = [0, 0],
+  spin: PerSecond = 0,  // in degrees a second, about the origin
   changes: Changes = [],
 }
 

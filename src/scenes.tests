@@ -53,11 +53,23 @@ fn Dice.speed(edit self) -> PerSecond {
   )
 }
 
+// Up to a degree a tick.
+fn Dice.spin(edit self) -> PerSecond? {
+  if @is_one_in(3) { return none }
+  if @is_round or @is_one_in(4) { return 0 }
+  PerSecond.units(@between(-1_000_000_000_000, 1_000_000_000_000))
+}
+
 // The part waits until about when the camera starts, so that it's still in sight.
 fn Dice.part(edit self, number: PartNumber) -> Part {
   var changes = List<Change>(), tick = @start
   for _ in 0..@between(0, 3) {
-    changes.push(Change { time_us: Micros.units(tick), velocity: [@speed(), @speed()] })
+    changes.push(Change {
+      time_us: Micros.units(tick),
+      velocity: [@speed(), @speed()],
+      spin: @spin(),
+    })
+
     tick += @between(1, 20)
   }
 

@@ -1,0 +1,44 @@
+import ./motion { fine_per_milli }
+import ./part { PerSecond, Pixels }
+import ./ticks { Tick }
+
+fn edges(part: Part) -> List<Edge> {
+  var found = List<Edge>()
+  Body(part).each_edge(Span { start: 0, end: 1 }, (edge, _) => found.push(edge))
+  found
+}
+
+test "a quarter turn is clockwise and exact, even for the largest part" {
+  part = Part {
+    number: 1,
+    shade: 1,
+    outline: [[0, 0], [1_000_000, 0], [0, 0.001]],
+    angle: each(90, -270),
+  }
+
+  far = Point { x: 0, y: 1_000_000_000 }
+  expect edges(part) == [
+    Edge { top: Point { x: 0, y: 0 }, bottom: far },
+    Edge { top: Point { x: -1, y: 0 }, bottom: far },
+  ]
+}
+
+test "a spinning corner is never a sixteenth of a pixel from its true place" (
+  length: Pixels,
+  spin: PerSecond,
+  start: Tick,
+) {
+  body = Body(Part { number: 1, shade: 1, outline: [[0, 0], [length, 0], [0, 0]], spin })
+  exposure = Span { start, end: min(start + 7 * body.hold(spin.units) / 2, last_tick) }
+  if exposure.is_empty() { return }
+  body.each_edge(exposure, (edge, leg) => {
+    tip = if edge.top == Point { x: 0, y: 0 } { edge.bottom } else { edge.top }
+    for tick in [leg.span.start, leg.span.end - 1] {
+      fine = Int((i128(spin.units) * tick).floor_mod(360_000 * fine_per_milli))
+      radians = (F64(fine) / 1e12).to_radians()
+      across = F64(tip.x) - F64(length.units) * radians.cos()
+      down = F64(tip.y) - F64(length.units) * radians.sin()
+      expect across.hypot(down) < 1000.0 / 16.0
+    }
+  })
+}
