@@ -4,6 +4,7 @@ import ./body { Body }
 import ./crossing { Column, Line, solve }
 import ./lamp { Meter, full_level }
 import ./motion { fine_per_pixel }
+import ./runs { Runs }
 import ./scene { Scene, TimedSensor }
 import ./sensor { FrameNumber, Row, Samples }
 import ./sweep { History, Layer, Sweep }
@@ -23,7 +24,7 @@ pub fn Camera.new(scene: Scene) -> Camera {
 }
 
 // A label is a part's number, or 0 for the background.
-pub data Scanline { grays: List<u8>, labels: List<u16> }
+pub data Scanline { grays: Runs, labels: Runs }
 
 // Returns a frame's rows, from the top.
 pub fn Camera.shoot(self, frame: FrameNumber) -> List<Scanline> {
@@ -55,9 +56,9 @@ fn Camera.trace(self, row: Row, span: Span, samples: Samples) -> List<Sweep> {
 }
 
 // Returns the number of the topmost part at each pixel's center.
-fn Camera.label(self, row: Row, tick: Tick) -> List<u16> {
+fn Camera.label(self, row: Row, tick: Tick) -> Runs {
   var sweeps = @trace(row, Span { start: tick, end: tick + 1 }, 1)
-  var labels = List<u16>(), label = u16(0)
+  var labels = Runs(), label = u16(0)
   sweeps[0].run((column, history) => {
     labels.grow_to(column, label)
 
@@ -70,7 +71,7 @@ fn Camera.label(self, row: Row, tick: Tick) -> List<u16> {
   labels
 }
 
-fn Camera.expose(self, row: Row, exposure: Span) -> List<u8> {
+fn Camera.expose(self, row: Row, exposure: Span) -> Runs {
   var wells = Wells(@sensor.width, @sensor.samples), present = List<Layer>()
   meter = @meter.during(exposure)
   var sweeps = @trace(row, exposure, @sensor.samples)
@@ -133,17 +134,17 @@ fn Wells.add_from(edit self, column: Column, light: i128) {
 }
 
 // `light_per_gray` is what one sample has to collect for each gray level.
-fn Wells.grays(self, light_per_gray: Int) -> List<u8> {
-  var grays = List.filled(@rises.size - 1, u8(0)), light = i128(0), gray = u8(0)
-  for pixel, rise in @rises[..grays.size] {
-    if rise != 0 {
-      light += rise
-      gray = to_gray(light, light_per_gray * @samples * @samples)
-    }
-
-    grays[pixel] = gray
+fn Wells.grays(self, light_per_gray: Int) -> Runs {
+  width = @rises.size - 1
+  var grays = Runs(), light = i128(0), gray = u8(0)
+  for pixel, rise in @rises[..width] {
+    if rise == 0 { continue }
+    grays.grow_to(pixel, gray)
+    light += rise
+    gray = to_gray(light, light_per_gray * @samples * @samples)
   }
 
+  grays.grow_to(width, gray)
   grays
 }
 

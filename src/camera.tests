@@ -5,8 +5,12 @@ import ./scenes { rectangle, small_scene }
 import ./sensor { Sensor }
 import ./ticks { Micros }
 
+fn pixels(runs: Runs) -> List<u16> {
+  runs.list.flat_map(run => List.filled(run.size(), run.value))
+}
+
 fn picture(scene: Scene, frame: FrameNumber = 0) -> List<List<u8>> {
-  Camera(scene).shoot(frame).map(row => row.grays)
+  Camera(scene).shoot(frame).map(row => pixels(row.grays).map(gray => u8(gray)))
 }
 
 test "a bar on a conveyor leans, and its edges blur" {
@@ -94,7 +98,7 @@ test "two halves that share an edge look like the whole" (seed: u32) {
 }
 
 fn labels(scene: Scene, frame: FrameNumber = 0) -> List<List<u16>> {
-  Camera(scene).shoot(frame).map(row => row.labels)
+  Camera(scene).shoot(frame).map(row => pixels(row.labels))
 }
 
 test "the part that's listed last is on top, and a hole shows what's under it" {

@@ -1,0 +1,31 @@
+// A row of pixels as runs of equal values. Most of a frame is flat, so this is far smaller than the
+// pixels, and it's the form in which they're rendered, counted and compressed.
+
+pub data Run { value: u16, start: Size, end: Size } where start < end
+
+pub fn Run.size(self) -> Size { @end - @start }
+
+pub type Runs { pub readonly list: List<Run> }
+
+pub fn Runs.new() -> Runs { Runs { list: [] } }
+
+pub fn Runs.width(self) -> Size { @list.last()?.end else 0 }
+
+// Adds pixels of one value until the row is this wide.
+pub fn Runs.grow_to(edit self, width: Size, value: u16) {
+  require width >= @width()
+
+  start = @width()
+  if width == start { return }
+  if edit @list.last() is some(last) and last.value == value {
+    last.end = width
+  } else {
+    @list.push(Run { value, start, end: width })
+  }
+}
+
+test "equal neighbors make one run" {
+  var runs = Runs()
+  for (width, value) in [(0, 9), (2, 5), (2, 9), (3, 5), (4, 0)] { runs.grow_to(width, u16(value)) }
+  expect runs.list == [Run { value: 5, start: 0, end: 3 }, Run { value: 0, start: 3, end: 4 }]
+}
