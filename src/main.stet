@@ -8,9 +8,9 @@ import ./png
 import ./runs { Runs }
 import ./scene { Scene }
 import ./sensor { FrameNumber }
+import ./truth { Truth }
 
-// Renders moving parts as a rolling-shutter camera sees them. For each frame, it writes a picture
-// and a map of part numbers.
+// Renders moving parts as a rolling-shutter camera sees them, with labels and true positions.
 data Options {
   scene: cli.File,   // a JSON file with the sensor, the lamp and the parts
   folder: cli.File,  // where the frames go, which must be new or empty
@@ -44,11 +44,13 @@ fn encode(rows: [Scanline], depth: png.Depth, plane: fn(Scanline) -> read Runs) 
   encoder.finish()
 }
 
+// The truth is saved last, so a frame that has it is complete.
 fn write_frame(camera: Camera, frame: FrameNumber, folder: Path) {
   rows = camera.shoot(frame)
   number = frame.zero_pad(6)
   io.save_new("{folder}/picture-{number}.png", encode(rows, :eight_bit, row => row.grays))
   io.save_new("{folder}/labels-{number}.png", encode(rows, :sixteen_bit, row => row.labels))
+  io.save_new("{folder}/truth-{number}.json", json.encode(Truth(camera, frame, rows)) + "\n")
 }
 
 fn run(options: Options) {

@@ -23,6 +23,17 @@ fn pixels(path: Str) -> List<List<u16>> {
   png_reader.pixels(read_file_bytes(path) else panic("there's no {path}"))
 }
 
+test "a frame's truth" with scenarios {
+  with_tool(() => {
+    expect run_command("bar.json out") == CommandResult {}
+    expect read_file("out/truth-000000.json")
+      == `{"frame":0,"time_us":1500.000,"top_row_time_us":500.000,"row_delay_us":1000.000,`
+        + `"parts":[{"number":300,"position":[1.500,0.000],"angle":0.000,`
+        + `"seen":{"pixels":6,"box":[0,0,4,3],"center":[2.000,1.500]}}]}`
+        + "\n"
+  })
+}
+
 test "every frame's files hold what the model sees" (seed: u32) with scenarios {
   scene = small_scene(seed)
   with_tool(() => {

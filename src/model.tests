@@ -136,7 +136,7 @@ pub fn expose_at_once(scene: Scene, rows: [Int], start: Int) -> List<List<u8>> {
   totals.map(row => row.map(total => u8(min((2 * total + whole) / (2 * whole), 255))))
 }
 
-fn row_start(scene: Scene, frame: Int, row: Int) -> Int {
+pub fn row_start(scene: Scene, frame: Int, row: Int) -> Int {
   sensor = scene.sensor
   fastest = max(sensor.exposure_us, sensor.row_delay_us * sensor.height)
   (

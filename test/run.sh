@@ -27,6 +27,7 @@ END
 expect_exit 0 "$PROGRAM" scene.json frames
 test -s frames/picture-000001.png
 test -s frames/labels-000001.png
+expect_text frames/truth-000001.json '"frame":1'
 
 expect_exit 2 "$PROGRAM" scene.json frames
 expect_text err "isn't empty"
