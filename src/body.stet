@@ -1,7 +1,7 @@
 // A part that's ready to be drawn: its edges, and how they move.
 import math { tau }
 import ./crossing { Edge, Leg, Milli, Point }
-import ./motion { Angle, Motion, Rate, fine_per_degree }
+import ./motion { Angle, Motion, Ramp, Rate, Stage, fine_per_degree, fine_per_milli }
 import ./part { Part, PartNumber }
 import ./ticks { Span, last_tick }
 
@@ -43,9 +43,12 @@ fn Turn.new(angle: Angle) -> Turn {
 
 // The result is rounded to a thousandth of a pixel, so a quarter turn is exact.
 fn Turn.apply(self, point: Point) -> Point {
-  (x, y) = (F64(point.x), F64(point.y))
-  Point { x: nearest(x * @cos - y * @sin), y: nearest(x * @sin + y * @cos) }
+  Point { x: nearest(@x_of(point)), y: nearest(@y_of(point)) }
 }
+
+fn Turn.x_of(self, point: Point) -> F64 { F64(point.x) * @cos - F64(point.y) * @sin }
+
+fn Turn.y_of(self, point: Point) -> F64 { F64(point.x) * @sin + F64(point.y) * @cos }
 
 fn nearest(length: F64) -> Milli {
   length.round().to_int() else panic("a turned point is finite")
@@ -65,39 +68,104 @@ fn Body.hold(self, spin: Rate) -> Int {
   max(ticks_per_eighth / @reach / spin.abs(), 1)
 }
 
-// Visits each edge that isn't level, with each leg that it travels during an exposure. A leg has
-// the true angle of its middle tick.
-pub fn Body.each_edge(self, exposure: Span, visit: fn(Edge, Leg)) {
+// A range of one coordinate, with both its ends, in fine units.
+pub data Extent { low: i128, high: i128 }
+
+pub fn Extent.overlaps(self, other: Extent) -> Bool { @low <= other.high and other.low <= @high }
+
+fn Extent.joined(self, other: Extent) -> Extent {
+  Extent { low: min(@low, other.low), high: max(@high, other.high) }
+}
+
+// Returns the range that's passed over by the lengths from low to high, as their origin moves.
+fn swept(origin: Ramp, span: Span, low: Int, high: Int) -> Extent {
+  (first, last) = (origin.at(span.start), origin.at(span.end - 1))
+  Extent {
+    low: min(first, last) + low * fine_per_milli,
+    high: max(first, last) + high * fine_per_milli,
+  }
+}
+
+pub data Bounds { x: Extent, y: Extent }
+
+// Returns a box that the body stays inside for all of a span.
+pub fn Body.bounds(self, span: Span) -> Bounds {
+  stages = @motion.stages_during(span)
+  var bounds = @stage_bounds(stages[0], span)
+  for stage in stages[1..] {
+    next = @stage_bounds(stage, span)
+    bounds = Bounds { x: bounds.x.joined(next.x), y: bounds.y.joined(next.y) }
+  }
+
+  bounds
+}
+
+fn Body.stage_bounds(self, stage: Stage, during: Span) -> Bounds {
+  span = stage.span.overlap(during)
+  var left = -@reach, top = -@reach, right = @reach, bottom = @reach
+  if stage.angle.rate == 0 {
+    (left, top, right, bottom) = (right, bottom, left, top)
+    turn = Turn(stage.angle_at(span.start))
+    for point in @points {
+      turned = turn.apply(point)
+      (left, right) = (min(left, turned.x), max(right, turned.x))
+      (top, bottom) = (min(top, turned.y), max(bottom, turned.y))
+    }
+  }
+
+  Bounds { x: swept(stage.x, span, left, right), y: swept(stage.y, span, top, bottom) }
+}
+
+// Visits each leg that an edge travels during an exposure, if it may meet a line with a y in
+// `band`. A leg has the true angle of its middle tick. Level edges are left out, since they meet no
+// line.
+pub fn Body.each_edge(self, exposure: Span, band: Extent, visit: fn(Edge, Leg)) {
   for stage in @motion.stages_during(exposure) {
     whole = stage.span.overlap(exposure)
+    sides = @sides_near(stage, whole, band)
+    if sides.is_empty() { continue }
+
     hold = @hold(stage.angle.rate)
     for start in whole.start..whole.end by hold {
       leg = Leg { span: Span { start, end: min(start + hold, whole.end) }, x: stage.x, y: stage.y }
-      @each_turned_edge(stage.angle_at(leg.span.middle()), edge => visit(edge, leg))
+      turn = Turn(stage.angle_at(leg.span.middle()))
+      for (from, to) in sides {
+        (a, b) = (turn.apply(from), turn.apply(to))
+        if a.y == b.y { continue }
+        visit(if a.y < b.y { Edge { top: a, bottom: b } } else { Edge { top: b, bottom: a } }, leg)
+      }
     }
   }
 }
 
-fn Body.each_turned_edge(self, angle: Angle, visit: fn(Edge)) {
-  turn = Turn(angle)
+// Returns the ends, before they're turned, of each side that may enter the band during the span.
+fn Body.sides_near(self, stage: Stage, span: Span, band: Extent) -> List<(Point, Point)> {
+  var sides = List<(Point, Point)>()
+  origin = swept(stage.y, span, 0, 0)
+  if not swept(stage.y, span, -@reach, @reach).overlaps(band) { return sides }
+
+  // The points are turned once, to the middle angle. So the band is widened by as far as one can
+  // swing from there, and by a hundredth of a pixel for rounding.
+  swing = (F64(stage.angle.rate.abs()) * F64(span.size()) / 2.0 / F64(fine_per_degree)).to_radians()
+  margin = F64(@reach) * swing + 10.0
+  low = F64(band.low - origin.high) / F64(fine_per_milli) - margin
+  high = F64(band.high - origin.low) / F64(fine_per_milli) + margin
+  turn = Turn(stage.angle_at(span.middle()))
+
   var start: Size = 0
   for end in @rings {
-    var from = turn.apply(@points[end - 1])
-    for point in @points[start..end] {
-      to = turn.apply(point)
-      if from.y != to.y {
-        visit(
-          if from.y < to.y {
-            Edge { top: from, bottom: to }
-          } else {
-            Edge { top: to, bottom: from }
-          }
-        )
+    var from = @points[end - 1], from_y = turn.y_of(from)
+    for to in @points[start..end] {
+      to_y = turn.y_of(to)
+      if (from_y >= low or to_y >= low) and (from_y <= high or to_y <= high) {
+        sides.push((from, to))
       }
 
-      from = to
+      (from, from_y) = (to, to_y)
     }
 
     start = end
   }
+
+  sides
 }

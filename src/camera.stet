@@ -1,6 +1,6 @@
 // Renders a scene, one sensor row at a time.
 import parallel
-import ./body { Body }
+import ./body { Body, Extent }
 import ./crossing { Column, Line, solve }
 import ./lamp { Meter, full_level }
 import ./motion { fine_per_pixel }
@@ -28,15 +28,45 @@ pub data Scanline { grays: Runs, labels: Runs }
 
 // Returns a frame's rows, from the top.
 pub fn Camera.shoot(self, frame: FrameNumber) -> List<Scanline> {
+  in_sight = @in_sight(@sensor.frame_exposure(frame))
   parallel.filled_by(@sensor.height, row => {
     exposure = @sensor.row_exposure(frame, row)
-    Scanline { grays: @expose(row, exposure), labels: @label(row, exposure.middle()) }
+    band = pixels_from(row, row + 1)
+    layers = in_sight.filter_map(((layer, heights)) => if heights.overlaps(band) {
+      some(layer)
+    } else {
+      none
+    })
+
+    Scanline {
+      grays: @expose(row, layers, exposure),
+      labels: @label(row, layers, exposure.middle()),
+    }
   })
+}
+
+fn pixels_from(start: Int, end: Int) -> Extent {
+  Extent { low: start * fine_per_pixel, high: end * fine_per_pixel }
+}
+
+// Returns each body that may be over the sensor during the span, with the heights that it may
+// reach.
+fn Camera.in_sight(self, span: Span) -> List<(Layer, Extent)> {
+  var found = List<(Layer, Extent)>()
+  for layer, body in @bodies {
+    bounds = body.bounds(span)
+    if bounds.x.overlaps(pixels_from(0, @sensor.width))
+        and bounds.y.overlaps(pixels_from(0, @sensor.height)) {
+      found.push((layer, bounds.y))
+    }
+  }
+
+  found
 }
 
 // Returns a sweep for each line of samples in a row, with the crossings that it has during the
 // span.
-fn Camera.trace(self, row: Row, span: Span, samples: Samples) -> List<Sweep> {
+fn Camera.trace(self, row: Row, layers: [Layer], span: Span, samples: Samples) -> List<Sweep> {
   half_pitch = fine_per_pixel / samples / 2
   columns = @sensor.width * samples
   lines = List.filled_by(samples, index => {
@@ -44,8 +74,9 @@ fn Camera.trace(self, row: Row, span: Span, samples: Samples) -> List<Sweep> {
   })
 
   var sweeps = List.filled_by(samples, _ => Sweep(span, columns))
-  for layer, body in @bodies {
-    body.each_edge(span, (edge, leg) => {
+  band = Extent { low: lines[0].y, high: lines[samples - 1].y }
+  for layer in layers {
+    @bodies[layer].each_edge(span, band, (edge, leg) => {
       for index, line in lines {
         if solve(edge, leg, line) is some(crossing) { sweeps[index].add(crossing, layer) }
       }
@@ -56,8 +87,8 @@ fn Camera.trace(self, row: Row, span: Span, samples: Samples) -> List<Sweep> {
 }
 
 // Returns the number of the topmost part at each pixel's center.
-fn Camera.label(self, row: Row, tick: Tick) -> Runs {
-  var sweeps = @trace(row, Span { start: tick, end: tick + 1 }, 1)
+fn Camera.label(self, row: Row, layers: [Layer], tick: Tick) -> Runs {
+  var sweeps = @trace(row, layers, Span { start: tick, end: tick + 1 }, 1)
   var labels = Runs(), label = u16(0)
   sweeps[0].run((column, history) => {
     labels.grow_to(column, label)
@@ -71,10 +102,10 @@ fn Camera.label(self, row: Row, tick: Tick) -> Runs {
   labels
 }
 
-fn Camera.expose(self, row: Row, exposure: Span) -> Runs {
+fn Camera.expose(self, row: Row, layers: [Layer], exposure: Span) -> Runs {
   var wells = Wells(@sensor.width, @sensor.samples), present = List<Layer>()
   meter = @meter.during(exposure)
-  var sweeps = @trace(row, exposure, @sensor.samples)
+  var sweeps = @trace(row, layers, exposure, @sensor.samples)
   for edit sweep in sweeps {
     var previous = i128(0)
     sweep.run((column, history) => {
