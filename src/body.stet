@@ -116,19 +116,44 @@ fn Body.stage_bounds(self, stage: Stage, during: Span) -> Bounds {
   Bounds { x: swept(stage.x, span, left, right), y: swept(stage.y, span, top, bottom) }
 }
 
-// Visits each leg that an edge travels during an exposure, if it may meet a line with a y in
-// `band`. A leg has the true angle of its middle tick. Level edges are left out, since they meet no
-// line.
-pub fn Body.each_edge(self, exposure: Span, band: Extent, visit: fn(Edge, Leg)) {
-  for stage in @motion.stages_during(exposure) {
+const legs_per_slice = 128
+
+// Returns as much of the start of a span as can be traced at once. A part may spin through any
+// number of legs in an exposure, and slicing it keeps their crossings from filling memory.
+pub fn Body.first_slice(self, span: Span) -> Span {
+  require not span.is_empty()
+  claim result.start == span.start and span.start < result.end <= span.end
+
+  var end = span.end
+  for stage in @motion.stages_during(span) {
+    if stage.span.start >= end { break }
+    cut = max(stage.span.start, span.start) + legs_per_slice * @hold(stage.angle.rate)
+    if cut < stage.span.end { end = min(end, cut) }
+  }
+
+  Span { start: span.start, end }
+}
+
+// Visits each leg that an edge travels in a slice of an exposure, if it may meet a line with a y in
+// `band`. Level edges are left out, since they meet no line. The steps of a spin are the same
+// however the exposure is sliced, and each has the true angle of its middle tick.
+pub fn Body.each_edge(self, exposure: Span, slice: Span, band: Extent, visit: fn(Edge, Leg)) {
+  for stage in @motion.stages_during(slice) {
     whole = stage.span.overlap(exposure)
-    sides = @sides_near(stage, whole, band)
+    wanted = whole.overlap(slice)
+    hold = @hold(stage.angle.rate)
+    steps = Span {
+      start: wanted.start - (wanted.start - whole.start) % hold,
+      end: min(whole.start + (wanted.end - whole.start).round_up(hold), whole.end),
+    }
+
+    sides = @sides_near(stage, steps, band)
     if sides.is_empty() { continue }
 
-    hold = @hold(stage.angle.rate)
-    for start in whole.start..whole.end by hold {
-      leg = Leg { span: Span { start, end: min(start + hold, whole.end) }, x: stage.x, y: stage.y }
-      turn = Turn(stage.angle_at(leg.span.middle()))
+    for start in steps.start..steps.end by hold {
+      step = Span { start, end: min(start + hold, steps.end) }
+      leg = Leg { span: step.overlap(slice), x: stage.x, y: stage.y }
+      turn = Turn(stage.angle_at(step.middle()))
       for (from, to) in sides {
         (a, b) = (turn.apply(from), turn.apply(to))
         if a.y == b.y { continue }

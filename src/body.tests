@@ -6,7 +6,8 @@ const everywhere = Extent { low: -(1 << 100), high: 1 << 100 }
 
 fn edges(part: Part) -> List<Edge> {
   var found = List<Edge>()
-  Body(part).each_edge(Span { start: 0, end: 1 }, everywhere, (edge, _) => found.push(edge))
+  instant = Span { start: 0, end: 1 }
+  Body(part).each_edge(instant, instant, everywhere, (edge, _) => found.push(edge))
   found
 }
 
@@ -33,7 +34,7 @@ test "a spinning corner is never a sixteenth of a pixel from its true place" (
   body = Body(Part { number: 1, shade: 1, outline: [[0, 0], [length, 0], [0, 0]], spin })
   exposure = Span { start, end: min(start + 7 * body.hold(spin.units) / 2, last_tick) }
   if exposure.is_empty() { return }
-  body.each_edge(exposure, everywhere, (edge, leg) => {
+  body.each_edge(exposure, exposure, everywhere, (edge, leg) => {
     tip = if edge.top == Point { x: 0, y: 0 } { edge.bottom } else { edge.top }
     for tick in [leg.span.start, leg.span.end - 1] {
       fine = Int((i128(spin.units) * tick).floor_mod(360_000 * fine_per_milli))

@@ -8,7 +8,7 @@ import ./runs { Runs }
 import ./scene { Scene, TimedSensor }
 import ./sensor { FrameNumber, Row, Samples }
 import ./sweep { History, Layer, Sweep }
-import ./ticks { Span, Tick }
+import ./ticks { Span }
 
 // A body's index is its layer.
 pub type Camera {
@@ -26,22 +26,19 @@ pub fn Camera.new(scene: Scene) -> Camera {
 // A label is a part's number, or 0 for the background.
 pub data Scanline { grays: Runs, labels: Runs }
 
+// One row of one frame, with the layers that it may see.
+type Strip { row: Row, exposure: Span, layers: List<Layer> }
+
 // Returns a frame's rows, from the top.
 pub fn Camera.shoot(self, frame: FrameNumber) -> List<Scanline> {
   in_sight = @in_sight(@sensor.frame_exposure(frame))
   parallel.filled_by(@sensor.height, row => {
-    exposure = @sensor.row_exposure(frame, row)
-    band = pixels_from(row, row + 1)
-    layers = in_sight.filter_map(((layer, heights)) => if heights.overlaps(band) {
-      some(layer)
-    } else {
-      none
-    })
-
-    Scanline {
-      grays: @expose(row, layers, exposure),
-      labels: @label(row, layers, exposure.middle()),
+    var strip = Strip { row, exposure: @sensor.row_exposure(frame, row), layers: [] }
+    for (layer, heights) in in_sight {
+      if heights.overlaps(pixels_from(row, row + 1)) { strip.layers.push(layer) }
     }
+
+    Scanline { grays: @expose(strip), labels: @label(strip) }
   })
 }
 
@@ -66,17 +63,17 @@ fn Camera.in_sight(self, span: Span) -> List<(Layer, Extent)> {
 
 // Returns a sweep for each line of samples in a row, with the crossings that it has during the
 // span.
-fn Camera.trace(self, row: Row, layers: [Layer], span: Span, samples: Samples) -> List<Sweep> {
+fn Camera.trace(self, strip: Strip, span: Span, samples: Samples) -> List<Sweep> {
   half_pitch = fine_per_pixel / samples / 2
   columns = @sensor.width * samples
   lines = List.filled_by(samples, index => {
-    Line { y: row * fine_per_pixel + (2 * index + 1) * half_pitch, half_pitch, columns }
+    Line { y: strip.row * fine_per_pixel + (2 * index + 1) * half_pitch, half_pitch, columns }
   })
 
   var sweeps = List.filled_by(samples, _ => Sweep(span, columns))
   band = Extent { low: lines[0].y, high: lines[samples - 1].y }
-  for layer in layers {
-    @bodies[layer].each_edge(span, band, (edge, leg) => {
+  for layer in strip.layers {
+    @bodies[layer].each_edge(strip.exposure, span, band, (edge, leg) => {
       for index, line in lines {
         if solve(edge, leg, line) is some(crossing) { sweeps[index].add(crossing, layer) }
       }
@@ -86,9 +83,11 @@ fn Camera.trace(self, row: Row, layers: [Layer], span: Span, samples: Samples) -
   sweeps
 }
 
-// Returns the number of the topmost part at each pixel's center.
-fn Camera.label(self, row: Row, layers: [Layer], tick: Tick) -> Runs {
-  var sweeps = @trace(row, layers, Span { start: tick, end: tick + 1 }, 1)
+// Returns the number of the topmost part at each pixel's center, in the middle of the exposure.
+fn Camera.label(self, strip: Strip) -> Runs {
+  // It's an exposure of its own, so that a spinning part has its true angle and not its step's.
+  instant = Span { start: strip.exposure.middle(), end: strip.exposure.middle() + 1 }
+  var sweeps = @trace(Strip { ..strip, exposure: instant }, instant, 1)
   var labels = Runs(), label = u16(0)
   sweeps[0].run((column, history) => {
     labels.grow_to(column, label)
@@ -102,20 +101,30 @@ fn Camera.label(self, row: Row, layers: [Layer], tick: Tick) -> Runs {
   labels
 }
 
-fn Camera.expose(self, row: Row, layers: [Layer], exposure: Span) -> Runs {
-  var wells = Wells(@sensor.width, @sensor.samples), present = List<Layer>()
-  meter = @meter.during(exposure)
-  var sweeps = @trace(row, layers, exposure, @sensor.samples)
+fn Camera.expose(self, strip: Strip) -> Runs {
+  var wells = Wells(@sensor.width, @sensor.samples), rest = strip.exposure
+  while not rest.is_empty() {
+    var slice = rest
+    for layer in strip.layers { slice = @bodies[layer].first_slice(slice) }
+    @collect(strip, slice, edit wells)
+    rest = Span { start: slice.end, end: rest.end }
+  }
+
+  wells.grays(strip.exposure.size() * full_level)
+}
+
+// Adds the light of one slice of a row's exposure.
+fn Camera.collect(self, strip: Strip, slice: Span, edit wells: Wells) {
+  meter = @meter.during(slice)
+  var sweeps = @trace(strip, slice, @sensor.samples), present = List<Layer>()
   for edit sweep in sweeps {
     var previous = i128(0)
     sweep.run((column, history) => {
-      light = @reflected(history, exposure, meter, edit present)
+      light = @reflected(history, slice, meter, edit present)
       wells.add_from(column, light - previous)
       previous = light
     })
   }
-
-  wells.grays(exposure.size() * full_level)
 }
 
 // Returns the light that reaches one sample: in each tick, the lamp's level times the shade of

@@ -1,6 +1,6 @@
 import ./lamp { Flash, Lamp }
 import ./model
-import ./part { Part }
+import ./part { Change, Part, PerSecond }
 import ./scenes { rectangle, small_scene }
 import ./sensor { Sensor }
 import ./ticks { Micros }
@@ -134,4 +134,31 @@ test "a blade that spins a whole turn spreads its light evenly around its hub" {
   blade = Part { ..rectangle(1, 200, 0, 0, 9, 9), position: [3, 3], spin: each(360_000, -360_000) }
   sensor = Sensor { width: 6, height: 6, exposure_us: 1000, row_delay_us: 37 }
   expect picture(Scene { sensor, parts: [blade] }) == List.filled(6, List.filled(6, u8(50)))
+}
+
+test "slicing a long exposure of spinning parts changes nothing" (seed: u32) {
+  // The parts stay where they are, and each holds its angles for a different number of ticks.
+  drawn = small_scene(seed)
+  start_us = drawn.sensor.start_us
+  var parts = drawn.parts.first_items(2).map(part => part)
+  for index, edit part in parts {
+    spin = PerSecond(1_000_000_000 / (1 + 2 * index + seed % 3))
+    part.changes = [
+      Change { time_us: start_us + 0.02, spin },
+      Change { time_us: start_us + 0.45, spin: -spin },
+    ]
+  }
+
+  sensor = Sensor {
+    width: 5,
+    height: 2,
+    exposure_us: 0.6,
+    row_delay_us: 0.007,
+    start_us,
+    samples: 1,
+  }
+
+  scene = Scene { ..drawn, sensor, parts }
+  expect picture(scene) == model.picture(scene, 0)
+  expect labels(scene) == model.labels(scene, 0)
 }
