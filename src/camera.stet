@@ -2,7 +2,7 @@
 import parallel
 import ./body { Body, Extent }
 import ./crossing { Column, Line, solve }
-import ./lamp { Meter, full_level }
+import ./lamp { Lighting, Meter, full_level }
 import ./motion { fine_per_pixel }
 import ./runs { Runs }
 import ./scene { Scene, TimedSensor }
@@ -115,12 +115,12 @@ fn Camera.expose(self, strip: Strip) -> Runs {
 
 // Adds the light of one slice of a row's exposure.
 fn Camera.collect(self, strip: Strip, slice: Span, edit wells: Wells) {
-  meter = @meter.during(slice)
+  lighting = @meter.during(slice)
   var sweeps = @trace(strip, slice, @sensor.samples), present = List<Layer>()
   for edit sweep in sweeps {
     var previous = i128(0)
     sweep.run((column, history) => {
-      light = @reflected(history, slice, meter, edit present)
+      light = @reflected(history, lighting, edit present)
       wells.add_from(column, light - previous)
       previous = light
     })
@@ -128,23 +128,13 @@ fn Camera.collect(self, strip: Strip, slice: Span, edit wells: Wells) {
 }
 
 // Returns the light that reaches one sample: in each tick, the lamp's level times the shade of
-// what's on top. `present` is scratch space for the layers that cover the sample, and is left
-// empty.
-fn Camera.reflected(
-  self,
-  history: History,
-  span: Span,
-  meter: Meter,
-  edit present: List<Layer>,
-) -> i128 {
-  var light = i128(0), shade = @background, now = span.start, reading = meter.reading(now)
+// what's on top. Each change of shade is counted as if it lasted to the end. `present` is scratch
+// space for the layers that cover the sample.
+fn Camera.reflected(self, history: History, lighting: Lighting, edit present: List<Layer>) -> i128 {
+  var shade = @background, light = lighting.total * shade
+  present.clear()
   history.each((tick, layer) => {
-    if tick > now {
-      next_reading = meter.reading(tick)
-      light += (next_reading - reading) * shade
-      (now, reading) = (tick, next_reading)
-    }
-
+    if tick == lighting.span.end { return }  // No light is left.
     place = present.partition_point(other => other < layer)
     if present.get(place) == layer {
       _ = present.remove(place)
@@ -152,10 +142,12 @@ fn Camera.reflected(
       present.insert(place, layer)
     }
 
-    shade = if present.last() is some(top) { @bodies[top].shade } else { @background }
+    next_shade = if present.last() is some(top) { @bodies[top].shade } else { @background }
+    if next_shade != shade { light += lighting.left_at(tick) * (Int(next_shade) - shade) }
+    shade = next_shade
   })
 
-  light + (meter.reading(span.end) - reading) * shade
+  light
 }
 
 // The light that a row's pixels have collected. Each entry is how much more a pixel has than the

@@ -82,21 +82,36 @@ pub fn Meter.new(lamp: Lamp) -> Meter {
   Meter { steady: lamp.steady, wave, flashes: lamp.flashes }
 }
 
-// Returns a quicker meter that measures the same inside the span, by leaving out the flashes that
-// miss it.
-pub fn Meter.during(self, span: Span) -> Meter {
-  flashes = @flashes.filter(flash => flash.light_before(span.end) > flash.light_before(span.start))
-  Meter { steady: @steady, wave: @wave, flashes }
-}
-
 // A running total of the light. Only the difference between two readings means anything.
-pub fn Meter.reading(self, tick: Tick) -> i128 {
+fn Meter.reading(self, tick: Tick) -> i128 {
   @unflashed_reading(tick) + @flashes.sum(flash => flash.light_before(tick))
 }
 
 fn Meter.unflashed_reading(self, tick: Tick) -> i128 {
   glow = i128(@steady.units) * tick
   if @wave is some(wave) { glow + wave.light_before(tick) } else { glow }
+}
+
+// The light of one span. Its meter leaves out the flashes that miss the span.
+pub type Lighting {
+  pub readonly span: Span,
+  meter: Meter,
+  last_reading: i128,
+  pub readonly total: i128,
+}
+
+pub fn Meter.during(self, span: Span) -> Lighting {
+  flashes = @flashes.filter(flash => flash.light_before(span.end) > flash.light_before(span.start))
+  meter = Meter { steady: @steady, wave: @wave, flashes }
+  last_reading = meter.reading(span.end)
+  Lighting { span, meter, last_reading, total: last_reading - meter.reading(span.start) }
+}
+
+// Returns the light from a tick to the end of the span. Most calls are for its start.
+pub fn Lighting.left_at(self, tick: Tick) -> i128 {
+  require @span.start <= tick <= @span.end
+
+  if tick == @span.start { @total } else { @last_reading - @meter.reading(tick) }
 }
 
 pub proof fn a_flash_lights_just_its_own_ticks(flash: Flash, tick: Tick) {

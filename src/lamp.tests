@@ -38,7 +38,7 @@ test "any lamp's light is the sum of its levels, tick by tick" (lamp: Lamp, star
   var expected = i128(0)
   for tick in span.start..span.end { expected += model.level_at(lamp, tick) }
   expect Meter(lamp).light(span) == expected
-  expect Meter(lamp).during(span).light(span) == expected
+  expect Meter(lamp).during(span).total == expected
 }
 
 test "so is that of a lamp that changes within the span" (times: [u8; 7], level: Level) {
@@ -53,10 +53,12 @@ test "so is that of a lamp that changes within the span" (times: [u8; 7], level:
   }
 
   start = Int(times[6])
+  whole = Meter(lamp).during(Span { start, end: start + 599 })
   var expected = i128(0)
   for end in start..start + 600 {
     span = Span { start, end }
-    if end % 7 == 0 { expect Meter(lamp).during(span).light(span) == expected }
+    if end % 7 == 0 { expect Meter(lamp).during(span).total == expected }
+    expect whole.total - whole.left_at(end) == expected
     expected += model.level_at(lamp, end)
   }
 }
