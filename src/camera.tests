@@ -1,9 +1,9 @@
-import ./lamp { Flash, Lamp }
+import ./lamp { Flash, Flicker, Lamp }
 import ./model
 import ./part { Change, Part, PerSecond }
 import ./scenes { rectangle, small_scene }
 import ./sensor { Sensor }
-import ./ticks { Micros }
+import ./ticks { Micros, Tick, last_tick }
 
 fn pixels(runs: Runs) -> List<u16> {
   runs.list.flat_map(run => List.filled(run.size(), run.value))
@@ -161,4 +161,53 @@ test "slicing a long exposure of spinning parts changes nothing" (seed: u32) {
   scene = Scene { ..drawn, sensor, parts }
   expect picture(scene) == model.picture(scene, 0)
   expect labels(scene) == model.labels(scene, 0)
+}
+
+test "parts and lamps of any size are what the model sees" (
+  parts: List<Part>,
+  lamp: Lamp,
+  start: Tick,
+) {
+  var numbered = List<Part>()
+  for index, part in parts.first_items(4) { numbered.push(Part { ..part, number: index + 1 }) }
+  start_us = Micros.units(min(start, last_tick - 4))
+  sensor = Sensor {
+    width: 2,
+    height: 2,
+    exposure_us: 0.003,
+    row_delay_us: 0.001,
+    start_us,
+    samples: 1,
+  }
+
+  scene = Scene { sensor, lamp, background: 3, parts: numbered }
+  expect picture(scene) == model.picture(scene, 0)
+  expect labels(scene) == model.labels(scene, 0)
+}
+
+test "the largest part, at the highest speed, in the longest and last exposure" {
+  // It takes 2 ms to pass, and under this lamp that's just enough for its own shade.
+  sensor = Sensor {
+    width: 2,
+    height: 1,
+    exposure_us: 1_000_000,
+    row_delay_us: 0,
+    start_us: 99_999_000_000,
+    samples: 8,
+  }
+
+  part = Part {
+    ..rectangle(1, 123, -1_000_000, -1_000_000, 1_000_000, 1_000_000),
+    position: [1_000_000, 0],
+    velocity: [1_000_000_000, 0],
+    changes: [Change { time_us: 49_999_749_500, velocity: [-1_000_000_000, 0] }],
+  }
+
+  scene = Scene { sensor, lamp: Lamp { steady: 500 }, parts: [part] }
+  expect picture(scene) == [[123, 123]] and labels(scene) == [[1, 1]]
+
+  flicker = Flicker { level: 1_000_000, period_us: 100_000_000_000 }
+  flash = Flash { level: 1_000_000, start_us: 0, duration_us: 100_000_000_000 }
+  brightest = Lamp { steady: 1_000_000, flicker, flashes: List.filled(100, flash) }
+  expect picture(Scene { ..scene, lamp: brightest, background: 255 }) == [[255, 255]]
 }

@@ -1,0 +1,30 @@
+#!/usr/bin/env python3
+# Runs the built program on the largest sensor, with the most samples and the most parts.
+import json, os, subprocess, zlib
+
+side, count = 16384, 65535
+
+# Each square has a cell of 64 pixels to itself. It moves a pixel in 1024 rows, which shears the
+# grid, but leaves every row of every square 8 pixels wide.
+parts = [
+    {"number": index + 1, "shade": 200, "outline": [[0, 0], [8, 0], [8, 8], [0, 8]],
+     "position": [index % 256 * 64, index // 256 * 64], "velocity": [976.562, 0]}
+    for index in range(count)
+]
+sensor = {"width": side, "height": side, "exposure_us": 500, "row_delay_us": 1, "samples": 8}
+json.dump({"sensor": sensor, "parts": parts}, open("scene.json", "w"))
+subprocess.run([os.environ["PROGRAM"], "scene.json", "out"], check=True)
+
+truth = json.load(open("out/truth-000000.json"))
+assert [part["seen"]["pixels"] for part in truth["parts"]] == [64] * count
+assert truth["parts"][-1]["seen"]["box"] == [254 * 64 + 16, 255 * 64, 254 * 64 + 24, 255 * 64 + 8]
+
+for name, depth in [("picture", 1), ("labels", 2)]:
+    stream = zlib.decompressobj()
+    data = open(f"out/{name}-000000.png", "rb").read()
+    data, size = data[data.index(b"IDAT") + 4:], 0
+    while not stream.eof:
+        piece = stream.decompress(data, 1 << 24)
+        assert piece or stream.eof, "the data is cut short"
+        data, size = stream.unconsumed_tail, size + len(piece)
+    assert size == side * (1 + depth * side)
