@@ -45,3 +45,24 @@ test "a spinning corner is never a sixteenth of a pixel from its true place" (
     }
   })
 }
+
+// A picture is too coarse to show an angle that's off by a part of a step.
+test "an edge is the same at each tick, wherever the exposure is cut" {
+  body = Body(Part { number: 1, shade: 1, outline: [[0, 0], [90, 9], [0, 9]], spin: 9_000_000 })
+  exposure = Span { start: 5, end: 35 }
+  cut = each(6..35)
+  early = Span { start: 5, end: cut }
+  late = Span { start: cut, end: 35 }
+  expect body.hold(9_000_000_000) == 8
+  expect edges_by_tick(body, exposure, early) + edges_by_tick(body, exposure, late)
+    == edges_by_tick(body, exposure, exposure)
+}
+
+fn edges_by_tick(body: Body, exposure: Span, slice: Span) -> List<List<Edge>> {
+  var found = List.filled(slice.size(), List<Edge>())
+  body.each_edge(exposure, slice, everywhere, (edge, leg) => {
+    for tick in leg.span.start..leg.span.end { found[tick - slice.start].push(edge) }
+  })
+
+  found
+}
