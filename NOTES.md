@@ -17,3 +17,14 @@ SPEC.md is a brief, so these were decided here.
    edge leave no seam.
 5. The true positions that I score against belong to the picture and the map beside them.
 6. A run never overwrites my files, or mixes its frames with another run's.
+
+## Other rules
+- A point is in a part if it's inside an odd number of its outline and holes. So where two holes
+  overlap, or a hole sticks out of the outline, there's material, and an outline may cross itself.
+- A sample that's exactly on a left or top edge is in the part, and one on a right or bottom edge isn't.
+- An exposure or a flash includes its first nanosecond, but not the one at its end time. A middle that
+  falls on half a nanosecond is rounded down.
+- Frames may overlap in time, if `frame_period_us` is shorter than a real sensor could manage.
+- A repeating flash can't last longer than its period, and doesn't fire before its start.
+- The truth lists every part, in the scene's order, with an angle from 0 up to but not including 360.
+- A run waits for any other that's writing to the same folder, and then refuses if that left files.
