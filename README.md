@@ -79,7 +79,8 @@ far a spinning part's rim goes during an exposure.
 - Each row opens one delay after the row above, for the whole exposure time. With no delay, all rows
   are open over the same time.
 - A flash gives its level in each nanosecond that it's on, and nothing in any other. Over a time that
-  all flashes miss, the lamp gives only its steady and flickering light.
+  all flashes miss, the lamp gives only its steady and flickering light. The flicker's wave, and
+  picking out the flashes that reach a row, are only tested.
 - For an edge that slides, the solver finds exactly the nanoseconds in which each sample is level
   with it and on or right of it, and can't overflow.
 - A pixel's total is rounded to the nearest gray level, up to 255.

@@ -141,6 +141,7 @@ proof fn between_the_ends(side: Side, span: Span, column: Column, tick: Tick) {
   claim side.at(column, tick) <= max(side.at(column, span.start), side.at(column, span.end - 1))
 }
 
+// This reads a crossing just as the sweep does.
 pub proof fn crossings_are_exact(edge: Edge, leg: Leg, line: Line, column: Column, tick: Tick) {
   require column < line.columns
 
@@ -148,12 +149,15 @@ pub proof fn crossings_are_exact(edge: Edge, leg: Leg, line: Line, column: Colum
     none => false
     some(crossing) if column < crossing.first => false
     some(crossing) if column >= crossing.full => crossing.span.has(tick)
-    some(crossing) => crossing.ticks_behind(column).has(tick)
+    some(crossing) => crossing.span.has(tick)
+      and (tick < crossing.passing_tick(column)) == crossing.is_moving_right()
   }
 
   span = meeting(edge, leg, line)
   side = side_of(edge, leg, line)
   prove span.has(tick) == meets(edge, leg, line, tick)
+
+  // A Side is the definition's cross product, multiplied out.
   prove side.at(column, tick) == cross_product(edge, leg, line, column, tick)
   if span.has(tick) {
     between_the_ends(side, span, column, tick)
