@@ -23,6 +23,12 @@ fn pixels(path: Str) -> List<List<u16>> {
   png_reader.pixels(read_file_bytes(path) else panic("there's no {path}"))
 }
 
+// It isn't decoded as a Truth, which would take a missing field for a null.
+fn saved_truth(folder: Str, frame: Int) -> json.Doc {
+  path = "{folder}/truth-{frame.zero_pad(6)}.json"
+  json.parse(read_file(path) else panic("there's no {path}"))
+}
+
 test "a frame's truth" with scenarios {
   with_tool(() => {
     expect run_command("bar.json out") == CommandResult {}
@@ -32,6 +38,66 @@ test "a frame's truth" with scenarios {
         + `"seen":{"pixels":6,"box":[0,0,4,3],"center":[2.000,1.500]}}]}`
         + "\n"
   })
+}
+
+// Runs the tool with a sensor of 4 by 2 pixels, and returns the `parts` of each truth file.
+fn saved_parts(parts: Str, frames: Int = 1) -> List<Text> {
+  scene = """
+    \{
+      "sensor": \{"width": 4, "height": 2, "exposure_us": 1000, "row_delay_us": 0,
+                 "frames": {frames}, "frame_period_us": 10000},
+      "parts": {parts}
+    }
+    """
+  write_file("scene.json", scene)
+  expect run_command("scene.json out") == CommandResult {}
+  List.filled_by(frames, frame => saved_truth("out", frame).at("parts").json())
+}
+
+test "a part that's out of view has a null `seen`" with scenarios {
+  with_tool(() => {
+    parts = `[{"number": 7, "shade": 200, "outline": [[0, 0], [2, 0], [2, 2], [0, 2]], "position": [-50, 0]}]`
+    expect saved_parts(parts)
+      == [`[{"number":7,"position":[-50.000,0.000],"angle":0.000,"seen":null}]`]
+  })
+}
+
+test "a part that's wholly covered has a null `seen`" with scenarios {
+  with_tool(() => {
+    parts = `[{"number": 1, "shade": 200, "outline": [[1, 0], [2, 0], [2, 1], [1, 1]]},`
+      + `{"number": 2, "shade": 200, "outline": [[0, 0], [3, 0], [3, 2], [0, 2]]}]`
+    expect saved_parts(parts) == [
+      `[{"number":1,"position":[0.000,0.000],"angle":0.000,"seen":null},`
+        + `{"number":2,"position":[0.000,0.000],"angle":0.000,`
+        + `"seen":{"pixels":6,"box":[0,0,3,2],"center":[1.500,1.000]}}]`,
+    ]
+  })
+}
+
+test "a part that passes by has a null `seen` before and after" with scenarios {
+  with_tool(() => {
+    parts = `[{"number": 3, "shade": 200, "outline": [[0, 0], [2, 0], [2, 2], [0, 2]],`
+      + `"position": [-9.5, 0], "velocity": [1000, 0]}]`
+    expect saved_parts(parts, frames: 3) == [
+      `[{"number":3,"position":[-9.000,0.000],"angle":0.000,"seen":null}]`,
+      `[{"number":3,"position":[1.000,0.000],"angle":0.000,`
+        + `"seen":{"pixels":4,"box":[1,0,3,2],"center":[2.000,1.000]}}]`,
+      `[{"number":3,"position":[11.000,0.000],"angle":0.000,"seen":null}]`,
+    ]
+  })
+}
+
+test "a part that's in the picture, but on no pixel's center, has a null `seen`" with scenarios {
+  with_tool(() => {
+    parts = `[{"number": 4, "shade": 200, "outline": [[1, 0], [1.25, 0], [1.25, 2], [1, 2]]}]`
+    expect saved_parts(parts)
+      == [`[{"number":4,"position":[0.000,0.000],"angle":0.000,"seen":null}]`]
+    expect pixels("out/picture-000000.png") == [[0, 50, 0, 0], [0, 50, 0, 0]]
+  })
+}
+
+test "a scene with no parts has an empty list of them" with scenarios {
+  with_tool(() => { expect saved_parts("[]") == ["[]"] })
 }
 
 test "every frame's files hold what the model sees" (seed: u32) with scenarios {
