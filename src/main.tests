@@ -115,6 +115,36 @@ test "every frame's files hold what the model sees" (seed: u32) with scenarios {
   })
 }
 
+fn field_names(object: json.Node) -> List<Text> { object.entries().map(field => copy field.name) }
+
+test "a saved truth has every field, and agrees with the saved map" (seed: u32) with scenarios {
+  scene = small_scene(seed)
+  with_tool(() => {
+    write_file("scene.json", json.encode(scene))
+    expect run_command("scene.json out") == CommandResult {}
+    for frame in 0..scene.sensor.frames {
+      truth = saved_truth("out", frame)
+      expect field_names(truth.root())
+        == ["frame", "time_us", "top_row_time_us", "row_delay_us", "parts"]
+      expect truth.at("parts").list(part => part.at("number").int())
+        == scene.parts.map(part => part.number)
+
+      labels = pixels("out/labels-{frame.zero_pad(6)}.png")
+      for part in truth.at("parts").items() {
+        expect field_names(part) == ["number", "position", "angle", "seen"]
+        (number, seen) = (part.at("number").int(), part.at("seen"))
+        count = labels.sum(row => row.count(label => label == number))
+        if count == 0 {
+          expect seen.value() is :null
+        } else {
+          expect field_names(seen) == ["pixels", "box", "center"]
+          expect seen.at("pixels").int() == count
+        }
+      }
+    }
+  })
+}
+
 table Mistake       | right: Str            | wrong: Str                             | message: Str {
   not_json          | `"parts":`            | `"parts"`                              | `must be JSON, but has a syntax error at line 3, column 11`
   misspelled        | `"velocity"`          | `"velocty"`                            | `"parts[0]": line 4: velocty isn't allowed here. Did you mean velocity?`
