@@ -31,7 +31,10 @@ pub data PartTruth {
 // The pixels that have a part's label. `box` is their left, top, right and bottom edges.
 pub data Seen { pixels: Int, box: [Int; 4], center: [Thousandths; 2] }
 
-pub Truth is Json { writes_null = true }
+pub Truth is Json
+
+// An option covers a type's own fields, and not those of the records inside it.
+pub PartTruth is Json { writes_null = true }
 
 pub fn Truth.new(camera: Camera, frame: FrameNumber, rows: [Scanline]) -> Truth {
   var tallies = Map<Int, Tally>()
