@@ -1,13 +1,7 @@
 # Notes
 
 ## Open questions
-SPEC.md is a brief, so these were decided here.
-- **Which motions?** A part slides and spins at steady rates, which may change at given times. It
-  doesn't accelerate smoothly, tilt or change size, and there's no lens, noise or color.
-- **How does light become a gray level?** A pixel is its shade times the lamp's level, averaged over
-  the exposure. So a longer exposure blurs more but isn't brighter, as if the gain followed it.
-- **When is a part's "true position"?** A rolling shutter has no one moment, so it's the middle of
-  the whole frame's exposure. The truth file also says when each row was labeled.
+None.
 
 ## Rules that must always hold
 1. With no delay between rows and steady light, my picture is exactly an all-at-once exposure.
@@ -17,8 +11,13 @@ SPEC.md is a brief, so these were decided here.
    edge leave no seam.
 5. The true positions that I score against belong to the picture and the map beside them.
 6. A run never overwrites my files, or mixes its frames with another run's.
+7. Every truth file, as saved, has every field that README.md describes, for every part.
+8. A part's `seen` is null exactly when no pixel of that frame's map has its number.
 
 ## Other rules
+- A part only slides and spins, at steady rates that may change at given times. It doesn't accelerate
+  smoothly, tilt or change size, and there's no lens, noise or color.
+- A longer exposure blurs more but isn't brighter, as if the gain followed it.
 - A point is in a part if it's inside an odd number of its outline and holes. So where two holes
   overlap, or a hole sticks out of the outline, there's material, and an outline may cross itself.
 - A sample that's exactly on a left or top edge is in the part, and one on a right or bottom edge isn't.

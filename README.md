@@ -57,9 +57,11 @@ to 10^11 (about 28 hours). Lengths and rates may be negative, and an angle is fr
   averaged over its samples and its row's exposure, then rounded and capped at 255.
 - `labels-000000.png` is 16-bit gray. A pixel is the number of the topmost part at its center, in the
   middle of its row's exposure, or 0. Small numbers look black in a viewer.
-- `truth-000000.json` has each part's `position` and `angle` at `time_us`, the middle of the whole
-  frame's exposure. `seen` describes the part's pixels in the map: how many `pixels`, the left, top,
-  right and bottom edges of their `box`, and their `center`. It's null if there are none. Row n was
+- `truth-000000.json` has `frame`, `time_us`, `top_row_time_us`, `row_delay_us` and `parts`. Every part
+  has `number`, `position`, `angle` and `seen`, in that order. The position and the angle are those at
+  `time_us`, the middle of the whole frame's exposure. `seen` describes the part's pixels in the map:
+  how many `pixels`, the left, top, right and bottom edges of their `box`, and their `center`. It's
+  null if there are none, as for a part that's out of view, covered, or on no pixel's center. Row n was
   labeled at `top_row_time_us` + n × `row_delay_us`. This file is saved last, so a frame that has it
   is complete.
 
@@ -90,6 +92,8 @@ far a spinning part's rim goes during an exposure.
 That these pieces add up to the right files is tested, and not proved:
 - Pictures, maps and true positions equal those of a slow camera that looks at every sample in every
   nanosecond, on generated scenes.
+- A saved truth file has every field for every part, and a part's `seen` is null exactly when the saved
+  map has none of its pixels, on generated scenes.
 - With no delay and steady light, a picture equals an all-at-once exposure. Each label is the topmost
   part in the middle of its row's exposure. A flash changes no row that it misses. Parts that share an
   edge leave no seam.
