@@ -12,26 +12,61 @@ pub type Body {
   pub readonly motion: Motion,
   points: List<Point>,
   rings: List<Size>,
-  reach: Int where it > 0,  // Every point is nearer to the origin than this.
+  reach: Reach,
+  pivots: Frozen<Map<Pivot, Reach>>,  // The reach of the largest part that spins on each.
 }
 
-pub fn Body.new(part: Part) -> Body {
+// Every point of a part is nearer to its origin than this.
+type Reach = Int where it > 0
+
+// Parts can only keep sharing an edge as they spin if they have the same pivot.
+type Pivot { x: Ramp, y: Ramp, spin: Rate }
+
+fn Pivot.new(stage: Stage) -> Pivot { Pivot { x: stage.x, y: stage.y, spin: stage.angle.rate } }
+
+// Returns a body for each of a scene's parts.
+pub fn Body.all(parts: [Part]) -> List<Body> {
+  var reaches = Map<Pivot, Reach>()
+  for part in parts {
+    reach = reach_of(part)
+    for stage in Motion(part).stages_during(Span { start: 0, end: last_tick }) {
+      if stage.angle.rate == 0 { continue }
+      edit largest = reaches.get_or_insert(Pivot(stage), reach)
+      largest = max(largest, reach)
+    }
+  }
+
+  pivots = Frozen.of(reaches)
+  parts.map(part => Body(part, pivots))
+}
+
+fn Body.new(part: Part, pivots: Frozen<Map<Pivot, Reach>>) -> Body {
   var points = List<Point>(), rings = List<Size>()
   for ring in [part.outline] + part.holes {
     for point in ring { points.push(Point { x: point[0].units, y: point[1].units }) }
     rings.push(points.size)
   }
 
-  farthest =
-    points.map(point => point.x * point.x + point.y * point.y).max() else panic("a ring has points")
   Body {
     number: part.number,
     shade: part.shade,
     motion: Motion(part),
     points,
     rings,
-    reach: farthest.isqrt() + 1,
+    reach: reach_of(part),
+    pivots,
   }
+}
+
+fn reach_of(part: Part) -> Reach {
+  var farthest = 0
+  for ring in [part.outline] + part.holes {
+    for [x, y] in ring {
+      farthest = max(farthest, x.units * x.units + y.units * y.units)
+    }
+  }
+
+  farthest.isqrt() + 1
 }
 
 type Turn { cos: F64, sin: F64 }
@@ -60,12 +95,12 @@ const ticks_per_eighth = 7_000_000_000_000_000
 
 // A crossing can only be solved exactly for an edge that doesn't turn. So a spinning part turns in
 // steps, and holds each angle for this many ticks, in which no corner would go an eighth of a
-// pixel.
-fn Body.hold(self, spin: Rate) -> Int {
+// pixel. Parts on one pivot take the same steps, or a seam would open between them.
+fn Body.hold(self, stage: Stage) -> Int {
   claim result >= 1
 
-  if spin == 0 { return last_tick }
-  max(ticks_per_eighth / @reach / spin.abs(), 1)
+  if stage.angle.rate == 0 { return last_tick }
+  max(ticks_per_eighth / @pivots[Pivot(stage)] / stage.angle.rate.abs(), 1)
 }
 
 // A range of one coordinate, with both its ends, in fine units.
@@ -127,7 +162,7 @@ pub fn Body.first_slice(self, span: Span) -> Span {
   var end = span.end
   for stage in @motion.stages_during(span) {
     if stage.span.start >= end { break }
-    cut = max(stage.span.start, span.start) + legs_per_slice * @hold(stage.angle.rate)
+    cut = max(stage.span.start, span.start) + legs_per_slice * @hold(stage)
     if cut < stage.span.end { end = min(end, cut) }
   }
 
@@ -135,16 +170,16 @@ pub fn Body.first_slice(self, span: Span) -> Span {
 }
 
 // Visits each leg that an edge travels in a slice of an exposure, if it may meet a line with a y in
-// `band`. Level edges are left out, since they meet no line. The steps of a spin are the same
-// however the exposure is sliced, and each has the true angle of its middle tick.
+// `band`. Level edges are left out, since they meet no line. The steps of a spin are counted from
+// the start of the exposure, wherever it's sliced and whenever the motion changes. Each has the
+// angle of its middle tick.
 pub fn Body.each_edge(self, exposure: Span, slice: Span, band: Extent, visit: fn(Edge, Leg)) {
   for stage in @motion.stages_during(slice) {
-    whole = stage.span.overlap(exposure)
-    wanted = whole.overlap(slice)
-    hold = @hold(stage.angle.rate)
+    wanted = stage.span.overlap(slice)
+    hold = @hold(stage)
     steps = Span {
-      start: wanted.start - (wanted.start - whole.start) % hold,
-      end: min(whole.start + (wanted.end - whole.start).round_up(hold), whole.end),
+      start: wanted.start - (wanted.start - exposure.start) % hold,
+      end: min(exposure.start + (wanted.end - exposure.start).round_up(hold), exposure.end),
     }
 
     sides = @sides_near(stage, steps, band)
@@ -152,7 +187,7 @@ pub fn Body.each_edge(self, exposure: Span, slice: Span, band: Extent, visit: fn
 
     for start in steps.start..steps.end by hold {
       step = Span { start, end: min(start + hold, steps.end) }
-      leg = Leg { span: step.overlap(slice), x: stage.x, y: stage.y }
+      leg = Leg { span: step.overlap(wanted), x: stage.x, y: stage.y }
       turn = Turn(stage.angle_at(step.middle()))
       for (from, to) in sides {
         (a, b) = (turn.apply(from), turn.apply(to))

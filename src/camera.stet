@@ -19,7 +19,7 @@ pub type Camera {
 }
 
 pub fn Camera.new(scene: Scene) -> Camera {
-  bodies = scene.parts.map(part => Body(part))
+  bodies = Body.all(scene.parts)
   Camera { sensor: scene.sensor, bodies, meter: Meter(scene.lamp), background: scene.background }
 }
 

@@ -97,6 +97,31 @@ test "two halves that share an edge look like the whole" (seed: u32) {
   expect picture(Scene { ..drawn, parts: halves }) == picture(Scene { ..drawn, parts: [whole] })
 }
 
+test "a small part and a large one that spin together leave no seam" {
+  sensor = Sensor { width: 40, height: 8, exposure_us: 100, row_delay_us: 10 }
+  parts = [rectangle(1, 200, -300, -300, 0, 300), rectangle(2, 200, 0, -300, 500, 300)].map(
+    part => Part { ..part, position: [-100, 0], angle: -88, spin: 1000 }
+  )
+  expect picture(Scene { sensor, parts }) == List.filled(8, List.filled(40, u8(200)))
+}
+
+test "unequal pieces look like the whole, even if one has a change that changes nothing" (
+  seed: u32,
+  delay: u8,
+) {
+  drawn = small_scene(seed)
+  moving = drawn.parts.first() else return
+  whole = Part { ..moving, holes: [], outline: [[0, -1], [5, 0], [0, 1], [-1, 0]] }
+  var small = Part { ..whole, number: 2, outline: [[0, -1], [0, 1], [-1, 0]] }
+  time_us = drawn.sensor.start_us + Micros.units(delay % 20)
+  if whole.changes.all(change => change.time_us != time_us) {
+    small.changes = (whole.changes + [Change { time_us }]).sorted_by(change => change.time_us)
+  }
+
+  pieces: List<Part> = [Part { ..whole, number: 1, outline: [[0, -1], [5, 0], [0, 1]] }, small]
+  expect picture(Scene { ..drawn, parts: pieces }) == picture(Scene { ..drawn, parts: [whole] })
+}
+
 fn labels(scene: Scene, frame: FrameNumber = 0) -> List<List<u16>> {
   Camera(scene).shoot(frame).map(row => pixels(row.labels))
 }

@@ -2,7 +2,7 @@
 // real one with it, so it shares the scene's types and none of the code.
 import math { tau }
 import ./lamp { Lamp }
-import ./part { Part, Pixels }
+import ./part { Part, PerSecond, Pixels }
 import ./scene { Scene }
 
 const billion = 1_000_000_000
@@ -83,32 +83,56 @@ fn Shape.covers(self, sample_x: Int, sample_y: Int) -> Bool {
   is_inside
 }
 
-// In a picture, a spinning part turns in steps. They're counted from the start of the exposure, or
-// from a change of motion within it, and each has the angle of its middle tick.
-fn stepped_place_at(part: Part, tick: Int, opens: Int, closes: Int) -> Place {
-  var from = opens, to = closes, spin = part.spin.units
-  for change in part.changes {
-    time = change.time_us.units
-    if time > tick {
-      to = min(to, time)
-      break
-    }
+// Where a part's origin would have been at time 0 if it had always moved as it does in this tick,
+// and its rates.
+data Pivot { x: i128, y: i128, velocity: [PerSecond; 2], spin: Int }
 
-    from = max(from, time)
-    if change.spin is some(rate) { spin = rate.units }
+fn pivot_at(part: Part, tick: Int) -> Pivot {
+  var velocity = part.velocity, spin = part.spin
+  for change in part.changes.filter(each => each.time_us.units <= tick) {
+    velocity = change.velocity else velocity
+    spin = change.spin else spin
   }
 
-  if spin == 0 { return place_at(part, tick) }
+  place = place_at(part, tick)
+  Pivot {
+    x: place.x - i128(velocity[0].units) * tick,
+    y: place.y - i128(velocity[1].units) * tick,
+    velocity,
+    spin: spin.units,
+  }
+}
+
+// The reach of the largest part that's ever on a pivot.
+fn reach_on(parts: [Part], pivot: Pivot) -> Int {
   var reach = 0
-  for ring in [part.outline] + part.holes {
-    for [x, y] in ring {
-      reach = max(reach, (x.units * x.units + y.units * y.units).isqrt() + 1)
+  for part in parts {
+    times = [0] + part.changes.map(change => change.time_us.units)
+    if not times.any(time => time < 100_000 * billion and pivot_at(part, time) == pivot) {
+      continue
+    }
+
+    for ring in [part.outline] + part.holes {
+      for [x, y] in ring {
+        reach = max(reach, (x.units * x.units + y.units * y.units).isqrt() + 1)
+      }
     }
   }
 
-  hold = max(Int(7_000_000 * billion / (i128(reach) * spin.abs())), 1)
-  first = tick - (tick - from) % hold
-  Place { ..place_at(part, tick), angle: place_at(part, (first + min(first + hold, to)) / 2).angle }
+  reach
+}
+
+// In a picture, a spinning part turns in steps. They're counted from the start of the exposure, and
+// each has the angle that the present spin gives at its middle tick.
+fn stepped_place_at(parts: [Part], part: Part, tick: Int, opens: Int, closes: Int) -> Place {
+  (place, pivot) = (place_at(part, tick), pivot_at(part, tick))
+  if pivot.spin == 0 { return place }
+
+  hold = max(Int(7_000_000 * billion / (i128(reach_on(parts, pivot)) * pivot.spin.abs())), 1)
+  first = tick - (tick - opens) % hold
+  middle = (first + min(first + hold, closes)) / 2
+  angle = place.angle + i128(pivot.spin) * (middle - tick)
+  Place { ..place, angle: angle.floor_mod(360_000 * billion) }
 }
 
 // Exposes some rows all at once, by adding up a still picture for each tick.
@@ -118,8 +142,9 @@ pub fn expose_at_once(scene: Scene, rows: [Int], start: Int) -> List<List<u8>> {
   var totals = rows.map(_ => List.filled(width, i128(0)))
   for tick in start..start + ticks {
     level = level_at(scene.lamp, tick)
-    shapes =
-      scene.parts.map(part => shape_at(part, stepped_place_at(part, tick, start, start + ticks)))
+    shapes = scene.parts.map(
+      part => shape_at(part, stepped_place_at(scene.parts, part, tick, start, start + ticks))
+    )
     for index, row in rows {
       for down in row * samples..(row + 1) * samples {
         for across in 0..width * samples {
