@@ -4,6 +4,7 @@
 // edge has its top end but not its bottom one. A sample is inside a part when it's behind an odd
 // number of the part's edges, so two parts that share an edge never both have it, or both miss it.
 import ./motion { Ramp, fine_per_milli, fine_per_pixel }
+import ./swing { Swing }
 import ./ticks { Span, Tick }
 
 // Thousandths of a pixel from a part's origin, with room for the outline to be turned.
@@ -26,7 +27,11 @@ pub data Line {
 
 // How an edge passes a line. During `span`, no sample before `first` is ever behind it, every
 // sample from `full` on always is, and each one between is passed once.
-pub data Crossing { span: Span, first: Column, full: Column, side: Side }
+// If it's moving right, a sample that it passes is behind it first, and otherwise last.
+pub data Crossing { span: Span, first: Column, full: Column, is_moving_right: Bool, course: Course }
+
+// What it takes to find the tick at which a sample is passed.
+pub type Course = slides(Side) | swings(Swing, Line)
 
 // A cross product that's negative where a sample is left of the edge.
 pub data Side { at_zero: Area, per_column: Slope where it > 0, per_tick: Slope }
@@ -40,7 +45,7 @@ fn Side.at(self, column: Column, tick: Tick) -> i128 {
 }
 
 // Returns the ticks of a span at which `at_zero + per_tick * tick` isn't negative.
-fn not_negative(span: Span, at_zero: i128, per_tick: i128) -> Span {
+pub fn not_negative(span: Span, at_zero: i128, per_tick: i128) -> Span {
   claim every tick: Int {
     result.has(tick) == (span.has(tick) and at_zero + per_tick * tick >= 0)
   }
@@ -57,7 +62,7 @@ fn not_negative(span: Span, at_zero: i128, per_tick: i128) -> Span {
 }
 
 // Returns how many columns, from the left, have a negative `at_zero + per_column * column`.
-fn count_negative(columns: Column, at_zero: i128, per_column: i128) -> Column {
+pub fn count_negative(columns: Column, at_zero: i128, per_column: i128) -> Column {
   require per_column > 0
   claim result <= columns
   claim every column in 0..columns { (column < result) == (at_zero + per_column * column < 0) }
@@ -95,25 +100,34 @@ pub fn solve(edge: Edge, leg: Leg, line: Line) -> Crossing? {
   side = side_of(edge, leg, line)
   early = count_negative(line.columns, side.at(0, span.start), side.per_column)
   late = count_negative(line.columns, side.at(0, span.end - 1), side.per_column)
-  Crossing { span, first: min(early, late), full: max(early, late), side }
+  Crossing {
+    span,
+    first: min(early, late),
+    full: max(early, late),
+    is_moving_right: side.per_tick < 0,
+    course: :slides(side),
+  }
 }
 
-// Returns the ticks at which a sample is behind the edge.
-pub fn Crossing.ticks_behind(self, column: Column) -> Span {
+// Returns the ticks of a span at which a sample is behind the edge.
+fn Side.ticks_behind(self, span: Span, column: Column) -> Span {
   claim never panics
 
-  not_negative(@span, @side.at(column, 0), @side.per_tick)
+  not_negative(span, @at(column, 0), @per_tick)
 }
-
-// If so, a sample that the edge passes is behind it first, and otherwise last.
-pub fn Crossing.is_moving_right(self) -> Bool { @side.per_tick < 0 }
 
 // Returns the first tick after the edge has passed a sample.
 pub fn Crossing.passing_tick(self, column: Column) -> Tick {
   require @first <= column < @full
 
-  behind = @ticks_behind(column)
-  if @is_moving_right() { behind.end } else { behind.start }
+  match @course {
+    :slides(side) => {
+      behind = side.ticks_behind(@span, column)
+      if @is_moving_right { behind.end } else { behind.start }
+    }
+    :swings(swing, line) =>
+      @span.partition_point(tick => { swing.has_behind(line, column, tick) == @is_moving_right })
+  }
 }
 
 // The next three are the definition at the top of this file, for one sample at one tick.
@@ -149,8 +163,8 @@ pub proof fn crossings_are_exact(edge: Edge, leg: Leg, line: Line, column: Colum
     none => false
     some(crossing) if column < crossing.first => false
     some(crossing) if column >= crossing.full => crossing.span.has(tick)
-    some(crossing) => crossing.span.has(tick)
-      and (tick < crossing.passing_tick(column)) == crossing.is_moving_right()
+    some(crossing) =>
+      crossing.span.has(tick) and (tick < crossing.passing_tick(column)) == crossing.is_moving_right
   }
 
   span = meeting(edge, leg, line)

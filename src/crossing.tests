@@ -12,6 +12,11 @@ fn leg_from(x: Int, speed_x: Int, speed_y: Int) -> Leg {
   }
 }
 
+fn Crossing.ticks_behind(self, column: Column) -> Span {
+  :slides(side) = @course else panic("`solve` is for sliding edges")
+  side.ticks_behind(@span, column)
+}
+
 test "a sample that's exactly on a still edge is behind it" {
   expect solve(upright, leg_from(25, 0, 0), line) is some(Crossing { first: 2, full: 2, .. })
   expect solve(upright, leg_from(26, 0, 0), line) is some(Crossing { first: 3, full: 3, .. })

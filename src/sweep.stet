@@ -46,8 +46,8 @@ pub fn Sweep.add(edit self, crossing: Crossing, layer: Layer) {
 
   start = toggle_at(crossing.span.start - @span.start, layer)
   end = toggle_at(crossing.span.end - @span.start, layer)
-  @mark(crossing.first, if crossing.is_moving_right() { start } else { end })
-  @mark(crossing.full, if crossing.is_moving_right() { end } else { start })
+  @mark(crossing.first, if crossing.is_moving_right { start } else { end })
+  @mark(crossing.full, if crossing.is_moving_right { end } else { start })
   if crossing.first < crossing.full { @blurs.push(Blur { crossing, layer }) }
 }
 

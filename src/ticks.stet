@@ -37,6 +37,19 @@ pub fn Span.overlap(self, other: Span) -> Span {
   Span { start, end: max(start, min(@end, other.end)) }
 }
 
+// Returns the first tick that isn't early, or the end. The early ones have to come first.
+pub inline fn Span.partition_point(self, is_early: fn(Tick) -> Bool) -> Tick {
+  var low = @start, high = @end
+  while low < high {
+    middle = low + (high - low) / 2
+    if is_early(middle) { low = middle + 1 } else { high = middle }
+  }
+
+  low
+}
+
+expect Span { start: 3, end: 9 }.partition_point(tick => tick < 5) == 5
+expect Span { start: 3, end: 9 }.partition_point(_ => true) == 9
 expect Span { start: 10, end: 14 }.middle() == 12
 expect Span { start: 10, end: 11 }.middle() == 10
 expect Span { start: 0, end: 5 }.overlap(Span { start: 3, end: 9 }) == Span { start: 3, end: 5 }
