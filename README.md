@@ -69,9 +69,11 @@ to 10^11 (about 28 hours). Lengths and rates may be negative, and an angle is fr
 Time is counted in nanoseconds. For each line of samples, `crossing` solves in integers the
 nanosecond at which each edge passes each sample, `sweep` puts those in order, and `camera` adds up
 the lamp's light between them. So a sliding part's blur is exact, however fast or thin the part is.
-Three things are approximate: a turned corner is rounded to 0.001 pixel, a flicker has 1,024 steps
-to a period, and in a picture a spinning part turns in steps, which keep each corner within 1/16
-pixel of its true place.
+A spinning part turns in steps, in each of which every corner follows a chord of its circle, and
+`swing` solves the crossings of those edges. It never jumps, so it can't skip a sample or rest on
+one, and parts on one pivot take the same steps. Three things are approximate: a turned corner is
+rounded to 0.001 pixel, a flicker has 1,024 steps to a period, and a chord is up to 0.004 pixel
+inside its circle.
 
 On four cores, a 1920×1080 frame of 200 sliding gears takes 0.08 s, and one of ten large gears at
 3,000 rpm takes 1 s. The time grows with the blurred area, with how many parts overlap, and with how
@@ -97,7 +99,7 @@ That these pieces add up to the right files is tested, and not proved:
 - With no delay and steady light, a picture equals an all-at-once exposure. Each label is the topmost
   part in the middle of its row's exposure. A flash changes no row that it misses. Parts that share an
   edge leave no seam.
-- A spin's steps stay within 1/16 pixel, and two runs into one folder don't mix their frames.
+- A spin's steps stay within 0.004 pixel, and two runs into one folder don't mix their frames.
 - A separate camera in Python, with floats and smooth turns, reads the built program's files for one
   scene. It agrees on every label, and on every pixel to within two gray levels.
 

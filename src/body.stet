@@ -3,6 +3,7 @@ import math { tau }
 import ./crossing { Edge, Leg, Milli, Point }
 import ./motion { Angle, Motion, Ramp, Rate, Stage, fine_per_degree, fine_per_milli }
 import ./part { Part, PartNumber }
+import ./swing { Corner, Swing, Track }
 import ./ticks { Span, last_tick }
 
 // `points` has the outline and then each hole, and `rings` has where each of those ends.
@@ -89,18 +90,47 @@ fn nearest(length: F64) -> Milli {
   length.round().to_int() else panic("a turned point is finite")
 }
 
-// A corner that's a thousandth of a pixel from the origin, and spins at a thousandth of a degree a
-// second, takes a little over this many ticks to go an eighth of a pixel.
-const ticks_per_eighth = 7_000_000_000_000_000
+// Returns the straight line that takes a point from its true place at the start of a step to its
+// true place at the end. It isn't rounded, so the thinnest part keeps its width.
+fn chord(point: Point, stage: Stage, step: Span, first: Turn, last: Turn) -> Corner {
+  Corner {
+    x: track(stage.x, step, first.x_of(point), last.x_of(point)),
+    y: track(stage.y, step, first.y_of(point), last.y_of(point)),
+  }
+}
 
-// A crossing can only be solved exactly for an edge that doesn't turn. So a spinning part turns in
-// steps, and holds each angle for this many ticks, in which no corner would go an eighth of a
-// pixel. Parts on one pivot take the same steps, or a seam would open between them.
-fn Body.hold(self, stage: Stage) -> Int {
+fn track(origin: Ramp, step: Span, from: F64, to: F64) -> Track {
+  rate = (in_fine_units(to) - in_fine_units(from)) / step.size()
+  Track {
+    at_zero: origin.at_zero + in_fine_units(from) - i128(rate) * step.start,
+    rate: origin.rate + rate,
+  }
+}
+
+fn in_fine_units(length: F64) -> Int {
+  (length * F64(fine_per_milli)).to_int() else panic("a turned point is finite")
+}
+
+// A corner that's a thousandth of a pixel from the origin, and spins at a thousandth of a degree a
+// second, can follow a chord for this many ticks and stay within 0.004 pixel of its circle. The
+// time falls with the spin, and with the square root of the distance.
+const ticks_per_chord = 320_000_000_000_000
+
+// A smaller part takes the steps of one this large, so that chords never cut 0.2% off its area.
+const least_reach = 4000
+
+// In this time, a rate that's rounded to a whole fine unit is off by only 0.000004 pixel.
+const longest_step = 4_000_000
+
+// A crossing can only be solved exactly if each corner moves in a straight line. So a spinning part
+// turns in steps of this many ticks. Parts on one pivot take the same steps, or a seam would open
+// between them.
+fn Body.step_size(self, stage: Stage) -> Int {
   claim result >= 1
 
   if stage.angle.rate == 0 { return last_tick }
-  max(ticks_per_eighth / @pivots[Pivot(stage)] / stage.angle.rate.abs(), 1)
+  reach = max(@pivots[Pivot(stage)], least_reach)
+  (ticks_per_chord / (reach.isqrt() + 1) / stage.angle.rate.abs()).clamp(1, longest_step)
 }
 
 // A range of one coordinate, with both its ends, in fine units.
@@ -151,10 +181,10 @@ fn Body.stage_bounds(self, stage: Stage, during: Span) -> Bounds {
   Bounds { x: swept(stage.x, span, left, right), y: swept(stage.y, span, top, bottom) }
 }
 
-const legs_per_slice = 128
+const steps_per_slice = 8
 
 // Returns as much of the start of a span as can be traced at once. A part may spin through any
-// number of legs in an exposure, and slicing it keeps their crossings from filling memory.
+// number of steps in an exposure, and slicing it keeps their crossings from filling memory.
 pub fn Body.first_slice(self, span: Span) -> Span {
   require not span.is_empty()
   claim result.start == span.start and span.start < result.end <= span.end
@@ -162,39 +192,61 @@ pub fn Body.first_slice(self, span: Span) -> Span {
   var end = span.end
   for stage in @motion.stages_during(span) {
     if stage.span.start >= end { break }
-    cut = max(stage.span.start, span.start) + legs_per_slice * @hold(stage)
+    cut = max(stage.span.start, span.start) + steps_per_slice * @step_size(stage)
     if cut < stage.span.end { end = min(end, cut) }
   }
 
   Span { start: span.start, end }
 }
 
-// Visits each leg that an edge travels in a slice of an exposure, if it may meet a line with a y in
+// How an edge moves for a time.
+pub type Stroke = slides(Edge, Leg) | swings(Swing, Span)
+
+// Visits each stroke of an edge in a slice of an exposure, if it may meet a line with a y in
 // `band`. Level edges are left out, since they meet no line. The steps of a spin are counted from
-// the start of the exposure, wherever it's sliced and whenever the motion changes. Each has the
-// angle of its middle tick.
-pub fn Body.each_edge(self, exposure: Span, slice: Span, band: Extent, visit: fn(Edge, Leg)) {
+// the start of the exposure, wherever it's sliced and whenever the motion changes.
+pub fn Body.each_stroke(self, exposure: Span, slice: Span, band: Extent, visit: fn(Stroke)) {
   for stage in @motion.stages_during(slice) {
     wanted = stage.span.overlap(slice)
-    hold = @hold(stage)
+    size = @step_size(stage)
     steps = Span {
-      start: wanted.start - (wanted.start - exposure.start) % hold,
-      end: min(exposure.start + (wanted.end - exposure.start).round_up(hold), exposure.end),
+      start: wanted.start - (wanted.start - exposure.start) % size,
+      end: min(exposure.start + (wanted.end - exposure.start).round_up(size), exposure.end),
     }
 
     sides = @sides_near(stage, steps, band)
     if sides.is_empty() { continue }
 
-    for start in steps.start..steps.end by hold {
-      step = Span { start, end: min(start + hold, steps.end) }
-      leg = Leg { span: step.overlap(wanted), x: stage.x, y: stage.y }
-      turn = Turn(stage.angle_at(step.middle()))
-      for (from, to) in sides {
-        (a, b) = (turn.apply(from), turn.apply(to))
-        if a.y == b.y { continue }
-        visit(if a.y < b.y { Edge { top: a, bottom: b } } else { Edge { top: b, bottom: a } }, leg)
+    for start in steps.start..steps.end by size {
+      step = Span { start, end: min(start + size, steps.end) }
+      if stage.angle.rate == 0 or step.size() == 1 {
+        slide(sides, stage, step.overlap(wanted), visit)
+      } else {
+        swing(sides, stage, step, step.overlap(wanted), visit)
       }
     }
+  }
+}
+
+fn slide(sides: [(Point, Point)], stage: Stage, span: Span, visit: fn(Stroke)) {
+  leg = Leg { span, x: stage.x, y: stage.y }
+  turn = Turn(stage.angle_at(span.start))
+  for (from, to) in sides {
+    (a, b) = (turn.apply(from), turn.apply(to))
+    if a.y == b.y { continue }
+    edge = if a.y < b.y { Edge { top: a, bottom: b } } else { Edge { top: b, bottom: a } }
+    visit(:slides(edge, leg))
+  }
+}
+
+// A side that comes level during the span is visited both ways up.
+fn swing(sides: [(Point, Point)], stage: Stage, step: Span, span: Span, visit: fn(Stroke)) {
+  (first, last) = (Turn(stage.angle_at(step.start)), Turn(stage.angle_at(step.end)))
+  for (from, to) in sides {
+    (a, b) = (chord(from, stage, step, first, last), chord(to, stage, step, first, last))
+    (early, late) = (b.y.at(span.start) - a.y.at(span.start), b.y.at(span.end) - a.y.at(span.end))
+    if early > 0 or late > 0 { visit(:swings(Swing { top: a, bottom: b }, span)) }
+    if early < 0 or late < 0 { visit(:swings(Swing { top: b, bottom: a }, span)) }
   }
 }
 
@@ -206,8 +258,8 @@ fn Body.sides_near(self, stage: Stage, span: Span, band: Extent) -> List<(Point,
 
   // The points are turned once, to the middle angle. So the band is widened by as far as one can
   // swing from there, and by a hundredth of a pixel for rounding.
-  swing = (F64(stage.angle.rate.abs()) * F64(span.size()) / 2.0 / F64(fine_per_degree)).to_radians()
-  margin = F64(@reach) * swing + 10.0
+  degrees = F64(stage.angle.rate.abs()) * F64(span.end - span.middle()) / F64(fine_per_degree)
+  margin = F64(@reach) * degrees.to_radians() + 10.0
   low = F64(band.low - origin.high) / F64(fine_per_milli) - margin
   high = F64(band.high - origin.low) / F64(fine_per_milli) + margin
   turn = Turn(stage.angle_at(span.middle()))

@@ -6,12 +6,18 @@ const everywhere = Extent { low: -(1 << 100), high: 1 << 100 }
 
 fn alone(part: Part) -> Body { Body.all([part])[0] }
 
-fn Body.first_hold(self) -> Int { @hold(@motion.stages_during(Span { start: 0, end: 1 })[0]) }
+fn Body.first_step(self) -> Int {
+  @step_size(@motion.stages_during(Span { start: 0, end: 1 })[0])
+}
 
 fn edges(part: Part) -> List<Edge> {
   var found = List<Edge>()
   instant = Span { start: 0, end: 1 }
-  alone(part).each_edge(instant, instant, everywhere, (edge, _) => found.push(edge))
+  alone(part).each_stroke(instant, instant, everywhere, stroke => {
+    :slides(edge, _) = stroke else panic("nothing turns in one tick")
+    found.push(edge)
+  })
+
   found
 }
 
@@ -30,42 +36,64 @@ test "a quarter turn is clockwise and exact, even for the largest part" {
   ]
 }
 
-test "a spinning corner is never a sixteenth of a pixel from its true place" (
+fn Stroke.span(self) -> Span {
+  match self {
+    :slides(_, leg) => leg.span
+    :swings(_, span) => span
+  }
+}
+
+// Returns the x and y of its top and then its bottom, in fine units.
+fn Stroke.ends(self, tick: Tick) -> List<(i128, i128)> {
+  match self {
+    :slides(edge, leg) => [edge.top, edge.bottom].map(end => {
+      (leg.x.at(tick) + end.x * fine_per_milli, leg.y.at(tick) + end.y * fine_per_milli)
+    })
+    :swings(swing, _) => [swing.top, swing.bottom].map(end => (end.x.at(tick), end.y.at(tick)))
+  }
+}
+
+test "a spinning corner is never 0.004 pixel from its true place" (
   length: Pixels,
   spin: PerSecond,
   start: Tick,
 ) {
   body = alone(Part { number: 1, shade: 1, outline: [[0, 0], [length, 0], [0, 0]], spin })
-  exposure = Span { start, end: min(start + 7 * body.first_hold() / 2, last_tick) }
+  exposure = Span { start, end: min(start + 7 * body.first_step() / 2, last_tick) }
   if exposure.is_empty() { return }
-  body.each_edge(exposure, exposure, everywhere, (edge, leg) => {
-    tip = if edge.top == Point { x: 0, y: 0 } { edge.bottom } else { edge.top }
-    for tick in [leg.span.start, leg.span.end - 1] {
+  body.each_stroke(exposure, exposure, everywhere, stroke => {
+    span = stroke.span()
+    for tick in [span.start, span.middle(), span.end - 1] {
+      (x, y) = stroke.ends(tick).first_where(end => end != (0, 0)) else (i128(0), i128(0))
       fine = Int((i128(spin.units) * tick).floor_mod(360_000 * fine_per_milli))
       radians = (F64(fine) / 1e12).to_radians()
-      across = F64(tip.x) - F64(length.units) * radians.cos()
-      down = F64(tip.y) - F64(length.units) * radians.sin()
-      expect across.hypot(down) < 1000.0 / 16.0
+      across = F64(Int(x)) / 1e9 - F64(length.units) * radians.cos()
+      down = F64(Int(y)) / 1e9 - F64(length.units) * radians.sin()
+      expect across.hypot(down) < 4.0
     }
   })
 }
 
 // A picture is too coarse to show an angle that's off by a part of a step.
 test "an edge is the same at each tick, wherever the exposure is cut" {
-  body = alone(Part { number: 1, shade: 1, outline: [[0, 0], [90, 9], [0, 9]], spin: 9_000_000 })
+  body = alone(Part { number: 1, shade: 1, outline: [[0, 0], [90, 9], [0, 9]], spin: 130_000_000 })
   exposure = Span { start: 5, end: 35 }
   cut = each(6..35)
   early = Span { start: 5, end: cut }
   late = Span { start: cut, end: 35 }
-  expect body.first_hold() == 8
+  expect body.first_step() == 8
   expect edges_by_tick(body, exposure, early) + edges_by_tick(body, exposure, late)
     == edges_by_tick(body, exposure, exposure)
 }
 
-fn edges_by_tick(body: Body, exposure: Span, slice: Span) -> List<List<Edge>> {
-  var found = List.filled(slice.size(), List<Edge>())
-  body.each_edge(exposure, slice, everywhere, (edge, leg) => {
-    for tick in leg.span.start..leg.span.end { found[tick - slice.start].push(edge) }
+// Leaves out an edge while it's upside down, since it then meets no line.
+fn edges_by_tick(body: Body, exposure: Span, slice: Span) -> List<List<List<(i128, i128)>>> {
+  var found = List.filled(slice.size(), List<List<(i128, i128)>>())
+  body.each_stroke(exposure, slice, everywhere, stroke => {
+    for tick in stroke.span().start..stroke.span().end {
+      ends = stroke.ends(tick)
+      if ends[0].1 < ends[1].1 { found[tick - slice.start].push(ends) }
+    }
   })
 
   found
@@ -74,7 +102,7 @@ fn edges_by_tick(body: Body, exposure: Span, slice: Span) -> List<List<Edge>> {
 test "a part takes a larger one's steps only if they spin on one pivot" {
   small = Part { number: 1, shade: 1, outline: [[0, 0], [9, 0], [0, 1]], spin: 1000 }
   large = Part { ..small, outline: [[0, 0], [900, 0], [0, 1]], angle: 90 }
-  expect Body.all([small, large])[0].first_hold() == alone(large).first_hold()
+  expect Body.all([small, large])[0].first_step() == alone(large).first_step()
 
   apart = each(
     Part { ..large, position: [0, 1] },
@@ -82,5 +110,5 @@ test "a part takes a larger one's steps only if they spin on one pivot" {
     Part { ..large, spin: -1000 },
   )
 
-  expect Body.all([small, apart])[0].first_hold() == alone(small).first_hold()
+  expect Body.all([small, apart])[0].first_step() == alone(small).first_step()
 }

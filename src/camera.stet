@@ -1,6 +1,6 @@
 // Renders a scene, one sensor row at a time.
 import parallel
-import ./body { Body, Extent }
+import ./body { Body, Extent, Stroke }
 import ./crossing { Column, Line, solve }
 import ./lamp { Lighting, Meter, full_level }
 import ./motion { fine_per_pixel }
@@ -73,19 +73,30 @@ fn Camera.trace(self, strip: Strip, span: Span, samples: Samples) -> List<Sweep>
   var sweeps = List.filled_by(samples, _ => Sweep(span, columns))
   band = Extent { low: lines[0].y, high: lines[samples - 1].y }
   for layer in strip.layers {
-    @bodies[layer].each_edge(strip.exposure, span, band, (edge, leg) => {
-      for index, line in lines {
-        if solve(edge, leg, line) is some(crossing) { sweeps[index].add(crossing, layer) }
-      }
+    @bodies[layer].each_stroke(strip.exposure, span, band, stroke => {
+      for index, line in lines { add_stroke(edit sweeps[index], stroke, line, layer) }
     })
   }
 
   sweeps
 }
 
+fn add_stroke(edit sweep: Sweep, stroke: Stroke, line: Line, layer: Layer) {
+  match stroke {
+    :slides(edge, leg) => if solve(edge, leg, line) is some(crossing) { sweep.add(crossing, layer) }
+    :swings(swing, span) => {
+      var rest = span
+      while not rest.is_empty() and swing.first_crossing(rest, line) is some(crossing) {
+        sweep.add(crossing, layer)
+        rest.start = crossing.span.end
+      }
+    }
+  }
+}
+
 // Returns the number of the topmost part at each pixel's center, in the middle of the exposure.
 fn Camera.label(self, strip: Strip) -> Runs {
-  // It's an exposure of its own, so that a spinning part has its true angle and not its step's.
+  // It's an exposure of its own, so that a spinning part is at its true angle and not on a chord.
   instant = Span { start: strip.exposure.middle(), end: strip.exposure.middle() + 1 }
   var sweeps = @trace(Strip { ..strip, exposure: instant }, instant, 1)
   var labels = Runs(), label = u16(0)

@@ -1,6 +1,7 @@
-import ./lamp { Flash, Flicker, Lamp }
+import math { tau }
+import ./lamp { Flash, Flicker, Lamp, Level }
 import ./model
-import ./part { Change, Part, PerSecond }
+import ./part { Change, Part, PerSecond, Pixels }
 import ./scenes { rectangle, small_scene }
 import ./sensor { Sensor }
 import ./ticks { Micros, Tick, last_tick }
@@ -159,6 +160,25 @@ test "a blade that spins a whole turn spreads its light evenly around its hub" {
   blade = Part { ..rectangle(1, 200, 0, 0, 9, 9), position: [3, 3], spin: each(360_000, -360_000) }
   sensor = Sensor { width: 6, height: 6, exposure_us: 1000, row_delay_us: 37 }
   expect picture(Scene { sensor, parts: [blade] }) == List.filled(6, List.filled(6, u8(50)))
+}
+
+test "a hair that spins a whole turn leaves each sample all its light, and no more" {
+  // At a distance r from the hub, it covers a sample for its width over 2 pi r of the time.
+  (half_width, steady) = each((Pixels(0.01), Level(1500)), (Pixels(0.001), Level(15_000)))
+  hair = Part {
+    ..rectangle(1, 200, 0, -half_width, 40, half_width),
+    position: [-8, -3],
+    spin: each(360_000, -360_000),
+  }
+
+  sensor = Sensor { width: 24, height: 6, exposure_us: 1000, row_delay_us: 37, samples: 1 }
+  for y, row in picture(Scene { sensor, lamp: Lamp { steady }, parts: [hair] }) {
+    for x, gray in row {
+      // It can be off by half a gray level in rounding, and by one tick's light.
+      exact = 200.0 * 30.0 / (tau * (F64(x) + 8.5).hypot(F64(y) + 3.5))
+      expect (F64(gray) - exact).abs() <= 0.5 + 200.0 * F64(steady.units) / 1e12
+    }
+  }
 }
 
 test "slicing a long exposure of spinning parts changes nothing" (seed: u32) {

@@ -125,8 +125,7 @@ pub fn Crossing.passing_tick(self, column: Column) -> Tick {
       behind = side.ticks_behind(@span, column)
       if @is_moving_right { behind.end } else { behind.start }
     }
-    :swings(swing, line) =>
-      @span.partition_point(tick => { swing.has_behind(line, column, tick) == @is_moving_right })
+    :swings(swing, line) => swing.passing_tick(@span, line, column, @is_moving_right)
   }
 }
 

@@ -50,21 +50,28 @@ pub fn place_at(part: Part, tick: Int) -> Place {
   }
 }
 
-fn turned(point: [Pixels; 2], angle: i128) -> (i128, i128) {
-  radians = F64(Int(angle)) / 360e12 * tau
+// In thousandths of a pixel.
+fn turned(point: [Pixels; 2], angle: i128) -> [F64; 2] {
+  radians = F64(Int(angle.floor_mod(360_000 * billion))) / 360e12 * tau
   (x, y) = (F64(point[0].units), F64(point[1].units))
-  (
-    i128((x * radians.cos() - y * radians.sin()).round().to_int() else panic("it's finite")),
-    i128((x * radians.sin() + y * radians.cos()).round().to_int() else panic("it's finite")),
-  )
+  [x * radians.cos() - y * radians.sin(), x * radians.sin() + y * radians.cos()]
 }
 
-// A part as it lies during one tick, with its corners in thousandths of a pixel from its origin.
+fn whole(length: F64) -> i128 { i128(length.to_int() else panic("it's finite")) }
+
+// A part as it lies during one tick, with its corners in 10^-12 pixel from its origin.
 data Shape { number: Int, shade: Int, place: Place, rings: List<List<(i128, i128)>> }
 
-fn shape_at(part: Part, place: Place) -> Shape {
-  rings = ([part.outline] + part.holes).map(ring => ring.map(point => turned(point, place.angle)))
+fn shape_with(part: Part, place: Place, corner: fn([Pixels; 2]) -> (i128, i128)) -> Shape {
+  rings = ([part.outline] + part.holes).map(ring => ring.map(point => corner(point)))
   Shape { number: part.number, shade: part.shade, place, rings }
+}
+
+fn shape_at(part: Part, place: Place) -> Shape {
+  shape_with(part, place, point => {
+    [x, y] = turned(point, place.angle)
+    (whole(x.round()) * billion, whole(y.round()) * billion)
+  })
 }
 
 // Casts a ray to the right, where the real camera looks left, and counts the edges that it crosses.
@@ -74,9 +81,10 @@ fn Shape.covers(self, sample_x: Int, sample_y: Int) -> Bool {
   for ring in @rings {
     for index, (ax, ay) in ring {
       (bx, by) = ring[(index + 1) % ring.size]
-      if (ay * billion > y) == (by * billion > y) { continue }
-      gap = (y - ay * billion) * (bx - ax) - (x - ax * billion) * (by - ay)
-      if gap * (by - ay).sign() > 0 { is_inside = not is_inside }
+      if (ay > y) == (by > y) or x >= max(ax, bx) { continue }
+      if x < min(ax, bx) or ((y - ay) * (bx - ax) - (x - ax) * (by - ay)) * (by - ay).sign() > 0 {
+        is_inside = not is_inside
+      }
     }
   }
 
@@ -122,17 +130,30 @@ fn reach_on(parts: [Part], pivot: Pivot) -> Int {
   reach
 }
 
-// In a picture, a spinning part turns in steps. They're counted from the start of the exposure, and
-// each has the angle that the present spin gives at its middle tick.
-fn stepped_place_at(parts: [Part], part: Part, tick: Int, opens: Int, closes: Int) -> Place {
+// In a picture, a spinning part turns in steps, which are counted from the start of the exposure.
+// In each, a corner goes straight between the places that the present spin gives it at the two
+// ends.
+fn stepped_shape_at(parts: [Part], part: Part, tick: Int, opens: Int, closes: Int) -> Shape {
   (place, pivot) = (place_at(part, tick), pivot_at(part, tick))
-  if pivot.spin == 0 { return place }
+  if pivot.spin == 0 { return shape_at(part, place) }
 
-  hold = max(Int(7_000_000 * billion / (i128(reach_on(parts, pivot)) * pivot.spin.abs())), 1)
-  first = tick - (tick - opens) % hold
-  middle = (first + min(first + hold, closes)) / 2
-  angle = place.angle + i128(pivot.spin) * (middle - tick)
-  Place { ..place, angle: angle.floor_mod(360_000 * billion) }
+  root = max(reach_on(parts, pivot), 4000).isqrt() + 1
+  longest = Int(320_000 * billion / (i128(root) * pivot.spin.abs())).clamp(1, 4_000_000)
+  first = tick - (tick - opens) % longest
+  size = min(longest, closes - first)
+  if size == 1 { return shape_at(part, place) }
+
+  shape_with(part, place, point => {
+    [from, to] = [first, first + size].map(
+      end => turned(point, place.angle + i128(pivot.spin) * (end - tick))
+    ) else panic("two")
+    along = [0, 1].map(axis => {
+      (start, end) = (whole(from[axis] * 1e9), whole(to[axis] * 1e9))
+      start + (end - start) / size * (tick - first)
+    })
+
+    (along[0], along[1])
+  })
 }
 
 // Exposes some rows all at once, by adding up a still picture for each tick.
@@ -142,9 +163,8 @@ pub fn expose_at_once(scene: Scene, rows: [Int], start: Int) -> List<List<u8>> {
   var totals = rows.map(_ => List.filled(width, i128(0)))
   for tick in start..start + ticks {
     level = level_at(scene.lamp, tick)
-    shapes = scene.parts.map(
-      part => shape_at(part, stepped_place_at(scene.parts, part, tick, start, start + ticks))
-    )
+    shapes =
+      scene.parts.map(part => stepped_shape_at(scene.parts, part, tick, start, start + ticks))
     for index, row in rows {
       for down in row * samples..(row + 1) * samples {
         for across in 0..width * samples {
@@ -157,8 +177,8 @@ pub fn expose_at_once(scene: Scene, rows: [Int], start: Int) -> List<List<u8>> {
     }
   }
 
-  whole = i128(ticks * 1_000_000 * samples * samples)
-  totals.map(row => row.map(total => u8(min((2 * total + whole) / (2 * whole), 255))))
+  full = i128(ticks * 1_000_000 * samples * samples)
+  totals.map(row => row.map(total => u8(min((2 * total + full) / (2 * full), 255))))
 }
 
 pub fn row_start(scene: Scene, frame: Int, row: Int) -> Int {

@@ -27,12 +27,11 @@ fn Mover.corner(self) -> Corner {
 // Returns the ticks at which the crossings put a sample behind the edge.
 fn ticks_behind(top: Mover, bottom: Mover, column: Column) -> List<Int> {
   swing = Swing { top: top.corner(), bottom: bottom.corner() }
-  var ticks = List<Int>()
-  for pass in swing.passes(step, line) {
-    if pass.is_empty() { continue }
-    crossing = swing.crossing(pass, line)
+  var ticks = List<Int>(), rest = step
+  while swing.first_crossing(rest, line) is some(crossing) {
+    rest.start = crossing.span.end
     if column < crossing.first { continue }
-    for tick in pass.start..pass.end {
+    for tick in crossing.span.start..crossing.span.end {
       if column >= crossing.full
           or (tick < crossing.passing_tick(column)) == crossing.is_moving_right {
         ticks.push(tick)
