@@ -101,6 +101,6 @@ That these pieces add up to the right files is tested, and not proved:
   edge leave no seam.
 - A spin's steps stay within 0.004 pixel, and two runs into one folder don't mix their frames.
 - A separate camera in Python, with floats and smooth turns, reads the built program's files for one
-  scene. It agrees on every label, and on every pixel to within two gray levels.
+  scene. It agrees on every label, and on every pixel to within one gray level and a quarter.
 
 Outside the edge solver, overflows and indexes that the compiler can't rule out are checked at run time.

@@ -32,14 +32,16 @@ type Strip { row: Row, exposure: Span, layers: List<Layer> }
 // Returns a frame's rows, from the top.
 pub fn Camera.shoot(self, frame: FrameNumber) -> List<Scanline> {
   in_sight = @in_sight(@sensor.frame_exposure(frame))
-  parallel.filled_by(@sensor.height, row => {
-    var strip = Strip { row, exposure: @sensor.row_exposure(frame, row), layers: [] }
-    for (layer, heights) in in_sight {
-      if heights.overlaps(pixels_from(row, row + 1)) { strip.layers.push(layer) }
-    }
+  parallel.filled_by(@sensor.height, row => @scan(frame, row, in_sight))
+}
 
-    Scanline { grays: @expose(strip), labels: @label(strip) }
-  })
+fn Camera.scan(self, frame: FrameNumber, row: Row, in_sight: [(Layer, Extent)]) -> Scanline {
+  var strip = Strip { row, exposure: @sensor.row_exposure(frame, row), layers: [] }
+  for (layer, heights) in in_sight {
+    if heights.overlaps(pixels_from(row, row + 1)) { strip.layers.push(layer) }
+  }
+
+  Scanline { grays: @expose(strip), labels: @label(strip) }
 }
 
 fn pixels_from(start: Int, end: Int) -> Extent {

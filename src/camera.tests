@@ -1,9 +1,11 @@
 import math { tau }
+import random
 import ./lamp { Flash, Flicker, Lamp, Level }
 import ./model
 import ./part { Change, Part, PerSecond, Pixels }
-import ./scenes { rectangle, small_scene }
+import ./scenes { real_scene, rectangle, small_scene }
 import ./sensor { Sensor }
+import ./smooth
 import ./ticks { Micros, Tick, last_tick }
 
 fn pixels(runs: Runs) -> List<u16> {
@@ -255,4 +257,33 @@ test "the largest part, at the highest speed, in the longest and last exposure" 
   flash = Flash { level: 1_000_000, start_us: 0, duration_us: 100_000_000_000 }
   brightest = Lamp { steady: 1_000_000, flicker, flashes: List.filled(100, flash) }
   expect picture(Scene { ..scene, lamp: brightest, background: 255 }) == [[255, 255]]
+}
+
+// A whole frame would take too long, so it takes a row near each part. It checks all of that row's
+// labels, and the grays where they change and where the model's labels do.
+test "a real camera's rows are what the smooth camera sees, however late" (seed: u32) {
+  set_time_limit(120s)
+  scene = real_scene(seed)
+  (camera, frame) = (Camera(scene), scene.sensor.frames - 1)
+  in_sight = camera.in_sight(scene.sensor.frame_exposure(frame))
+  var rng = random.new(seed)
+  for part in scene.parts {
+    row = (part.position[1].units / 1000 + rng.below(21) - 10).clamp(0, scene.sensor.height - 1)
+    scanline = camera.scan(frame, row, in_sight)
+    expected = model.row_labels(scene, frame, row)
+    expect pixels(scanline.labels) == expected
+
+    var borders = List<Int>(), shaded = scanline.grays.list.map(run => Int(run.start))
+    for column in 1..expected.size {
+      if expected[column] != expected[column - 1] { borders.push(column) }
+    }
+
+    rng.shuffle(edit borders)
+    rng.shuffle(edit shaded)
+    columns = borders.first_items(2) + shaded.first_items(4) + [rng.below(scene.sensor.width)]
+    grays = pixels(scanline.grays)
+    for index, allowed in smooth.grays(scene, frame, row, columns) {
+      expect allowed.least <= grays[columns[index]] <= allowed.most
+    }
+  }
 }

@@ -93,9 +93,9 @@ fn Shape.covers(self, sample_x: Int, sample_y: Int) -> Bool {
 
 // Where a part's origin would have been at time 0 if it had always moved as it does in this tick,
 // and its rates.
-data Pivot { x: i128, y: i128, velocity: [PerSecond; 2], spin: Int }
+pub data Pivot { x: i128, y: i128, velocity: [PerSecond; 2], spin: Int }
 
-fn pivot_at(part: Part, tick: Int) -> Pivot {
+pub fn pivot_at(part: Part, tick: Int) -> Pivot {
   var velocity = part.velocity, spin = part.spin
   for change in part.changes.filter(each => each.time_us.units <= tick) {
     velocity = change.velocity else velocity
@@ -196,12 +196,14 @@ pub fn picture(scene: Scene, frame: Int) -> List<List<u8>> {
 }
 
 pub fn labels(scene: Scene, frame: Int) -> List<List<u16>> {
-  List.filled_by(scene.sensor.height, row => {
-    tick = row_start(scene, frame, row) + scene.sensor.exposure_us.units / 2
-    shapes = scene.parts.map(part => shape_at(part, place_at(part, tick)))
-    List.filled_by(scene.sensor.width, column => {
-      (x, y) = ((2 * column + 1) * 500 * billion, (2 * row + 1) * 500 * billion)
-      u16(shapes.last_where(shape => shape.covers(x, y))?.number else 0)
-    })
+  List.filled_by(scene.sensor.height, row => row_labels(scene, frame, row))
+}
+
+pub fn row_labels(scene: Scene, frame: Int, row: Int) -> List<u16> {
+  tick = row_start(scene, frame, row) + scene.sensor.exposure_us.units / 2
+  shapes = scene.parts.map(part => shape_at(part, place_at(part, tick)))
+  List.filled_by(scene.sensor.width, column => {
+    (x, y) = ((2 * column + 1) * 500 * billion, (2 * row + 1) * 500 * billion)
+    u16(shapes.last_where(shape => shape.covers(x, y))?.number else 0)
   })
 }

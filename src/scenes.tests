@@ -124,3 +124,112 @@ pub fn small_scene(seed: u32) -> Scene {
   for index in 0..dice.between(0, 4) { parts.push(dice.part(65_535 - 300 * index)) }
   Scene { sensor, lamp: dice.lamp(), background: u8(dice.between(0, 255)), parts }
 }
+
+// A number whose size is as likely to be of any order between the two.
+fn Dice.scale(edit self, low: Int, high: Int) -> Int {
+  (F64(low) * (F64(high) / F64(low)).pow(@rng.float())).to_int_clamped(low, high)
+}
+
+fn Dice.signed(edit self, low: Int, high: Int) -> Int {
+  if @is_one_in(2) { @scale(low, high) } else { -@scale(low, high) }
+}
+
+// A wire, a blade or a bar, or else any outline, up to 600 pixels across.
+fn Dice.real_ring(edit self) -> Ring {
+  size = @scale(10, 300)
+  if @is_one_in(2) {
+    return rectangle(
+      1,
+      0,
+      @length(-size, 0),
+      0,
+      Pixels(size),
+      Pixels.units(@scale(20, 20_000)),
+    ).outline
+  }
+
+  var points = List<[Pixels; 2]>()
+  for _ in 0..@between(3, 7) { points.push([@length(-size, size), @length(-size, size)]) }
+  points
+}
+
+// From 10 to 20,000 pixels a second.
+fn Dice.real_speed(edit self) -> PerSecond {
+  if @is_one_in(4) { 0 } else { PerSecond.units(@signed(10_000, 20_000_000)) }
+}
+
+// From 1 to 3,000 turns a minute.
+fn Dice.real_spin(edit self) -> PerSecond {
+  if @is_one_in(3) { 0 } else { PerSecond.units(@signed(6000, 18_000_000)) }
+}
+
+// It has spun since time 0, starts to slide with the frame, and may change its motion during it.
+fn Dice.real_part(edit self, number: PartNumber, sensor: Sensor, frame_ticks: Int) -> Part {
+  var changes: List<Change> = [
+    Change { time_us: Micros.units(@start), velocity: [@real_speed(), @real_speed()] },
+  ]
+  if @is_one_in(2) {
+    changes.push(Change {
+      time_us: @ticks(@start + 1, @start + frame_ticks),
+      velocity: [@real_speed(), 0],
+      spin: @real_spin(),
+    })
+  }
+
+  Part {
+    number,
+    shade: u8(@between(0, 255)),
+    outline: @real_ring(),
+    holes: if @is_one_in(3) { [@real_ring()] } else { [] },
+    position: [@length(0, sensor.width), @length(0, sensor.height)],
+    angle: Degrees.units(@between(-360_000, 360_000)),
+    spin: @real_spin(),
+    changes,
+  }
+}
+
+// Mains flicker, a dimmed LED that has been on since time 0, and a flash during the frame.
+fn Dice.real_lamp(edit self, frame_ticks: Int) -> Lamp {
+  var lamp = Lamp { steady: @level() }
+  if @is_one_in(2) {
+    period_us: Micros = if @is_one_in(2) { 10_000 } else { 8333.333 }
+    lamp.flicker = Flicker { level: @level(), period_us, peak_us: @ticks(0, 10_000_000) }
+  }
+
+  if @is_one_in(2) {
+    every_us = @ticks(200_000, 5_000_000)
+    duration_us = @ticks(1000, every_us.units)
+    lamp.flashes.push(Flash { level: @level(), start_us: @ticks(0, 999), duration_us, every_us })
+  }
+
+  if @is_one_in(2) {
+    start_us = @ticks(@start, @start + frame_ticks)
+    lamp.flashes.push(Flash { level: @level() * 4, start_us, duration_us: @ticks(1000, 5_000_000) })
+  }
+
+  lamp
+}
+
+// Makes a scene with a real camera's sizes and times. Its parts are in view in the last frame,
+// which may be the millionth, and may be 27 hours in.
+pub fn real_scene(seed: u32) -> Scene {
+  var dice = Dice { rng: random.new(seed), is_round: false, start: 0 }
+  (width, height) = [(640, 480), (1280, 720), (1920, 1080), (4056, 3040)][dice.between(0, 3)]
+  period = [16_666_667, 33_333_333][dice.between(0, 1)]
+  sensor = Sensor {
+    width,
+    height,
+    exposure_us: Micros.units(dice.scale(20_000, period)),
+    row_delay_us: if dice.is_one_in(5) { 0 } else { dice.ticks(1000, period / height) },
+    start_us: if dice.is_one_in(3) { 0 } else { dice.ticks(0, 66_000_000_000_000) },
+    frames: [1, 2, 1000, 1_000_000][dice.between(0, 3)],
+    frame_period_us: Micros.units(period),
+    samples: [1, 1, 1, 2, 2, 4][dice.between(0, 5)],
+  }
+
+  dice.start = sensor.start_us.units + (sensor.frames - 1) * period
+  frame_ticks = (height - 1) * sensor.row_delay_us.units + sensor.exposure_us.units
+  var parts = List<Part>()
+  for index in 0..dice.between(1, 4) { parts.push(dice.real_part(9 - index, sensor, frame_ticks)) }
+  Scene { sensor, lamp: dice.real_lamp(frame_ticks), background: u8(dice.between(0, 255)), parts }
+}

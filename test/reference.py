@@ -89,9 +89,9 @@ for frame in range(sensor["frames"]):
                 top, share = line_at(y, us), level(us) / moments / 4
                 for x in range(width):
                     light[x] += share * (top(x + 0.25)["shade"] + top(x + 0.75)["shade"])
-        # Rounding takes half a gray level. The spin's steps and the sampled time share the rest.
+        # Rounding takes half a gray level. The sampled time takes nearly all the rest.
         worst = max(abs(min(light[x], 255) - picture[row][x]) for x in range(width))
-        assert worst < 2, (frame, row, worst)
+        assert worst < 1.25, (frame, row, worst)
 
     truth = json.load(open(f"out/truth-{frame:06}.json"))
     assert truth["time_us"] == (start + opens + exposure) / 2
