@@ -1,6 +1,8 @@
 // The lamp is the sum of a steady glow, a flicker and any number of flashes. Light is a level, in
 // millionths, added up over ticks. Each source has a closed form for the light that it has given
 // before a tick, so a long span costs no more than a short one.
+part proofs/lamp
+
 import json { Json }
 import math { tau }
 import ./ticks { Interval, Span, Tick, Time, last_tick }
@@ -35,6 +37,10 @@ pub spec fn Flash.is_lit(self, tick: Int) -> Bool {
   }
 }
 
+pub spec fn Flash.level_at(self, tick: Int) -> Int {
+  if @is_lit(tick) { @level.units } else { 0 }
+}
+
 fn Flash.lit_ticks_before(self, tick: Tick) -> Int {
   since = max(tick - @start_us.units, 0)
   period = @every_us else return min(since, @duration_us.units)
@@ -51,11 +57,35 @@ type Step { first_tick: Int, level: Int, light_before: i128 }
 // One period of a flicker, from a peak to the next.
 type Wave { period: Int where it > 0, lead: Tick, steps: List<Step>, light_per_period: i128 }
   where steps.size == wave_steps
+  claim @light_before_step(0) == 0
+  claim every index in 0..wave_steps {
+    step = @steps[index]
+    step.first_tick == step_start(index, @period)
+      and @light_before_step(index + 1)
+        == step.light_before + step.level * (step_start(index + 1, @period) - step.first_tick)
+  }
+
+spec fn step_start(index: Int, period: Int) -> Int { (index * period).ceil_div(wave_steps) }
+
+spec fn Wave.step_at(self, phase: Int) -> Step {
+  @steps[(phase * wave_steps / @period).clamp(0, wave_steps - 1)]
+}
+
+spec fn Wave.light_before_step(self, index: Int) -> Int {
+  if 0 <= index < wave_steps { @steps[index].light_before } else { @light_per_period }
+}
 
 fn Wave.new(flicker: Flicker) -> Wave {
   period = flicker.period_us.units
   var steps = List<Step>(), light = i128(0)
   for index in 0..wave_steps {
+    invariant steps.size == index and (if index == 0 { light } else { steps[0].light_before }) == 0
+    invariant every done, step in steps {
+      step.first_tick == step_start(done, period)
+        and (if done + 1 < index { steps[done + 1].light_before } else { light })
+          == step.light_before + step.level * (step_start(done + 1, period) - step.first_tick)
+    }
+
     height = (1.0 + (tau * (F64(index) + 0.5) / F64(wave_steps)).cos()) / 2.0
     level = (F64(flicker.level.units) * height).round().to_int() else panic("a height is 0 to 1")
     first_tick = (index * period).ceil_div(wave_steps)
@@ -68,6 +98,8 @@ fn Wave.new(flicker: Flicker) -> Wave {
 
 // Counts from the last peak at or before tick 0, which was `lead` ticks earlier.
 fn Wave.light_before(self, tick: Tick) -> i128 {
+  claim result == @total(tick + @lead)
+
   periods = (tick + @lead) / @period
   phase = (tick + @lead) % @period
   step = @steps[phase * wave_steps / @period]
@@ -77,13 +109,37 @@ fn Wave.light_before(self, tick: Tick) -> i128 {
 // A lamp that's ready to be measured.
 pub type Meter { steady: Level, wave: Frozen<Wave>?, flashes: List<Flash> }
 
+// The lamp's level in one tick, apart from its flashes.
+pub spec fn Meter.glow_at(self, tick: Int) -> Int {
+  wave = @wave else return @steady.units
+  @steady.units + wave.step_at((tick + wave.lead) % wave.period).level
+}
+
+pub spec fn Meter.level_at(self, tick: Int) -> Int {
+  @glow_at(tick) + @flashes.sum(flash => flash.level_at(tick))
+}
+
+pub spec fn Meter.light(self, start: Int, end: Int) -> Int {
+  range_list(start, end).sum(tick => @level_at(tick))
+}
+
 pub fn Meter.new(lamp: Lamp) -> Meter {
+  claim every tick: Tick {
+    result.level_at(tick) == result.glow_at(tick) + lamp.flashes.sum(flash => flash.level_at(tick))
+  }
+
+  claim if lamp.flicker is none {
+    every tick: Tick { result.glow_at(tick) == lamp.steady.units }
+  }
+
   wave = lamp.flicker.map(flicker => Frozen.of(Wave(flicker)))
   Meter { steady: lamp.steady, wave, flashes: lamp.flashes }
 }
 
 // A running total of the light. Only the difference between two readings means anything.
 fn Meter.reading(self, tick: Tick) -> i128 {
+  claim result == @total(tick)
+
   @unflashed_reading(tick) + @flashes.sum(flash => flash.light_before(tick))
 }
 
@@ -99,50 +155,31 @@ pub type Lighting {
   last_reading: i128,
   pub readonly total: i128,
 }
+  claim @last_reading == @meter.total(@span.end)
+  claim @total == @meter.light(@span.start, @span.end)
+
+pub spec fn Lighting.level_at(self, tick: Int) -> Int { @meter.level_at(tick) }
 
 pub fn Meter.during(self, span: Span) -> Lighting {
+  // No flash that reaches the span is left out.
+  claim result.span == span
+  claim every tick in span.start..span.end { result.level_at(tick) == @level_at(tick) } by {
+    only_dark_flashes_are_left_out(@flashes, span, tick)
+  }
+
   flashes = @flashes.filter(flash => flash.light_before(span.end) > flash.light_before(span.start))
   meter = Meter { steady: @steady, wave: @wave, flashes }
   last_reading = meter.reading(span.end)
+  proof readings_add_up_the_levels(meter, span.start, span.end)
   Lighting { span, meter, last_reading, total: last_reading - meter.reading(span.start) }
 }
 
 // Returns the light from a tick to the end of the span. Most calls are for its start.
 pub fn Lighting.left_at(self, tick: Tick) -> i128 {
   require @span.start <= tick <= @span.end
+  claim result == range_list(tick, @span.end).sum(each => @level_at(each)) by {
+    readings_add_up_the_levels(@meter, tick, @span.end)
+  }
 
   if tick == @span.start { @total } else { @last_reading - @meter.reading(tick) }
-}
-
-pub proof fn a_flash_lights_just_its_own_ticks(flash: Flash, tick: Tick) {
-  require tick < last_tick
-
-  claim flash.light_before(tick + 1) - flash.light_before(tick)
-    == if flash.is_lit(tick) { flash.level.units } else { 0 }
-}
-
-proof fn a_missed_flash_gives_nothing(flash: Flash, start: Tick, end: Tick) {
-  require start <= end, every tick in start..end { not flash.is_lit(tick) }
-  claim flash.light_before(end) == flash.light_before(start)
-
-  if start < end {
-    a_missed_flash_gives_nothing(flash, start, end - 1)
-    a_flash_lights_just_its_own_ticks(flash, end - 1)
-  }
-}
-
-// A span that every flash misses gets only the steady light and the flicker's.
-pub proof fn missed_flashes_add_nothing(meter: Meter, span: Span) {
-  require every flash in meter.flashes {
-    every tick in span.start..span.end { not flash.is_lit(tick) }
-  }
-
-  claim meter.reading(span.end) - meter.reading(span.start)
-    == meter.unflashed_reading(span.end) - meter.unflashed_reading(span.start)
-
-  prove every flash in meter.flashes {
-    flash.light_before(span.end) == flash.light_before(span.start)
-  } by {
-    a_missed_flash_gives_nothing(flash, span.start, span.end)
-  }
 }

@@ -2,9 +2,9 @@ import json
 import ./model
 import ./ticks { Micros }
 
-fn Meter.light(self, span: Span) -> i128 { @reading(span.end) - @reading(span.start) }
+fn Meter.given(self, span: Span) -> i128 { @reading(span.end) - @reading(span.start) }
 
-fn light(lamp: Lamp, start: Tick, end: Tick) -> i128 { Meter(lamp).light(Span { start, end }) }
+fn light(lamp: Lamp, start: Tick, end: Tick) -> i128 { Meter(lamp).given(Span { start, end }) }
 
 test "a flash gives light for just the ticks that it overlaps" {
   lamp = Lamp { flashes: [Flash { level: 2, start_us: 0.1, duration_us: 0.05 }] }
@@ -37,7 +37,7 @@ test "any lamp's light is the sum of its levels, tick by tick" (lamp: Lamp, star
   span = Span { start, end: min(start + size, last_tick) }
   var expected = i128(0)
   for tick in span.start..span.end { expected += model.level_at(lamp, tick) }
-  expect Meter(lamp).light(span) == expected
+  expect Meter(lamp).given(span) == expected
   expect Meter(lamp).during(span).total == expected
 }
 

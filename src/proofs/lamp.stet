@@ -1,0 +1,122 @@
+// Why the lamp's closed forms are the sums of its levels.
+part of lamp
+
+pub proof fn a_flash_lights_just_its_own_ticks(flash: Flash, tick: Tick) {
+  require tick < last_tick
+
+  claim flash.light_before(tick + 1) - flash.light_before(tick) == flash.level_at(tick)
+}
+
+proof fn a_flash_takes_no_light_back(flash: Flash, start: Tick, end: Tick) {
+  require start <= end
+  claim flash.light_before(start) <= flash.light_before(end)
+
+  if start < end {
+    a_flash_takes_no_light_back(flash, start, end - 1)
+    a_flash_lights_just_its_own_ticks(flash, end - 1)
+  }
+}
+
+// So leaving out a flash whose total doesn't grow in a span changes no tick of that span.
+proof fn only_dark_flashes_are_left_out(flashes: [Flash], span: Span, tick: Tick) {
+  require span.has(tick)
+
+  claim flashes
+      .filter(flash => flash.light_before(span.end) > flash.light_before(span.start))
+      .sum(flash => flash.level_at(tick))
+    == flashes.sum(flash => flash.level_at(tick))
+
+  prove every flash in flashes {
+    flash.light_before(span.end) > flash.light_before(span.start) or flash.level_at(tick) == 0
+  } by {
+    a_flash_takes_no_light_back(flash, span.start, tick)
+    a_flash_lights_just_its_own_ticks(flash, tick)
+    a_flash_takes_no_light_back(flash, tick + 1, span.end)
+  }
+}
+
+// The light of this many ticks from a peak, as `Wave.light_before` works it out.
+spec fn Wave.total(self, ticks: Int) -> Int {
+  phase = ticks.floor_mod(@period)
+  step = @step_at(phase)
+  @light_per_period * ticks.floor_div(@period)
+    + step.light_before
+    + step.level * (phase - step.first_tick)
+}
+
+// Steps that begin at the same tick are empty, except for the last.
+proof fn empty_steps_give_nothing(wave: Wave, from: Int, to: Int) {
+  require 0 <= from <= to <= wave_steps
+  require step_start(from, wave.period) == step_start(to, wave.period)
+  claim wave.light_before_step(from) == wave.light_before_step(to)
+  decreases to - from
+
+  if from < to {
+    prove step_start(from + 1, wave.period) == step_start(from, wave.period)
+    empty_steps_give_nothing(wave, from + 1, to)
+  }
+}
+
+proof fn a_wave_grows_by_its_level(wave: Wave, ticks: Int) {
+  require ticks >= 0
+
+  claim wave.total(ticks + 1) - wave.total(ticks) == wave.step_at(ticks % wave.period).level
+
+  phase = ticks % wave.period
+  now = phase * wave_steps / wave.period
+  next = (phase + 1) * wave_steps / wave.period
+  prove 0 <= now < wave_steps and now <= next <= wave_steps
+  if now < next {
+    prove step_start(now + 1, wave.period) == phase + 1
+    prove step_start(next, wave.period) == phase + 1
+    empty_steps_give_nothing(wave, now + 1, next)
+  }
+
+  if phase + 1 == wave.period {
+    prove next == wave_steps
+    prove (ticks + 1) % wave.period == 0 and (ticks + 1) / wave.period == ticks / wave.period + 1
+  } else {
+    prove next < wave_steps
+    prove (ticks + 1) % wave.period == phase + 1
+      and (ticks + 1) / wave.period == ticks / wave.period
+  }
+}
+
+// What `Meter.reading` works out.
+spec fn Meter.total(self, tick: Tick) -> Int {
+  flickered = if @wave is some(wave) { wave.total(tick + wave.lead) } else { 0 }
+  @steady.units * tick + flickered + @flashes.sum(flash => flash.light_before(tick))
+}
+
+proof fn readings_add_up_the_levels(meter: Meter, start: Tick, end: Tick) {
+  require start <= end
+  claim meter.total(end) - meter.total(start) == meter.light(start, end)
+
+  if start < end {
+    readings_add_up_the_levels(meter, start, end - 1)
+    if meter.wave is some(wave) { a_wave_grows_by_its_level(wave, end - 1 + wave.lead) }
+    prove every flash in meter.flashes {
+      flash.light_before(end) == flash.light_before(end - 1) + flash.level_at(end - 1)
+    } by {
+      a_flash_lights_just_its_own_ticks(flash, end - 1)
+    }
+  }
+}
+
+// A span that every flash misses gets only the steady light and the flicker's.
+pub proof fn missed_flashes_add_nothing(meter: Meter, span: Span) {
+  require every flash in meter.flashes {
+    every tick in span.start..span.end { not flash.is_lit(tick) }
+  }
+
+  claim meter.during(span).total
+    == range_list(span.start, span.end).sum(tick => meter.glow_at(tick))
+
+  lighting = meter.during(span)
+  prove every tick in span.start..span.end {
+    lighting.meter.level_at(tick) == meter.glow_at(tick)
+  } by {
+    prove lighting.level_at(tick) == meter.level_at(tick)
+    prove every flash in meter.flashes { flash.level_at(tick) == 0 }
+  }
+}
