@@ -1,6 +1,5 @@
 import json
 import ./model
-import ./part { Change }
 
 const triangle = Part { number: 1, shade: 255, outline: [[0, 0], [1, 0], [0, 1]] }
 const second = 1_000_000_000

@@ -33,9 +33,50 @@ pub data Part {
 pub Part is Json
 
 fn is_in_order(changes: [Change]) -> Bool {
+  claim result == every later in 0..changes.size {
+    every earlier in 0..later { changes[earlier].time_us < changes[later].time_us }
+  }
+
   for i in 1..changes.size {
+    invariant every later in 0..min(i, changes.size) {
+      every earlier in 0..later { changes[earlier].time_us < changes[later].time_us }
+    }
+
     if changes[i - 1].time_us >= changes[i].time_us { return false }
   }
 
   true
+}
+
+pub type Axis = x | y | angle
+
+// Where the part really is, in 10^-12 pixel or degree: where it began, plus its rate in each tick.
+pub spec fn Part.place_at(self, axis: Axis, tick: Int) -> Int {
+  start = match axis {
+    :x => @position[0].units
+    :y => @position[1].units
+    :angle => @angle.units
+  }
+
+  start * 1_000_000_000 + range_list(0, tick).sum(earlier => @rate_at(axis, earlier))
+}
+
+pub spec fn Part.rate_at(self, axis: Axis, tick: Int) -> Int { @rate_after(@changes, axis, tick) }
+
+// The rate from the last of these changes that has come and that gives one, or else the first rate.
+pub spec fn Part.rate_after(self, changes: [Change], axis: Axis, tick: Int) -> Int {
+  change = changes.last() else return rate_of(@velocity, @spin, axis) else 0
+  if change.time_us.units <= tick and rate_of(change.velocity, change.spin, axis) is some(rate) {
+    return rate
+  }
+
+  @rate_after(changes[..changes.size - 1], axis, tick)
+}
+
+pub spec fn rate_of(velocity: [PerSecond; 2]?, spin: PerSecond?, axis: Axis) -> Int? {
+  match axis {
+    :x => (try velocity)[0].units
+    :y => (try velocity)[1].units
+    :angle => (try spin).units
+  }
 }
