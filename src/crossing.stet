@@ -25,13 +25,116 @@ pub data Line {
   columns: Column,
 }
 
+// A place on the sensor, in fine units.
+pub spec data Spot { x: Int, y: Int }
+
+pub spec fn Line.sample(self, column: Int) -> Spot {
+  Spot { x: (2 * column + 1) * @half_pitch, y: @y }
+}
+
+// These two are the definition at the top of this file.
+pub spec fn Spot.is_behind(self, top: Spot, bottom: Spot) -> Bool {
+  top.y <= @y < bottom.y and @cross_product(top, bottom) >= 0
+}
+
+pub spec fn Spot.cross_product(self, top: Spot, bottom: Spot) -> Int {
+  (@x - top.x) * (bottom.y - top.y) - (@y - top.y) * (bottom.x - top.x)
+}
+
+pub spec fn Leg.spot(self, point: Point, tick: Int) -> Spot {
+  Spot {
+    x: @x.value(tick) + point.x * fine_per_milli,
+    y: @y.value(tick) + point.y * fine_per_milli,
+  }
+}
+
+pub spec fn Leg.has_behind(self, edge: Edge, sample: Spot, tick: Int) -> Bool {
+  @span.has(tick) and sample.is_behind(@spot(edge.top, tick), @spot(edge.bottom, tick))
+}
+
 // How an edge passes a line. During `span`, no sample before `first` is ever behind it, every
-// sample from `full` on always is, and each one between is passed once.
-// If it's moving right, a sample that it passes is behind it first, and otherwise last.
-pub data Crossing { span: Span, first: Column, full: Column, is_moving_right: Bool, course: Course }
+// sample from `full` on always is, and each one between is passed once. If it's moving right, a
+// sample that it passes is behind it first, and otherwise last.
+pub type Crossing {
+  pub readonly span: Span,
+  pub readonly first: Column,
+  pub readonly full: Column,
+  pub readonly is_moving_right: Bool,
+  course: Course,
+}
+  claim @first <= @full
+  claim @first == @full or @course.goes(@span, @is_moving_right)
+  claim every column in @first..@full {
+    @course.has_behind(column, @span.start) == @is_moving_right
+      and @course.has_behind(column, @span.end - 1) != @is_moving_right
+  }
+
+pub spec fn Crossing.has_behind(self, column: Int, tick: Int) -> Bool {
+  @span.has(tick) and (column >= @full or (column >= @first and @course.has_behind(column, tick)))
+}
+
+// Whether the edge is done with a sample from `first` up to `full`.
+pub spec fn Crossing.has_passed(self, column: Int, tick: Int) -> Bool {
+  tick >= @span.end or (tick >= @span.start and @has_behind(column, tick) != @is_moving_right)
+}
 
 // What it takes to find the tick at which a sample is passed.
 pub type Course = slides(Side) | swings(Swing, Line)
+
+pub spec fn Course.has_behind(self, column: Int, tick: Int) -> Bool {
+  match self {
+    :slides(side) => side.at_zero + side.per_column * column + side.per_tick * tick >= 0
+    :swings(swing, line) =>
+      line.sample(column).cross_product(swing.top.spot(tick), swing.bottom.spot(tick)) >= 0
+  }
+}
+
+// Whether the edge only passes samples to the right, or only to the left.
+pub spec fn Course.goes(self, span: Span, is_right: Bool) -> Bool {
+  every column: Column {
+    every later in span.start..span.end {
+      every earlier in span.start..later {
+        if @has_behind(column, earlier) != is_right { @has_behind(column, later) != is_right }
+      }
+    }
+  }
+}
+
+// `early` and `late` are how many samples are left of the edge in the span's first and last ticks.
+pub fn Crossing.new(
+  course: Course,
+  span: Span,
+  line: Line,
+  early: Column,
+  late: Column,
+) -> Crossing {
+  proved require not span.is_empty(), course.goes(span, true) or course.goes(span, false)
+  proved require early <= line.columns, late <= line.columns
+  proved require every column in 0..line.columns {
+    course.has_behind(column, span.start) == (column >= early)
+      and course.has_behind(column, span.end - 1) == (column >= late)
+  }
+
+  claim result.span == span
+  claim every column in 0..line.columns {
+    every tick: Tick {
+      result.has_behind(column, tick) == (span.has(tick) and course.has_behind(column, tick))
+    }
+  }
+
+  prove if early != late {
+    course.has_behind(min(early, late), span.start)
+      != course.has_behind(min(early, late), span.end - 1)
+  }
+
+  Crossing {
+    span,
+    first: min(early, late),
+    full: max(early, late),
+    is_moving_right: early < late,
+    course,
+  }
+}
 
 // A cross product that's negative where a sample is left of the edge.
 pub data Side { at_zero: Area, per_column: Slope where it > 0, per_tick: Slope }
@@ -93,6 +196,14 @@ fn side_of(edge: Edge, leg: Leg, line: Line) -> Side {
 // Returns none if the edge doesn't meet the line during the leg.
 pub fn solve(edge: Edge, leg: Leg, line: Line) -> Crossing? {
   claim never panics
+  claim every column in 0..line.columns {
+    every tick: Tick {
+      (result is some(crossing) and crossing.has_behind(column, tick))
+        == leg.has_behind(edge, line.sample(column), tick)
+    }
+  } by {
+    a_side_is_a_cross_product(edge, leg, line, column, tick)
+  }
 
   span = meeting(edge, leg, line)
   if span.is_empty() { return none }
@@ -100,13 +211,8 @@ pub fn solve(edge: Edge, leg: Leg, line: Line) -> Crossing? {
   side = side_of(edge, leg, line)
   early = count_negative(line.columns, side.at(0, span.start), side.per_column)
   late = count_negative(line.columns, side.at(0, span.end - 1), side.per_column)
-  Crossing {
-    span,
-    first: min(early, late),
-    full: max(early, late),
-    is_moving_right: side.per_tick < 0,
-    course: :slides(side),
-  }
+  proof a_side_goes_one_way(side, span)
+  Crossing(:slides(side), span, line, early, late)
 }
 
 // Returns the ticks of a span at which a sample is behind the edge.
@@ -119,6 +225,7 @@ fn Side.ticks_behind(self, span: Span, column: Column) -> Span {
 // Returns the first tick after the edge has passed a sample.
 pub fn Crossing.passing_tick(self, column: Column) -> Tick {
   require @first <= column < @full
+  claim every tick: Tick { @has_passed(column, tick) == (result <= tick) }
 
   match @course {
     :slides(side) => {
@@ -129,56 +236,16 @@ pub fn Crossing.passing_tick(self, column: Column) -> Tick {
   }
 }
 
-// The next three are the definition at the top of this file, for one sample at one tick.
-spec fn is_behind(edge: Edge, leg: Leg, line: Line, column: Int, tick: Int) -> Bool {
-  meets(edge, leg, line, tick) and cross_product(edge, leg, line, column, tick) >= 0
+proof fn a_side_goes_one_way(side: Side, span: Span) {
+  claim Course.slides(side).goes(span, side.per_tick < 0)
 }
 
-spec fn meets(edge: Edge, leg: Leg, line: Line, tick: Int) -> Bool {
-  y = line.y - (leg.y.at_zero + leg.y.rate * tick)
-  leg.span.start <= tick < leg.span.end
-    and edge.top.y * fine_per_milli <= y < edge.bottom.y * fine_per_milli
-}
+// A Side is the definition's cross product, multiplied out.
+proof fn a_side_is_a_cross_product(edge: Edge, leg: Leg, line: Line, column: Column, tick: Tick) {
+  claim leg.has_behind(edge, line.sample(column), tick)
+    == (meeting(edge, leg, line).has(tick)
+      and Course.slides(side_of(edge, leg, line)).has_behind(column, tick))
 
-spec fn cross_product(edge: Edge, leg: Leg, line: Line, column: Int, tick: Int) -> Int {
-  x = (2 * column + 1) * line.half_pitch - (leg.x.at_zero + leg.x.rate * tick)
-  y = line.y - (leg.y.at_zero + leg.y.rate * tick)
-  (x - edge.top.x * fine_per_milli) * (edge.bottom.y - edge.top.y)
-    - (y - edge.top.y * fine_per_milli) * (edge.bottom.x - edge.top.x)
-}
-
-// A sample's side changes steadily, so in mid-span it's between its first and its last.
-proof fn between_the_ends(side: Side, span: Span, column: Column, tick: Tick) {
-  require span.has(tick)
-  claim min(side.at(column, span.start), side.at(column, span.end - 1)) <= side.at(column, tick)
-  claim side.at(column, tick) <= max(side.at(column, span.start), side.at(column, span.end - 1))
-}
-
-// This reads a crossing just as the sweep does.
-pub proof fn crossings_are_exact(edge: Edge, leg: Leg, line: Line, column: Column, tick: Tick) {
-  require column < line.columns
-
-  claim is_behind(edge, leg, line, column, tick) == match solve(edge, leg, line) {
-    none => false
-    some(crossing) if column < crossing.first => false
-    some(crossing) if column >= crossing.full => crossing.span.has(tick)
-    some(crossing) =>
-      crossing.span.has(tick) and (tick < crossing.passing_tick(column)) == crossing.is_moving_right
-  }
-
-  span = meeting(edge, leg, line)
-  side = side_of(edge, leg, line)
-  prove span.has(tick) == meets(edge, leg, line, tick)
-
-  // A Side is the definition's cross product, multiplied out.
-  prove side.at(column, tick) == cross_product(edge, leg, line, column, tick)
-  if span.has(tick) {
-    between_the_ends(side, span, column, tick)
-    early = count_negative(line.columns, side.at(0, span.start), side.per_column)
-    late = count_negative(line.columns, side.at(0, span.end - 1), side.per_column)
-    prove (column < early) == (side.at(column, span.start) < 0)
-    prove (column < late) == (side.at(column, span.end - 1) < 0)
-    prove not_negative(span, side.at(column, 0), side.per_tick).has(tick)
-      == (side.at(column, tick) >= 0)
-  }
+  prove line.sample(column).cross_product(leg.spot(edge.top, tick), leg.spot(edge.bottom, tick))
+    == side_of(edge, leg, line).at(column, tick) * fine_per_milli
 }

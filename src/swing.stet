@@ -3,7 +3,9 @@
 // Each end of the edge moves in a straight line, at its own speed. So the place where the edge
 // meets the line can turn back, but only once. On each side of that tick it passes a sample at most
 // once, as a sliding edge does.
-import ./crossing { Column, Crossing, Line, count_negative, not_negative }
+part proofs/swing
+
+import ./crossing { Column, Course, Crossing, Line, Spot, count_negative, not_negative }
 import ./ticks { Span, Tick }
 
 // A coordinate on the sensor, in fine units, that changes at a steady rate.
@@ -14,53 +16,105 @@ pub data Track {
 
 pub fn Track.at(self, tick: Tick) -> i128 { @at_zero + i128(@rate) * tick }
 
+pub spec fn Track.value(self, tick: Int) -> Int { @at_zero + @rate * tick }
+
 pub data Corner { x: Track, y: Track }
+
+pub spec fn Corner.spot(self, tick: Int) -> Spot { Spot { x: @x.value(tick), y: @y.value(tick) } }
 
 // It meets a line only while `top` is on or above it, and `bottom` is below it.
 pub data Swing { top: Corner, bottom: Corner }
 
+pub spec fn Swing.has_behind(self, sample: Spot, tick: Int) -> Bool {
+  sample.is_behind(@top.spot(tick), @bottom.spot(tick))
+}
+
 // Returns none if the edge doesn't meet the line during the span. The crossing stops where the edge
 // turns back, so the rest of the span may have another.
 pub fn Swing.first_crossing(self, span: Span, line: Line) -> Crossing? {
+  claim if result is some(crossing) {
+    span.start <= crossing.span.start < crossing.span.end <= span.end
+  }
+
+  claim every column in 0..line.columns {
+    every tick: Tick {
+      (result is some(crossing) and crossing.has_behind(column, tick))
+        == (span.start <= tick < (result?.span.end else span.end)
+          and @has_behind(line.sample(column), tick))
+    }
+  }
+
   past_top = not_negative(span, line.y - @top.y.at_zero, -@top.y.rate)
   var pass = not_negative(past_top, @bottom.y.at_zero - line.y - 1, @bottom.y.rate)
   if pass.is_empty() { return none }
 
+  prove every tick: Tick {
+    pass.has(tick) == (span.has(tick) and @top.y.value(tick) <= line.y < @bottom.y.value(tick))
+  }
+
+  prove @is_upright(pass.start, pass.end)
   early = @place(line, pass.start)
   var late = @place(line, pass.end - 1)
+  spec var last = max(pass.end - 2, 0)
   if pass.size() >= 3 {
     heading = @side_of(early, line, pass.start + 1)
-    if heading * @side_of(late, line, pass.end - 2) > 0 {
-      pass.end = Span { start: pass.start + 1, end: pass.end - 2 }.partition_point(tick => {
-        @side_of(@place(line, tick), line, tick + 1) == heading
-      })
-
+    backward = @side_of(late, line, pass.end - 2)
+    prove heading == sign(@drift(line, pass.start)), backward == -sign(@drift(line, pass.end - 2))
+    if heading * backward > 0 {
+      pass.end = @turning_tick(Span { start: pass.start + 1, end: pass.end - 2 }, line, heading)
       late = @place(line, pass.end - 1)
+      spec last = pass.end - 1
     }
   }
 
-  (before, after) = (early.columns_ahead(line), late.columns_ahead(line))
-  Crossing {
-    span: pass,
-    first: min(before, after),
-    full: max(before, after),
-    is_moving_right: before < after,
-    course: :swings(self, line),
-  }
+  proof a_pass_goes_one_way(self, line, pass, last)
+  (before, after) = (
+    @columns_ahead(early, line, proof_only(pass.start)),
+    @columns_ahead(late, line, proof_only(pass.end - 1)),
+  )
+  Crossing(:swings(self, line), pass, line, before, after)
+}
+
+// Returns the first tick after which the edge doesn't go the way that it was heading.
+fn Swing.turning_tick(self, span: Span, line: Line, heading: Int) -> Tick {
+  proved require @is_upright(span.start, span.end + 1)
+  claim span.start <= result <= span.end
+  claim result == span.start or sign(@drift(line, result - 1)) == heading
+
+  span.partition_point(tick => @side_of(@place(line, tick), line, tick + 1) == heading)
 }
 
 // The edge meets the line at x = whole + rest / rise.
 type Place { whole: i128, rest: Int, rise: Int }
 
+spec fn Swing.is_at(self, place: Place, line: Line, tick: Int) -> Bool {
+  0 <= place.rest < place.rise
+    and place.rise == @rise_at(tick)
+    and place.whole * place.rise + place.rest == @scaled_x(line, tick)
+}
+
 fn Swing.place(self, line: Line, tick: Tick) -> Place {
+  claim if @rise_at(tick) > 0 { @is_at(result, line, tick) }
+
   (run, rise, down) = @lengths(line, tick)
   whole = (i128(run) * down).floor_div(rise)
   Place { whole: @top.x.at(tick) + whole, rest: Int(i128(run) * down - whole * rise), rise }
 }
 
 // Returns how many samples are left of the place.
-fn Place.columns_ahead(self, line: Line) -> Column {
-  count_negative(line.columns, line.half_pitch - @whole - Int(@rest > 0), 2 * line.half_pitch)
+fn Swing.columns_ahead(self, place: Place, line: Line, tick: ProofOnly<Tick>) -> Column {
+  proved require @is_at(place, line, tick)
+  claim result <= line.columns
+  claim every column in 0..line.columns {
+    Course.swings(self, line).has_behind(column, tick) == (column >= result)
+  } by {
+    a_lead_is_a_cross_product(self, line, column, tick)
+    prove (@lead_at(line.sample(column).x, line, tick) <= 0)
+      == (line.sample(column).x >= place.whole + Int(place.rest > 0))
+  }
+
+  x = place.whole + Int(place.rest > 0)
+  count_negative(line.columns, line.half_pitch - x, 2 * line.half_pitch)
 }
 
 // Returns how far the bottom is right of the top and below it, and how far the line is below it.
@@ -71,6 +125,8 @@ fn Swing.lengths(self, line: Line, tick: Tick) -> (Int, Int, Int) {
 
 // Returns how far right of x the edge meets the line, times its rise.
 fn Swing.lead(self, x: i128, line: Line, tick: Tick) -> i128 {
+  claim result == @lead_at(x, line, tick)
+
   (run, rise, down) = @lengths(line, tick)
   i128(run) * down - i128(Int(x - @top.x.at(tick))) * rise
 }
@@ -78,6 +134,12 @@ fn Swing.lead(self, x: i128, line: Line, tick: Tick) -> i128 {
 // Returns 1 if the edge meets the line right of a place, -1 if it's left of it, and 0 if it's on
 // it.
 fn Swing.side_of(self, place: Place, line: Line, tick: Tick) -> Int {
+  claim if @rise_at(tick) > 0 and 0 <= place.rest < place.rise {
+    result == sign(
+      @scaled_x(line, tick) * place.rise - (place.whole * place.rise + place.rest) * @rise_at(tick)
+    )
+  }
+
   (lead, rise) = (@lead(place.whole, line, tick), @lengths(line, tick).1)
   if lead < 0 { return -1 }
   if lead >= rise { return 1 }
@@ -92,7 +154,18 @@ pub fn Swing.passing_tick(
   column: Column,
   is_moving_right: Bool,
 ) -> Tick {
+  spec course = Course.swings(self, line)
+  claim pass.start <= result <= pass.end
+  claim result == pass.start or course.has_behind(column, result - 1) == is_moving_right
+  claim result == pass.end or course.has_behind(column, result) != is_moving_right
+
   x = (2 * column + 1) * line.half_pitch
+  prove every tick: Int {
+    course.has_behind(column, tick) == (@lead_at(x, line, tick) <= 0)
+  } by {
+    a_lead_is_a_cross_product(self, line, column, tick)
+  }
+
   estimate = @ticks_to_reach(x, line, pass.start, is_moving_right)
   guess = pass.start + 1 + estimate.to_int_clamped(0, pass.size() - 2)
   if (@lead(x, line, guess - 1) <= 0) == is_moving_right
