@@ -7,7 +7,7 @@ import ./motion { fine_per_pixel }
 import ./runs { Runs }
 import ./scene { Scene, TimedSensor }
 import ./sensor { FrameNumber, Row, Samples }
-import ./sweep { History, Layer, Sweep }
+import ./sweep { History, Layer, Sweep, layer_of }
 import ./ticks { Span }
 
 // A body's index is its layer.
@@ -101,16 +101,15 @@ fn Camera.label(self, strip: Strip) -> Runs {
   // It's an exposure of its own, so that a spinning part is at its true angle and not on a chord.
   instant = Span { start: strip.exposure.middle(), end: strip.exposure.middle() + 1 }
   var sweeps = @trace(Strip { ..strip, exposure: instant }, instant, 1)
-  var labels = Runs(), label = u16(0)
-  sweeps[0].run((column, history) => {
-    labels.grow_to(column, label)
+  var labels = Runs(), reader = sweeps.remove(0).read()
+  while reader.column < @sensor.width {
+    reader.advance()
 
     // In a single tick, the parts that toggle are those that are present, and the last is on top.
-    label = 0
-    history.each((_, layer) => label = u16(@bodies[layer].number))
-  })
+    top = reader.history().toggles.last()
+    labels.grow_to(reader.column, top.map(toggle => u16(@bodies[layer_of(toggle)].number)) else 0)
+  }
 
-  labels.grow_to(@sensor.width, label)
   labels
 }
 
@@ -129,14 +128,16 @@ fn Camera.expose(self, strip: Strip) -> Runs {
 // Adds the light of one slice of a row's exposure.
 fn Camera.collect(self, strip: Strip, slice: Span, edit wells: Wells) {
   lighting = @meter.during(slice)
-  var sweeps = @trace(strip, slice, @sensor.samples), present = List<Layer>()
-  for edit sweep in sweeps {
-    var previous = i128(0)
-    sweep.run((column, history) => {
-      light = @reflected(history, lighting, edit present)
+  var present = List<Layer>()
+  for sweep in @trace(strip, slice, @sensor.samples) {
+    var reader = sweep.read(), previous = i128(0)
+    while reader.column < reader.sweep.columns {
+      column = reader.column
+      reader.advance()
+      light = @reflected(reader.history(), lighting, edit present)
       wells.add_from(column, light - previous)
       previous = light
-    })
+    }
   }
 }
 
@@ -146,8 +147,9 @@ fn Camera.collect(self, strip: Strip, slice: Span, edit wells: Wells) {
 fn Camera.reflected(self, history: History, lighting: Lighting, edit present: List<Layer>) -> i128 {
   var shade = @background, light = lighting.total * shade
   present.clear()
-  history.each((tick, layer) => {
-    if tick == lighting.span.end { return }  // No light is left.
+  for toggle in history.toggles {
+    (tick, layer) = (history.tick_of(toggle), layer_of(toggle))
+    if tick >= lighting.span.end { break }  // No light is left.
     place = present.partition_point(other => other < layer)
     if present.get(place) == layer {
       _ = present.remove(place)
@@ -158,7 +160,7 @@ fn Camera.reflected(self, history: History, lighting: Lighting, edit present: Li
     next_shade = if present.last() is some(top) { @bodies[top].shade } else { @background }
     if next_shade != shade { light += lighting.left_at(tick) * (Int(next_shade) - shade) }
     shade = next_shade
-  })
+  }
 
   light
 }

@@ -30,34 +30,32 @@ fn Mover.has_behind(self, column: Int, tick: Int) -> Bool {
 }
 
 // Returns each visited column with its toggles.
-fn Sweep.histories(edit self, movers: [Mover]) -> List<(Int, List<(Int, Int)>)> {
+fn histories(movers: [Mover]) -> List<(Int, List<(Int, Int)>)> {
+  var sweep = Sweep(exposure, line.columns)
   for mover in movers {
-    if mover.crossing() is some(found) { @add(found, mover.layer) }
+    if mover.crossing() is some(found) { sweep.add(found, mover.layer) }
   }
 
-  var visits = List<(Int, List<(Int, Int)>)>()
-  @run((column, history) => {
-    var toggles = List<(Int, Int)>()
-    history.each((tick, layer) => toggles.push((tick, layer)))
-    visits.push((column, toggles))
-  })
+  var visits = List<(Int, List<(Int, Int)>)>(), reader = sweep.read()
+  while reader.column < line.columns {
+    column = reader.column
+    reader.advance()
+    history = reader.history()
+    visits.push(
+      (column, history.toggles.map(toggle => (history.tick_of(toggle), Int(layer_of(toggle)))))
+    )
+  }
 
   visits
 }
 
 test "a still part costs one visit for each of its edges" {
-  var sweep = Sweep(exposure, line.columns)
-  visits = sweep.histories([8, 36].map(x => Mover { x, speed: 0, ticks: [100, 116], layer: 1 }))
+  visits = histories([8, 36].map(x => Mover { x, speed: 0, ticks: [100, 116], layer: 1 }))
   expect visits == [(0, []), (2, [(100, 1), (116, 1)]), (9, [])]
 }
 
-test "a part is present when a sample is behind an odd number of its edges" (
-  earlier_line: List<Mover>,
-  movers: List<Mover>,
-) {
-  var sweep = Sweep(exposure, line.columns)
-  _ = sweep.histories(earlier_line)
-  visits = sweep.histories(movers)
+test "a part is present when a sample is behind an odd number of its edges" (movers: List<Mover>) {
+  visits = histories(movers)
   for column in 0..line.columns {
     (_, toggles) = visits.last_where(visit => visit.0 <= column) else panic("0 is visited")
     expect toggles.is_sorted()
