@@ -1,24 +1,19 @@
 // A part that's ready to be drawn: its edges, and how they move.
-import math { tau }
-import ./crossing { Edge, Leg, Milli, Point }
-import ./motion { Angle, Motion, Ramp, Rate, Stage, fine_per_degree, fine_per_milli }
+import ./crossing { Point }
+import ./motion { Motion, Ramp, Rate, Stage }
+import ./moves { Extent, Move, Reach, Stroke, Turn, swept }
 import ./part { Part, PartNumber }
-import ./swing { Corner, Swing, Track }
-import ./ticks { Span, last_tick }
+import ./ticks { Span, Tick, last_tick }
 
-// `points` has the outline and then each hole, and `rings` has where each of those ends.
+// The rings are the outline and then each hole.
 pub type Body {
   pub readonly number: PartNumber,
   pub readonly shade: u8,
   pub readonly motion: Motion,
-  points: List<Point>,
-  rings: List<Size>,
+  rings: List<List<Point>>,
   reach: Reach,
   pivots: Frozen<Map<Pivot, Reach>>,  // The reach of the largest part that spins on each.
 }
-
-// Every point of a part is nearer to its origin than this.
-type Reach = Int where it > 0
 
 // Parts can only keep sharing an edge as they spin if they have the same pivot.
 type Pivot { x: Ramp, y: Ramp, spin: Rate }
@@ -42,17 +37,14 @@ pub fn Body.all(parts: [Part]) -> List<Body> {
 }
 
 fn Body.new(part: Part, pivots: Frozen<Map<Pivot, Reach>>) -> Body {
-  var points = List<Point>(), rings = List<Size>()
-  for ring in [part.outline] + part.holes {
-    for point in ring { points.push(Point { x: point[0].units, y: point[1].units }) }
-    rings.push(points.size)
-  }
+  rings = ([part.outline] + part.holes).map(ring => {
+    ring.map(point => Point { x: point[0].units, y: point[1].units })
+  })
 
   Body {
     number: part.number,
     shade: part.shade,
     motion: Motion(part),
-    points,
     rings,
     reach: reach_of(part),
     pivots,
@@ -68,47 +60,6 @@ fn reach_of(part: Part) -> Reach {
   }
 
   farthest.isqrt() + 1
-}
-
-type Turn { cos: F64, sin: F64 }
-
-fn Turn.new(angle: Angle) -> Turn {
-  radians = F64(angle) / F64(360 * fine_per_degree) * tau
-  Turn { cos: radians.cos(), sin: radians.sin() }
-}
-
-// The result is rounded to a thousandth of a pixel, so a quarter turn is exact.
-fn Turn.apply(self, point: Point) -> Point {
-  Point { x: nearest(@x_of(point)), y: nearest(@y_of(point)) }
-}
-
-fn Turn.x_of(self, point: Point) -> F64 { F64(point.x) * @cos - F64(point.y) * @sin }
-
-fn Turn.y_of(self, point: Point) -> F64 { F64(point.x) * @sin + F64(point.y) * @cos }
-
-fn nearest(length: F64) -> Milli {
-  length.round().to_int() else panic("a turned point is finite")
-}
-
-// Returns the straight line that takes a point from its true place at the start of a step to its
-// true place at the end. It isn't rounded, so the thinnest part keeps its width.
-fn chord(point: Point, stage: Stage, step: Span, first: Turn, last: Turn) -> Corner {
-  Corner {
-    x: track(stage.x, step, first.x_of(point), last.x_of(point)),
-    y: track(stage.y, step, first.y_of(point), last.y_of(point)),
-  }
-}
-
-fn track(origin: Ramp, step: Span, from: F64, to: F64) -> Track {
-  rate = (in_fine_units(to) - in_fine_units(from)) / step.size()
-  Track {
-    at_zero: origin.at_zero + in_fine_units(from) - i128(rate) * step.start,
-    rate: origin.rate + rate,
-  }
-}
-
-fn in_fine_units(length: F64) -> Int {
-  (length * F64(fine_per_milli)).to_int() else panic("a turned point is finite")
 }
 
 // A corner that's a thousandth of a pixel from the origin, and spins at a thousandth of a degree a
@@ -133,22 +84,16 @@ fn Body.step_size(self, stage: Stage) -> Int {
   (ticks_per_chord / (reach.isqrt() + 1) / stage.angle.rate.abs()).clamp(1, longest_step)
 }
 
-// A range of one coordinate, with both its ends, in fine units.
-pub data Extent { low: i128, high: i128 }
-
-pub fn Extent.overlaps(self, other: Extent) -> Bool { @low <= other.high and other.low <= @high }
-
-fn Extent.joined(self, other: Extent) -> Extent {
-  Extent { low: min(@low, other.low), high: max(@high, other.high) }
+// The steps of a spin are counted from the start of the exposure, wherever it's sliced and whenever
+// the motion changes.
+fn Body.step_at(self, stage: Stage, exposure: Span, tick: Tick) -> Span {
+  size = @step_size(stage)
+  start = tick - (tick - exposure.start) % size
+  Span { start, end: min(start + size, exposure.end) }
 }
 
-// Returns the range that's passed over by the lengths from low to high, as their origin moves.
-fn swept(origin: Ramp, span: Span, low: Int, high: Int) -> Extent {
-  (first, last) = (origin.at(span.start), origin.at(span.end - 1))
-  Extent {
-    low: min(first, last) + low * fine_per_milli,
-    high: max(first, last) + high * fine_per_milli,
-  }
+fn joined(a: Extent, b: Extent) -> Extent {
+  Extent { low: min(a.low, b.low), high: max(a.high, b.high) }
 }
 
 pub data Bounds { x: Extent, y: Extent }
@@ -159,7 +104,7 @@ pub fn Body.bounds(self, span: Span) -> Bounds {
   var bounds = @stage_bounds(stages[0], span)
   for stage in stages[1..] {
     next = @stage_bounds(stage, span)
-    bounds = Bounds { x: bounds.x.joined(next.x), y: bounds.y.joined(next.y) }
+    bounds = Bounds { x: joined(bounds.x, next.x), y: joined(bounds.y, next.y) }
   }
 
   bounds
@@ -170,11 +115,13 @@ fn Body.stage_bounds(self, stage: Stage, during: Span) -> Bounds {
   var left = -@reach, top = -@reach, right = @reach, bottom = @reach
   if stage.angle.rate == 0 {
     (left, top, right, bottom) = (right, bottom, left, top)
-    turn = Turn(stage.angle_at(span.start))
-    for point in @points {
-      turned = turn.apply(point)
-      (left, right) = (min(left, turned.x), max(right, turned.x))
-      (top, bottom) = (min(top, turned.y), max(bottom, turned.y))
+    turn = Turn(stage.angle_at(span.start), @reach)
+    for ring in @rings {
+      for point in ring {
+        turned = turn.apply(point)
+        (left, right) = (min(left, turned.x), max(right, turned.x))
+        (top, bottom) = (min(top, turned.y), max(bottom, turned.y))
+      }
     }
   }
 
@@ -199,85 +146,24 @@ pub fn Body.first_slice(self, span: Span) -> Span {
   Span { start: span.start, end }
 }
 
-// How an edge moves for a time.
-pub type Stroke = slides(Edge, Leg) | swings(Swing, Span)
-
-// Visits each stroke of an edge in a slice of an exposure, if it may meet a line with a y in
-// `band`. Level edges are left out, since they meet no line. The steps of a spin are counted from
-// the start of the exposure, wherever it's sliced and whenever the motion changes.
-pub fn Body.each_stroke(self, exposure: Span, slice: Span, band: Extent, visit: fn(Stroke)) {
-  for stage in @motion.stages_during(slice) {
-    wanted = stage.span.overlap(slice)
-    size = @step_size(stage)
-    steps = Span {
-      start: wanted.start - (wanted.start - exposure.start) % size,
-      end: min(exposure.start + (wanted.end - exposure.start).round_up(size), exposure.end),
+// Adds each stroke of an edge in a slice of an exposure, if it may meet a line with a y in `band`.
+pub fn Body.add_strokes(
+  self,
+  exposure: Span,
+  slice: Span,
+  band: Extent,
+  edit strokes: List<Stroke>,
+) {
+  var rest = slice
+  while not rest.is_empty() {
+    stage = @motion.stages_during(rest)[0]
+    step = @step_at(stage, exposure, rest.start)
+    span = Span { start: rest.start, end: min(min(step.end, stage.span.end), rest.end) }
+    if swept(stage.y, span, -@reach, @reach).overlaps(band) {
+      move = Move(stage, step, @reach)
+      for ring in @rings { move.add_strokes(ring, span, band, edit strokes) }
     }
 
-    sides = @sides_near(stage, steps, band)
-    if sides.is_empty() { continue }
-
-    for start in steps.start..steps.end by size {
-      step = Span { start, end: min(start + size, steps.end) }
-      if stage.angle.rate == 0 or step.size() == 1 {
-        slide(sides, stage, step.overlap(wanted), visit)
-      } else {
-        swing(sides, stage, step, step.overlap(wanted), visit)
-      }
-    }
+    rest.start = span.end
   }
-}
-
-fn slide(sides: [(Point, Point)], stage: Stage, span: Span, visit: fn(Stroke)) {
-  leg = Leg { span, x: stage.x, y: stage.y }
-  turn = Turn(stage.angle_at(span.start))
-  for (from, to) in sides {
-    (a, b) = (turn.apply(from), turn.apply(to))
-    if a.y == b.y { continue }
-    edge = if a.y < b.y { Edge { top: a, bottom: b } } else { Edge { top: b, bottom: a } }
-    visit(:slides(edge, leg))
-  }
-}
-
-// A side that comes level during the span is visited both ways up.
-fn swing(sides: [(Point, Point)], stage: Stage, step: Span, span: Span, visit: fn(Stroke)) {
-  (first, last) = (Turn(stage.angle_at(step.start)), Turn(stage.angle_at(step.end)))
-  for (from, to) in sides {
-    (a, b) = (chord(from, stage, step, first, last), chord(to, stage, step, first, last))
-    (early, late) = (b.y.at(span.start) - a.y.at(span.start), b.y.at(span.end) - a.y.at(span.end))
-    if early > 0 or late > 0 { visit(:swings(Swing { top: a, bottom: b }, span)) }
-    if early < 0 or late < 0 { visit(:swings(Swing { top: b, bottom: a }, span)) }
-  }
-}
-
-// Returns the ends, before they're turned, of each side that may enter the band during the span.
-fn Body.sides_near(self, stage: Stage, span: Span, band: Extent) -> List<(Point, Point)> {
-  var sides = List<(Point, Point)>()
-  origin = swept(stage.y, span, 0, 0)
-  if not swept(stage.y, span, -@reach, @reach).overlaps(band) { return sides }
-
-  // The points are turned once, to the middle angle. So the band is widened by as far as one can
-  // swing from there, and by a hundredth of a pixel for rounding.
-  degrees = F64(stage.angle.rate.abs()) * F64(span.end - span.middle()) / F64(fine_per_degree)
-  margin = F64(@reach) * degrees.to_radians() + 10.0
-  low = F64(band.low - origin.high) / F64(fine_per_milli) - margin
-  high = F64(band.high - origin.low) / F64(fine_per_milli) + margin
-  turn = Turn(stage.angle_at(span.middle()))
-
-  var start: Size = 0
-  for end in @rings {
-    var from = @points[end - 1], from_y = turn.y_of(from)
-    for to in @points[start..end] {
-      to_y = turn.y_of(to)
-      if (from_y >= low or to_y >= low) and (from_y <= high or to_y <= high) {
-        sides.push((from, to))
-      }
-
-      (from, from_y) = (to, to_y)
-    }
-
-    start = end
-  }
-
-  sides
 }

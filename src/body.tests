@@ -1,6 +1,6 @@
+import ./crossing { Edge }
 import ./motion { fine_per_milli }
 import ./part { PerSecond, Pixels }
-import ./ticks { Tick }
 
 const everywhere = Extent { low: -(1 << 100), high: 1 << 100 }
 
@@ -10,15 +10,18 @@ fn Body.first_step(self) -> Int {
   @step_size(@motion.stages_during(Span { start: 0, end: 1 })[0])
 }
 
-fn edges(part: Part) -> List<Edge> {
-  var found = List<Edge>()
-  instant = Span { start: 0, end: 1 }
-  alone(part).each_stroke(instant, instant, everywhere, stroke => {
-    :slides(edge, _) = stroke else panic("nothing turns in one tick")
-    found.push(edge)
-  })
-
+fn Body.strokes(self, exposure: Span, slice: Span) -> List<Stroke> {
+  var found = List<Stroke>()
+  @add_strokes(exposure, slice, everywhere, edit found)
   found
+}
+
+fn edges(part: Part) -> List<Edge> {
+  instant = Span { start: 0, end: 1 }
+  alone(part).strokes(instant, instant).map(stroke => {
+    :slides(edge, _) = stroke else panic("nothing turns in one tick")
+    edge
+  })
 }
 
 test "a quarter turn is clockwise and exact, even for the largest part" {
@@ -61,7 +64,7 @@ test "a spinning corner is never 0.004 pixel from its true place" (
   body = alone(Part { number: 1, shade: 1, outline: [[0, 0], [length, 0], [0, 0]], spin })
   exposure = Span { start, end: min(start + 7 * body.first_step() / 2, last_tick) }
   if exposure.is_empty() { return }
-  body.each_stroke(exposure, exposure, everywhere, stroke => {
+  for stroke in body.strokes(exposure, exposure) {
     span = stroke.span()
     for tick in [span.start, span.middle(), span.end - 1] {
       (x, y) = stroke.ends(tick).first_where(end => end != (0, 0)) else (i128(0), i128(0))
@@ -71,7 +74,7 @@ test "a spinning corner is never 0.004 pixel from its true place" (
       down = F64(Int(y)) / 1e9 - F64(length.units) * radians.sin()
       expect across.hypot(down) < 4.0
     }
-  })
+  }
 }
 
 // A picture is too coarse to show an angle that's off by a part of a step.
@@ -89,12 +92,12 @@ test "an edge is the same at each tick, wherever the exposure is cut" {
 // Leaves out an edge while it's upside down, since it then meets no line.
 fn edges_by_tick(body: Body, exposure: Span, slice: Span) -> List<List<List<(i128, i128)>>> {
   var found = List.filled(slice.size(), List<List<(i128, i128)>>())
-  body.each_stroke(exposure, slice, everywhere, stroke => {
+  for stroke in body.strokes(exposure, slice) {
     for tick in stroke.span().start..stroke.span().end {
       ends = stroke.ends(tick)
       if ends[0].1 < ends[1].1 { found[tick - slice.start].push(ends) }
     }
-  })
+  }
 
   found
 }

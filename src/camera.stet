@@ -1,9 +1,10 @@
 // Renders a scene, one sensor row at a time.
 import parallel
-import ./body { Body, Extent, Stroke }
+import ./body { Body }
 import ./crossing { Column, Line, solve }
 import ./lamp { Lighting, Meter, full_level }
 import ./motion { fine_per_pixel }
+import ./moves { Extent, Stroke }
 import ./runs { Runs }
 import ./scene { Scene, TimedSensor }
 import ./sensor { FrameNumber, Row, Samples }
@@ -74,10 +75,13 @@ fn Camera.trace(self, strip: Strip, span: Span, samples: Samples) -> List<Sweep>
 
   var sweeps = List.filled_by(samples, _ => Sweep(span, columns))
   band = Extent { low: lines[0].y, high: lines[samples - 1].y }
+  var strokes = List<Stroke>()
   for layer in strip.layers {
-    @bodies[layer].each_stroke(strip.exposure, span, band, stroke => {
-      for index, line in lines { add_stroke(edit sweeps[index], stroke, line, layer) }
-    })
+    strokes.clear()
+    @bodies[layer].add_strokes(strip.exposure, span, band, edit strokes)
+    for index, line in lines {
+      for stroke in strokes { add_stroke(edit sweeps[index], stroke, line, layer) }
+    }
   }
 
   sweeps
