@@ -1,7 +1,10 @@
 // A part that's ready to be drawn: its edges, and how they move.
-import ./crossing { Point }
-import ./motion { Motion, Ramp, Rate, Stage }
-import ./moves { Extent, Move, Reach, Stroke, Turn, swept }
+part proofs/body
+
+import ./crossing { Point, Spot }
+import ./motion { Motion, Ramp, Rate, Stage, fine_per_milli, full_turn }
+import ./moves { Extent, Move, Reach, Stroke, Turn, corners_stay_in_reach, strokes_passed, swept }
+import ./outlines { is_inside, nothing_is_inside_that_is_clear, sides_passed }
 import ./part { Part, PartNumber }
 import ./ticks { Span, Tick, last_tick }
 
@@ -15,6 +18,46 @@ pub type Body {
   pivots: Frozen<Map<Pivot, Reach>>,  // The reach of the largest part that spins on each.
 }
 
+pub spec fn Body.is_of(self, part: Part) -> Bool {
+  @number == part.number
+    and @shade == part.shade
+    and @motion.part == part
+    and @rings == ([part.outline] + part.holes).map(ring => {
+      ring.map(point => Point { x: point[0].units, y: point[1].units })
+    })
+}
+
+// Whether the body is over a sample, in one tick of an exposure.
+pub spec fn Body.covers(self, exposure: Span, sample: Spot, tick: Tick) -> Bool {
+  is_inside(@outline(exposure, tick), sample)
+}
+
+spec fn Body.outline(self, exposure: Span, tick: Tick) -> [List<Spot>] {
+  @rings.map(ring => ring.map(point => @corner(point, exposure, tick)))
+}
+
+// A corner is where the part's true pose puts it, unless the part is spinning and the exposure is
+// longer than a tick. Then it may be on a chord.
+spec fn Body.corner(self, point: Point, exposure: Span, tick: Tick) -> Spot {
+  part = @motion.part
+  if exposure.has(tick) and exposure.size() > 1 and part.rate_at(:angle, tick) != 0 {
+    return @move_at(exposure, tick).spot(point, tick)
+  }
+
+  turned = Turn(part.place_at(:angle, tick).floor_mod(full_turn), @reach).apply(point)
+  Spot {
+    x: part.place_at(:x, tick) + turned.x * fine_per_milli,
+    y: part.place_at(:y, tick) + turned.y * fine_per_milli,
+  }
+}
+
+spec fn Body.move_at(self, exposure: Span, tick: Tick) -> Move {
+  require exposure.has(tick)
+
+  stage = @motion.stage_at(tick)
+  Move(stage, @step_at(stage, exposure, tick), @reach)
+}
+
 // Parts can only keep sharing an edge as they spin if they have the same pivot.
 type Pivot { x: Ramp, y: Ramp, spin: Rate }
 
@@ -22,6 +65,8 @@ fn Pivot.new(stage: Stage) -> Pivot { Pivot { x: stage.x, y: stage.y, spin: stag
 
 // Returns a body for each of a scene's parts.
 pub fn Body.all(parts: [Part]) -> List<Body> {
+  claim result.size == parts.size and every index, body in result { body.is_of(parts[index]) }
+
   var reaches = Map<Pivot, Reach>()
   for part in parts {
     reach = reach_of(part)
@@ -37,6 +82,8 @@ pub fn Body.all(parts: [Part]) -> List<Body> {
 }
 
 fn Body.new(part: Part, pivots: Frozen<Map<Pivot, Reach>>) -> Body {
+  claim result.is_of(part)
+
   rings = ([part.outline] + part.holes).map(ring => {
     ring.map(point => Point { x: point[0].units, y: point[1].units })
   })
@@ -80,13 +127,16 @@ fn Body.step_size(self, stage: Stage) -> Int {
   claim result >= 1
 
   if stage.angle.rate == 0 { return last_tick }
-  reach = max(@pivots[Pivot(stage)], least_reach)
+  reach = max(@pivots.get(Pivot(stage)) else @reach, least_reach)
   (ticks_per_chord / (reach.isqrt() + 1) / stage.angle.rate.abs()).clamp(1, longest_step)
 }
 
 // The steps of a spin are counted from the start of the exposure, wherever it's sliced and whenever
 // the motion changes.
 fn Body.step_at(self, stage: Stage, exposure: Span, tick: Tick) -> Span {
+  require exposure.has(tick)
+  claim result.has(tick) and exposure.start <= result.start and result.end <= exposure.end
+
   size = @step_size(stage)
   start = tick - (tick - exposure.start) % size
   Span { start, end: min(start + size, exposure.end) }
@@ -98,12 +148,37 @@ fn joined(a: Extent, b: Extent) -> Extent {
 
 pub data Bounds { x: Extent, y: Extent }
 
+pub spec fn Body.stays_in(self, bounds: Bounds, exposure: Span, tick: Tick) -> Bool {
+  every ring in @rings {
+    every point in ring {
+      corner = @corner(point, exposure, tick)
+      bounds.x.has(corner.x) and bounds.y.has(corner.y)
+    }
+  }
+}
+
+spec fn Body.stays_in_during(self, bounds: Bounds, start: Tick, end: Tick) -> Bool {
+  every exposure: Span {
+    every tick in start..end {
+      if exposure.has(tick) { @stays_in(bounds, exposure, tick) }
+    }
+  }
+}
+
 // Returns a box that the body stays inside for all of a span.
 pub fn Body.bounds(self, span: Span) -> Bounds {
+  claim every exposure: Span {
+    every tick in span.start..span.end {
+      if exposure.has(tick) { @stays_in(result, exposure, tick) }
+    }
+  }
+
   stages = @motion.stages_during(span)
   var bounds = @stage_bounds(stages[0], span)
-  for stage in stages[1..] {
-    next = @stage_bounds(stage, span)
+  for index in 1..stages.size {
+    invariant @stays_in_during(bounds, span.start, min(stages[index - 1].span.end, span.end))
+
+    next = @stage_bounds(stages[index], span)
     bounds = Bounds { x: joined(bounds.x, next.x), y: joined(bounds.y, next.y) }
   }
 
@@ -111,21 +186,74 @@ pub fn Body.bounds(self, span: Span) -> Bounds {
 }
 
 fn Body.stage_bounds(self, stage: Stage, during: Span) -> Bounds {
+  proved require every tick in stage.span.start..stage.span.end { @motion.stage_at(tick) == stage }
+  claim @stays_in_during(
+    result,
+    max(stage.span.start, during.start),
+    min(stage.span.end, during.end),
+  )
+
   span = stage.span.overlap(during)
-  var left = -@reach, top = -@reach, right = @reach, bottom = @reach
-  if stage.angle.rate == 0 {
-    (left, top, right, bottom) = (right, bottom, left, top)
-    turn = Turn(stage.angle_at(span.start), @reach)
-    for ring in @rings {
-      for point in ring {
-        turned = turn.apply(point)
-        (left, right) = (min(left, turned.x), max(right, turned.x))
-        (top, bottom) = (min(top, turned.y), max(bottom, turned.y))
+  (low, high) = if stage.angle.rate == 0 {
+    @box(Turn(stage.angle_at(span.start), @reach))
+  } else {
+    (Point { x: -@reach, y: -@reach }, Point { x: @reach, y: @reach })
+  }
+
+  bounds = Bounds { x: swept(stage.x, span, low.x, high.x), y: swept(stage.y, span, low.y, high.y) }
+  prove every exposure: Span {
+    every tick in span.start..span.end {
+      every ring in @rings {
+        every point in ring {
+          if exposure.has(tick) {
+            bounds.x.has(@corner(point, exposure, tick).x)
+              and bounds.y.has(@corner(point, exposure, tick).y)
+          }
+        }
       }
+    }
+  } by {
+    if stage.angle.rate == 0 {
+      a_still_corner_is_turned_once(self, exposure, point, tick, span.start)
+    } else {
+      corners_stay_near_the_origin(self, exposure, point, tick)
     }
   }
 
-  Bounds { x: swept(stage.x, span, left, right), y: swept(stage.y, span, top, bottom) }
+  bounds
+}
+
+spec fn is_between(low: Point, point: Point, high: Point) -> Bool {
+  low.x <= point.x <= high.x and low.y <= point.y <= high.y
+}
+
+// Returns the top left and the bottom right of a box around the turned points.
+fn Body.box(self, turn: Turn) -> (Point, Point) {
+  claim every ring in @rings {
+    every point in ring { is_between(result.0, turn.apply(point), result.1) }
+  }
+
+  var low = Point { x: @reach, y: @reach }, high = Point { x: -@reach, y: -@reach }
+  for rings_done, ring in @rings {
+    invariant every earlier in @rings[..rings_done] {
+      every point in earlier { is_between(low, turn.apply(point), high) }
+    }
+
+    spec (first_low, first_high) = (low, high)
+    for done, point in ring {
+      invariant low.x <= first_low.x,
+        low.y <= first_low.y,
+        first_high.x <= high.x,
+        first_high.y <= high.y
+      invariant every earlier in ring[..done] { is_between(low, turn.apply(earlier), high) }
+
+      turned = turn.apply(point)
+      low = Point { x: min(low.x, turned.x), y: min(low.y, turned.y) }
+      high = Point { x: max(high.x, turned.x), y: max(high.y, turned.y) }
+    }
+  }
+
+  (low, high)
 }
 
 const steps_per_slice = 8
@@ -146,24 +274,99 @@ pub fn Body.first_slice(self, span: Span) -> Span {
   Span { start: span.start, end }
 }
 
-// Adds each stroke of an edge in a slice of an exposure, if it may meet a line with a y in `band`.
-pub fn Body.add_strokes(
+// In the band, the body covers just the samples that are behind an odd number of the strokes.
+pub spec fn Body.is_drawn_by(
   self,
+  strokes: [Stroke],
   exposure: Span,
   slice: Span,
   band: Extent,
-  edit strokes: List<Stroke>,
-) {
+) -> Bool {
+  every sample: Spot {
+    every tick: Tick {
+      if band.has(sample.y) {
+        (strokes_passed(strokes, sample, tick) % 2 == 1)
+          == (slice.has(tick) and @covers(exposure, sample, tick))
+      }
+    }
+  }
+}
+
+// Fills `strokes` with those of a slice of an exposure that may meet a line with a y in `band`.
+pub fn Body.draw(self, exposure: Span, slice: Span, band: Extent, edit strokes: List<Stroke>) {
+  proved require exposure.start <= slice.start, slice.end <= exposure.end
+  claim @is_drawn_by(strokes, exposure, slice, band)
+
+  strokes.clear()
   var rest = slice
   while not rest.is_empty() {
+    invariant slice.start <= rest.start and rest.end == slice.end
+    invariant @is_drawn_by(strokes, exposure, Span { start: slice.start, end: rest.start }, band)
+
     stage = @motion.stages_during(rest)[0]
     step = @step_at(stage, exposure, rest.start)
     span = Span { start: rest.start, end: min(min(step.end, stage.span.end), rest.end) }
     if swept(stage.y, span, -@reach, @reach).overlaps(band) {
       move = Move(stage, step, @reach)
-      for ring in @rings { move.add_strokes(ring, span, band, edit strokes) }
+      prove every tick in span.start..span.end { identical(move, @move_at(exposure, tick)) } by {
+        a_step_is_the_same_throughout(self, stage, exposure, span.start, tick)
+      }
+
+      @add_move(move, proof_only(exposure), span, band, edit strokes)
+    } else {
+      prove every sample: Spot {
+        every tick in span.start..span.end {
+          if band.has(sample.y) { not @covers(exposure, sample, tick) }
+        }
+      } by {
+        a_body_out_of_reach_covers_nothing(self, exposure, sample, tick)
+      }
     }
 
     rest.start = span.end
+  }
+}
+
+fn Body.add_move(
+  self,
+  move: Move,
+  exposure: ProofOnly<Span>,
+  span: Span,
+  band: Extent,
+  edit strokes: List<Stroke>,
+) {
+  proved require move.step.start <= span.start, span.end <= move.step.end
+  proved require every tick in span.start..span.end {
+    exposure.has(tick) and identical(move, @move_at(exposure, tick))
+  }
+
+  claim every sample: Spot {
+    every tick: Tick {
+      if band.has(sample.y) {
+        (strokes_passed(strokes, sample, tick) - strokes_passed(old strokes, sample, tick)) % 2
+          == Int(span.has(tick) and @covers(exposure, sample, tick))
+      }
+    }
+  }
+
+  for done, ring in @rings {
+    invariant every sample: Spot {
+      every tick: Tick {
+        if band.has(sample.y) {
+          strokes_passed(strokes, sample, tick) - strokes_passed(old strokes, sample, tick)
+            == if span.has(tick) { @sides_passed(done, exposure, sample, tick) } else { 0 }
+        }
+      }
+    }
+
+    prove every tick in span.start..span.end {
+      @outline(exposure, tick)[done] == ring.map(point => move.spot(point, tick))
+    } by {
+      prove every point in ring { @corner(point, exposure, tick) == move.spot(point, tick) } by {
+        a_move_is_true(self, exposure, point, tick)
+      }
+    }
+
+    move.add_strokes(ring, span, band, edit strokes)
   }
 }

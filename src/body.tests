@@ -1,5 +1,4 @@
 import ./crossing { Edge }
-import ./motion { fine_per_milli }
 import ./part { PerSecond, Pixels }
 
 const everywhere = Extent { low: -(1 << 100), high: 1 << 100 }
@@ -12,7 +11,7 @@ fn Body.first_step(self) -> Int {
 
 fn Body.strokes(self, exposure: Span, slice: Span) -> List<Stroke> {
   var found = List<Stroke>()
-  @add_strokes(exposure, slice, everywhere, edit found)
+  @draw(exposure, slice, everywhere, edit found)
   found
 }
 

@@ -67,6 +67,8 @@ fn Camera.in_sight(self, span: Span) -> List<(Layer, Extent)> {
 // Returns a sweep for each line of samples in a row, with the crossings that it has during the
 // span.
 fn Camera.trace(self, strip: Strip, span: Span, samples: Samples) -> List<Sweep> {
+  require strip.exposure.start <= span.start, span.end <= strip.exposure.end
+
   half_pitch = fine_per_pixel / samples / 2
   columns = @sensor.width * samples
   lines = List.filled_by(samples, index => {
@@ -77,8 +79,7 @@ fn Camera.trace(self, strip: Strip, span: Span, samples: Samples) -> List<Sweep>
   band = Extent { low: lines[0].y, high: lines[samples - 1].y }
   var strokes = List<Stroke>()
   for layer in strip.layers {
-    strokes.clear()
-    @bodies[layer].add_strokes(strip.exposure, span, band, edit strokes)
+    @bodies[layer].draw(strip.exposure, span, band, edit strokes)
     for index, line in lines {
       for stroke in strokes { add_stroke(edit sweeps[index], stroke, line, layer) }
     }

@@ -11,7 +11,7 @@ pub const fine_per_pixel = 1_000_000_000_000
 pub const fine_per_milli = 1_000_000_000
 pub const fine_per_degree = 1_000_000_000_000
 
-const full_turn = 360 * fine_per_degree
+pub const full_turn = 360 * fine_per_degree
 
 // Twice as far as the fastest part can go, and a little more.
 const max_fine: i128 = 300_000_000_000_000_000_000_000_000
@@ -79,6 +79,8 @@ pub type Motion { stages: List<Stage>, pub readonly part: ProofOnly<Part> }
   claim every stage in @stages { stage.follows(@part) }
 
 pub spec fn Motion.stage_at(self, tick: Int) -> Stage {
+  claim if 0 <= tick < last_tick { result.span.has(tick) and result.follows(@part) }
+
   @stages.first_where(stage => tick < stage.span.end) else @stages[0]
 }
 

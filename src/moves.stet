@@ -1,20 +1,23 @@
 // How a part's edges move during one step.
+part proofs/moves
+
 import math { tau }
-import ./crossing { Edge, Leg, Milli, Point }
+import ./crossing { Edge, Leg, Milli, Point, Spot }
 import ./motion { Angle, Ramp, Stage, fine_per_degree, fine_per_milli }
+import ./outlines { is_past, sides_passed }
 import ./swing { Corner, Swing, Track }
-import ./ticks { Span }
+import ./ticks { Span, Tick }
 
 // Every point of a part is nearer to its origin than this.
 pub type Reach = Milli where it > 0
 
 // A turn can't take a point out of reach. It's held to that all the same, since the camera skips
 // what's out of reach, and nothing is proved of a sine.
-pub type Turn { cos: Ratio, sin: Ratio, pub readonly reach: Reach }
-
-type Ratio = F64 where -1.0 <= it <= 1.0
+pub type Turn { cos: F64, sin: F64, pub readonly reach: Reach }
 
 pub fn Turn.new(angle: Angle, reach: Reach) -> Turn {
+  claim never panics
+
   radians = F64(angle) / F64(360 * fine_per_degree) * tau
   Turn { cos: radians.cos(), sin: radians.sin(), reach }
 }
@@ -30,7 +33,10 @@ fn Turn.y_of(self, point: Point) -> F64 { F64(point.x) * @sin + F64(point.y) * @
 
 fn Turn.nearest(self, length: F64) -> Milli { length.round().to_int_clamped(-@reach, @reach) }
 
-fn Turn.in_fine_units(self, length: F64) -> Int {
+// Fine units from a part's origin.
+type Offset = Int where -1_500_000_000 * fine_per_milli <= it <= 1_500_000_000 * fine_per_milli
+
+fn Turn.in_fine_units(self, length: F64) -> Offset {
   (length * F64(fine_per_milli)).to_int_clamped(-@reach * fine_per_milli, @reach * fine_per_milli)
 }
 
@@ -39,8 +45,15 @@ pub data Extent { low: i128, high: i128 }
 
 pub fn Extent.overlaps(self, other: Extent) -> Bool { @low <= other.high and other.low <= @high }
 
+pub spec fn Extent.has(self, value: Int) -> Bool { @low <= value <= @high }
+
 // Returns the range that's passed over by the lengths from low to high, as their origin moves.
 pub fn swept(origin: Ramp, span: Span, low: Int, high: Int) -> Extent {
+  claim every tick in span.start..span.end {
+    result.low <= origin.value(tick) + low * fine_per_milli
+      and origin.value(tick) + high * fine_per_milli <= result.high
+  }
+
   (first, last) = (origin.at(span.start), origin.at(span.end - 1))
   Extent {
     low: min(first, last) + low * fine_per_milli,
@@ -51,9 +64,26 @@ pub fn swept(origin: Ramp, span: Span, low: Int, high: Int) -> Extent {
 // How an edge moves for a time.
 pub type Stroke = slides(Edge, Leg) | swings(Swing, Span)
 
+pub spec fn Stroke.has_behind(self, sample: Spot, tick: Int) -> Bool {
+  match self {
+    :slides(edge, leg) => leg.has_behind(edge, sample, tick)
+    :swings(swing, span) => span.has(tick) and swing.has_behind(sample, tick)
+  }
+}
+
+pub spec fn strokes_passed(strokes: [Stroke], sample: Spot, tick: Int) -> Int {
+  strokes.count(stroke => stroke.has_behind(sample, tick))
+}
+
 // `first` is the part's turn at the start of the step, and `last` is its turn at the end. If it has
 // none, the part only slides.
-pub data Move { step: Span, x: Ramp, y: Ramp, first: Turn, last: Turn? } where not step.is_empty()
+pub data Move { step: Span, x: Ramp, y: Ramp, first: Turn, last: Turn? }
+  where not step.is_empty() and (last?.reach else first.reach) == first.reach
+
+pub spec fn Move.spot(self, point: Point, tick: Int) -> Spot {
+  if @last is some(last) { return @chord(point, last).spot(tick) }
+  Leg { span: @step, x: @x, y: @y }.spot(@first.apply(point), tick)
+}
 
 pub fn Move.new(stage: Stage, step: Span, reach: Reach) -> Move {
   is_turning = stage.angle.rate != 0 and step.size() > 1
@@ -75,23 +105,29 @@ fn Move.chord(self, point: Point, last: Turn) -> Corner {
   }
 }
 
-fn Move.track(self, origin: Ramp, from: Int, to: Int) -> Track {
+fn Move.track(self, origin: Ramp, from: Offset, to: Offset) -> Track {
+  claim every tick in @step.start..@step.end {
+    min(from, to) <= result.value(tick) - origin.value(tick) <= max(from, to)
+  } by {
+    prove result.value(tick) - origin.value(tick)
+      == from + (to - from) / @step.size() * (tick - @step.start)
+    a_share_is_within_the_whole(to - from, @step.size(), tick - @step.start)
+  }
+
   rate = (to - from) / @step.size()
   Track { at_zero: origin.at_zero + from - i128(rate) * @step.start, rate: origin.rate + rate }
 }
 
 // A band of the sensor, in thousandths of a pixel from a part's origin, wherever that is in a span.
-type Window { top: F64, bottom: F64 }
+type Window { top: Milli, bottom: Milli }
 
-// It's widened by a thousandth for rounding. A side of it that's out of reach cuts nothing off.
 fn Move.window(self, span: Span, band: Extent) -> Window {
-  origin = swept(@y, span, 0, 0)
-  reach = @first.reach
-  top = Int((band.low - origin.high).floor_div(fine_per_milli).clamp(-reach, reach))
-  bottom = Int((band.high - origin.low).floor_div(fine_per_milli).clamp(-reach, reach))
+  claim @is_window(result, span, band)
+
+  (origin, reach) = (swept(@y, span, 0, 0), @first.reach)
   Window {
-    top: if top > -reach { F64(top - 1) } else { -F64.infinity() },
-    bottom: if bottom < reach { F64(bottom + 1) } else { F64.infinity() },
+    top: Int((band.low - origin.high).floor_div(fine_per_milli).clamp(-reach, reach)),
+    bottom: Int((band.high - origin.low).floor_div(fine_per_milli).clamp(-reach, reach)),
   }
 }
 
@@ -101,17 +137,51 @@ type Height = above | near | below
 fn Move.height(self, point: Point, window: Window) -> Height {
   from = @first.y_of(point)
   to = if @last is some(last) { last.y_of(point) } else { from }
-  if from < window.top and to < window.top { return :above }
-  if from > window.bottom and to > window.bottom { :below } else { :near }
+
+  // There's room for rounding. A side of the window that's out of reach cuts nothing off.
+  (top, bottom) = (F64(window.top - 1), F64(window.bottom + 2))
+  if from < top and to < top and window.top > -@first.reach { return :above }
+  if from > bottom and to > bottom and window.bottom < @first.reach { :below } else { :near }
 }
 
 // Adds a stroke for each side of a ring that may meet a line with a y in `band`, during a span of
 // the step.
 pub fn Move.add_strokes(self, ring: [Point], span: Span, band: Extent, edit strokes: List<Stroke>) {
+  proved require @step.start <= span.start, span.end <= @step.end
+  claim every sample: Spot {
+    every tick: Tick {
+      if band.has(sample.y) {
+        strokes_passed(strokes, sample, tick) - strokes_passed(old strokes, sample, tick)
+          == if span.has(tick) {
+            sides_passed(ring.map(point => @spot(point, tick)), sample, ring.size)
+          } else {
+            0
+          }
+      }
+    }
+  }
+
   window = @window(span, band)
   var from = ring[ring.size - 1], from_height = @height(from, window)
-  for to in ring {
+  for done, to in ring {
+    invariant from == ring[if done == 0 { ring.size - 1 } else { done - 1 }]
+    invariant from_height == @height(from, window)
+    invariant every sample: Spot {
+      every tick: Tick {
+        if band.has(sample.y) {
+          strokes_passed(strokes, sample, tick) - strokes_passed(old strokes, sample, tick)
+            == if span.has(tick) {
+              sides_passed(ring.map(point => @spot(point, tick)), sample, done)
+            } else {
+              0
+            }
+        }
+      }
+    }
+
     to_height = @height(to, window)
+    proof heights_are_true(self, from, window, span, band)
+    proof heights_are_true(self, to, window, span, band)
     if to_height != from_height or to_height == :near { @add_side(from, to, span, edit strokes) }
     (from, from_height) = (to, to_height)
   }
@@ -120,9 +190,20 @@ pub fn Move.add_strokes(self, ring: [Point], span: Span, band: Extent, edit stro
 // A side that stays level is left out, since it meets no line. One that comes level during the span
 // is added both ways up.
 fn Move.add_side(self, from: Point, to: Point, span: Span, edit strokes: List<Stroke>) {
+  claim every sample: Spot {
+    every tick: Tick {
+      strokes_passed(strokes, sample, tick) - strokes_passed(old strokes, sample, tick)
+        == Int(span.has(tick) and is_past(sample, @spot(from, tick), @spot(to, tick)))
+    }
+  }
+
   if @last is some(last) {
     (a, b) = (@chord(from, last), @chord(to, last))
     (early, late) = (b.y.at(span.start) - a.y.at(span.start), b.y.at(span.end) - a.y.at(span.end))
+    prove every tick in span.start..span.end {
+      min(early, late) <= b.y.value(tick) - a.y.value(tick) <= max(early, late)
+    }
+
     if early > 0 or late > 0 { strokes.push(:swings(Swing { top: a, bottom: b }, span)) }
     if early < 0 or late < 0 { strokes.push(:swings(Swing { top: b, bottom: a }, span)) }
   } else {

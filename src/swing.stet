@@ -11,7 +11,7 @@ import ./ticks { Span, Tick }
 // A coordinate on the sensor, in fine units, that changes at a steady rate.
 pub data Track {
   at_zero: i128 where -(1 << 110) <= it <= 1 << 110,
-  rate: Int where -(1 << 60) <= it <= 1 << 60,
+  rate: Int where -(1 << 62) <= it <= 1 << 62,
 }
 
 pub fn Track.at(self, tick: Tick) -> i128 { @at_zero + i128(@rate) * tick }
