@@ -1,15 +1,20 @@
 // Renders a scene, one sensor row at a time.
+part proofs/camera
+
 import parallel
-import ./body { Body }
-import ./crossing { Column, Line, solve }
+import ./body { Body, Bounds, nothing_is_covered_out_of_bounds }
+import ./crossing { Column, Line, Spot, solve }
+import ./ideal { sample_at }
 import ./lamp { Lighting, Meter, full_level }
 import ./motion { fine_per_pixel }
-import ./moves { Extent, Stroke }
+import ./moves { Extent, Stroke, strokes_passed }
 import ./runs { Runs }
 import ./scene { Scene, TimedSensor }
 import ./sensor { FrameNumber, Row, Samples }
-import ./sweep { History, Layer, Sweep, layer_of }
-import ./ticks { Span }
+import ./stack { Stack }
+import ./swing { Swing }
+import ./sweep { History, Layer, Probe, Sweep, layer_of }
+import ./ticks { Span, Tick }
 
 // A body's index is its layer.
 pub type Camera {
@@ -18,8 +23,13 @@ pub type Camera {
   meter: Meter,
   background: u8,
 }
+  claim @bodies.size <= 1 << 16
 
 pub fn Camera.new(scene: Scene) -> Camera {
+  require scene.parts.size < 1 << 16  // No two have the same number.
+  claim result.sensor == scene.sensor and result.bodies.size == scene.parts.size
+  claim every layer, body in result.bodies { body.is_of(scene.parts[layer]) }
+
   bodies = Body.all(scene.parts)
   Camera { sensor: scene.sensor, bodies, meter: Meter(scene.lamp), background: scene.background }
 }
@@ -30,95 +40,228 @@ pub data Scanline { grays: Runs, labels: Runs }
 // One row of one frame, with the layers that it may see.
 type Strip { row: Row, exposure: Span, layers: List<Layer> }
 
+pub spec fn Camera.has_labeled(self, labels: Runs, exposure: Span, row: Row) -> Bool {
+  labels.width() == @sensor.width
+    and every x in 0..@sensor.width { labels.at(x) == ideal.label(@bodies, exposure, x, row) }
+}
+
 // Returns a frame's rows, from the top.
 pub fn Camera.shoot(self, frame: FrameNumber) -> List<Scanline> {
+  require frame < @sensor.frames
+  claim result.size == @sensor.height
+
+  // Each pixel's label is the topmost part at the middle of its row's exposure.
+  claim every row in 0..@sensor.height {
+    @has_labeled(result[row].labels, @sensor.row_exposure(frame, row), row)
+  }
+
   in_sight = @in_sight(@sensor.frame_exposure(frame))
   parallel.filled_by(@sensor.height, row => @scan(frame, row, in_sight))
 }
 
-fn Camera.scan(self, frame: FrameNumber, row: Row, in_sight: [(Layer, Extent)]) -> Scanline {
-  var strip = Strip { row, exposure: @sensor.row_exposure(frame, row), layers: [] }
-  for (layer, heights) in in_sight {
-    if heights.overlaps(pixels_from(row, row + 1)) { strip.layers.push(layer) }
+fn Camera.scan(self, frame: FrameNumber, row: Row, in_sight: [Sighting]) -> Scanline {
+  require frame < @sensor.frames, row < @sensor.height
+  proved require @has_sighted(in_sight, @sensor.frame_exposure(frame), @bodies.size)
+  claim @has_labeled(result.labels, @sensor.row_exposure(frame, row), row)
+
+  var layers = List<Layer>()
+  for done, sighting in in_sight {
+    invariant every later in 0..layers.size {
+      (every earlier in 0..later { layers[earlier] < layers[later] })
+        and every left in done..in_sight.size { layers[later] < in_sight[left].layer }
+    }
+
+    invariant every earlier in in_sight[..done] {
+      if earlier.heights.overlaps(pixels_from(row, row + 1)) {
+        any listed in layers { listed == earlier.layer }
+      }
+    }
+
+    if sighting.heights.overlaps(pixels_from(row, row + 1)) { layers.push(sighting.layer) }
   }
 
+  strip = Strip { row, exposure: @sensor.row_exposure(frame, row), layers }
+  prove @is_whole(strip)
   Scanline { grays: @expose(strip), labels: @label(strip) }
 }
 
 fn pixels_from(start: Int, end: Int) -> Extent {
-  Extent { low: start * fine_per_pixel, high: end * fine_per_pixel }
+  Extent { low: i128(start) * fine_per_pixel, high: i128(end) * fine_per_pixel }
 }
 
-// Returns each body that may be over the sensor during the span, with the heights that it may
-// reach.
-fn Camera.in_sight(self, span: Span) -> List<(Layer, Extent)> {
-  var found = List<(Layer, Extent)>()
+// A body that may be over the sensor, and the heights that it may reach.
+type Sighting { layer: Layer, heights: Extent }
+
+fn Camera.in_sight(self, span: Span) -> List<Sighting> {
+  claim @has_sighted(result, span, @bodies.size)
+
+  var found = List<Sighting>()
   for layer, body in @bodies {
+    invariant @has_sighted(found, span, layer)
+
     bounds = body.bounds(span)
+    prove every row: Row {
+      (bounds.x.overlaps(pixels_from(0, @sensor.width))
+          and bounds.y.overlaps(pixels_from(row, row + 1)))
+        or @misses(body, row, span)
+    } by {
+      a_body_misses_rows_out_of_bounds(self, body, bounds, span, row)
+    }
+
     if bounds.x.overlaps(pixels_from(0, @sensor.width))
         and bounds.y.overlaps(pixels_from(0, @sensor.height)) {
-      found.push((layer, bounds.y))
+      found.push(Sighting { layer, heights: bounds.y })
     }
   }
 
   found
 }
 
+fn Camera.line(self, row: Row, samples: Samples, index: Int) -> Line {
+  require 0 <= index < samples
+
+  half_pitch = fine_per_pixel / samples / 2
+  y = row * fine_per_pixel + (2 * index + 1) * half_pitch
+  Line { y, half_pitch, columns: @sensor.width * samples }
+}
+
 // Returns a sweep for each line of samples in a row, with the crossings that it has during the
 // span.
 fn Camera.trace(self, strip: Strip, span: Span, samples: Samples) -> List<Sweep> {
   require strip.exposure.start <= span.start, span.end <= strip.exposure.end
+  proved require @is_whole(strip)
+  claim result.size == samples
+  claim every index, sweep in result {
+    sweep.span == span and @is_true(sweep, strip.exposure, strip.row * samples + index, samples)
+  } by {
+    skipped_layers_cover_nothing(self, sweep, strip, samples, index)
+  }
 
-  half_pitch = fine_per_pixel / samples / 2
-  columns = @sensor.width * samples
-  lines = List.filled_by(samples, index => {
-    Line { y: strip.row * fine_per_pixel + (2 * index + 1) * half_pitch, half_pitch, columns }
-  })
-
-  var sweeps = List.filled_by(samples, _ => Sweep(span, columns))
+  lines = List.filled_by(samples, index => @line(strip.row, samples, index))
+  var sweeps = List.filled(samples, Sweep(span, @sensor.width * samples)), strokes = List<Stroke>()
   band = Extent { low: lines[0].y, high: lines[samples - 1].y }
-  var strokes = List<Stroke>()
-  for layer in strip.layers {
+  prove every line in lines { band.has(line.y) } by { cases samples }
+  for done, layer in strip.layers {
+    invariant sweeps.size == samples
+    invariant every index, sweep in sweeps {
+      sweep.span == span and @has_traced(sweep, strip.exposure, lines[index], strip.layers[..done])
+    }
+
     @bodies[layer].draw(strip.exposure, span, band, edit strokes)
     for index, line in lines {
-      for stroke in strokes { add_stroke(edit sweeps[index], stroke, line, layer) }
+      invariant sweeps.size == samples
+      invariant every other, sweep in sweeps {
+        sweep.span == span
+          and @has_traced(
+            sweep,
+            strip.exposure,
+            lines[other],
+            strip.layers[..done + Int(other < index)],
+          )
+      }
+
+      spec before = sweeps[index]
+      add_strokes(edit sweeps[index], strokes, line, layer)
+      proof a_layer_is_added(self, before, sweeps[index], strokes, strip, line, band, done)
     }
   }
 
   sweeps
 }
 
-fn add_stroke(edit sweep: Sweep, stroke: Stroke, line: Line, layer: Layer) {
-  match stroke {
-    :slides(edge, leg) => if solve(edge, leg, line) is some(crossing) { sweep.add(crossing, layer) }
-    :swings(swing, span) => {
-      var rest = span
-      while not rest.is_empty() and swing.first_crossing(rest, line) is some(crossing) {
+fn add_strokes(edit sweep: Sweep, strokes: [Stroke], line: Line, layer: Layer) {
+  proved require sweep.columns == line.columns
+  claim has_added(old sweep, sweep, strokes, line, layer)
+
+  for done, stroke in strokes {
+    invariant has_added(old sweep, sweep, strokes[..done], line, layer)
+
+    match stroke {
+      :slides(edge, leg) => if solve(edge, leg, line) is some(crossing) {
         sweep.add(crossing, layer)
-        rest.start = crossing.span.end
+      }
+      :swings(swing, span) => add_swing(edit sweep, swing, span, line, layer)
+    }
+  }
+}
+
+fn add_swing(edit sweep: Sweep, swing: Swing, span: Span, line: Line, layer: Layer) {
+  proved require sweep.columns == line.columns
+  claim sweep.span == old sweep.span and sweep.columns == old sweep.columns
+  claim every probe: Probe {
+    if probe.column < line.columns {
+      (sweep.has(probe) != (old sweep).has(probe))
+        == (probe.layer == layer
+          and span.has(probe.tick)
+          and swing.has_behind(line.sample(probe.column), probe.tick))
+    }
+  }
+
+  var rest = span
+  while not rest.is_empty() and swing.first_crossing(rest, line) is some(crossing) {
+    invariant sweep.span == old sweep.span and sweep.columns == old sweep.columns
+    invariant span.start <= rest.start and rest.end == span.end
+    invariant every probe: Probe {
+      if probe.column < line.columns {
+        (sweep.has(probe) != (old sweep).has(probe))
+          == (probe.layer == layer
+            and span.start <= probe.tick < rest.start
+            and swing.has_behind(line.sample(probe.column), probe.tick))
       }
     }
+
+    sweep.add(crossing, layer)
+    rest.start = crossing.span.end
   }
 }
 
 // Returns the number of the topmost part at each pixel's center, in the middle of the exposure.
 fn Camera.label(self, strip: Strip) -> Runs {
+  proved require @is_whole(strip), not strip.exposure.is_empty()
+  claim @has_labeled(result, strip.exposure, strip.row)
+
   // It's an exposure of its own, so that a spinning part is at its true angle and not on a chord.
   instant = Span { start: strip.exposure.middle(), end: strip.exposure.middle() + 1 }
   var sweeps = @trace(Strip { ..strip, exposure: instant }, instant, 1)
-  var labels = Runs(), reader = sweeps.remove(0).read()
+  var labels = Runs(), reader = sweeps.remove(0).read(), stack = Stack()
   while reader.column < @sensor.width {
-    reader.advance()
+    invariant reader.sweep.span == instant and @is_true(reader.sweep, instant, strip.row, 1)
+    invariant labels.width() == reader.column
+    invariant every x: Size {
+      labels.at(x)
+        == if x < reader.column { ideal.label(@bodies, strip.exposure, x, strip.row) } else { 0 }
+    }
 
-    // In a single tick, the parts that toggle are those that are present, and the last is on top.
-    top = reader.history().toggles.last()
-    labels.grow_to(reader.column, top.map(toggle => u16(@bodies[layer_of(toggle)].number)) else 0)
+    spec from = reader.column
+    reader.advance()
+    stack.start(reader.history())
+    label = if stack.top() is some(top) { @bodies[top].number } else { 0 }
+    prove every x in from..reader.column {
+      label == ideal.label(@bodies, strip.exposure, x, strip.row)
+    } by {
+      prove every layer: Layer {
+        reader.has(layer, instant.start)
+          == reader.sweep.has(Probe { column: x, layer, tick: instant.start })
+      }
+
+      the_top_of_the_stack_is_topmost(
+        self,
+        stack,
+        instant,
+        sample_at(x, strip.row, 1),
+        instant.start,
+      )
+    }
+
+    labels.grow_to(reader.column, u16(label))
   }
 
   labels
 }
 
 fn Camera.expose(self, strip: Strip) -> Runs {
+  proved require @is_whole(strip)
+
   var wells = Wells(@sensor.width, @sensor.samples), rest = strip.exposure
   while not rest.is_empty() {
     var slice = rest
@@ -132,6 +275,8 @@ fn Camera.expose(self, strip: Strip) -> Runs {
 
 // Adds the light of one slice of a row's exposure.
 fn Camera.collect(self, strip: Strip, slice: Span, edit wells: Wells) {
+  proved require @is_whole(strip)
+
   lighting = @meter.during(slice)
   var present = List<Layer>()
   for sweep in @trace(strip, slice, @sensor.samples) {

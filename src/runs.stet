@@ -6,6 +6,15 @@ pub data Run { value: u16, start: Size, end: Size } where start < end
 pub fn Run.size(self) -> Size { @end - @start }
 
 pub type Runs { pub readonly list: List<Run> }
+  // Each run begins where the one before it ends.
+  claim every index, run in @list {
+    run.start == if index == 0 { 0 } else { @list[index - 1].end }
+  }
+
+// The value of a pixel, or 0 past the end.
+pub spec fn Runs.at(self, pixel: Int) -> Int {
+  @list.sum(run => if run.start <= pixel < run.end { Int(run.value) } else { 0 })
+}
 
 pub fn Runs.new() -> Runs { Runs { list: [] } }
 
@@ -14,6 +23,11 @@ pub fn Runs.width(self) -> Size { @list.last()?.end else 0 }
 // Adds pixels of one value until the row is this wide.
 pub fn Runs.grow_to(edit self, width: Size, value: u16) {
   require width >= @width()
+  claim @width() == width
+  claim every pixel: Size {
+    @at(pixel)
+      == (old self).at(pixel) + if (old self).width() <= pixel < width { Int(value) } else { 0 }
+  }
 
   start = @width()
   if width == start { return }

@@ -48,6 +48,9 @@ pub fn Sensor.row_exposure(self, frame: FrameNumber, row: Row) -> Span {
 // From when the top row opens until the bottom row closes.
 pub fn Sensor.frame_exposure(self, frame: FrameNumber) -> Span {
   require @ends_in_time(), frame < @frames
+  claim every row in 0..@height {
+    result.start <= @row_exposure(frame, row).start and @row_exposure(frame, row).end <= result.end
+  }
 
   Span { start: @row_exposure(frame, 0).start, end: @row_exposure(frame, @height - 1).end }
 }

@@ -1,0 +1,31 @@
+// What the camera has to see, one sample and one tick at a time. Only claims use this.
+import ./body { Body }
+import ./crossing { Spot }
+import ./motion { fine_per_pixel }
+import ./sensor { Samples }
+import ./ticks { Span, Tick }
+
+// The samples are counted from the sensor's top left corner, with `samples` to a pixel each way.
+pub spec fn sample_at(across: Int, down: Int, samples: Samples) -> Spot {
+  half_pitch = fine_per_pixel / samples / 2
+  Spot { x: (2 * across + 1) * half_pitch, y: (2 * down + 1) * half_pitch }
+}
+
+// Returns the index of the last body that covers a sample, or -1.
+pub spec fn topmost(bodies: [Body], exposure: Span, sample: Spot, tick: Tick) -> Int {
+  claim -1 <= result < bodies.size
+  claim result < 0 or bodies[result].covers(exposure, sample, tick)
+  claim every above in result + 1..bodies.size { not bodies[above].covers(exposure, sample, tick) }
+
+  last = bodies.last() else return -1
+  if last.covers(exposure, sample, tick) { return bodies.size - 1 }
+  topmost(bodies[..bodies.size - 1], exposure, sample, tick)
+}
+
+// The number of the topmost part at a pixel's center, in the middle of its row's exposure.
+pub spec fn label(bodies: [Body], exposure: Span, x: Int, y: Int) -> Int {
+  tick = exposure.middle()
+  if not exposure.has(tick) { return 0 }
+  top = topmost(bodies, Span { start: tick, end: tick + 1 }, sample_at(x, y, 1), tick)
+  if top < 0 { 0 } else { bodies[top].number }
+}
