@@ -3,7 +3,7 @@ part proofs/camera
 
 import parallel
 import ./body { Body, Bounds, nothing_is_covered_out_of_bounds }
-import ./crossing { Column, Line, Spot, solve }
+import ./crossing { Line, Spot, solve }
 import ./ideal { sample_at }
 import ./lamp { Lighting, Meter, full_level }
 import ./motion { fine_per_pixel }
@@ -15,6 +15,7 @@ import ./stack { Stack }
 import ./swing { Swing }
 import ./sweep { History, Layer, Probe, Sweep, layer_of }
 import ./ticks { Span, Tick }
+import ./wells { Wells }
 
 // A body's index is its layer.
 pub type Camera {
@@ -270,7 +271,7 @@ fn Camera.expose(self, strip: Strip) -> Runs {
     rest = Span { start: slice.end, end: rest.end }
   }
 
-  wells.grays(strip.exposure.size() * full_level)
+  wells.grays(strip.exposure.size() * full_level * @sensor.samples * @sensor.samples)
 }
 
 // Adds the light of one slice of a row's exposure.
@@ -313,44 +314,4 @@ fn Camera.reflected(self, history: History, lighting: Lighting, edit present: Li
   }
 
   light
-}
-
-// The light that a row's pixels have collected. Each entry is how much more a pixel has than the
-// one to its left, so a stretch of equal samples costs the same however long it is.
-type Wells { samples: Samples, rises: List<i128> }
-
-fn Wells.new(width: Size, samples: Samples) -> Wells {
-  Wells { samples, rises: List.filled(width + 1, i128(0)) }
-}
-
-// Adds light to each sample of a line, from a column to the end.
-fn Wells.add_from(edit self, column: Column, light: i128) {
-  (pixel, skipped) = (column / @samples, column % @samples)
-  @rises[pixel] += light * (@samples - skipped)
-  @rises[pixel + 1] += light * skipped
-}
-
-// `light_per_gray` is what one sample has to collect for each gray level.
-fn Wells.grays(self, light_per_gray: Int) -> Runs {
-  width = @rises.size - 1
-  var grays = Runs(), light = i128(0), gray = u8(0)
-  for pixel, rise in @rises[..width] {
-    if rise == 0 { continue }
-    grays.grow_to(pixel, gray)
-    light += rise
-    gray = to_gray(light, light_per_gray * @samples * @samples)
-  }
-
-  grays.grow_to(width, gray)
-  grays
-}
-
-// This is the only place where light is rounded. A pixel that gets too much is white, as on a
-// sensor.
-fn to_gray(light: i128, per_gray: Int) -> u8 {
-  require light >= 0, per_gray > 0
-  claim result == 0 or (2 * result - 1) * per_gray <= 2 * light
-  claim result == 255 or 2 * light < (2 * result + 1) * per_gray
-
-  u8(min((light + per_gray / 2) / per_gray, 255))
 }
