@@ -1,21 +1,21 @@
 // Renders a scene, one sensor row at a time.
-part proofs/camera
+part proofs/camera, proofs/light
 
 import parallel
 import ./body { Body, Bounds, nothing_is_covered_out_of_bounds }
-import ./crossing { Line, Spot, solve }
-import ./ideal { sample_at }
+import ./crossing { Column, Line, Spot, solve }
+import ./ideal { World, sample_at }
 import ./lamp { Lighting, Meter, full_level }
 import ./motion { fine_per_pixel }
 import ./moves { Extent, Stroke, strokes_passed }
 import ./runs { Runs }
 import ./scene { Scene, TimedSensor }
 import ./sensor { FrameNumber, Row, Samples }
-import ./stack { Stack }
+import ./stack { Stack, a_stack_holds_between_toggles }
 import ./swing { Swing }
 import ./sweep { History, Layer, Probe, Sweep, layer_of }
 import ./ticks { Span, Tick }
-import ./wells { Wells }
+import ./wells { Wells, samples_from }
 
 // A body's index is its layer.
 pub type Camera {
@@ -26,10 +26,16 @@ pub type Camera {
 }
   claim @bodies.size <= 1 << 16
 
+pub spec fn Camera.world(self) -> World {
+  World { bodies: @bodies, meter: @meter, background: @background }
+}
+
 pub fn Camera.new(scene: Scene) -> Camera {
   require scene.parts.size < 1 << 16  // No two have the same number.
   claim result.sensor == scene.sensor and result.bodies.size == scene.parts.size
   claim every layer, body in result.bodies { body.is_of(scene.parts[layer]) }
+  claim result.world().background == scene.background
+  claim identical(result.world().meter, Meter(scene.lamp))
 
   bodies = Body.all(scene.parts)
   Camera { sensor: scene.sensor, bodies, meter: Meter(scene.lamp), background: scene.background }
@@ -46,6 +52,12 @@ pub spec fn Camera.has_labeled(self, labels: Runs, exposure: Span, row: Row) -> 
     and every x in 0..@sensor.width { labels.at(x) == ideal.label(@bodies, exposure, x, row) }
 }
 
+pub spec fn Camera.has_exposed(self, grays: Runs, exposure: Span, row: Row) -> Bool {
+  grays.width() == @sensor.width and every x in 0..@sensor.width {
+    @world().has_gray(grays.at(x), exposure, x, row, @sensor.samples)
+  }
+}
+
 // Returns a frame's rows, from the top.
 pub fn Camera.shoot(self, frame: FrameNumber) -> List<Scanline> {
   require frame < @sensor.frames
@@ -56,6 +68,18 @@ pub fn Camera.shoot(self, frame: FrameNumber) -> List<Scanline> {
     @has_labeled(result[row].labels, @sensor.row_exposure(frame, row), row)
   }
 
+  // Each pixel has the light of every tick of its row's exposure, once, and of no other tick.
+  claim every row in 0..@sensor.height {
+    @has_exposed(result[row].grays, @sensor.row_exposure(frame, row), row)
+  }
+
+  // With no delay between rows, that's one exposure for the whole picture.
+  claim if @sensor.row_delay_us == 0 {
+    every row in 0..@sensor.height {
+      @has_exposed(result[row].grays, @sensor.frame_exposure(frame), row)
+    }
+  }
+
   in_sight = @in_sight(@sensor.frame_exposure(frame))
   parallel.filled_by(@sensor.height, row => @scan(frame, row, in_sight))
 }
@@ -64,6 +88,7 @@ fn Camera.scan(self, frame: FrameNumber, row: Row, in_sight: [Sighting]) -> Scan
   require frame < @sensor.frames, row < @sensor.height
   proved require @has_sighted(in_sight, @sensor.frame_exposure(frame), @bodies.size)
   claim @has_labeled(result.labels, @sensor.row_exposure(frame, row), row)
+  claim @has_exposed(result.grays, @sensor.row_exposure(frame, row), row)
 
   var layers = List<Layer>()
   for done, sighting in in_sight {
@@ -261,57 +286,202 @@ fn Camera.label(self, strip: Strip) -> Runs {
 }
 
 fn Camera.expose(self, strip: Strip) -> Runs {
+  spec world = @world()
+  spec exposure = strip.exposure
   proved require @is_whole(strip)
+  claim @has_exposed(result, exposure, strip.row)
 
-  var wells = Wells(@sensor.width, @sensor.samples), rest = strip.exposure
+  samples = @sensor.samples
+  var wells = Wells(@sensor.width, samples), rest = strip.exposure
+  prove every x in 0..@sensor.width {
+    world.pixel_light(
+      exposure,
+      Span { start: exposure.start, end: exposure.start },
+      x,
+      strip.row,
+      samples,
+    ) == 0
+  } by {
+    no_time_gives_no_light(
+      world,
+      exposure,
+      Span { start: exposure.start, end: exposure.start },
+      x,
+      strip.row,
+      samples,
+    )
+  }
+
   while not rest.is_empty() {
+    invariant exposure.start <= rest.start and rest.end == exposure.end
+    invariant wells.width == @sensor.width and wells.samples == samples
+    invariant every x in 0..@sensor.width {
+      wells.light(x) == world.pixel_light(
+        exposure,
+        Span { start: exposure.start, end: rest.start },
+        x,
+        strip.row,
+        samples,
+      )
+    }
+
     var slice = rest
-    for layer in strip.layers { slice = @bodies[layer].first_slice(slice) }
+    for layer in strip.layers {
+      invariant slice.start == rest.start and slice.start < slice.end <= rest.end
+
+      slice = @bodies[layer].first_slice(slice)
+    }
+
     @collect(strip, slice, edit wells)
+    prove every x in 0..@sensor.width {
+      wells.light(x) == world.pixel_light(
+        exposure,
+        Span { start: exposure.start, end: slice.end },
+        x,
+        strip.row,
+        samples,
+      )
+    } by {
+      slices_add_up(world, exposure, slice, x, strip.row, samples)
+    }
+
     rest = Span { start: slice.end, end: rest.end }
   }
 
-  wells.grays(strip.exposure.size() * full_level * @sensor.samples * @sensor.samples)
+  wells.grays(strip.exposure.size() * full_level * samples * samples)
 }
 
 // Adds the light of one slice of a row's exposure.
 fn Camera.collect(self, strip: Strip, slice: Span, edit wells: Wells) {
-  proved require @is_whole(strip)
+  spec world = @world()
+  spec samples = @sensor.samples
+  proved require @is_whole(strip), wells.width == @sensor.width, wells.samples == samples
+  claim wells.width == @sensor.width and wells.samples == samples
+  claim every x in 0..@sensor.width {
+    wells.light(x)
+      == (old wells).light(x) + world.pixel_light(strip.exposure, slice, x, strip.row, samples)
+  }
 
   lighting = @meter.during(slice)
-  var present = List<Layer>()
-  for sweep in @trace(strip, slice, @sensor.samples) {
-    var reader = sweep.read(), previous = i128(0)
-    while reader.column < reader.sweep.columns {
-      column = reader.column
-      reader.advance()
-      light = @reflected(reader.history(), lighting, edit present)
-      wells.add_from(column, light - previous)
-      previous = light
+  var stack = Stack()
+  for index, sweep in take @trace(strip, slice, @sensor.samples) {
+    invariant wells.width == @sensor.width and wells.samples == samples
+    invariant every x in 0..@sensor.width {
+      wells.light(x)
+        == (old wells).light(x) + range_list(strip.row * samples, strip.row * samples + index)
+          .sum(down => world.line_light(strip.exposure, slice, x, down, samples))
     }
+
+    spec scan = Scan { exposure: strip.exposure, slice, down: strip.row * samples + index }
+    @collect_line(sweep, lighting, proof_only(scan), edit stack, edit wells)
+  }
+}
+
+fn Camera.collect_line(
+  self,
+  take sweep: Sweep,
+  lighting: Lighting,
+  scan: ProofOnly<Scan>,
+  edit stack: Stack,
+  edit wells: Wells,
+) {
+  spec world = @world()
+  spec samples = @sensor.samples
+  proved require wells.width == @sensor.width, wells.samples == samples
+  proved require sweep.span == scan.slice, lighting.span == scan.slice, @is_lit_by(lighting)
+  proved require scan.exposure.start <= scan.slice.start, scan.slice.end <= scan.exposure.end
+  proved require @is_true(sweep, scan.exposure, scan.down, samples)
+  claim wells.width == @sensor.width and wells.samples == samples
+  claim every x in 0..@sensor.width {
+    wells.light(x)
+      == (old wells).light(x) + world.line_light(scan.exposure, scan.slice, x, scan.down, samples)
+  }
+
+  var reader = sweep.read(), previous = i128(0)
+  prove every x in 0..@sensor.width {
+    samples_from(0, x, samples) == samples and samples_from(reader.sweep.columns, x, samples) == 0
+  } by {
+    cases samples
+  }
+
+  while reader.column < reader.sweep.columns {
+    invariant reader.sweep.span == scan.slice
+      and @is_true(reader.sweep, scan.exposure, scan.down, samples)
+    invariant wells.width == @sensor.width and wells.samples == samples
+    invariant every x in 0..@sensor.width {
+      wells.light(x)
+        == (old wells).light(x)
+          + @light_before(scan, x, reader.column)
+          + previous * samples_from(reader.column, x, samples)
+    }
+
+    column = reader.column
+    reader.advance()
+    history = reader.history()
+    light = @reflected(history, lighting, edit stack)
+    prove every across in column..reader.column {
+      world.sample_light(scan.exposure, scan.slice, sample_at(across, scan.down, samples)) == light
+    } by {
+      prove every tick in scan.slice.start..scan.slice.end {
+        every layer: Layer {
+          history.has(layer, tick) == reader.sweep.has(Probe { column: across, layer, tick })
+        }
+      }
+
+      a_true_history_gives_the_true_light(
+        self,
+        history,
+        lighting,
+        scan.exposure,
+        sample_at(across, scan.down, samples),
+      )
+    }
+
+    wells.add_from(column, light - previous)
+    prove every x in 0..@sensor.width {
+      wells.light(x)
+        == (old wells).light(x)
+          + @light_before(scan, x, reader.column)
+          + light * samples_from(reader.column, x, samples)
+    } by {
+      a_stretch_adds_up(self, scan, x, column, reader.column, light)
+    }
+
+    previous = light
   }
 }
 
 // Returns the light that reaches one sample: in each tick, the lamp's level times the shade of
-// what's on top. Each change of shade is counted as if it lasted to the end. `present` is scratch
-// space for the layers that cover the sample.
-fn Camera.reflected(self, history: History, lighting: Lighting, edit present: List<Layer>) -> i128 {
-  var shade = @background, light = lighting.total * shade
-  present.clear()
-  for toggle in history.toggles {
-    (tick, layer) = (history.tick_of(toggle), layer_of(toggle))
-    if tick >= lighting.span.end { break }  // No light is left.
-    place = present.partition_point(other => other < layer)
-    if present.get(place) == layer {
-      _ = present.remove(place)
-    } else {
-      present.insert(place, layer)
-    }
+// what's on top. Each change of shade is counted as if it lasted to the end. `stack` is scratch
+// space.
+fn Camera.reflected(self, history: History, lighting: Lighting, edit stack: Stack) -> i128 {
+  proved require history.start == lighting.span.start
+  claim result == @light_in(history, lighting, lighting.span.end)
 
-    next_shade = if present.last() is some(top) { @bodies[top].shade } else { @background }
+  var shade = @background, light = lighting.left_at(lighting.span.start) * shade
+  stack.clear()
+  spec var now = lighting.span.start, played = 0
+  for done, toggle in history.toggles {
+    invariant played == done and stack.has_played(history.toggles[..done])
+    invariant now
+      == if done == 0 { history.start } else { history.tick_of(history.toggles[done - 1]) }
+    invariant history.start <= now <= lighting.span.end
+    invariant (stack.top() else -1) < @bodies.size and shade == @shade_on(stack.top() else -1)
+    invariant light == @light_in(history, lighting, now) + light_from(lighting, now) * shade
+
+    tick = history.tick_of(toggle)
+    if tick >= lighting.span.end { break }  // No light is left.
+    proof a_shade_lasts_until_the_next_toggle(self, history, lighting, stack, done, now, tick)
+    stack.toggle(layer_of(toggle))
+    next_shade = if stack.top() is some(top) { @bodies[top].shade } else { @background }
     if next_shade != shade { light += lighting.left_at(tick) * (Int(next_shade) - shade) }
     shade = next_shade
+    spec now = tick
+    spec played += 1
   }
 
+  proof a_shade_lasts_until_the_next_toggle(
+    self, history, lighting, stack, played, now, lighting.span.end,
+  )
   light
 }

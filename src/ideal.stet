@@ -1,9 +1,11 @@
 // What the camera has to see, one sample and one tick at a time. Only claims use this.
 import ./body { Body }
 import ./crossing { Spot }
+import ./lamp { Meter, full_level }
 import ./motion { fine_per_pixel }
 import ./sensor { Samples }
 import ./ticks { Span, Tick }
+import ./wells { is_rounded }
 
 // The samples are counted from the sensor's top left corner, with `samples` to a pixel each way.
 pub spec fn sample_at(across: Int, down: Int, samples: Samples) -> Spot {
@@ -28,4 +30,55 @@ pub spec fn label(bodies: [Body], exposure: Span, x: Int, y: Int) -> Int {
   if not exposure.has(tick) { return 0 }
   top = topmost(bodies, Span { start: tick, end: tick + 1 }, sample_at(x, y, 1), tick)
   if top < 0 { 0 } else { bodies[top].number }
+}
+
+pub spec data World { bodies: List<Body>, meter: Meter, background: u8 }
+
+pub spec fn World.shade(self, exposure: Span, sample: Spot, tick: Int) -> Int {
+  if not exposure.has(tick) { return 0 }
+  top = topmost(@bodies, exposure, sample, tick)
+  if top < 0 { @background } else { @bodies[top].shade }
+}
+
+// In each tick of a part of an exposure, a sample gets the lamp's level times the shade on top.
+pub spec fn World.sample_light(self, exposure: Span, span: Span, sample: Spot) -> Int {
+  range_list(span.start, span.end)
+    .sum(tick => @meter.level_at(tick) * @shade(exposure, sample, tick))
+}
+
+pub spec fn World.line_light(
+  self,
+  exposure: Span,
+  span: Span,
+  x: Int,
+  down: Int,
+  samples: Samples,
+) -> Int {
+  range_list(x * samples, (x + 1) * samples)
+    .sum(across => @sample_light(exposure, span, sample_at(across, down, samples)))
+}
+
+pub spec fn World.pixel_light(
+  self,
+  exposure: Span,
+  span: Span,
+  x: Int,
+  y: Int,
+  samples: Samples,
+) -> Int {
+  range_list(y * samples, (y + 1) * samples)
+    .sum(down => @line_light(exposure, span, x, down, samples))
+}
+
+// A pixel's gray is its light, averaged over its samples and the exposure, and then rounded.
+pub spec fn World.has_gray(
+  self,
+  gray: Int,
+  exposure: Span,
+  x: Int,
+  y: Int,
+  samples: Samples,
+) -> Bool {
+  per_gray = exposure.size() * full_level * samples * samples
+  is_rounded(gray, @pixel_light(exposure, exposure, x, y, samples), per_gray)
 }
