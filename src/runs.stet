@@ -1,5 +1,6 @@
 // A row of pixels as runs of equal values. Most of a frame is flat, so this is far smaller than the
 // pixels, and it's the form in which they're rendered, counted and compressed.
+part proofs/runs
 
 pub data Run { value: u16, start: Size, end: Size } where start < end
 
@@ -36,6 +37,14 @@ pub fn Runs.grow_to(edit self, width: Size, value: u16) {
   } else {
     @list.push(Run { value, start, end: width })
   }
+}
+
+pub spec fn Runs.count(self, value: Int) -> Int {
+  range_list(0, @width()).count(pixel => @at(pixel) == value)
+}
+
+pub spec fn pixels_in(runs: [Run], value: Int) -> Int {
+  runs.sum(run => if run.value == value { Int(run.size()) } else { 0 })
 }
 
 test "equal neighbors make one run" {

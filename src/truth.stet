@@ -3,9 +3,9 @@
 import json { Json }
 import ./body { Body }
 import ./camera { Camera, Scanline }
-import ./motion { fine_per_milli }
-import ./part { PartNumber }
-import ./runs { Run }
+import ./motion { fine_per_milli, full_turn }
+import ./part { Part, PartNumber }
+import ./runs { Run, pixels_in, runs_count_pixels }
 import ./sensor { FrameNumber, Row }
 import ./ticks { Micros, Tick }
 
@@ -36,16 +36,57 @@ pub Truth is Json
 // An option covers a type's own fields, and not those of the records inside it.
 pub PartTruth is Json { writes_null = true }
 
+// Whether it has the part's true position and angle, each to the nearest thousandth.
+pub spec fn PartTruth.is_of(self, part: Part, tick: Int) -> Bool {
+  turn = part.place_at(:angle, tick).floor_mod(full_turn)
+  is_near(@position[0].units, part.place_at(:x, tick))
+    and is_near(@position[1].units, part.place_at(:y, tick))
+    and 0 <= @angle < 360
+    and (is_near(@angle.units, turn) or is_near(@angle.units + 360_000, turn))
+}
+
+pub spec fn is_near(thousandths: Int, fine: Int) -> Bool {
+  -fine_per_milli <= 2 * (thousandths * fine_per_milli - fine) <= fine_per_milli
+}
+
+pub spec fn pixels_labeled(rows: [Scanline], number: Int) -> Int {
+  rows.sum(row => row.labels.count(number))
+}
+
 pub fn Truth.new(camera: Camera, frame: FrameNumber, rows: [Scanline]) -> Truth {
-  var tallies = Map<Int, Tally>()
-  for row, scanline in rows {
-    for run in scanline.labels.list {
-      if run.value != 0 {
-        tallies.get_or_insert(run.value, Tally(run, row)).add(run, row)
-      }
+  spec sensor = camera.sensor
+  require frame < camera.sensor.frames
+
+  // The rows are this frame's, and no other's.
+  proved require rows.size == sensor.height,
+    every row in 0..sensor.height {
+      camera.has_labeled(rows[row].labels, sensor.row_exposure(frame, row), row)
+        and camera.has_exposed(rows[row].grays, sensor.row_exposure(frame, row), row)
+    }
+
+  claim result.frame == frame and result.time_us.units == sensor.frame_exposure(frame).middle()
+  claim every row in 0..sensor.height {
+    result.top_row_time_us.units + row * result.row_delay_us.units
+      == sensor.row_exposure(frame, row).middle()
+  }
+
+  // Every part is listed, in order, where it really is at that time.
+  claim result.parts.size == camera.bodies.size
+  claim every layer, told in result.parts {
+    told.number == camera.bodies[layer].number
+      and told.is_of(camera.bodies[layer].motion.part, result.time_us.units)
+  }
+
+  // A part is seen just if the map has pixels of it, and they're counted.
+  claim every told in result.parts {
+    if told.seen is some(seen) {
+      seen.pixels == pixels_labeled(rows, told.number) and seen.pixels > 0
+    } else {
+      pixels_labeled(rows, told.number) == 0
     }
   }
 
+  tallies = tally_labels(rows)
   tick = camera.sensor.frame_exposure(frame).middle()
   Truth {
     frame,
@@ -58,7 +99,52 @@ pub fn Truth.new(camera: Camera, frame: FrameNumber, rows: [Scanline]) -> Truth 
   }
 }
 
+fn tally_labels(rows: [Scanline]) -> Map<Int, Tally> {
+  claim every number: PartNumber { is_tallied(result, number, pixels_labeled(rows, number)) }
+
+  var tallies = Map<Int, Tally>()
+  for row, scanline in rows {
+    invariant every number: PartNumber {
+      is_tallied(tallies, number, pixels_labeled(rows[..row], number))
+    }
+
+    for done, run in scanline.labels.list {
+      invariant every number: PartNumber {
+        is_tallied(
+          tallies,
+          number,
+          pixels_labeled(rows[..row], number) + pixels_in(scanline.labels.list[..done], number),
+        )
+      }
+
+      if run.value != 0 {
+        tallies.get_or_insert(run.value, Tally(run, row)).add(run, row)
+      }
+    }
+
+    prove every number: PartNumber {
+      pixels_in(scanline.labels.list, number) == scanline.labels.count(number)
+    } by {
+      runs_count_pixels(scanline.labels, number)
+    }
+  }
+
+  tallies
+}
+
+spec fn is_tallied(tallies: Map<Int, Tally>, number: Int, pixels: Int) -> Bool {
+  if tallies.get(number) is some(tally) {
+    tally.pixels == pixels and pixels > 0
+  } else {
+    pixels == 0
+  }
+}
+
 fn part_truth(body: Body, tick: Tick, seen: Seen?) -> PartTruth {
+  claim result.number == body.number
+    and result.is_of(body.motion.part, tick)
+    and result.seen == seen
+
   pose = body.motion.pose(tick)
   position = [rounded(pose.x), rounded(pose.y)]
   PartTruth { number: body.number, position, angle: rounded(pose.angle) % 360, seen }
