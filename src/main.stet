@@ -29,6 +29,9 @@ fn read_scene(path: Path) -> Scene {
 // Frames that were left by another run could be taken for this one's, so there mustn't be any.
 // Other runs wait until the lock that's returned is dropped.
 fn claim_folder(folder: Path) -> io.Lock {
+  claim before io.list_names(_) { io.lock returned _ }
+  claim if succeeds { last io.list_names returned names and names.is_empty() }
+
   io.make_folders(folder)
   lock = io.lock("{folder}/")
   if io.list_names(folder).first() is some(name) {
@@ -56,6 +59,9 @@ fn write_frame(camera: Camera, frame: FrameNumber, folder: Path) {
 fn run(options: Options) {
   // No file is replaced or removed.
   claim never uses files except [files.read, io.make_folders, io.lock, io.save_new]
+
+  // Nothing is saved until the folder has been locked and found empty.
+  claim before io.save_new(_, _) { claim_folder returned _ }
 
   camera = Camera(read_scene(options.scene.path()))
   folder = options.folder.path()

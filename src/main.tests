@@ -145,6 +145,34 @@ test "a saved truth has every field, and agrees with the saved map" (seed: u32) 
   })
 }
 
+test "a real camera, 27 hours in, with a flash that reaches a few rows" with scenarios {
+  // Row n is open from 40n to 40n + 1000 us, and the bar's left edge is then at 102.5 + n / 5.
+  scene = `{"sensor": {"width": 640, "height": 480, "exposure_us": 1000, "row_delay_us": 40,`
+    + `"start_us": 97200000000}, "background": 10,`
+    + `"lamp": {"flashes": [{"level": 2, "start_us": 97200010000, "duration_us": 400}]},`
+    + `"parts": [{"number": 9, "shade": 200, "outline": [[0, 0], [40, 0], [40, 480], [0, 480]],`
+    + `"position": [100, 0], "changes": [{"time_us": 97200000000, "velocity": [5000, 0]}]}]}`
+  with_tool(() => {
+    write_file("scene.json", scene)
+    expect run_command("scene.json out") == CommandResult {}
+    expect read_file("out/truth-000000.json")
+      == `{"frame":0,"time_us":97200010080.000,"top_row_time_us":97200000500.000,`
+        + `"row_delay_us":40.000,"parts":[{"number":9,"position":[150.400,0.000],"angle":0.000,`
+        + `"seen":{"pixels":19200,"box":[102,0,238,480],"center":[170.300,240.000]}}]}`
+        + "\n"
+
+    (grays, labels) = (pixels("out/picture-000000.png"), pixels("out/labels-000000.png"))
+    for row in 0..480 {
+      left = 102 + row.ceil_div(5)
+      expect labels[row] == List.filled_by(640, x => u16(if left <= x < left + 40 { 9 } else { 0 }))
+
+      lit_us = max(min(40 * row + 1000, 10_400) - max(40 * row, 10_000), 0)
+      expect grays[row][170] == 200 * 2 * lit_us / 1000
+      expect grays[row].any(gray => gray > 0) == (lit_us > 0)
+    }
+  })
+}
+
 table Mistake       | right: Str            | wrong: Str                             | message: Str {
   not_json          | `"parts":`            | `"parts"`                              | `must be JSON, but has a syntax error at line 3, column 11`
   misspelled        | `"velocity"`          | `"velocty"`                            | `"parts[0]": line 4: velocty isn't allowed here. Did you mean velocity?`
@@ -196,6 +224,37 @@ test "a full disk is reported, and leaves no part of a picture" with scenarios {
     expect outcome.exit_code == 3
       and outcome.stderr.starts_with("skewcam: the frames are incomplete: ")
     expect read_file_bytes("out/picture-000000.png") is none
+  })
+}
+
+test "wherever the disk fails, a frame that has its truth is complete" with scenarios {
+  changes = each(0..40)
+  with_tool(() => {
+    write_file("two.json", bar.replace(`"width": 6`, `"width": 6, "frames": 2`))
+    expect run_command("two.json whole") == CommandResult {}
+    main_host().edit_disk(disk => disk.failing_changes = [changes])
+    exit_code = run_command("two.json out").exit_code
+
+    // The files that were saved are the first of these, and are whole.
+    var is_cut = false
+    for number in ["000000", "000001"] {
+      for name in ["picture-{number}.png", "labels-{number}.png", "truth-{number}.json"] {
+        if read_file_bytes("out/{name}") is some(saved) {
+          expect not is_cut and read_file_bytes("whole/{name}") == saved
+        } else {
+          is_cut = true
+        }
+      }
+    }
+
+    if is_cut { expect exit_code != 0 }
+  })
+}
+
+test "a folder's name that's taken by a file is refused" with scenarios {
+  with_tool(() => {
+    write_file("out", "mine")
+    expect run_command("bar.json out").exit_code == 2 and read_file("out") == "mine"
   })
 }
 
