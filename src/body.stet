@@ -5,7 +5,7 @@ import ./crossing { Point, Spot }
 import ./motion { Motion, Ramp, Rate, Stage, fine_per_milli, full_turn }
 import ./moves { Extent, Move, Reach, Stroke, Turn, corners_stay_in_reach, strokes_passed, swept }
 import ./outlines { is_inside, nothing_is_inside_that_is_clear, sides_passed }
-import ./part { Part, PartNumber }
+import ./part { Part, PartNumber, Pixels, Ring }
 import ./ticks { Span, Tick, last_tick }
 
 // The rings are the outline and then each hole.
@@ -22,6 +22,7 @@ pub spec fn Body.is_of(self, part: Part) -> Bool {
   @number == part.number
     and @shade == part.shade
     and @motion.part == part
+    and is_in_reach([part.outline] + part.holes, @reach * @reach - 1)
     and @rings == ([part.outline] + part.holes).map(ring => {
       ring.map(point => Point { x: point[0].units, y: point[1].units })
     })
@@ -98,15 +99,35 @@ fn Body.new(part: Part, pivots: Frozen<Map<Pivot, Reach>>) -> Body {
   }
 }
 
+// `Turn` holds corners within reach, so one that was too short would bend the part.
 fn reach_of(part: Part) -> Reach {
+  claim is_in_reach([part.outline] + part.holes, result * result - 1)
+
   var farthest = 0
-  for ring in [part.outline] + part.holes {
-    for [x, y] in ring {
-      farthest = max(farthest, x.units * x.units + y.units * y.units)
+  rings = [part.outline] + part.holes
+  for rings_done, ring in rings {
+    invariant farthest >= 0 and is_in_reach(rings[..rings_done], farthest)
+
+    spec before = farthest
+    for done, point in ring {
+      invariant farthest >= before
+        and every earlier in ring[..done] { squared(earlier) <= farthest }
+
+      farthest = max(farthest, point[0].units * point[0].units + point[1].units * point[1].units)
     }
   }
 
   farthest.isqrt() + 1
+}
+
+spec fn squared(point: [Pixels; 2]) -> Int {
+  point[0].units * point[0].units + point[1].units * point[1].units
+}
+
+spec fn is_in_reach(rings: [Ring], square: Int) -> Bool {
+  every ring in rings {
+    every point in ring { squared(point) <= square }
+  }
 }
 
 // A corner that's a thousandth of a pixel from the origin, and spins at a thousandth of a degree a
@@ -114,7 +135,7 @@ fn reach_of(part: Part) -> Reach {
 // time falls with the spin, and with the square root of the distance.
 const ticks_per_chord = 320_000_000_000_000
 
-// A smaller part takes the steps of one this large, so that chords never cut 0.2% off its area.
+// A smaller part takes the steps of one this large, so that chords never shrink it by 0.1%.
 const least_reach = 4000
 
 // In this time, a rate that's rounded to a whole fine unit is off by only 0.000004 pixel.

@@ -1,5 +1,7 @@
 import ./crossing { Edge }
-import ./part { PerSecond, Pixels }
+import ./model
+import ./scenes { rectangle }
+import ./part { Degrees, PerSecond }
 
 const everywhere = Extent { low: -(1 << 100), high: 1 << 100 }
 
@@ -74,6 +76,56 @@ test "a spinning corner is never 0.004 pixel from its true place" (
       expect across.hypot(down) < 4.0
     }
   }
+}
+
+// Returns where each stroke's ends are in a tick, in pixels, as seen from the part at its true
+// angle.
+fn unturned_ends(part: Part, strokes: [Stroke], tick: Tick) -> List<(F64, F64)> {
+  place = model.place_at(part, tick)
+  radians = (F64(place.angle) / 1e12).to_radians()
+  strokes.filter(stroke => stroke.span().has(tick)).flat_map(stroke => {
+    stroke.ends(tick).map(((x, y)) => {
+      (right, down) = (F64(x - place.x) / 1e12, F64(y - place.y) / 1e12)
+      (right * radians.cos() + down * radians.sin(), down * radians.cos() - right * radians.sin())
+    })
+  })
+}
+
+// The proofs take the turned corners as they come, so this is what holds those to the truth.
+test "any part's corners are within 0.004 pixel of their true places" (part: Part, start: Tick) {
+  body = alone(part)
+  size = body.step_size(
+    body.motion.stages_during(Span { start: min(start, last_tick - 1), end: last_tick })[0]
+  )
+  exposure = Span { start, end: min(start + min(5 * size / 2, 1_000_000_000), last_tick) }
+  if exposure.is_empty() { return }
+  for tick in [exposure.start, exposure.start + exposure.size() / 5, exposure.end - 1] {
+    strokes = body.strokes(exposure, Span { start: tick, end: tick + 1 })
+    corners = ([part.outline] + part.holes).flat_map(ring => ring)
+    for (x, y) in unturned_ends(part, strokes, tick) {
+      expect corners.any(corner => {
+        (x - F64(corner[0].units) / 1e3).hypot(y - F64(corner[1].units) / 1e3) < 0.004
+      })
+    }
+  }
+}
+
+test "a spinning square keeps its size to a thousandth, however small it is" (
+  angle: Degrees,
+  spin: PerSecond,
+  start: Tick,
+) {
+  side: Pixels = each(0.001, 0.1, 2.8, 1000)
+  part = Part { ..rectangle(1, 1, 0, 0, side, side), angle, spin }
+  body = alone(part)
+  exposure = Span { start, end: min(start + body.first_step(), last_tick) }
+  if spin == 0 or exposure.size() < 2 { return }  // Then the corners are rounded.
+  ends = unturned_ends(part, body.strokes(exposure, exposure), exposure.middle())
+  diagonal = ends.map(((x, y)) => x.hypot(y)).max() else panic("a square has sides")
+  exact = F64(side.units) / 1e3 * 2.0.sqrt()
+
+  // A rounded rate adds at most 0.000002 pixel each way, by the middle of the longest step.
+  expect (diagonal - exact).abs() < exact / 1000.0 + 0.000003
 }
 
 // A picture is too coarse to show an angle that's off by a part of a step.

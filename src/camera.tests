@@ -125,6 +125,27 @@ test "unequal pieces look like the whole, even if one has a change that changes 
   expect picture(Scene { ..drawn, parts: pieces }) == picture(Scene { ..drawn, parts: [whole] })
 }
 
+test "parts that share an edge leave no seam in a real camera's rows" (seed: u32) {
+  set_time_limit(120s)
+  drawn = real_scene(seed)
+  whole = Part { ..drawn.parts[0], holes: [], outline: [[0, -90], [400, 0], [0, 90], [-30, 0]] }
+  pieces: List<Part> = [
+    Part { ..whole, number: 1, outline: [[0, -90], [400, 0], [0, 90]] },
+    Part { ..whole, number: 2, outline: [[0, -90], [0, 90], [-30, 0]] },
+  ]
+
+  frame = drawn.sensor.frames - 1
+  row = min(whole.position[1].units / 1000, drawn.sensor.height - 1)
+  rows = [pieces, [whole]].map(parts => {
+    camera = Camera(Scene { ..drawn, parts })
+    camera.scan(frame, row, camera.in_sight(drawn.sensor.frame_exposure(frame)))
+  })
+
+  expect pixels(rows[0].grays) == pixels(rows[1].grays)
+  expect pixels(rows[0].labels).map(label => label > 0)
+    == pixels(rows[1].labels).map(label => label > 0)
+}
+
 fn labels(scene: Scene, frame: FrameNumber = 0) -> List<List<u16>> {
   Camera(scene).shoot(frame).map(row => pixels(row.labels))
 }
