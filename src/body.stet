@@ -277,7 +277,7 @@ fn Body.box(self, turn: Turn) -> (Point, Point) {
   (low, high)
 }
 
-const steps_per_slice = 8
+const steps_per_slice = 32
 
 // Returns as much of the start of a span as can be traced at once. A part may spin through any
 // number of steps in an exposure, and slicing it keeps their crossings from filling memory.

@@ -274,6 +274,14 @@ test "the largest part, at the highest speed, in the longest and last exposure" 
   scene = Scene { sensor, lamp: Lamp { steady: 500 }, parts: [part] }
   expect picture(scene) == [[123, 123]] and labels(scene) == [[1, 1]]
 
+  // A slow spin has the longest steps, in which a corner goes furthest.
+  spun = Part {
+    ..part,
+    changes: part.changes + [Change { time_us: 99_999_000_000, spin: each(0.001, -0.02) }],
+  }
+
+  expect picture(Scene { ..scene, parts: [spun] }) == [[123, 123]]
+
   flicker = Flicker { level: 1_000_000, period_us: 100_000_000_000 }
   flash = Flash { level: 1_000_000, start_us: 0, duration_us: 100_000_000_000 }
   brightest = Lamp { steady: 1_000_000, flicker, flashes: List.filled(100, flash) }
