@@ -108,11 +108,7 @@ fn reach_of(part: Part) -> Reach {
   for rings_done, ring in rings {
     invariant farthest >= 0 and is_in_reach(rings[..rings_done], farthest)
 
-    spec before = farthest
-    for done, point in ring {
-      invariant farthest >= before
-        and every earlier in ring[..done] { squared(earlier) <= farthest }
-
+    for point in ring {
       farthest = max(farthest, point[0].units * point[0].units + point[1].units * point[1].units)
     }
   }
@@ -234,11 +230,7 @@ fn Body.stage_bounds(self, stage: Stage, during: Span) -> Bounds {
       }
     }
   } by {
-    if stage.angle.rate == 0 {
-      a_still_corner_is_turned_once(self, exposure, point, tick, span.start)
-    } else {
-      corners_stay_near_the_origin(self, exposure, point, tick)
-    }
+    if stage.angle.rate != 0 { corners_stay_near_the_origin(self, exposure, point, tick) }
   }
 
   bounds
@@ -255,11 +247,7 @@ fn Body.box(self, turn: Turn) -> (Point, Point) {
   }
 
   var low = Point { x: @reach, y: @reach }, high = Point { x: -@reach, y: -@reach }
-  for rings_done, ring in @rings {
-    invariant every earlier in @rings[..rings_done] {
-      every point in earlier { is_between(low, turn.apply(point), high) }
-    }
-
+  for ring in @rings {
     spec (first_low, first_high) = (low, high)
     for done, point in ring {
       invariant low.x <= first_low.x,

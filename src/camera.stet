@@ -107,7 +107,6 @@ fn Camera.scan(self, frame: FrameNumber, row: Row, in_sight: [Sighting]) -> Scan
   }
 
   strip = Strip { row, exposure: @sensor.row_exposure(frame, row), layers }
-  prove @is_whole(strip)
   Scanline { grays: @expose(strip), labels: @label(strip) }
 }
 
@@ -123,8 +122,6 @@ fn Camera.in_sight(self, span: Span) -> List<Sighting> {
 
   var found = List<Sighting>()
   for layer, body in @bodies {
-    invariant @has_sighted(found, span, layer)
-
     bounds = body.bounds(span)
     prove every row: Row {
       (bounds.x.overlaps(pixels_from(0, @sensor.width))
@@ -166,16 +163,14 @@ fn Camera.trace(self, strip: Strip, span: Span, samples: Samples) -> List<Sweep>
   lines = List.filled_by(samples, index => @line(strip.row, samples, index))
   var sweeps = List.filled(samples, Sweep(span, @sensor.width * samples)), strokes = List<Stroke>()
   band = Extent { low: lines[0].y, high: lines[samples - 1].y }
-  prove every line in lines { band.has(line.y) } by { cases samples }
+  prove every line in lines { band.has(line.y) }
   for done, layer in strip.layers {
-    invariant sweeps.size == samples
     invariant every index, sweep in sweeps {
       sweep.span == span and @has_traced(sweep, strip.exposure, lines[index], strip.layers[..done])
     }
 
     @bodies[layer].draw(strip.exposure, span, band, edit strokes)
     for index, line in lines {
-      invariant sweeps.size == samples
       invariant every other, sweep in sweeps {
         sweep.span == span
           and @has_traced(
@@ -225,7 +220,6 @@ fn add_swing(edit sweep: Sweep, swing: Swing, span: Span, line: Line, layer: Lay
 
   var rest = span
   while not rest.is_empty() and swing.first_crossing(rest, line) is some(crossing) {
-    invariant sweep.span == old sweep.span and sweep.columns == old sweep.columns
     invariant span.start <= rest.start and rest.end == span.end
     invariant every probe: Probe {
       if probe.column < line.columns {
@@ -251,7 +245,6 @@ fn Camera.label(self, strip: Strip) -> Runs {
   var sweeps = @trace(Strip { ..strip, exposure: instant }, instant, 1)
   var labels = Runs(), reader = sweeps.remove(0).read(), stack = Stack()
   while reader.column < @sensor.width {
-    invariant reader.sweep.span == instant and @is_true(reader.sweep, instant, strip.row, 1)
     invariant labels.width() == reader.column
     invariant every x: Size {
       labels.at(x)
@@ -313,8 +306,6 @@ fn Camera.expose(self, strip: Strip) -> Runs {
   }
 
   while not rest.is_empty() {
-    invariant exposure.start <= rest.start and rest.end == exposure.end
-    invariant wells.width == @sensor.width and wells.samples == samples
     invariant every x in 0..@sensor.width {
       wells.light(x) == world.pixel_light(
         exposure,
@@ -326,11 +317,7 @@ fn Camera.expose(self, strip: Strip) -> Runs {
     }
 
     var slice = rest
-    for layer in strip.layers {
-      invariant slice.start == rest.start and slice.start < slice.end <= rest.end
-
-      slice = @bodies[layer].first_slice(slice)
-    }
+    for layer in strip.layers { slice = @bodies[layer].first_slice(slice) }
 
     @collect(strip, slice, edit wells)
     prove every x in 0..@sensor.width {
@@ -365,7 +352,6 @@ fn Camera.collect(self, strip: Strip, slice: Span, edit wells: Wells) {
   lighting = @meter.during(slice)
   var stack = Stack()
   for index, sweep in take @trace(strip, slice, @sensor.samples) {
-    invariant wells.width == @sensor.width and wells.samples == samples
     invariant every x in 0..@sensor.width {
       wells.light(x)
         == (old wells).light(x) + range_list(strip.row * samples, strip.row * samples + index)
@@ -400,14 +386,13 @@ fn Camera.collect_line(
   var reader = sweep.read(), previous = i128(0)
   prove every x in 0..@sensor.width {
     samples_from(0, x, samples) == samples and samples_from(reader.sweep.columns, x, samples) == 0
-  } by {
-    cases samples
   }
 
   while reader.column < reader.sweep.columns {
     invariant reader.sweep.span == scan.slice
       and @is_true(reader.sweep, scan.exposure, scan.down, samples)
-    invariant wells.width == @sensor.width and wells.samples == samples
+
+    // The samples that are left to read have been given the last stretch's light, for now.
     invariant every x in 0..@sensor.width {
       wells.light(x)
         == (old wells).light(x)
@@ -463,9 +448,6 @@ fn Camera.reflected(self, history: History, lighting: Lighting, edit stack: Stac
   spec var now = lighting.span.start, played = 0
   for done, toggle in history.toggles {
     invariant played == done and stack.has_played(history.toggles[..done])
-    invariant now
-      == if done == 0 { history.start } else { history.tick_of(history.toggles[done - 1]) }
-    invariant history.start <= now <= lighting.span.end
     invariant (stack.top() else -1) < @bodies.size and shade == @shade_on(stack.top() else -1)
     invariant light == @light_in(history, lighting, now) + light_from(lighting, now) * shade
 

@@ -108,10 +108,6 @@ fn Move.chord(self, point: Point, last: Turn) -> Corner {
 fn Move.track(self, origin: Ramp, from: Offset, to: Offset) -> Track {
   claim every tick in @step.start..@step.end {
     min(from, to) <= result.value(tick) - origin.value(tick) <= max(from, to)
-  } by {
-    prove result.value(tick) - origin.value(tick)
-      == from + (to - from) / @step.size() * (tick - @step.start)
-    a_share_is_within_the_whole(to - from, @step.size(), tick - @step.start)
   }
 
   rate = (to - from) / @step.size()

@@ -32,16 +32,6 @@ pub spec fn is_clear_of(rings: [List<Spot>], sample: Spot) -> Bool {
     })
 }
 
-proof fn a_side_stays_between_its_ends(sample: Spot, top: Spot, bottom: Spot) {
-  claim if sample.x < min(top.x, bottom.x) { not sample.is_behind(top, bottom) }
-  claim if sample.x > max(top.x, bottom.x) {
-    sample.is_behind(top, bottom) == (top.y <= sample.y < bottom.y)
-  }
-
-  prove sample.cross_product(top, bottom)
-    == (sample.x - top.x) * (bottom.y - sample.y) + (sample.x - bottom.x) * (sample.y - top.y)
-}
-
 // Right of a ring, a sample is behind each side that crosses its line, and a ring crosses back as
 // often as it crosses over.
 proof fn a_ring_is_closed(ring: [Spot], sample: Spot, count: Int) {
@@ -51,9 +41,6 @@ proof fn a_ring_is_closed(ring: [Spot], sample: Spot, count: Int) {
   claim (sides_passed(ring, sample, count) % 2 == 1)
     == ((ring[ring.size - 1].y <= sample.y) != (ring[count - 1].y <= sample.y))
 
-  from = ring[if count == 1 { ring.size - 1 } else { count - 2 }]
-  a_side_stays_between_its_ends(sample, from, ring[count - 1])
-  a_side_stays_between_its_ends(sample, ring[count - 1], from)
   if count > 1 { a_ring_is_closed(ring, sample, count - 1) }
 }
 
@@ -66,12 +53,7 @@ proof fn no_side_is_passed(ring: [Spot], sample: Spot, count: Int) {
 
   claim sides_passed(ring, sample, count) == 0
 
-  if count > 0 {
-    from = ring[if count == 1 { ring.size - 1 } else { count - 2 }]
-    a_side_stays_between_its_ends(sample, from, ring[count - 1])
-    a_side_stays_between_its_ends(sample, ring[count - 1], from)
-    no_side_is_passed(ring, sample, count - 1)
-  }
+  if count > 0 { no_side_is_passed(ring, sample, count - 1) }
 }
 
 pub proof fn nothing_is_inside_that_is_clear(rings: [List<Spot>], sample: Spot) {

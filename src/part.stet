@@ -38,10 +38,6 @@ fn is_in_order(changes: [Change]) -> Bool {
   }
 
   for i in 1..changes.size {
-    invariant every later in 0..min(i, changes.size) {
-      every earlier in 0..later { changes[earlier].time_us < changes[later].time_us }
-    }
-
     if changes[i - 1].time_us >= changes[i].time_us { return false }
   }
 

@@ -50,9 +50,6 @@ pub proof fn a_stack_holds_between_toggles(stack: Stack, history: History, count
   claim every layer: Layer { stack.has(layer) == history.has(layer, tick) } by {
     (done, rest) = (history.toggles[..count], history.toggles[count..])
     prove history.toggles == done + rest
-    prove rest.count(toggle => has_toggled(toggle, history.start, layer, tick)) == 0
-    prove done.count(toggle => has_toggled(toggle, history.start, layer, tick))
-      == done.count(toggle => layer_of(toggle) == layer)
   }
 }
 
@@ -63,9 +60,6 @@ pub fn Stack.start(edit self, history: History) {
   @clear()
   var count: Size = 0
   while history.toggles.get(count) is some(toggle) and history.tick_of(toggle) == history.start {
-    invariant count <= history.toggles.size and @has_played(history.toggles[..count])
-    invariant count == 0 or history.tick_of(history.toggles[count - 1]) == history.start
-
     @toggle(layer_of(toggle))
     count += 1
   }

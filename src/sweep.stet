@@ -199,32 +199,23 @@ fn merge_marks(
   var next = first, kept: Size = 0
   spare.clear()
   while next < marks.size and marks[next] >> toggle_bits == column {
-    invariant first <= next <= marks.size and kept <= lasting.size
     invariant next > first or (kept == 0 and spare.is_empty())
-    invariant every index in first..next { marks[index] / (1 << toggle_bits) == column }
     invariant is_ascending(spare)
     invariant every merged in spare {
       merged <= marks[next - 1] % (1 << toggle_bits)
         and every index in kept..lasting.size { merged <= lasting[index] }
     }
 
+    // Only equal pairs have been dropped.
     invariant have_same_effect(spare + lasting[kept..], marks[..next])
 
     toggle = marks[next] % (1 << toggle_bits)
-    spec whole = spare + lasting[kept..]
     while kept < lasting.size and lasting[kept] <= toggle {
-      invariant kept <= lasting.size and spare + lasting[kept..] == whole
-      invariant is_ascending(spare)
-      invariant every merged in spare {
-        merged <= toggle and every index in kept..lasting.size { merged <= lasting[index] }
-      }
-
       spare.push(lasting[kept])
       kept += 1
     }
 
     proof a_mark_is_added_or_cancels(spare, lasting[kept..], marks[..next], marks[next])
-    prove marks[..next + 1] == marks[..next] + [marks[next]]
     if spare.last() == toggle { _ = spare.pop() } else { spare.push(toggle) }
     next += 1
   }

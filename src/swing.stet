@@ -52,7 +52,6 @@ pub fn Swing.first_crossing(self, span: Span, line: Line) -> Crossing? {
     pass.has(tick) == (span.has(tick) and @top.y.value(tick) <= line.y < @bottom.y.value(tick))
   }
 
-  prove @is_upright(pass.start, pass.end)
   early = @place(line, pass.start)
   var late = @place(line, pass.end - 1)
   spec var last = max(pass.end - 2, 0)
@@ -108,7 +107,6 @@ fn Swing.columns_ahead(self, place: Place, line: Line, tick: ProofOnly<Tick>) ->
   claim every column in 0..line.columns {
     Course.swings(self, line).has_behind(column, tick) == (column >= result)
   } by {
-    a_lead_is_a_cross_product(self, line, column, tick)
     prove (@lead_at(line.sample(column).x, line, tick) <= 0)
       == (line.sample(column).x >= place.whole + Int(place.rest > 0))
   }

@@ -42,8 +42,6 @@ pub inline fn Span.partition_point(self, is_early: fn(Tick) -> Bool) -> Tick {
   var low = @start, high = @end
   while low < high {
     invariant @start <= low <= high <= @end
-    invariant low == @start or is_early(low - 1)
-    invariant high == @end or not is_early(high)
 
     middle = low + (high - low) / 2
     if is_early(middle) { low = middle + 1 } else { high = middle }

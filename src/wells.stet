@@ -29,8 +29,6 @@ pub fn Wells.add_from(edit self, column: Column, light: i128) {
   claim @width == old @width and @samples == old @samples
   claim every other in 0..@width {
     @light(other) == (old self).light(other) + light * samples_from(column, other, @samples)
-  } by {
-    cases @samples
   }
 
   (pixel, skipped) = (column / @samples, column % @samples)

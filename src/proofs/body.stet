@@ -15,9 +15,6 @@ proof fn a_step_is_the_same_throughout(
 ) {
   require exposure.has(start), start <= tick < body.step_at(stage, exposure, start).end
   claim body.step_at(stage, exposure, tick) == body.step_at(stage, exposure, start)
-
-  size = body.step_size(stage)
-  prove (tick - exposure.start) % size == (start - exposure.start) % size + (tick - start)
 }
 
 proof fn a_move_is_true(body: Body, exposure: Span, point: Point, tick: Tick) {
@@ -48,25 +45,6 @@ proof fn corners_stay_near_the_origin(body: Body, exposure: Span, point: Point, 
   corners_stay_in_reach(body.move_at(exposure, tick), point, tick)
 }
 
-proof fn a_still_corner_is_turned_once(
-  body: Body,
-  exposure: Span,
-  point: Point,
-  tick: Tick,
-  start: Tick,
-) {
-  require exposure.has(tick), body.motion.stage_at(tick).angle.rate == 0
-
-  spec stage = body.motion.stage_at(tick)
-  spec turned = Turn(stage.angle_at(start), body.reach).apply(point)
-
-  claim body.corner(point, exposure, tick).x == stage.x.value(tick) + turned.x * fine_per_milli
-  claim body.corner(point, exposure, tick).y == stage.y.value(tick) + turned.y * fine_per_milli
-
-  a_move_is_true(body, exposure, point, tick)
-  prove stage.angle_at(start) == stage.angle_at(body.step_at(stage, exposure, tick).start)
-}
-
 // A body covers nothing that's outside a box of its corners.
 pub proof fn nothing_is_covered_out_of_bounds(
   body: Body,
@@ -78,10 +56,6 @@ pub proof fn nothing_is_covered_out_of_bounds(
   require body.stays_in(bounds, exposure, tick)
   require not (bounds.x.has(sample.x) and bounds.y.has(sample.y))
   claim not body.covers(exposure, sample, tick)
-
-  prove every ring in body.outline(exposure, tick) {
-    every corner in ring { bounds.x.has(corner.x) and bounds.y.has(corner.y) }
-  }
 
   nothing_is_inside_that_is_clear(body.outline(exposure, tick), sample)
 }

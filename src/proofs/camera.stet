@@ -119,14 +119,6 @@ proof fn skipped_layers_cover_nothing(
   )
 
   claim camera.is_true(sweep, strip.exposure, strip.row * samples + index, samples)
-
-  line = camera.line(strip.row, samples, index)
-  prove every column in 0..line.columns {
-    line.sample(column) == sample_at(column, strip.row * samples + index, samples)
-      and camera.is_in_row(line.sample(column), strip.row)
-  } by {
-    cases samples
-  }
 }
 
 // The layer has come or gone wherever a sample is behind an odd number of the strokes.
@@ -165,8 +157,6 @@ proof fn a_layer_is_added(
   require has_added(before, after, strokes, line, strip.layers[done])
 
   claim camera.has_traced(after, strip.exposure, line, strip.layers[..done + 1])
-
-  prove strip.layers[..done + 1] == strip.layers[..done] + [strip.layers[done]]
 }
 
 proof fn the_top_of_the_stack_is_topmost(
@@ -181,7 +171,4 @@ proof fn the_top_of_the_stack_is_topmost(
   }
 
   claim (stack.top() else -1) == ideal.topmost(camera.bodies, exposure, sample, tick)
-
-  top = ideal.topmost(camera.bodies, exposure, sample, tick)
-  if top >= 0 { prove stack.has(top) }
 }

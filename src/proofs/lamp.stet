@@ -7,17 +7,7 @@ pub proof fn a_flash_lights_just_its_own_ticks(flash: Flash, tick: Tick) {
   claim flash.light_before(tick + 1) - flash.light_before(tick) == flash.level_at(tick)
 }
 
-proof fn a_flash_takes_no_light_back(flash: Flash, start: Tick, end: Tick) {
-  require start <= end
-  claim flash.light_before(start) <= flash.light_before(end)
-
-  if start < end {
-    a_flash_takes_no_light_back(flash, start, end - 1)
-    a_flash_lights_just_its_own_ticks(flash, end - 1)
-  }
-}
-
-// So leaving out a flash whose total doesn't grow in a span changes no tick of that span.
+// A flash's total never falls, so one that doesn't grow in a span is dark in each tick of it.
 proof fn only_dark_flashes_are_left_out(flashes: [Flash], span: Span, tick: Tick) {
   require span.has(tick)
 
@@ -25,14 +15,6 @@ proof fn only_dark_flashes_are_left_out(flashes: [Flash], span: Span, tick: Tick
       .filter(flash => flash.light_before(span.end) > flash.light_before(span.start))
       .sum(flash => flash.level_at(tick))
     == flashes.sum(flash => flash.level_at(tick))
-
-  prove every flash in flashes {
-    flash.light_before(span.end) > flash.light_before(span.start) or flash.level_at(tick) == 0
-  } by {
-    a_flash_takes_no_light_back(flash, span.start, tick)
-    a_flash_lights_just_its_own_ticks(flash, tick)
-    a_flash_takes_no_light_back(flash, tick + 1, span.end)
-  }
 }
 
 // The light of this many ticks from a peak, as `Wave.light_before` works it out.
@@ -51,10 +33,7 @@ proof fn empty_steps_give_nothing(wave: Wave, from: Int, to: Int) {
   claim wave.light_before_step(from) == wave.light_before_step(to)
   decreases to - from
 
-  if from < to {
-    prove step_start(from + 1, wave.period) == step_start(from, wave.period)
-    empty_steps_give_nothing(wave, from + 1, to)
-  }
+  if from < to { empty_steps_give_nothing(wave, from + 1, to) }
 }
 
 proof fn a_wave_grows_by_its_level(wave: Wave, ticks: Int) {
@@ -68,7 +47,6 @@ proof fn a_wave_grows_by_its_level(wave: Wave, ticks: Int) {
   prove 0 <= now < wave_steps and now <= next <= wave_steps
   if now < next {
     prove step_start(now + 1, wave.period) == phase + 1
-    prove step_start(next, wave.period) == phase + 1
     empty_steps_give_nothing(wave, now + 1, next)
   }
 
@@ -76,7 +54,6 @@ proof fn a_wave_grows_by_its_level(wave: Wave, ticks: Int) {
     prove next == wave_steps
     prove (ticks + 1) % wave.period == 0 and (ticks + 1) / wave.period == ticks / wave.period + 1
   } else {
-    prove next < wave_steps
     prove (ticks + 1) % wave.period == phase + 1
       and (ticks + 1) / wave.period == ticks / wave.period
   }
@@ -116,7 +93,6 @@ pub proof fn missed_flashes_add_nothing(meter: Meter, span: Span) {
   prove every tick in span.start..span.end {
     lighting.meter.level_at(tick) == meter.glow_at(tick)
   } by {
-    prove lighting.level_at(tick) == meter.level_at(tick)
     prove every flash in meter.flashes { flash.level_at(tick) == 0 }
   }
 }

@@ -141,10 +141,7 @@ proof fn a_stretch_adds_up(
   if from < to {
     a_stretch_adds_up(camera, scan, pixel, from, to - 1, light)
     if pixel * samples <= to - 1 < (pixel + 1) * samples {
-      prove samples_from(to - 1, pixel, samples) == samples_from(to, pixel, samples) + 1
       prove camera.light_before(scan, pixel, to) == camera.light_before(scan, pixel, to - 1) + light
-    } else {
-      prove samples_from(to - 1, pixel, samples) == samples_from(to, pixel, samples)
     }
   }
 }
@@ -167,7 +164,6 @@ proof fn slices_add_up(
     == world.pixel_light(exposure, before, x, y, samples)
       + world.pixel_light(exposure, slice, x, y, samples)
 
-  range_list_join(exposure.start, slice.start, slice.end)
   prove every sample: Spot {
     world.sample_light(exposure, both, sample)
       == world.sample_light(exposure, before, sample) + world.sample_light(exposure, slice, sample)

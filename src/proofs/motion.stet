@@ -30,13 +30,6 @@ proof fn later_changes_make_no_difference(
   }
 }
 
-proof fn a_steady_rate_adds_up(part: Part, axis: Axis, rate: Int, start: Tick, end: Tick) {
-  require start <= end, every tick in start..end { part.rate_at(axis, tick) == rate }
-  claim part.place_at(axis, end) == part.place_at(axis, start) + rate * (end - start)
-
-  if start < end { a_steady_rate_adds_up(part, axis, rate, start, end - 1) }
-}
-
 proof fn a_stage_holds_until_the_next_change(stage: Stage, part: Part, count: Int, end: Tick) {
   require 0 <= count <= part.changes.size, stage.takes_over(part, part.changes[..count])
   require stage.span.start <= end
@@ -55,7 +48,5 @@ proof fn a_stage_holds_until_the_next_change(stage: Stage, part: Part, count: In
     every tick in stage.span.start..=end {
       stage.ramp(axis).value(tick) == part.place_at(axis, tick)
     }
-  } by {
-    a_steady_rate_adds_up(part, axis, stage.ramp(axis).rate, stage.span.start, tick)
   }
 }

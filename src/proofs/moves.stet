@@ -1,11 +1,6 @@
 // Why a corner stays within reach, and on its side of a window.
 part of moves
 
-proof fn a_share_is_within_the_whole(whole: Int, parts: Int, taken: Int) {
-  require 0 <= taken < parts
-  claim min(whole, 0) <= whole / parts * taken <= max(whole, 0)
-}
-
 spec fn Turn.rounds_under(self, length: F64, limit: Int) -> Bool {
   @nearest(length) < limit and @in_fine_units(length) < limit * fine_per_milli
 }

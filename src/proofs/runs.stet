@@ -8,30 +8,9 @@ pub proof fn runs_count_pixels(runs: Runs, value: Int) {
   first_runs_count_pixels(runs, value, runs.list.size)
 }
 
-proof fn runs_are_in_order(runs: Runs, earlier: Int, later: Int) {
-  require 0 <= earlier < later < runs.list.size
-  claim runs.list[earlier].end <= runs.list[later].start
-  decreases later
-
-  if earlier < later - 1 { runs_are_in_order(runs, earlier, later - 1) }
-}
-
 proof fn a_pixel_has_its_own_run(runs: Runs, index: Int, pixel: Int) {
   require 0 <= index < runs.list.size, runs.list[index].start <= pixel < runs.list[index].end
   claim runs.at(pixel) == runs.list[index].value
-
-  prove every other, run in runs.list { other == index or not run.start <= pixel < run.end } by {
-    if other != index {
-      runs_are_in_order(runs, min(other, index), max(other, index))
-    }
-  }
-
-  sum_differs_at(
-    runs.list,
-    index,
-    run => if run.start <= pixel < run.end { Int(run.value) } else { 0 },
-    _ => 0,
-  )
 }
 
 proof fn first_runs_count_pixels(runs: Runs, value: Int, count: Int) {
@@ -50,8 +29,5 @@ proof fn first_runs_count_pixels(runs: Runs, value: Int, count: Int) {
     prove every pixel in run.start..run.end { runs.at(pixel) == run.value } by {
       a_pixel_has_its_own_run(runs, count - 1, pixel)
     }
-
-    prove range_list(run.start, run.end).count(pixel => runs.at(pixel) == value)
-      == if run.value == value { Int(run.size()) } else { 0 }
   }
 }

@@ -92,11 +92,6 @@ proof fn merged_marks_are_all_that_count(
   require column <= probe.column < end
 
   claim marked(marks, start, probe) % 2 == toggled(lasting, start, probe.layer, probe.tick) % 2
-
-  prove marks == marks[..next] + marks[next..]
-  prove marked(marks[next..], start, probe) == 0
-  prove marked(marks[..next], start, probe)
-    == marks_toggled(marks[..next], start, probe.layer, probe.tick)
 }
 
 proof fn listed_blurs_are_all_that_count(
@@ -110,7 +105,4 @@ proof fn listed_blurs_are_all_that_count(
   require every index in next..blurs.size { probe.column < blurs[index].crossing.first }
 
   claim passed(blurs, probe) == passed_by(passing, blurs, probe)
-
-  prove blurs == blurs[..next] + blurs[next..]
-  prove passed(blurs[next..], probe) == 0
 }

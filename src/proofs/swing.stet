@@ -28,6 +28,7 @@ proof fn drift_follows_the_curve(swing: Swing, line: Line, tick: Int) {
   claim swing.drift(line, tick + 1) - swing.drift(line, tick)
     == 2 * swing.curve() * swing.rise_at(tick + 1)
 
+  // The rise is linear in time, and the scaled x is quadratic.
   prove swing.rise_at(tick) + swing.rise_at(tick + 2) == 2 * swing.rise_at(tick + 1)
   prove swing.scaled_x(line, tick) + swing.scaled_x(line, tick + 2)
     == 2 * swing.scaled_x(line, tick + 1) + 2 * swing.curve()
@@ -55,8 +56,6 @@ spec fn Swing.lead_at(self, x: Int, line: Line, tick: Int) -> Int {
 proof fn fractions_keep_their_order(a: Int, b: Int, c: Int, d: Int, x: Int) {
   require b > 0, d > 0, c * b >= a * d
   claim if a > x * b { c > x * d }
-
-  if a > x * b { prove a * d > x * b * d }
 }
 
 // An edge that only drifts right, or only left, doesn't come back over a sample.
@@ -81,7 +80,6 @@ proof fn no_sample_is_passed_twice(
     no_sample_is_passed_twice(swing, line, x, from, to - 1, is_right)
     (a, b) = (swing.scaled_x(line, to - 1), swing.rise_at(to - 1))
     (c, d) = (swing.scaled_x(line, to), swing.rise_at(to))
-    prove swing.drift(line, to - 1) == c * b - a * d
     if is_right {
       fractions_keep_their_order(a, b, c, d, x)
     } else {
@@ -127,8 +125,5 @@ proof fn a_pass_goes_one_way(swing: Swing, line: Line, pass: Span, last: Tick) {
   } by {
     no_sample_is_passed_twice(swing, line, line.sample(column).x, earlier, later, is_right)
     a_lead_is_a_cross_product(swing, line, column, earlier)
-    a_lead_is_a_cross_product(swing, line, column, later)
   }
-
-  prove course.goes(pass, is_right)
 }
