@@ -1,7 +1,16 @@
 # Notes
 
 ## Open questions
-None.
+Rule 4 is finer than two of the units that README.md gives. Should either unit change?
+- **A turned corner is rounded to 0.001 pixel.** If one part's corner lies partway along another's
+  edge, and they're turned by other than a right angle, a crack under 0.002 pixel wide can open. In
+  one 640×480 scene at 30°, it made one pixel 188 for 200. It could also give a label of 0. Rounding
+  also changes the width of a turned part that's only a few thousandths of a pixel wide. Giving both
+  outlines the same corners closes the crack. I kept the rounding, since dropping it would change
+  existing maps and slow every turned part.
+- **Nothing moves during a nanosecond.** A part that goes further than its own width in that time can
+  jump over a sample, as a hair 0.01 pixel wide does above ten million pixels a second. I kept that,
+  since no conveyor or fan comes near it.
 
 ## Rules that must always hold
 1. With no delay between rows and steady light, my picture is exactly an all-at-once exposure.

@@ -75,32 +75,50 @@ one, and parts on one pivot take the same steps. Three things are approximate: a
 rounded to 0.001 pixel, a flicker has 1,024 steps to a period, and a chord is up to 0.004 pixel
 inside its circle.
 
-On four cores, a 1920×1080 frame of 200 sliding gears takes 0.08 s, and one of ten large gears at
-3,000 rpm takes 1 s. The time grows with the blurred area, with how many parts overlap, and with how
-far a spinning part's rim goes during an exposure.
+On four cores, a 1920×1080 frame of 200 sliding gears takes 0.08 s, and one of ten gears 400 pixels
+across at 3,000 rpm takes 0.3 s, with an exposure of 1 ms. The time grows with the blurred area, with
+how many parts overlap, and with how far a part turns during an exposure.
 
 ## What's proved
-- Each row opens one delay after the row above, for the whole exposure time. With no delay, all rows
-  are open over the same time.
-- A flash gives its level in each nanosecond that it's on, and nothing in any other. Over a time that
-  all flashes miss, the lamp gives only its steady and flickering light. The flicker's wave, and
-  picking out the flashes that reach a row, are only tested.
-- For an edge that slides, the solver finds exactly the nanoseconds in which each sample is level
-  with it and on or right of it, and can't overflow.
-- A pixel's total is rounded to the nearest gray level, up to 255.
-- The program changes no files except by making the folder, locking it and saving new files.
+These hold for every scene, of the rows and the truth as they are in memory, just before they're
+encoded. `src/ideal.stet` defines the right answer one sample and one nanosecond at a time. The
+claims on `Camera.shoot` and `Truth.new` cover all the steps under them: the skipping of parts and
+edges, both edge solvers, the sweep, the slicing of exposures and the picking of flashes.
+
+- Each pixel's label is the topmost part at its center, in the middle of its row's exposure.
+- Each pixel's gray is the lamp's level times the shade on top, added up over its samples and over
+  each nanosecond of its row's exposure, once, and then rounded to the nearest level up to 255.
+- A flash adds its level in just the nanoseconds that it's on. So a row that it misses gets none of
+  its light, and a row that it overlaps gets just the overlap.
+- Each row opens one delay after the row above, for the whole exposure time. With no delay, the
+  picture is one exposure of all the rows at once.
+- A part's pose is where it began, plus its rates in every nanosecond since. The map puts every part
+  at that pose, and so does the picture while the part isn't spinning.
+- The truth lists every part in order, with that pose at `time_us` to the nearest thousandth, and
+  gives the time at which each row was labeled. It's made from the same frame's rows.
+- A part has a `seen` exactly when the map has pixels of it, and `pixels` is how many.
+- The program changes no files except by making the folder, locking it and saving new files. It
+  saves nothing until it has taken the lock and then found the folder empty.
+
+The proofs take two things as the code works them out, since they need sines: where a turned corner
+is, including its chord during a spin, and the flicker's level at each time. They're about runs that
+finish. The solver for sliding edges is proved not to overflow. Elsewhere, overflows and indexes that
+the compiler can't rule out are checked at run time.
 
 ## What's only tested
-That these pieces add up to the right files is tested, and not proved:
-- Pictures, maps and true positions equal those of a slow camera that looks at every sample in every
-  nanosecond, on generated scenes.
-- A saved truth file has every field for every part, and a part's `seen` is null exactly when the saved
-  map has none of its pixels, on generated scenes.
-- With no delay and steady light, a picture equals an all-at-once exposure. Each label is the topmost
-  part in the middle of its row's exposure. A flash changes no row that it misses. Parts that share an
-  edge leave no seam.
-- A spin's steps stay within 0.004 pixel, and two runs into one folder don't mix their frames.
-- A separate camera in Python, with floats and smooth turns, reads the built program's files for one
-  scene. It agrees on every label, and on every pixel to within one gray level and a quarter.
-
-Outside the edge solver, overflows and indexes that the compiler can't rule out are checked at run time.
+- A turned corner is within 0.004 pixel of its true place, and a spinning part keeps its size. A hair
+  that spins leaves each sample the light that geometry gives it.
+- Parts that share an edge from corner to corner leave no seam, even if they spin and differ in size.
+  NOTES.md has a case where an edge that's only partly shared does leave one.
+- The flicker's wave, the time from one frame to the next, and a `seen`'s `box` and `center`.
+- Reading the scene, and writing the files. On small generated scenes, the saved pictures and maps
+  equal those of a slow camera that looks at every sample in every nanosecond, and follows the same
+  chords. A saved truth has every field for every part, and its `seen` is null exactly when the saved
+  map has none of that part's pixels.
+- Generated scenes with real cameras' sizes, times and lamps, up to 27 hours in, agree on chosen rows
+  and pixels with a camera that turns parts smoothly and has no steps. It lets an edge be off by
+  about 0.005 pixel.
+- A separate camera in Python reads the built program's files for one scene. It agrees on every
+  label, and on every pixel to within one gray level and a quarter.
+- The lock is held to the end, so two runs into one folder don't mix their frames. If the disk fails,
+  a frame that has its truth is complete.
