@@ -68,7 +68,7 @@ to 10^11 (about 28 hours). Lengths and rates may be negative, and an angle is fr
 ## How it works
 Time is counted in nanoseconds. For each line of samples, `crossing` solves in integers the
 nanosecond at which each edge passes each sample, `sweep` puts those in order, and `camera` adds up
-the lamp's light between them. So a sliding part's blur is exact, however fast or thin the part is.
+the lamp's light between them. So a sliding part's blur is exact to the nanosecond.
 A spinning part turns in steps, in each of which every corner follows a chord of its circle, and
 `swing` solves the crossings of those edges. It never jumps, so it can't skip a sample or rest on
 one, and parts on one pivot take the same steps. Three things are approximate: a turned corner is
@@ -110,7 +110,7 @@ the compiler can't rule out are checked at run time.
   that spins leaves each sample the light that geometry gives it.
 - Parts that share an edge from corner to corner leave no seam, even if they spin and differ in size.
   NOTES.md has a case where an edge that's only partly shared does leave one.
-- The flicker's wave, the time from one frame to the next, and a `seen`'s `box` and `center`.
+- The flicker's wave, when each frame starts, and a `seen`'s `box` and `center`.
 - Reading the scene, and writing the files. On small generated scenes, the saved pictures and maps
   equal those of a slow camera that looks at every sample in every nanosecond, and follows the same
   chords. A saved truth has every field for every part, and its `seen` is null exactly when the saved

@@ -26,14 +26,19 @@ fn read_scene(path: Path) -> Scene {
   json.decode_strict<Scene>(text) catch e { fail Failure.bad_scene("{e}") }
 }
 
+// With the slash, the lock is on the folder itself, and makes no file.
+fn lock_of(folder: Path) -> Path { "{folder}/" }
+
 // Frames that were left by another run could be taken for this one's, so there mustn't be any.
 // Other runs wait until the lock that's returned is dropped.
 fn claim_folder(folder: Path) -> io.Lock {
-  claim before io.list_names(_) { io.lock returned _ }
-  claim if succeeds { last io.list_names returned names and names.is_empty() }
+  claim before io.list_names(_) { io.lock(lock_of(folder)) returned _ }
+  claim if succeeds {
+    last io.list_names(folder) returned names and names.is_empty()
+  }
 
   io.make_folders(folder)
-  lock = io.lock("{folder}/")
+  lock = io.lock(lock_of(folder))
   if io.list_names(folder).first() is some(name) {
     fail Failure.cant_start("the folder isn't empty: it has {name}")
   }
@@ -61,7 +66,7 @@ fn run(options: Options) {
   claim never uses files except [files.read, io.make_folders, io.lock, io.save_new]
 
   // Nothing is saved until the folder has been locked and found empty.
-  claim before io.save_new(_, _) { claim_folder returned _ }
+  claim before io.save_new(_, _) { claim_folder(options.folder.path()) returned _ }
 
   camera = Camera(read_scene(options.scene.path()))
   folder = options.folder.path()
