@@ -2,6 +2,7 @@
 import server/scenarios {
   CommandResult, check_concurrent, main_host, read_file, read_file_bytes, run_command, write_file,
 }
+import sim
 import ./model
 import ./png_reader
 import ./scenes { small_scene }
@@ -262,5 +263,42 @@ test "two runs into one folder don't mix their frames" with scenarios {
   with_tool(() => {
     write_file("other.json", bar.replace("300", "301").replace("200", "90"))
     check_concurrent("bar.json out", "other.json out")
+  })
+}
+
+// Returns each file's name and contents.
+fn files_in(folder: Path) -> List<(Text, List<u8>)> {
+  main_host().run_function(() => {
+    io.list_names(folder).map(name => (copy name, io.read("{folder}/{name}")))
+  })
+}
+
+test "a run whose folder is moved or removed stays out of the next one of that name"
+    with scenarios {
+  (operation, is_kept) = (each(1..=90), each(true, false))
+  with_tool(() => {
+    write_file("two.json", bar.replace(`"width": 6`, `"width": 6, "frames": 2`))
+    write_file("other.json", bar.replace("300", "301").replace("200", "90"))
+    expect run_command("two.json whole") == CommandResult {}
+    expect run_command("other.json other") == CommandResult {}
+    (outcome, was_replaced) = sim.pause_at_file_operation(
+      operation,
+      1m,
+      () => run_command("two.json out"),
+      _ => main_host().run_function(() => {
+        if not io.exists("out/picture-000000.png") { return false }
+        if is_kept { io.rename("out", "aside") } else { io.remove_tree("out") }
+        io.rename("other", "out")
+        true
+      }),
+    )
+
+    if operation == 90 { expect was_replaced is none }  // So no operation was left out.
+    if was_replaced != true { return }
+    expect run_command("other.json again") == CommandResult {}
+    expect files_in("out") == files_in("again")
+    if is_kept {
+      expect outcome == CommandResult {} and files_in("aside") == files_in("whole")
+    }
   })
 }

@@ -32,6 +32,17 @@ expect_text frames/truth-000001.json '"frame":1'
 expect_exit 2 "$PROGRAM" scene.json frames
 expect_text err "isn't empty"
 
+# A run's folder is moved aside while it's busy, and another run takes the name.
+sed 's/"frames": 2/"frames": 300/' scene.json > long.json
+"$PROGRAM" long.json reused &
+long_run=$!
+until [ -e reused/truth-000002.json ]; do kill -0 $long_run; sleep 0.01; done
+mv reused aside
+expect_exit 0 "$PROGRAM" scene.json reused
+expect_exit 0 wait $long_run
+expect_exit 0 diff -r frames reused
+test "$(ls aside | wc -l)" -eq 900
+
 expect_exit 2 "$PROGRAM" missing.json more
 expect_text err 'no such file or folder'
 
