@@ -62,8 +62,10 @@ fn write_frame(camera: Camera, frame: FrameNumber, folder: Path) {
 }
 
 fn run(options: Options) {
-  // No file is replaced or removed.
-  claim never uses files except [files.read, io.make_folders, io.lock, io.save_new]
+  // No file is replaced or removed, and none is saved by a path, which may come to name another
+  // run's folder.
+  claim never uses files
+    except [files.read, io.Folder.open_or_create, io.Folder.lock, io.Folder.save_new]
 
   // Nothing is saved until the folder has been locked and found empty.
   claim before io.save_new(_, _) { claim_folder(options.folder.path()) returned _ }
