@@ -36,3 +36,5 @@ Rule 4 is finer than two of the units that README.md gives. Should either unit c
 - A repeating flash can't last longer than its period, and doesn't fire before its start.
 - The truth lists every part, in the scene's order, with an angle from 0 up to but not including 360.
 - A run waits for any other that's writing to the same folder, and then refuses if that left files.
+- A run keeps to the folder that it opened. If that's moved, the rest of the frames go with it, and if
+  it's removed, the run stops with exit code 3.

@@ -26,20 +26,16 @@ fn read_scene(path: Path) -> Scene {
   json.decode_strict<Scene>(text) catch e { fail Failure.bad_scene("{e}") }
 }
 
-// With the slash, the lock is on the folder itself, and makes no file.
-fn lock_of(folder: Path) -> Path { "{folder}/" }
-
 // Frames that were left by another run could be taken for this one's, so there mustn't be any.
 // Other runs wait until the lock that's returned is dropped.
-fn claim_folder(folder: Path) -> io.Lock {
-  claim before io.list_names(_) { io.lock(lock_of(folder)) returned _ }
+fn claim_folder(folder: io.Folder) -> io.Lock {
+  claim before io.Folder.list_names(_) { io.Folder.lock(folder, shared: false) returned _ }
   claim if succeeds {
-    last io.list_names(folder) returned names and names.is_empty()
+    last io.Folder.list_names(folder, "") returned names and names.is_empty()
   }
 
-  io.make_folders(folder)
-  lock = io.lock(lock_of(folder))
-  if io.list_names(folder).first() is some(name) {
+  lock = folder.lock()
+  if folder.list_names().first() is some(name) {
     fail Failure.cant_start("the folder isn't empty: it has {name}")
   }
 
@@ -53,25 +49,34 @@ fn encode(rows: [Scanline], depth: png.Depth, plane: fn(Scanline) -> read Runs) 
 }
 
 // The truth is saved last, so a frame that has it is complete.
-fn write_frame(camera: Camera, frame: FrameNumber, folder: Path) {
+fn write_frame(camera: Camera, frame: FrameNumber, folder: io.Folder) {
   rows = camera.shoot(frame)
   number = frame.zero_pad(6)
-  io.save_new("{folder}/picture-{number}.png", encode(rows, :eight_bit, row => row.grays))
-  io.save_new("{folder}/labels-{number}.png", encode(rows, :sixteen_bit, row => row.labels))
-  io.save_new("{folder}/truth-{number}.json", json.encode(Truth(camera, frame, rows)) + "\n")
+  folder.save_new("picture-{number}.png", encode(rows, :eight_bit, row => row.grays))
+  folder.save_new("labels-{number}.png", encode(rows, :sixteen_bit, row => row.labels))
+  folder.save_new("truth-{number}.json", json.encode(Truth(camera, frame, rows)) + "\n")
 }
 
 fn run(options: Options) {
   // No file is replaced or removed, and none is saved by a path, which may come to name another
   // run's folder.
-  claim never uses files
-    except [files.read, io.Folder.open_or_create, io.Folder.lock, io.Folder.save_new]
+  claim never uses files except [
+    files.read,
+    io.Folder.open_or_create,
+    io.Folder.lock,
+    io.Folder.save_new,
+  ]
 
-  // Nothing is saved until the folder has been locked and found empty.
-  claim before io.save_new(_, _) { claim_folder(options.folder.path()) returned _ }
+  // Files are only saved in the folder that was asked for, once it's locked and found empty.
+  claim before io.Folder.save_new(into) {
+    io.Folder.open_or_create(options.folder.path()) returned into and claim_folder(into) returned _
+  }
 
   camera = Camera(read_scene(options.scene.path()))
-  folder = options.folder.path()
+  folder = io.Folder.open_or_create(options.folder.path()) catch e {
+    fail Failure.cant_start("{e}")
+  }
+
   _lock = claim_folder(folder) catch io.Error(e) { fail Failure.cant_start("{e}") }
   for frame in 0..camera.sensor.frames {
     write_frame(camera, frame, folder) catch e { fail Failure.cant_write("{e}") }
