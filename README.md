@@ -77,7 +77,8 @@ inside its circle.
 
 On four cores, a 1920×1080 frame of 200 sliding gears takes 0.08 s, and one of ten gears 400 pixels
 across at 3,000 rpm takes 0.3 s, with an exposure of 1 ms. The time grows with the blurred area, with
-how many parts overlap, and with how far a part turns during an exposure.
+how many parts overlap, with how far a part turns during an exposure, and with how many of the listed
+flashes reach a row.
 
 ## What's proved
 These hold for every scene, of the rows and the truth as they are in memory, just before they're

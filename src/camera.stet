@@ -80,13 +80,22 @@ pub fn Camera.shoot(self, frame: FrameNumber) -> List<Scanline> {
     }
   }
 
-  in_sight = @in_sight(@sensor.frame_exposure(frame))
-  parallel.filled_by(@sensor.height, row => @scan(frame, row, in_sight))
+  // A long scene has many parts and flashes, and a row only looks through those of its own frame.
+  exposure = @sensor.frame_exposure(frame)
+  (in_sight, lighting) = (@in_sight(exposure), @meter.during(exposure))
+  parallel.filled_by(@sensor.height, row => @scan(frame, row, in_sight, lighting))
 }
 
-fn Camera.scan(self, frame: FrameNumber, row: Row, in_sight: [Sighting]) -> Scanline {
+fn Camera.scan(
+  self,
+  frame: FrameNumber,
+  row: Row,
+  in_sight: [Sighting],
+  lighting: Lighting,
+) -> Scanline {
   require frame < @sensor.frames, row < @sensor.height
   proved require @has_sighted(in_sight, @sensor.frame_exposure(frame), @bodies.size)
+  proved require @is_lit_by(lighting)
   claim @has_labeled(result.labels, @sensor.row_exposure(frame, row), row)
   claim @has_exposed(result.grays, @sensor.row_exposure(frame, row), row)
 
@@ -107,7 +116,7 @@ fn Camera.scan(self, frame: FrameNumber, row: Row, in_sight: [Sighting]) -> Scan
   }
 
   strip = Strip { row, exposure: @sensor.row_exposure(frame, row), layers }
-  Scanline { grays: @expose(strip), labels: @label(strip) }
+  Scanline { grays: @expose(strip, lighting), labels: @label(strip) }
 }
 
 fn pixels_from(start: Int, end: Int) -> Extent {
@@ -278,10 +287,10 @@ fn Camera.label(self, strip: Strip) -> Runs {
   labels
 }
 
-fn Camera.expose(self, strip: Strip) -> Runs {
+fn Camera.expose(self, strip: Strip, lighting: Lighting) -> Runs {
   spec world = @world()
   spec exposure = strip.exposure
-  proved require @is_whole(strip)
+  proved require @is_whole(strip), @is_lit_by(lighting)
   claim @has_exposed(result, exposure, strip.row)
 
   samples = @sensor.samples
@@ -319,7 +328,7 @@ fn Camera.expose(self, strip: Strip) -> Runs {
     var slice = rest
     for layer in strip.layers { slice = @bodies[layer].first_slice(slice) }
 
-    @collect(strip, slice, edit wells)
+    @collect(strip, slice, lighting.during(slice), edit wells)
     prove every x in 0..@sensor.width {
       wells.light(x) == world.pixel_light(
         exposure,
@@ -339,17 +348,17 @@ fn Camera.expose(self, strip: Strip) -> Runs {
 }
 
 // Adds the light of one slice of a row's exposure.
-fn Camera.collect(self, strip: Strip, slice: Span, edit wells: Wells) {
+fn Camera.collect(self, strip: Strip, slice: Span, lighting: Lighting, edit wells: Wells) {
   spec world = @world()
   spec samples = @sensor.samples
   proved require @is_whole(strip), wells.width == @sensor.width, wells.samples == samples
+  proved require lighting.span == slice, @is_lit_by(lighting)
   claim wells.width == @sensor.width and wells.samples == samples
   claim every x in 0..@sensor.width {
     wells.light(x)
       == (old wells).light(x) + world.pixel_light(strip.exposure, slice, x, strip.row, samples)
   }
 
-  lighting = @meter.during(slice)
   var stack = Stack()
   for index, sweep in take @trace(strip, slice, @sensor.samples) {
     invariant every x in 0..@sensor.width {

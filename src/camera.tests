@@ -16,6 +16,11 @@ fn picture(scene: Scene, frame: FrameNumber = 0) -> List<List<u8>> {
   Camera(scene).shoot(frame).map(row => pixels(row.grays).map(gray => u8(gray)))
 }
 
+fn Camera.scan_alone(self, frame: FrameNumber, row: Row) -> Scanline {
+  exposure = @sensor.frame_exposure(frame)
+  @scan(frame, row, @in_sight(exposure), @meter.during(exposure))
+}
+
 test "a bar on a conveyor leans, and its edges blur" {
   // It moves a pixel from row to row, and another during each exposure.
   scene = Scene {
@@ -136,11 +141,7 @@ test "parts that share an edge leave no seam in a real camera's rows" (seed: u32
 
   frame = drawn.sensor.frames - 1
   row = min(whole.position[1].units / 1000, drawn.sensor.height - 1)
-  rows = [pieces, [whole]].map(parts => {
-    camera = Camera(Scene { ..drawn, parts })
-    camera.scan(frame, row, camera.in_sight(drawn.sensor.frame_exposure(frame)))
-  })
-
+  rows = [pieces, [whole]].map(parts => Camera(Scene { ..drawn, parts }).scan_alone(frame, row))
   expect pixels(rows[0].grays) == pixels(rows[1].grays)
   expect pixels(rows[0].labels).map(label => label > 0)
     == pixels(rows[1].labels).map(label => label > 0)
@@ -294,11 +295,10 @@ test "a real camera's rows are what the smooth camera sees, however late" (seed:
   set_time_limit(120s)
   scene = real_scene(seed)
   (camera, frame) = (Camera(scene), scene.sensor.frames - 1)
-  in_sight = camera.in_sight(scene.sensor.frame_exposure(frame))
   var rng = random.new(seed)
   for part in scene.parts {
     row = (part.position[1].units / 1000 + rng.below(21) - 10).clamp(0, scene.sensor.height - 1)
-    scanline = camera.scan(frame, row, in_sight)
+    scanline = camera.scan_alone(frame, row)
     expected = model.row_labels(scene, frame, row)
     expect pixels(scanline.labels) == expected
 

@@ -174,6 +174,15 @@ pub fn Meter.during(self, span: Span) -> Lighting {
   Lighting { span, meter, last_reading, total: last_reading - meter.reading(span.start) }
 }
 
+// Only has to look through the flashes that reach the larger span.
+pub fn Lighting.during(self, span: Span) -> Lighting {
+  require @span.start <= span.start, span.end <= @span.end
+  claim result.span == span
+  claim every tick in span.start..span.end { result.level_at(tick) == @level_at(tick) }
+
+  @meter.during(span)
+}
+
 // Returns the light from a tick to the end of the span. Most calls are for its start.
 pub fn Lighting.left_at(self, tick: Tick) -> i128 {
   require @span.start <= tick <= @span.end
