@@ -2,7 +2,7 @@ import math { tau }
 import random
 import ./lamp { Flash, Flicker, Lamp, Level }
 import ./model
-import ./part { Change, Part, PerSecond, Pixels }
+import ./part { Change, Degrees, Part, PerSecond, Pixels }
 import ./scenes { real_scene, rectangle, small_scene }
 import ./sensor { Sensor }
 import ./smooth
@@ -111,6 +111,22 @@ test "a small part and a large one that spin together leave no seam" {
     part => Part { ..part, position: [-100, 0], angle: -88, spin: 1000 }
   )
   expect picture(Scene { sensor, parts }) == List.filled(8, List.filled(40, u8(200)))
+}
+
+test "four copies of a tile, a quarter turn apart, leave no seam" {
+  // At these angles, a corner is just halfway between two thousandths of a pixel.
+  sensor = Sensor { width: 640, height: 480, exposure_us: 1000, row_delay_us: 20, frames: 3 }
+  parts = List.filled_by(4, quarter => Part {
+    ..rectangle(quarter + 1, 200, 0, 0, 800.001, 800.001),
+    position: [320.5, 240.5],
+    angle: Degrees(30 + 90 * quarter),
+    velocity: [37, 11],
+  })
+
+  for row in Camera(Scene { sensor, parts }).shoot(each(0..3)) {
+    expect row.grays.list.map(run => run.value) == [200]
+    expect row.labels.list.all(run => run.value != 0)
+  }
 }
 
 test "unequal pieces look like the whole, even if one has a change that changes nothing" (
