@@ -60,3 +60,15 @@ pub proof fn corners_stay_in_reach(move: Move, point: Point, tick: Tick) {
   claim -reach <= move.spot(point, tick).x - move.x.value(tick) <= reach
   claim -reach <= move.spot(point, tick).y - move.y.value(tick) <= reach
 }
+
+// Parts on one origin can share a corner if their angles differ by quarter turns. Both have to put
+// it in just the same place, rounded or on a chord, or a seam would open between them.
+pub proof fn quarter_turns_keep_corners_together(angle: Angle, reach: Reach, point: Point) {
+  spec turn = Turn(angle, reach)
+  spec next = Turn((angle + 90 * fine_per_degree) % (360 * fine_per_degree), reach)
+  spec shared = Point { x: -point.y, y: point.x }
+
+  claim next.apply(point) == turn.apply(shared)
+  claim next.in_fine_units(next.x_of(point)) == turn.in_fine_units(turn.x_of(shared))
+  claim next.in_fine_units(next.y_of(point)) == turn.in_fine_units(turn.y_of(shared))
+}
