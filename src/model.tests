@@ -50,10 +50,15 @@ pub fn place_at(part: Part, tick: Int) -> Place {
   }
 }
 
-// In thousandths of a pixel.
+// In thousandths of a pixel. Each whole quarter turn is exact.
 fn turned(point: [Pixels; 2], angle: i128) -> [F64; 2] {
-  radians = F64(Int(angle.floor_mod(360_000 * billion))) / 360e12 * tau
-  (x, y) = (F64(point[0].units), F64(point[1].units))
+  var x = F64(point[0].units), y = F64(point[1].units), left = angle.floor_mod(360_000 * billion)
+  while left >= 90_000 * billion {
+    (x, y) = (-y, x)
+    left -= 90_000 * billion
+  }
+
+  radians = F64(Int(left)) / 360e12 * tau
   [x * radians.cos() - y * radians.sin(), x * radians.sin() + y * radians.cos()]
 }
 

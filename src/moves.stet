@@ -13,23 +13,42 @@ pub type Reach = Milli where it > 0
 
 // A turn can't take a point out of reach. It's held to that all the same, since the camera skips
 // what's out of reach, and nothing is proved of a sine.
-pub type Turn { cos: F64, sin: F64, pub readonly reach: Reach }
+pub type Turn { quarters: Int, cos: F64, sin: F64, pub readonly reach: Reach }
 
+const quarter_turn = 90 * fine_per_degree
+
+// Whole quarter turns are exact, and the sine is only of what's left. So angles that differ by
+// quarter turns are rounded alike.
 pub fn Turn.new(angle: Angle, reach: Reach) -> Turn {
   claim never panics
 
-  radians = F64(angle) / F64(360 * fine_per_degree) * tau
-  Turn { cos: radians.cos(), sin: radians.sin(), reach }
+  radians = F64(angle % quarter_turn) / F64(4 * quarter_turn) * tau
+  Turn { quarters: angle / quarter_turn, cos: radians.cos(), sin: radians.sin(), reach }
 }
 
-// The result is rounded to a thousandth of a pixel, so a quarter turn is exact.
+// The result is rounded to a thousandth of a pixel.
 pub fn Turn.apply(self, point: Point) -> Point {
   Point { x: @nearest(@x_of(point)), y: @nearest(@y_of(point)) }
 }
 
-fn Turn.x_of(self, point: Point) -> F64 { F64(point.x) * @cos - F64(point.y) * @sin }
+fn Turn.x_of(self, point: Point) -> F64 {
+  Point { x, y } = @by_quarters(point)
+  F64(x) * @cos - F64(y) * @sin
+}
 
-fn Turn.y_of(self, point: Point) -> F64 { F64(point.x) * @sin + F64(point.y) * @cos }
+fn Turn.y_of(self, point: Point) -> F64 {
+  Point { x, y } = @by_quarters(point)
+  F64(x) * @sin + F64(y) * @cos
+}
+
+fn Turn.by_quarters(self, point: Point) -> Point {
+  match @quarters {
+    0 => point
+    1 => Point { x: -point.y, y: point.x }
+    2 => Point { x: -point.x, y: -point.y }
+    else => Point { x: point.y, y: -point.x }
+  }
+}
 
 fn Turn.nearest(self, length: F64) -> Milli { length.round().to_int_clamped(-@reach, @reach) }
 

@@ -65,7 +65,7 @@ pub proof fn corners_stay_in_reach(move: Move, point: Point, tick: Tick) {
 // it in just the same place, rounded or on a chord, or a seam would open between them.
 pub proof fn quarter_turns_keep_corners_together(angle: Angle, reach: Reach, point: Point) {
   spec turn = Turn(angle, reach)
-  spec next = Turn((angle + 90 * fine_per_degree) % (360 * fine_per_degree), reach)
+  spec next = Turn((angle + quarter_turn) % (4 * quarter_turn), reach)
   spec shared = Point { x: -point.y, y: point.x }
 
   claim next.apply(point) == turn.apply(shared)
