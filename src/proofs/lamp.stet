@@ -96,3 +96,10 @@ pub proof fn missed_flashes_add_nothing(meter: Meter, span: Span) {
     prove every flash in meter.flashes { flash.level_at(tick) == 0 }
   }
 }
+
+// The flicker's wave is only tested, but whatever it is, the steady light is added to it.
+pub proof fn a_flicker_adds_to_the_steady_light(lamp: Lamp, tick: Tick) {
+  claim if Meter(lamp) returns whole and Meter(Lamp { flicker: lamp.flicker }) returns alone {
+    whole.glow_at(tick) == lamp.steady.units + alone.glow_at(tick)
+  }
+}
