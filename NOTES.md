@@ -3,14 +3,17 @@
 ## Open questions
 Rule 4 is finer than two of the units that README.md gives. Should either unit change?
 - **A turned corner is rounded to 0.001 pixel.** If one part's corner lies partway along another's
-  edge, and they're turned by other than a right angle, a crack under 0.002 pixel wide can open. In
-  one 640×480 scene at 30°, it made one pixel 188 for 200. It could also give a label of 0. Rounding
-  also changes the width of a turned part that's only a few thousandths of a pixel wide. Giving both
-  outlines the same corners closes the crack. I kept the rounding, since dropping it would change
-  existing maps and slow every turned part.
+  edge, and they're turned by other than a right angle, a crack under 0.002 pixel wide can open. It
+  happens in ordinary scenes. Of 15 with three touching rectangles, at 640×480 for 30 frames, eight
+  had labels of 0 inside the parts, up to 15 in all their frames, and the darkest pixel was 188 for
+  200. Rounding also changes the width of a turned part that's only a few thousandths of a pixel wide.
+  Giving both outlines the same origin and the same corners closes the crack. I kept the rounding,
+  since dropping it would change existing maps and slow every turned part. Touching parts with
+  different origins would still crack, because a scene's positions are in thousandths too.
 - **Nothing moves during a nanosecond.** A part that goes further than its own width in that time can
-  jump over a sample, as a hair 0.01 pixel wide does above ten million pixels a second. I kept that,
-  since no conveyor or fan comes near it.
+  jump over a sample. A hair 0.01 pixel wide is right at ten million pixels a second, but at twenty
+  million it gives 0 or 200 for 100, with no warning. I kept that, since no conveyor or fan comes
+  near it. The alternative is to refuse such speeds.
 
 ## Rules that must always hold
 1. With no delay between rows and steady light, my picture is exactly an all-at-once exposure.
@@ -38,3 +41,4 @@ Rule 4 is finer than two of the units that README.md gives. Should either unit c
 - A run waits for any other that's writing to the same folder, and then refuses if that left files.
 - A run keeps to the folder that it opened. If that's moved, the rest of the frames go with it, and if
   it's removed, the run stops with exit code 3.
+- A run that's killed may leave one hidden, half-written file, whose name ends in `.saving~`.

@@ -93,24 +93,27 @@ edges, both edge solvers, the sweep, the slicing of exposures and the picking of
   its light, and a row that it overlaps gets just the overlap.
 - Each row opens one delay after the row above, for the whole exposure time. With no delay, the
   picture is one exposure of all the rows at once.
-- A part's pose is where it began, plus its rates in every nanosecond since. The map puts every part
-  at that pose, and so does the picture while the part isn't spinning.
+- A part's pose is where it began, plus its rates in every nanosecond since. The map puts every part's
+  origin at that position, and so does the picture while the part isn't spinning.
 - The truth lists every part in order, with that pose at `time_us` to the nearest thousandth, and
   gives the time at which each row was labeled. It's made from the same frame's rows.
 - A part has a `seen` exactly when the map has pixels of it, and `pixels` is how many.
 - The program changes no files except by making the folder, locking it and saving new files. It
-  saves nothing until it has taken the lock and then found the folder empty.
+  saves only in the folder that it has locked and then found empty, even if another takes its name.
 
-The proofs take two things as the code works them out, since they need sines: where a turned corner
-is, including its chord during a spin, and the flicker's level at each time. They're about runs that
-finish. The solver for sliding edges is proved not to overflow. Elsewhere, overflows and indexes that
-the compiler can't rule out are checked at run time.
+The proofs take two things as the code works them out, since they need sines. One is the flicker's
+level at each time. The other is where each corner is from its part's origin, at any angle, even 0,
+and along its chord during a spin. So a part's shape, and that it's drawn at its true angle, are only
+tested. It's proved that turning a part by a quarter turn more adds no rounding.
+
+The proofs are about runs that finish. The solver for sliding edges is proved not to overflow.
+Elsewhere, overflows and indexes that the compiler can't rule out are checked at run time.
 
 ## What's only tested
-- A turned corner is within 0.004 pixel of its true place, and a spinning part keeps its size. A hair
+- A corner is within 0.004 pixel of its true place, and a spinning part keeps its size. A hair
   that spins leaves each sample the light that geometry gives it.
-- Parts that share an edge from corner to corner leave no seam, even if they spin and differ in size.
-  NOTES.md has a case where an edge that's only partly shared does leave one.
+- Parts that share an edge from corner to corner leave no seam, even if they spin, differ in size or
+  are a quarter turn apart. An edge that's only partly shared can leave one, as NOTES.md says.
 - The flicker's wave, when each frame starts, and a `seen`'s `box` and `center`.
 - Reading the scene, and writing the files. On small generated scenes, the saved pictures and maps
   equal those of a slow camera that looks at every sample in every nanosecond, and follows the same
@@ -123,3 +126,4 @@ the compiler can't rule out are checked at run time.
   label, and on every pixel to within one gray level and a quarter.
 - The lock is held to the end, so two runs into one folder don't mix their frames. If the disk fails,
   a frame that has its truth is complete.
+- Flashes, parts and changes of motion that miss a frame cost nothing for each of its rows.
