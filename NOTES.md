@@ -1,30 +1,28 @@
 # Notes
 
 ## Open questions
-Rule 4 is finer than two of the units that README.md gives. Should either unit change?
-- **A turned corner is rounded to 0.001 pixel.** If one part's corner lies partway along another's
-  edge, and they're turned by other than a right angle, a crack under 0.002 pixel wide can open. It
-  happens in ordinary scenes. Of 15 with three touching rectangles, at 640×480 for 30 frames, eight
-  had labels of 0 inside the parts, up to 15 in all their frames, and the darkest pixel was 188 for
-  200. Rounding also changes the width of a turned part that's only a few thousandths of a pixel wide.
-  Giving both outlines the same origin and the same corners closes the crack. I kept the rounding,
-  since dropping it would change existing maps and slow every turned part. Touching parts with
-  different origins would still crack, because a scene's positions are in thousandths too.
-- **Nothing moves during a nanosecond.** A part that goes further than its own width in that time can
-  jump over a sample. A hair 0.01 pixel wide is right at ten million pixels a second, but at twenty
-  million it gives 0 or 200 for 100, with no warning. I kept that, since no conveyor or fan comes
-  near it. The alternative is to refuse such speeds.
+- **Which way does a detection's number round when it's just halfway?** The ticket says only "to the
+  nearest thousandth". I round toward the greater, as the truth's positions do, so -0.0005 is 0 and
+  an angle rounds the same way as that angle plus 360.
+- **Is `skewcam score out` a render?** It was one, of a scene file named `score`, and the way you
+  render is to stay. So it still is, if there's such a file. Otherwise it's a score that lacks its
+  DETECTIONS, and exits 2.
 
 ## Rules that must always hold
 1. With no delay between rows and steady light, my picture is exactly an all-at-once exposure.
 2. Each pixel's label is the topmost part at the middle of its row's exposure.
 3. A row that a flash misses gets none of its light, and a row that it overlaps gets just the overlap.
-4. No light is lost or counted twice, however fast or thin a part is, and two parts that share an
-   edge leave no seam.
+4. No light is lost or counted twice for a part that moves less than its width in a nanosecond, and
+   two parts that share an edge from corner to corner leave no seam.
 5. The true positions that I score against belong to the picture and the map beside them.
 6. A run never overwrites my files, or mixes its frames with another run's.
 7. Every truth file, as saved, has every field that README.md describes, for every part.
 8. A part's `seen` is null exactly when no pixel of that frame's map has its number.
+9. Every detection is counted exactly once, as found, excused or false, and every due part exactly
+   once, as found or missed.
+10. The truth's `covered`, `unlit` and `at_border` agree with the map and picture beside them, row by
+    row.
+11. Scoring never makes or changes a file or folder.
 
 ## Other rules
 - A part only slides and spins, at steady rates that may change at given times. It doesn't accelerate
@@ -42,3 +40,13 @@ Rule 4 is finer than two of the units that README.md gives. Should either unit c
 - A run keeps to the folder that it opened. If that's moved, the rest of the frames go with it, and if
   it's removed, the run stops with exit code 3.
 - A run that's killed may leave one hidden, half-written file, whose name ends in `.saving~`.
+- `symmetry` is taken on trust: it isn't checked against the outline, and changes no picture or map.
+- A truth file is one that's named `truth-`, six digits and `.json`. A score ignores all other files,
+  so it needs no pictures or maps, and frames may be missing. A truth file that's a link is refused.
+- A truth file is damaged if it lacks any field, has a value that no run writes (such as an empty box,
+  or more `unlit` than `pixels`), lists a part twice, or has a `frame` that isn't its name's.
+- The truth files are all read before the detections. So if both are at fault, the exit code is 2.
+- A detection's numbers are rounded before anything else, even the tests of their range and of an
+  inside-out box. A box with no area is allowed, and overlaps nothing.
+- A detection's `frame` is written without a point or an exponent. A line that gives one of its four
+  fields twice is malformed, and a line of only white space is blank.

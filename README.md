@@ -75,6 +75,15 @@ one, and parts on one pivot take the same steps. Three things are approximate: a
 rounded to 0.001 pixel, a flicker has 1,024 steps to a period, and a chord is up to 0.004 pixel
 inside its circle.
 
+That leaves two limits:
+- **Only an edge that's shared from corner to corner is sure to leave no seam.** If one part's corner
+  lies partway along another's edge, and they're turned by other than a right angle, a crack under
+  0.002 pixel wide can open, with a few darker pixels and labels of 0. Giving both outlines the same
+  origin and the same corners closes it.
+- **A part keeps all its light only if it moves less than its own width in a nanosecond.** A faster
+  one can jump over a sample, and isn't refused. A hair 0.01 pixel wide is right at ten million
+  pixels a second, but at twenty million it gives 0 or 200 for 100.
+
 On four cores, a 1920×1080 frame of 200 sliding gears takes 0.08 s, and one of ten gears 400 pixels
 across at 3,000 rpm takes 0.3 s, with an exposure of 1 ms. The time grows with the blurred area, with
 how many parts overlap, with how far a part turns during an exposure, and with how many of the listed
@@ -113,7 +122,7 @@ Elsewhere, overflows and indexes that the compiler can't rule out are checked at
 - A corner is within 0.004 pixel of its true place, and a spinning part keeps its size. A hair
   that spins leaves each sample the light that geometry gives it.
 - Parts that share an edge from corner to corner leave no seam, even if they spin, differ in size or
-  are a quarter turn apart. An edge that's only partly shared can leave one, as NOTES.md says.
+  are a quarter turn apart.
 - The flicker's wave, when each frame starts, and a `seen`'s `box` and `center`.
 - Reading the scene, and writing the files. On small generated scenes, the saved pictures and maps
   equal those of a slow camera that looks at every sample in every nanosecond, and follows the same
