@@ -48,6 +48,7 @@ places, or six for a lamp's level. One with more is refused, and so is an unknow
 | `position`, `angle` | `[0, 0]`, 0 | Its origin and its turn about that origin, at time 0 |
 | `velocity`, `spin` | `[0, 0]`, 0 | How fast those change |
 | `changes` | none | A list, in order, of `time_us` with a new `velocity`, `spin` or both |
+| `symmetry` | 1 | From 1 to 360: it looks the same every 360/`symmetry` degrees. Only the score uses it |
 
 To keep the arithmetic exact, lengths and levels go up to a million, rates to a billion, and times
 to 10^11 (about 28 hours). Lengths and rates may be negative, and an angle is from -360 to 360.
@@ -58,7 +59,7 @@ to 10^11 (about 28 hours). Lengths and rates may be negative, and an angle is fr
 - `labels-000000.png` is 16-bit gray. A pixel is the number of the topmost part at its center, in the
   middle of its row's exposure, or 0. Small numbers look black in a viewer.
 - `truth-000000.json` has `frame`, `time_us`, `top_row_time_us`, `row_delay_us` and `parts`. Every part
-  has `number`, `position`, `angle` and `seen`, in that order. The position and the angle are those at
+  has `number`, `position`, `angle`, `seen` and `symmetry`, in that order. The position and the angle are those at
   `time_us`, the middle of the whole frame's exposure. `seen` describes the part's pixels in the map:
   how many `pixels`, the left, top, right and bottom edges of their `box`, and their `center`. It's
   null if there are none, as for a part that's out of view, covered, or on no pixel's center. Row n was

@@ -5,13 +5,14 @@ import ./crossing { Point, Spot }
 import ./motion { Motion, Ramp, Rate, Stage, fine_per_milli, full_turn }
 import ./moves { Extent, Move, Reach, Stroke, Turn, corners_stay_in_reach, strokes_passed, swept }
 import ./outlines { is_inside, nothing_is_inside_that_is_clear, sides_passed }
-import ./part { Part, PartNumber, Pixels, Ring }
+import ./part { Part, PartNumber, Pixels, Ring, Symmetry }
 import ./ticks { Span, Tick, last_tick }
 
 // The rings are the outline and then each hole.
 pub type Body {
   pub readonly number: PartNumber,
   pub readonly shade: u8,
+  pub readonly symmetry: Symmetry,
   pub readonly motion: Motion,
   rings: List<List<Point>>,
   reach: Reach,
@@ -21,6 +22,7 @@ pub type Body {
 pub spec fn Body.is_of(self, part: Part) -> Bool {
   @number == part.number
     and @shade == part.shade
+    and @symmetry == part.symmetry
     and @motion.part == part
     and is_in_reach([part.outline] + part.holes, @reach * @reach - 1)
     and @rings == ([part.outline] + part.holes).map(ring => {
@@ -92,6 +94,7 @@ fn Body.new(part: Part, pivots: Frozen<Map<Pivot, Reach>>) -> Body {
   Body {
     number: part.number,
     shade: part.shade,
+    symmetry: part.symmetry,
     motion: Motion(part),
     rings,
     reach: reach_of(part),

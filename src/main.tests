@@ -36,7 +36,7 @@ test "a frame's truth" with scenarios {
     expect read_file("out/truth-000000.json")
       == `{"frame":0,"time_us":1500.000,"top_row_time_us":500.000,"row_delay_us":1000.000,`
         + `"parts":[{"number":300,"position":[1.500,0.000],"angle":0.000,`
-        + `"seen":{"pixels":6,"box":[0,0,4,3],"center":[2.000,1.500]}}]}`
+        + `"seen":{"pixels":6,"box":[0,0,4,3],"center":[2.000,1.500]},"symmetry":1}]}`
         + "\n"
   })
 }
@@ -59,7 +59,7 @@ test "a part that's out of view has a null `seen`" with scenarios {
   with_tool(() => {
     parts = `[{"number": 7, "shade": 200, "outline": [[0, 0], [2, 0], [2, 2], [0, 2]], "position": [-50, 0]}]`
     expect saved_parts(parts)
-      == [`[{"number":7,"position":[-50.000,0.000],"angle":0.000,"seen":null}]`]
+      == [`[{"number":7,"position":[-50.000,0.000],"angle":0.000,"seen":null,"symmetry":1}]`]
   })
 }
 
@@ -68,9 +68,9 @@ test "a part that's wholly covered has a null `seen`" with scenarios {
     parts = `[{"number": 1, "shade": 200, "outline": [[1, 0], [2, 0], [2, 1], [1, 1]]},`
       + `{"number": 2, "shade": 200, "outline": [[0, 0], [3, 0], [3, 2], [0, 2]]}]`
     expect saved_parts(parts) == [
-      `[{"number":1,"position":[0.000,0.000],"angle":0.000,"seen":null},`
+      `[{"number":1,"position":[0.000,0.000],"angle":0.000,"seen":null,"symmetry":1},`
         + `{"number":2,"position":[0.000,0.000],"angle":0.000,`
-        + `"seen":{"pixels":6,"box":[0,0,3,2],"center":[1.500,1.000]}}]`,
+        + `"seen":{"pixels":6,"box":[0,0,3,2],"center":[1.500,1.000]},"symmetry":1}]`,
     ]
   })
 }
@@ -80,10 +80,10 @@ test "a part that passes by has a null `seen` before and after" with scenarios {
     parts = `[{"number": 3, "shade": 200, "outline": [[0, 0], [2, 0], [2, 2], [0, 2]],`
       + `"position": [-9.5, 0], "velocity": [1000, 0]}]`
     expect saved_parts(parts, frames: 3) == [
-      `[{"number":3,"position":[-9.000,0.000],"angle":0.000,"seen":null}]`,
+      `[{"number":3,"position":[-9.000,0.000],"angle":0.000,"seen":null,"symmetry":1}]`,
       `[{"number":3,"position":[1.000,0.000],"angle":0.000,`
-        + `"seen":{"pixels":4,"box":[1,0,3,2],"center":[2.000,1.000]}}]`,
-      `[{"number":3,"position":[11.000,0.000],"angle":0.000,"seen":null}]`,
+        + `"seen":{"pixels":4,"box":[1,0,3,2],"center":[2.000,1.000]},"symmetry":1}]`,
+      `[{"number":3,"position":[11.000,0.000],"angle":0.000,"seen":null,"symmetry":1}]`,
     ]
   })
 }
@@ -92,7 +92,7 @@ test "a part that's in the picture, but on no pixel's center, has a null `seen`"
   with_tool(() => {
     parts = `[{"number": 4, "shade": 200, "outline": [[1, 0], [1.25, 0], [1.25, 2], [1, 2]]}]`
     expect saved_parts(parts)
-      == [`[{"number":4,"position":[0.000,0.000],"angle":0.000,"seen":null}]`]
+      == [`[{"number":4,"position":[0.000,0.000],"angle":0.000,"seen":null,"symmetry":1}]`]
     expect pixels("out/picture-000000.png") == [[0, 50, 0, 0], [0, 50, 0, 0]]
   })
 }
@@ -132,7 +132,7 @@ test "a saved truth has every field, and agrees with the saved map" (seed: u32) 
 
       labels = pixels("out/labels-{frame.zero_pad(6)}.png")
       for part in truth.at("parts").items() {
-        expect field_names(part) == ["number", "position", "angle", "seen"]
+        expect field_names(part) == ["number", "position", "angle", "seen", "symmetry"]
         (number, seen) = (part.at("number").int(), part.at("seen"))
         count = labels.sum(row => row.count(label => label == number))
         if count == 0 {
@@ -159,7 +159,7 @@ test "a real camera, 27 hours in, with a flash that reaches a few rows" with sce
     expect read_file("out/truth-000000.json")
       == `{"frame":0,"time_us":97200010080.000,"top_row_time_us":97200000500.000,`
         + `"row_delay_us":40.000,"parts":[{"number":9,"position":[150.400,0.000],"angle":0.000,`
-        + `"seen":{"pixels":19200,"box":[102,0,238,480],"center":[170.300,240.000]}}]}`
+        + `"seen":{"pixels":19200,"box":[102,0,238,480],"center":[170.300,240.000]},"symmetry":1}]}`
         + "\n"
 
     (grays, labels) = (pixels("out/picture-000000.png"), pixels("out/labels-000000.png"))
@@ -182,6 +182,8 @@ table Mistake       | right: Str            | wrong: Str                        
   too_few_points    | `, [2, 3], [0, 3]`    | ""                                     | `"parts[0].outline": needs at least three points`
   three_samples     | `"width": 6`          | `"width": 6, "samples": 3`             | `"sensor.samples": must be 1, 2, 4 or 8`
   background_number | `300`                 | `0`                                    | `"parts[0].number": must be 1 to 65535`
+  no_symmetry       | `"shade"`             | `"symmetry": 0, "shade"`               | `"parts[0].symmetry": must be 1 to 360`
+  too_symmetric     | `"shade"`             | `"symmetry": 361, "shade"`             | `"parts[0].symmetry": must be 1 to 360`
   same_number       | `"parts": [`          | `"parts": [{"number": 300, "shade": 0, "outline": [[0, 0], [1, 0], [0, 1]]},` | `"parts": two parts have the same number`
   too_late          | `"width": 6`          | `"width": 6, "start_us": 100000000000` | `"sensor": the last frame must end by 100000000000 us`
 }

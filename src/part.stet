@@ -9,6 +9,7 @@ pub type PartNumber = Int where 1 <= it <= 65_535
 pub type Pixels = Decimal(3) where -1_000_000 <= it <= 1_000_000
 pub type Degrees = Decimal(3) where -360 <= it <= 360
 pub type PerSecond = Decimal(3) where -1_000_000_000 <= it <= 1_000_000_000
+pub type Symmetry = Int where 1 <= it <= 360
 pub type Ring = List<[Pixels; 2]> where it.size >= 3, "needs at least three points"
 
 // From its time on, the part moves at a new rate. What's left out stays as it was.
@@ -28,6 +29,7 @@ pub data Part {
   velocity: [PerSecond; 2] = [0, 0],
   spin: PerSecond = 0,  // in degrees a second, about the origin
   changes: Changes = [],
+  symmetry: Symmetry = 1,  // It looks the same every 360 / symmetry degrees.
 }
 
 pub Part is Json

@@ -4,7 +4,7 @@ import json { Json }
 import ./body { Body }
 import ./camera { Camera, Scanline }
 import ./motion { fine_per_milli, full_turn }
-import ./part { Part, PartNumber }
+import ./part { Part, PartNumber, Symmetry }
 import ./runs { Run, pixels_in, runs_count_pixels }
 import ./sensor { FrameNumber, Row }
 import ./ticks { Micros, Tick }
@@ -26,6 +26,7 @@ pub data PartTruth {
   position: [Thousandths; 2],
   angle: Thousandths,
   seen: Seen?,
+  symmetry: Symmetry,
 }
 
 // The pixels that have a part's label. `box` is their left, top, right and bottom edges.
@@ -74,6 +75,7 @@ pub fn Truth.new(camera: Camera, frame: FrameNumber, rows: [Scanline]) -> Truth 
   claim result.parts.size == camera.bodies.size
   claim every layer, told in result.parts {
     told.number == camera.bodies[layer].number
+      and told.symmetry == camera.bodies[layer].symmetry
       and told.is_of(camera.bodies[layer].motion.part, result.time_us.units)
   }
 
@@ -144,10 +146,11 @@ fn part_truth(body: Body, tick: Tick, seen: Seen?) -> PartTruth {
   claim result.number == body.number
     and result.is_of(body.motion.part, tick)
     and result.seen == seen
+    and result.symmetry == body.symmetry
 
   pose = body.motion.pose(tick)
-  position = [rounded(pose.x), rounded(pose.y)]
-  PartTruth { number: body.number, position, angle: rounded(pose.angle) % 360, seen }
+  (position, angle) = ([rounded(pose.x), rounded(pose.y)], rounded(pose.angle) % 360)
+  PartTruth { number: body.number, position, angle, seen, symmetry: body.symmetry }
 }
 
 fn rounded(fine: i128) -> Thousandths {

@@ -14,20 +14,21 @@ test "a part that's hidden or out of sight has a position, but isn't seen" {
     sensor: Sensor { width: 4, height: 4, exposure_us: 1000, row_delay_us: 0 },
     parts: [
       rectangle(1, 9, 1, 1, 2, 2),
-      rectangle(2, 9, 0, 0, 3, 2),
+      Part { ..rectangle(2, 9, 0, 0, 3, 2), symmetry: 2 },
       Part { ..rectangle(3, 9, 0, 0, 1, 1), position: [-50, 0], velocity: [-10, 0], spin: -0.5 },
     ],
   }
 
   expect truth_of(scene, 0).parts == [
-    PartTruth { number: 1, position: [0, 0], angle: 0, seen: none },
+    PartTruth { number: 1, position: [0, 0], angle: 0, seen: none, symmetry: 1 },
     PartTruth {
       number: 2,
       position: [0, 0],
       angle: 0,
       seen: Seen { pixels: 6, box: [0, 0, 3, 2], center: [1.5, 1] },
+      symmetry: 2,
     },
-    PartTruth { number: 3, position: [-50.005, 0], angle: 0, seen: none },
+    PartTruth { number: 3, position: [-50.005, 0], angle: 0, seen: none, symmetry: 1 },
   ]
 }
 
