@@ -15,7 +15,7 @@ import ./stack { Stack, a_stack_holds_between_toggles }
 import ./swing { Swing }
 import ./sweep { History, Layer, Probe, Sweep, layer_of }
 import ./ticks { Span, Tick }
-import ./wells { Wells, samples_from }
+import ./wells { Wells, samples_from, to_gray }
 
 // A body's index is its layer.
 pub type Camera {
@@ -42,7 +42,7 @@ pub fn Camera.new(scene: Scene) -> Camera {
 }
 
 // A label is a part's number, or 0 for the background.
-pub data Scanline { grays: Runs, labels: Runs }
+pub data Scanline { grays: Runs, is_unlit: Bool, labels: Runs }
 
 // One row of one frame, with the layers that it may see.
 type Strip { row: Row, exposure: Span, layers: List<Layer> }
@@ -58,6 +58,13 @@ pub spec fn Camera.has_exposed(self, grays: Runs, exposure: Span, row: Row) -> B
   }
 }
 
+// Whether a row is right in all that it says.
+pub spec fn Camera.has_scanned(self, scanline: Scanline, exposure: Span, row: Row) -> Bool {
+  @has_labeled(scanline.labels, exposure, row)
+    and @has_exposed(scanline.grays, exposure, row)
+    and scanline.is_unlit == @world().is_unlit(exposure)
+}
+
 // Returns a frame's rows, from the top.
 pub fn Camera.shoot(self, frame: FrameNumber) -> List<Scanline> {
   require frame < @sensor.frames
@@ -71,6 +78,10 @@ pub fn Camera.shoot(self, frame: FrameNumber) -> List<Scanline> {
   // Each pixel has the light of every tick of its row's exposure, once, and of no other tick.
   claim every row in 0..@sensor.height {
     @has_exposed(result[row].grays, @sensor.row_exposure(frame, row), row)
+  }
+
+  claim every row in 0..@sensor.height {
+    @has_scanned(result[row], @sensor.row_exposure(frame, row), row)
   }
 
   // With no delay between rows, that's one exposure for the whole picture.
@@ -96,8 +107,7 @@ fn Camera.scan(
   require frame < @sensor.frames, row < @sensor.height
   proved require @has_sighted(in_sight, @sensor.frame_exposure(frame), @bodies.size)
   proved require @is_lit_by(lighting)
-  claim @has_labeled(result.labels, @sensor.row_exposure(frame, row), row)
-  claim @has_exposed(result.grays, @sensor.row_exposure(frame, row), row)
+  claim @has_scanned(result, @sensor.row_exposure(frame, row), row)
 
   var layers = List<Layer>()
   for done, sighting in in_sight {
@@ -116,7 +126,8 @@ fn Camera.scan(
   }
 
   strip = Strip { row, exposure: @sensor.row_exposure(frame, row), layers }
-  Scanline { grays: @expose(strip, lighting), labels: @label(strip) }
+  (grays, is_unlit) = @expose(strip, lighting)
+  Scanline { grays, is_unlit, labels: @label(strip) }
 }
 
 fn pixels_from(start: Int, end: Int) -> Extent {
@@ -287,14 +298,15 @@ fn Camera.label(self, strip: Strip) -> Runs {
   labels
 }
 
-fn Camera.expose(self, strip: Strip, lighting: Lighting) -> Runs {
+// Returns a row's grays, and whether it's so dark that even white would come out as 0.
+fn Camera.expose(self, strip: Strip, lighting: Lighting) -> (Runs, Bool) {
   spec world = @world()
   spec exposure = strip.exposure
   proved require @is_whole(strip), @is_lit_by(lighting)
-  claim @has_exposed(result, exposure, strip.row)
+  claim @has_exposed(result.0, exposure, strip.row) and result.1 == world.is_unlit(exposure)
 
   samples = @sensor.samples
-  var wells = Wells(@sensor.width, samples), rest = strip.exposure
+  var wells = Wells(@sensor.width, samples), rest = strip.exposure, lamp_light = i128(0)
   prove every x in 0..@sensor.width {
     world.pixel_light(
       exposure,
@@ -315,6 +327,7 @@ fn Camera.expose(self, strip: Strip, lighting: Lighting) -> Runs {
   }
 
   while not rest.is_empty() {
+    invariant lamp_light == @meter.light(exposure.start, rest.start)
     invariant every x in 0..@sensor.width {
       wells.light(x) == world.pixel_light(
         exposure,
@@ -328,7 +341,9 @@ fn Camera.expose(self, strip: Strip, lighting: Lighting) -> Runs {
     var slice = rest
     for layer in strip.layers { slice = @bodies[layer].first_slice(slice) }
 
-    @collect(strip, slice, lighting.during(slice), edit wells)
+    slice_lighting = lighting.during(slice)
+    lamp_light += slice_lighting.total
+    @collect(strip, slice, slice_lighting, edit wells)
     prove every x in 0..@sensor.width {
       wells.light(x) == world.pixel_light(
         exposure,
@@ -344,7 +359,8 @@ fn Camera.expose(self, strip: Strip, lighting: Lighting) -> Runs {
     rest = Span { start: slice.end, end: rest.end }
   }
 
-  wells.grays(strip.exposure.size() * full_level * samples * samples)
+  per_gray = strip.exposure.size() * full_level
+  (wells.grays(per_gray * samples * samples), to_gray(255 * lamp_light, per_gray) == 0)
 }
 
 // Adds the light of one slice of a row's exposure.

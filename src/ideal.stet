@@ -82,3 +82,8 @@ pub spec fn World.has_gray(
   per_gray = exposure.size() * full_level * samples * samples
   is_rounded(gray, @pixel_light(exposure, exposure, x, y, samples), per_gray)
 }
+
+// Whether a shade of 255 would come out as 0.
+pub spec fn World.is_unlit(self, exposure: Span) -> Bool {
+  is_rounded(0, 255 * @meter.light(exposure.start, exposure.end), exposure.size() * full_level)
+}

@@ -6,7 +6,7 @@ import ./camera { Camera, Scanline }
 import ./motion { fine_per_milli, full_turn }
 import ./part { Part, PartNumber, Symmetry }
 import ./runs { Run, pixels_in, runs_count_pixels }
-import ./sensor { FrameNumber, Row }
+import ./sensor { FrameNumber, Row, Sensor }
 import ./ticks { Micros, Tick }
 
 pub type Thousandths = Decimal(3)
@@ -30,7 +30,13 @@ pub data PartTruth {
 }
 
 // The pixels that have a part's label. `box` is their left, top, right and bottom edges.
-pub data Seen { pixels: Int, box: [Int; 4], center: [Thousandths; 2] }
+pub data Seen {
+  pixels: Int,
+  box: [Int; 4],
+  center: [Thousandths; 2],
+  unlit: Int,       // How many are in rows so dark that even white would come out as 0.
+  at_border: Bool,  // Whether any is in the first or last row or column.
+}
 
 pub Truth is Json
 
@@ -54,6 +60,10 @@ pub spec fn pixels_labeled(rows: [Scanline], number: Int) -> Int {
   rows.sum(row => row.labels.count(number))
 }
 
+pub spec fn pixels_unlit(rows: [Scanline], number: Int) -> Int {
+  rows.sum(row => if row.is_unlit { row.labels.count(number) } else { 0 })
+}
+
 pub fn Truth.new(camera: Camera, frame: FrameNumber, rows: [Scanline]) -> Truth {
   spec sensor = camera.sensor
   require frame < camera.sensor.frames
@@ -61,8 +71,7 @@ pub fn Truth.new(camera: Camera, frame: FrameNumber, rows: [Scanline]) -> Truth 
   // The rows are this frame's, and no other's.
   proved require rows.size == sensor.height,
     every row in 0..sensor.height {
-      camera.has_labeled(rows[row].labels, sensor.row_exposure(frame, row), row)
-        and camera.has_exposed(rows[row].grays, sensor.row_exposure(frame, row), row)
+      camera.has_scanned(rows[row], sensor.row_exposure(frame, row), row)
     }
 
   claim result.frame == frame and result.time_us.units == sensor.frame_exposure(frame).middle()
@@ -82,7 +91,9 @@ pub fn Truth.new(camera: Camera, frame: FrameNumber, rows: [Scanline]) -> Truth 
   // A part is seen just if the map has pixels of it, and they're counted.
   claim every told in result.parts {
     if told.seen is some(seen) {
-      seen.pixels == pixels_labeled(rows, told.number) and seen.pixels > 0
+      seen.pixels == pixels_labeled(rows, told.number)
+        and seen.pixels > 0
+        and seen.unlit == pixels_unlit(rows, told.number)
     } else {
       pixels_labeled(rows, told.number) == 0
     }
@@ -96,31 +107,40 @@ pub fn Truth.new(camera: Camera, frame: FrameNumber, rows: [Scanline]) -> Truth 
     top_row_time_us: Micros.units(camera.sensor.row_exposure(frame, 0).middle()),
     row_delay_us: camera.sensor.row_delay_us,
     parts: camera.bodies.map(body => {
-      part_truth(body, tick, tallies.get(body.number).map(tally => tally.seen()))
+      part_truth(body, tick, tallies.get(body.number).map(tally => tally.seen(camera.sensor)))
     }),
   }
 }
 
 fn tally_labels(rows: [Scanline]) -> Map<Int, Tally> {
-  claim every number: PartNumber { is_tallied(result, number, pixels_labeled(rows, number)) }
+  claim every number: PartNumber {
+    is_tallied(result, number, pixels_labeled(rows, number), pixels_unlit(rows, number))
+  }
 
   var tallies = Map<Int, Tally>()
   for row, scanline in rows {
     invariant every number: PartNumber {
-      is_tallied(tallies, number, pixels_labeled(rows[..row], number))
+      is_tallied(
+        tallies,
+        number,
+        pixels_labeled(rows[..row], number),
+        pixels_unlit(rows[..row], number),
+      )
     }
 
     for done, run in scanline.labels.list {
       invariant every number: PartNumber {
+        in_row = pixels_in(scanline.labels.list[..done], number)
         is_tallied(
           tallies,
           number,
-          pixels_labeled(rows[..row], number) + pixels_in(scanline.labels.list[..done], number),
+          pixels_labeled(rows[..row], number) + in_row,
+          pixels_unlit(rows[..row], number) + if scanline.is_unlit { in_row } else { 0 },
         )
       }
 
       if run.value != 0 {
-        tallies.get_or_insert(run.value, Tally(run, row)).add(run, row)
+        tallies.get_or_insert(run.value, Tally(run, row)).add(run, row, scanline.is_unlit)
       }
     }
 
@@ -134,11 +154,11 @@ fn tally_labels(rows: [Scanline]) -> Map<Int, Tally> {
   tallies
 }
 
-spec fn is_tallied(tallies: Map<Int, Tally>, number: Int, pixels: Int) -> Bool {
+spec fn is_tallied(tallies: Map<Int, Tally>, number: Int, pixels: Int, unlit: Int) -> Bool {
   if tallies.get(number) is some(tally) {
-    tally.pixels == pixels and pixels > 0
+    tally.pixels == pixels and pixels > 0 and tally.unlit == unlit
   } else {
-    pixels == 0
+    pixels == 0 and unlit == 0
   }
 }
 
@@ -158,7 +178,7 @@ fn rounded(fine: i128) -> Thousandths {
 }
 
 // The sums are of the pixels' centers, doubled so that they're whole.
-type Tally { pixels: Int = 0, box: [Int; 4], sum_x: Int = 0, sum_y: Int = 0 }
+type Tally { pixels: Int = 0, unlit: Int = 0, box: [Int; 4], sum_x: Int = 0, sum_y: Int = 0 }
 
 // The box starts around the first run, which still has to be added.
 fn Tally.new(first: Run, row: Row) -> Tally {
@@ -166,15 +186,23 @@ fn Tally.new(first: Run, row: Row) -> Tally {
 }
 
 // The rows have to come in order.
-fn Tally.add(edit self, run: Run, row: Row) {
+fn Tally.add(edit self, run: Run, row: Row, is_unlit: Bool) {
   @pixels += run.size()
+  if is_unlit { @unlit += run.size() }
   @box = [min(@box[0], run.start), @box[1], max(@box[2], run.end), row + 1]
   @sum_x += run.size() * (run.start + run.end)
   @sum_y += run.size() * (2 * row + 1)
 }
 
-fn Tally.seen(self) -> Seen {
-  Seen { pixels: @pixels, box: @box, center: [@mean(@sum_x), @mean(@sum_y)] }
+fn Tally.seen(self, sensor: Sensor) -> Seen {
+  [left, top, right, bottom] = @box
+  Seen {
+    pixels: @pixels,
+    box: @box,
+    center: [@mean(@sum_x), @mean(@sum_y)],
+    unlit: @unlit,
+    at_border: left == 0 or top == 0 or right == sensor.width or bottom == sensor.height,
+  }
 }
 
 fn Tally.mean(self, doubled_sum: Int) -> Thousandths {

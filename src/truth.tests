@@ -1,5 +1,6 @@
+import ./lamp { Flash, Lamp, Level }
 import ./model
-import ./part { Part }
+import ./part { Part, Pixels }
 import ./scene { Scene }
 import ./scenes { rectangle, small_scene }
 import ./sensor { Sensor }
@@ -25,7 +26,7 @@ test "a part that's hidden or out of sight has a position, but isn't seen" {
       number: 2,
       position: [0, 0],
       angle: 0,
-      seen: Seen { pixels: 6, box: [0, 0, 3, 2], center: [1.5, 1] },
+      seen: Seen { pixels: 6, box: [0, 0, 3, 2], center: [1.5, 1], unlit: 0, at_border: true },
       symmetry: 2,
     },
     PartTruth { number: 3, position: [-50.005, 0], angle: 0, seen: none, symmetry: 1 },
@@ -64,9 +65,63 @@ test "the truth has the model's poses, and describes the model's map" (seed: u32
     xs.sort()
     expect seen.pixels == xs.size
     expect seen.box == [xs[0], ys[0], xs[xs.size - 1] + 1, ys[ys.size - 1] + 1]
+    expect seen.at_border
+      == (xs.has(0) or ys.has(0) or xs.has(labels[0].size - 1) or ys.has(labels.size - 1))
     for axis, sum in [xs.sum(), ys.sum()] {
       expect is_nearest(seen.center[axis] - 0.5, sum * 1000 * fine_per_milli / xs.size)
     }
+  }
+}
+
+fn seen_in(scene: Scene) -> List<Seen> { truth_of(scene, 0).parts.filter_map(told => told.seen) }
+
+test "a part is at the border if it has a pixel in the first or last row or column" {
+  (x, y) = (each(0..5), each(0..4))
+  sensor = Sensor { width: 5, height: 4, exposure_us: 1000, row_delay_us: 0 }
+
+  // It's in the picture a pixel beyond its label on every side, and that doesn't count.
+  part = Part { ..rectangle(1, 9, -0.4, -0.4, 1.4, 1.4), position: [Pixels(x), Pixels(y)] }
+  expect seen_in(Scene { sensor, parts: [part] })[0].at_border == (x is 0 | 4 or y is 0 | 3)
+}
+
+test "a row is unlit until white would round up to 1, whatever the part's shade" {
+  // The flash is in the middle row. A level of 1 for 1 ns in 510 gives white just half a gray.
+  level = Level.units(each(999_999, 1_000_000))
+  scene = Scene {
+    sensor: Sensor { width: 2, height: 3, exposure_us: 0.51, row_delay_us: 1, samples: each(1, 8) },
+    lamp: Lamp { flashes: [Flash { level, start_us: 1.2, duration_us: 0.001 }] },
+    parts: [rectangle(1, each(0, 255), 0, 0, 2, 3)],
+  }
+
+  expect seen_in(scene)[0].unlit == if level == 1 { 4 } else { 6 }
+}
+
+// A small scene whose rows get about as much light as it takes to show white, or else none.
+fn dim_scene(seed: u32) -> Scene {
+  var scene = small_scene(seed)
+  scene.lamp.steady = if seed % 3 == 0 { 0 } else { scene.lamp.steady.div(500, :down) }
+  if edit scene.lamp.flicker is some(flicker) { flicker.level = flicker.level.div(200, :down) }
+  scene
+}
+
+test "unlit pixels are those in rows where the model sees a white wall as black" (seed: u32) {
+  scene = dim_scene(seed)
+  wall = model.picture(Scene { ..scene, background: 255, parts: [] }, 0)
+  (labels, camera) = (model.labels(scene, 0), Camera(scene))
+  rows = camera.shoot(0)
+  for y, row in rows {
+    expect row.is_unlit == (wall[y][0] == 0)
+    if row.is_unlit { expect row.grays.list.all(run => run.value == 0) }
+  }
+
+  for told in Truth(camera, 0, rows).parts {
+    seen = told.seen else continue
+    var unlit = 0
+    for y, row in labels {
+      if wall[y][0] == 0 { unlit += row.count(label => label == told.number) }
+    }
+
+    expect seen.unlit == unlit
   }
 }
 

@@ -76,7 +76,7 @@ pub spec fn is_rounded(gray: Int, light: Int, per_gray: Int) -> Bool {
 
 // This is the only place where light is rounded. A pixel that gets too much is white, as on a
 // sensor.
-fn to_gray(light: i128, per_gray: Int) -> u8 {
+pub fn to_gray(light: i128, per_gray: Int) -> u8 {
   require light >= 0, per_gray > 0
   claim is_rounded(result, light, per_gray)
 
