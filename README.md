@@ -65,6 +65,7 @@ to 10^11 (about 28 hours). Lengths and rates may be negative, and an angle is fr
   null if there are none, as for a part that's out of view, covered, or on no pixel's center. Row n was
   labeled at `top_row_time_us` + n × `row_delay_us`. This file is saved last, so a frame that has it
   is complete. After `center`, a `seen` says how hard the part was to see:
+  - `covered` is how many more pixels of the map it would have with no parts above it.
   - `unlit` is how many of its `pixels` are in rows so dark that a shade of 255 would come out as 0.
   - `at_border` is whether any of its `pixels` is in the first or last row or column.
 

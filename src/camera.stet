@@ -42,7 +42,15 @@ pub fn Camera.new(scene: Scene) -> Camera {
 }
 
 // A label is a part's number, or 0 for the background.
-pub data Scanline { grays: Runs, is_unlit: Bool, labels: Runs }
+pub data Scanline { grays: Runs, is_unlit: Bool, labels: Runs, covered: List<Covered> }
+
+// How many of a row's pixels a layer has lost to those above it. It's small, since a pile of parts
+// has one for each part in each row.
+pub data Covered { layer: u16, pixels: u16 }
+
+pub spec fn covered_in(covered: [Covered], layer: Int) -> Int {
+  covered.sum(each => if each.layer == layer { Int(each.pixels) } else { 0 })
+}
 
 // One row of one frame, with the layers that it may see.
 type Strip { row: Row, exposure: Span, layers: List<Layer> }
@@ -58,11 +66,18 @@ pub spec fn Camera.has_exposed(self, grays: Runs, exposure: Span, row: Row) -> B
   }
 }
 
+pub spec fn Camera.has_counted(self, covered: [Covered], exposure: Span, row: Row) -> Bool {
+  every layer: Layer {
+    covered_in(covered, layer) == ideal.pixels_covered(@bodies, exposure, layer, @sensor.width, row)
+  }
+}
+
 // Whether a row is right in all that it says.
 pub spec fn Camera.has_scanned(self, scanline: Scanline, exposure: Span, row: Row) -> Bool {
   @has_labeled(scanline.labels, exposure, row)
     and @has_exposed(scanline.grays, exposure, row)
     and scanline.is_unlit == @world().is_unlit(exposure)
+    and @has_counted(scanline.covered, exposure, row)
 }
 
 // Returns a frame's rows, from the top.
@@ -127,7 +142,8 @@ fn Camera.scan(
 
   strip = Strip { row, exposure: @sensor.row_exposure(frame, row), layers }
   (grays, is_unlit) = @expose(strip, lighting)
-  Scanline { grays, is_unlit, labels: @label(strip) }
+  (labels, covered) = @label(strip)
+  Scanline { grays, is_unlit, labels, covered }
 }
 
 fn pixels_from(start: Int, end: Int) -> Extent {
@@ -255,15 +271,18 @@ fn add_swing(edit sweep: Sweep, swing: Swing, span: Span, line: Line, layer: Lay
   }
 }
 
-// Returns the number of the topmost part at each pixel's center, in the middle of the exposure.
-fn Camera.label(self, strip: Strip) -> Runs {
+// Returns the number of the topmost part at each pixel's center, in the middle of the exposure, and
+// counts the pixels of the parts under it.
+fn Camera.label(self, strip: Strip) -> (Runs, List<Covered>) {
   proved require @is_whole(strip), not strip.exposure.is_empty()
-  claim @has_labeled(result, strip.exposure, strip.row)
+  claim @has_labeled(result.0, strip.exposure, strip.row)
+  claim @has_counted(result.1, strip.exposure, strip.row)
 
   // It's an exposure of its own, so that a spinning part is at its true angle and not on a chord.
   instant = Span { start: strip.exposure.middle(), end: strip.exposure.middle() + 1 }
   var sweeps = @trace(Strip { ..strip, exposure: instant }, instant, 1)
   var labels = Runs(), reader = sweeps.remove(0).read(), stack = Stack()
+  var covered = Map<Layer, Int>()
   while reader.column < @sensor.width {
     invariant labels.width() == reader.column
     invariant every x: Size {
@@ -271,7 +290,7 @@ fn Camera.label(self, strip: Strip) -> Runs {
         == if x < reader.column { ideal.label(@bodies, strip.exposure, x, strip.row) } else { 0 }
     }
 
-    spec from = reader.column
+    from = reader.column
     reader.advance()
     stack.start(reader.history())
     label = if stack.top() is some(top) { @bodies[top].number } else { 0 }
@@ -293,9 +312,10 @@ fn Camera.label(self, strip: Strip) -> Runs {
     }
 
     labels.grow_to(reader.column, u16(label))
+    stack.count_covered(reader.column - from, edit covered)
   }
 
-  labels
+  (labels, covered.map((layer, pixels) => Covered { layer: u16(layer), pixels: u16(pixels) }))
 }
 
 // Returns a row's grays, and whether it's so dark that even white would come out as 0.

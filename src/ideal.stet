@@ -32,6 +32,20 @@ pub spec fn label(bodies: [Body], exposure: Span, x: Int, y: Int) -> Int {
   if top < 0 { 0 } else { bodies[top].number }
 }
 
+// Whether a layer would have a pixel's label, but for one above it.
+pub spec fn is_covered(bodies: [Body], exposure: Span, layer: Int, x: Int, y: Int) -> Bool {
+  tick = exposure.middle()
+  if not exposure.has(tick) { return false }
+  (instant, center) = (Span { start: tick, end: tick + 1 }, sample_at(x, y, 1))
+  0 <= layer < topmost(bodies, instant, center, tick)
+    and bodies[layer].covers(instant, center, tick)
+}
+
+// Of the first `width` pixels of a row.
+pub spec fn pixels_covered(bodies: [Body], exposure: Span, layer: Int, width: Int, y: Int) -> Int {
+  range_list(0, width).count(x => is_covered(bodies, exposure, layer, x, y))
+}
+
 pub spec data World { bodies: List<Body>, meter: Meter, background: u8 }
 
 pub spec fn World.shade(self, exposure: Span, sample: Spot, tick: Int) -> Int {

@@ -36,7 +36,7 @@ test "a frame's truth" with scenarios {
     expect read_file("out/truth-000000.json")
       == `{"frame":0,"time_us":1500.000,"top_row_time_us":500.000,"row_delay_us":1000.000,`
         + `"parts":[{"number":300,"position":[1.500,0.000],"angle":0.000,`
-        + `"seen":{"pixels":6,"box":[0,0,4,3],"center":[2.000,1.500],"unlit":0,"at_border":true},"symmetry":1}]}`
+        + `"seen":{"pixels":6,"box":[0,0,4,3],"center":[2.000,1.500],"covered":0,"unlit":0,"at_border":true},"symmetry":1}]}`
         + "\n"
   })
 }
@@ -70,7 +70,7 @@ test "a part that's wholly covered has a null `seen`" with scenarios {
     expect saved_parts(parts) == [
       `[{"number":1,"position":[0.000,0.000],"angle":0.000,"seen":null,"symmetry":1},`
         + `{"number":2,"position":[0.000,0.000],"angle":0.000,`
-        + `"seen":{"pixels":6,"box":[0,0,3,2],"center":[1.500,1.000],"unlit":0,"at_border":true},"symmetry":1}]`,
+        + `"seen":{"pixels":6,"box":[0,0,3,2],"center":[1.500,1.000],"covered":0,"unlit":0,"at_border":true},"symmetry":1}]`,
     ]
   })
 }
@@ -82,7 +82,7 @@ test "a part that passes by has a null `seen` before and after" with scenarios {
     expect saved_parts(parts, frames: 3) == [
       `[{"number":3,"position":[-9.000,0.000],"angle":0.000,"seen":null,"symmetry":1}]`,
       `[{"number":3,"position":[1.000,0.000],"angle":0.000,`
-        + `"seen":{"pixels":4,"box":[1,0,3,2],"center":[2.000,1.000],"unlit":0,"at_border":true},"symmetry":1}]`,
+        + `"seen":{"pixels":4,"box":[1,0,3,2],"center":[2.000,1.000],"covered":0,"unlit":0,"at_border":true},"symmetry":1}]`,
       `[{"number":3,"position":[11.000,0.000],"angle":0.000,"seen":null,"symmetry":1}]`,
     ]
   })
@@ -138,7 +138,7 @@ test "a saved truth has every field, and agrees with the saved map" (seed: u32) 
         if count == 0 {
           expect seen.value() is :null
         } else {
-          expect field_names(seen) == ["pixels", "box", "center", "unlit", "at_border"]
+          expect field_names(seen) == ["pixels", "box", "center", "covered", "unlit", "at_border"]
           expect seen.at("pixels").int() == count
         }
       }
@@ -159,7 +159,7 @@ test "a real camera, 27 hours in, with a flash that reaches a few rows" with sce
     expect read_file("out/truth-000000.json")
       == `{"frame":0,"time_us":97200010080.000,"top_row_time_us":97200000500.000,`
         + `"row_delay_us":40.000,"parts":[{"number":9,"position":[150.400,0.000],"angle":0.000,`
-        + `"seen":{"pixels":19200,"box":[102,0,238,480],"center":[170.300,240.000],"unlit":17840,"at_border":true},"symmetry":1}]}`
+        + `"seen":{"pixels":19200,"box":[102,0,238,480],"center":[170.300,240.000],"covered":0,"unlit":17840,"at_border":true},"symmetry":1}]}`
         + "\n"
 
     (grays, labels) = (pixels("out/picture-000000.png"), pixels("out/labels-000000.png"))

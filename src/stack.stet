@@ -34,6 +34,11 @@ pub fn Stack.top(self) -> Layer? {
   @layers.last()
 }
 
+// Adds a number of pixels to the count of each layer that has another above it.
+pub fn Stack.count_covered(self, pixels: Int, edit counts: Map<Layer, Int>) {
+  for index in 0..@layers.size - 1 { counts.get_or_insert(@layers[index], 0) += pixels }
+}
+
 // Whether it has the layers that these toggles leave present.
 pub spec fn Stack.has_played(self, toggles: [Toggle]) -> Bool {
   every layer: Layer {

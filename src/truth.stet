@@ -2,7 +2,7 @@
 // frame's map shows it.
 import json { Json }
 import ./body { Body }
-import ./camera { Camera, Scanline }
+import ./camera { Camera, Scanline, covered_in }
 import ./motion { fine_per_milli, full_turn }
 import ./part { Part, PartNumber, Symmetry }
 import ./runs { Run, pixels_in, runs_count_pixels }
@@ -34,6 +34,7 @@ pub data Seen {
   pixels: Int,
   box: [Int; 4],
   center: [Thousandths; 2],
+  covered: Int,     // How many more it would have with no parts above it.
   unlit: Int,       // How many are in rows so dark that even white would come out as 0.
   at_border: Bool,  // Whether any is in the first or last row or column.
 }
@@ -62,6 +63,10 @@ pub spec fn pixels_labeled(rows: [Scanline], number: Int) -> Int {
 
 pub spec fn pixels_unlit(rows: [Scanline], number: Int) -> Int {
   rows.sum(row => if row.is_unlit { row.labels.count(number) } else { 0 })
+}
+
+pub spec fn pixels_covered(rows: [Scanline], layer: Int) -> Int {
+  rows.sum(row => covered_in(row.covered, layer))
 }
 
 pub fn Truth.new(camera: Camera, frame: FrameNumber, rows: [Scanline]) -> Truth {
@@ -99,17 +104,35 @@ pub fn Truth.new(camera: Camera, frame: FrameNumber, rows: [Scanline]) -> Truth 
     }
   }
 
-  tallies = tally_labels(rows)
+  claim every layer, told in result.parts {
+    if told.seen is some(seen) { seen.covered == pixels_covered(rows, layer) }
+  }
+
+  (tallies, covered) = (tally_labels(rows), tally_covered(rows, camera.bodies.size))
   tick = camera.sensor.frame_exposure(frame).middle()
   Truth {
     frame,
     time_us: Micros.units(tick),
     top_row_time_us: Micros.units(camera.sensor.row_exposure(frame, 0).middle()),
     row_delay_us: camera.sensor.row_delay_us,
-    parts: camera.bodies.map(body => {
-      part_truth(body, tick, tallies.get(body.number).map(tally => tally.seen(camera.sensor)))
+    parts: List.filled_by(camera.bodies.size, layer => {
+      body = camera.bodies[layer]
+      seen = tallies.get(body.number).map(tally => tally.seen(covered[layer], camera.sensor))
+      part_truth(body, tick, seen)
     }),
   }
+}
+
+fn tally_covered(rows: [Scanline], layers: Size) -> List<Int> {
+  claim result.size == layers
+  claim every layer, pixels in result { pixels == pixels_covered(rows, layer) }
+
+  var totals = List.filled(layers, 0)
+  for scanline in rows {
+    for covered in scanline.covered { totals[covered.layer] += covered.pixels }
+  }
+
+  totals
 }
 
 fn tally_labels(rows: [Scanline]) -> Map<Int, Tally> {
@@ -194,12 +217,13 @@ fn Tally.add(edit self, run: Run, row: Row, is_unlit: Bool) {
   @sum_y += run.size() * (2 * row + 1)
 }
 
-fn Tally.seen(self, sensor: Sensor) -> Seen {
+fn Tally.seen(self, covered: Int, sensor: Sensor) -> Seen {
   [left, top, right, bottom] = @box
   Seen {
     pixels: @pixels,
     box: @box,
     center: [@mean(@sum_x), @mean(@sum_y)],
+    covered,
     unlit: @unlit,
     at_border: left == 0 or top == 0 or right == sensor.width or bottom == sensor.height,
   }

@@ -26,7 +26,14 @@ test "a part that's hidden or out of sight has a position, but isn't seen" {
       number: 2,
       position: [0, 0],
       angle: 0,
-      seen: Seen { pixels: 6, box: [0, 0, 3, 2], center: [1.5, 1], unlit: 0, at_border: true },
+      seen: Seen {
+        pixels: 6,
+        box: [0, 0, 3, 2],
+        center: [1.5, 1],
+        covered: 0,
+        unlit: 0,
+        at_border: true,
+      },
       symmetry: 2,
     },
     PartTruth { number: 3, position: [-50.005, 0], angle: 0, seen: none, symmetry: 1 },
@@ -94,6 +101,39 @@ test "a row is unlit until white would round up to 1, whatever the part's shade"
   }
 
   expect seen_in(scene)[0].unlit == if level == 1 { 4 } else { 6 }
+}
+
+test "a pixel is covered once however many parts are above it, and only if it's in view" {
+  scene = Scene {
+    sensor: Sensor { width: 6, height: 1, exposure_us: 1000, row_delay_us: 0 },
+    parts: [
+      rectangle(9, 9, -5, 0, 5, 1),
+      rectangle(2, 9, -5, 0, 4, 1),
+      rectangle(5, 9, -5, 0, 3, 1),
+    ],
+  }
+
+  expect seen_in(scene).map(seen => (seen.pixels, seen.covered)) == [(1, 4), (1, 3), (3, 0)]
+}
+
+test "covered pixels are those that the model's map gains with no parts above" (seed: u32) {
+  scene = small_scene(seed)
+  (labels, camera) = (model.labels(scene, 1), Camera(scene))
+  rows = camera.shoot(1)
+  for layer, told in Truth(camera, 1, rows).parts {
+    bare = model.labels(Scene { ..scene, parts: scene.parts[..layer + 1] }, 1)
+    gains = List.filled_by(rows.size, y => {
+      bare[y].count(label => label == told.number) - labels[y].count(label => label == told.number)
+    })
+
+    expect gains == rows.map(row => row.covered.sum(each => if each.layer == layer {
+      Int(each.pixels)
+    } else {
+      0
+    }))
+
+    if told.seen is some(seen) { expect seen.covered == gains.sum() }
+  }
 }
 
 // A small scene whose rows get about as much light as it takes to show white, or else none.

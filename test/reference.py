@@ -55,9 +55,9 @@ def pose(part, us):
 
 
 # Returns a function that gives the topmost part at any x, on the line at y.
-def line_at(y, us):
+def line_at(y, us, parts=scene["parts"]):
     layers = []
-    for part in reversed(scene["parts"]):
+    for part in reversed(parts):
         at, degrees = pose(part, us)
         turn = complex(math.cos(math.radians(degrees)), math.sin(math.radians(degrees)))
         xs = []
@@ -95,8 +95,14 @@ for frame in range(sensor["frames"]):
 
     truth = json.load(open(f"out/truth-{frame:06}.json"))
     assert truth["time_us"] == (start + opens + exposure) / 2
-    for part, told in zip(scene["parts"], truth["parts"]):
+    for layer, (part, told) in enumerate(zip(scene["parts"], truth["parts"])):
         at, degrees = pose(part, truth["time_us"])
         assert abs(complex(*told["position"]) - at) < 0.001
         assert abs(told["angle"] - degrees % 360) < 0.001
         assert told["seen"]["pixels"] == sum(row.count(part["number"]) for row in labels)
+        bare = 0
+        for row in range(sensor["height"]):
+            us = truth["top_row_time_us"] + row * truth["row_delay_us"]
+            top = line_at(row + 0.5, us, scene["parts"][:layer + 1])
+            bare += sum(top(x + 0.5) is part for x in range(width))
+        assert told["seen"]["covered"] == bare - told["seen"]["pixels"]
