@@ -11,6 +11,13 @@ import ./ticks { Micros, Tick }
 
 pub type Thousandths = Decimal(3)
 
+// A truth is read back to be scored, so its types rule out what no run writes. The farthest that a
+// part can get is from the farthest start, at the highest speed, by the last tick.
+pub type Place = Thousandths where -100_000_001_000_000 <= it <= 100_000_001_000_000
+pub type Heading = Thousandths where 0 <= it < 360
+pub type Edge = Int where 0 <= it <= 16_384
+pub type Area = Int where 0 <= it <= 16_384 * 16_384
+
 // Row n was labeled at top_row_time_us + n * row_delay_us.
 pub data Truth {
   frame: FrameNumber,
@@ -23,26 +30,47 @@ pub data Truth {
 // The position and the angle are those at time_us, with no skew.
 pub data PartTruth {
   number: PartNumber,
-  position: [Thousandths; 2],
-  angle: Thousandths,
+  position: [Place; 2],
+  angle: Heading,
   seen: Seen?,
   symmetry: Symmetry,
 }
 
 // The pixels that have a part's label. `box` is their left, top, right and bottom edges.
 pub data Seen {
-  pixels: Int,
-  box: [Int; 4],
+  pixels: Area,
+  box: [Edge; 4],
   center: [Thousandths; 2],
-  covered: Int,     // How many more it would have with no parts above it.
-  unlit: Int,       // How many are in rows so dark that even white would come out as 0.
+  covered: Area,    // How many more it would have with no parts above it.
+  unlit: Area,      // How many are in rows so dark that even white would come out as 0.
   at_border: Bool,  // Whether any is in the first or last row or column.
 }
+  where box[0] < box[2] and box[1] < box[3], "its box is empty or inside out",
+    0 < pixels <= (box[2] - box[0]) * (box[3] - box[1]), "its pixels don't fit its box",
+    unlit <= pixels, "it has more unlit pixels than pixels"
 
-pub Truth is Json
+pub Truth is Json { is_saved = true }
 
 // An option covers a type's own fields, and not those of the records inside it.
 pub PartTruth is Json { writes_null = true }
+
+// Reads a frame's truth file.
+pub fn Truth.parse(text: [u8], frame: FrameNumber) -> Truth {
+  doc = json.parse(text)
+  truth = doc.root().decode<Truth>()
+  if truth.frame != frame {
+    fail doc.at("frame").error("isn't the one in the file's name")
+  }
+
+  // `decode` takes a missing `seen` for a null, which would excuse the part.
+  var numbers = Set<Int>()
+  for part in doc.at("parts").items() {
+    if part.get("seen") is none { fail part.at("seen").error("is needed") }
+    if not numbers.add(part.at("number").int()) { fail part.at("number").error("is listed twice") }
+  }
+
+  truth
+}
 
 // Whether it has the part's true position and angle, each to the nearest thousandth.
 pub spec fn PartTruth.is_of(self, part: Part, tick: Int) -> Bool {
@@ -192,8 +220,13 @@ fn part_truth(body: Body, tick: Tick, seen: Seen?) -> PartTruth {
     and result.symmetry == body.symmetry
 
   pose = body.motion.pose(tick)
-  (position, angle) = ([rounded(pose.x), rounded(pose.y)], rounded(pose.angle) % 360)
-  PartTruth { number: body.number, position, angle, seen, symmetry: body.symmetry }
+  PartTruth {
+    number: body.number,
+    position: [rounded(pose.x), rounded(pose.y)],
+    angle: rounded(pose.angle) % 360,
+    seen,
+    symmetry: body.symmetry,
+  }
 }
 
 fn rounded(fine: i128) -> Thousandths {
@@ -201,7 +234,7 @@ fn rounded(fine: i128) -> Thousandths {
 }
 
 // The sums are of the pixels' centers, doubled so that they're whole.
-type Tally { pixels: Int = 0, unlit: Int = 0, box: [Int; 4], sum_x: Int = 0, sum_y: Int = 0 }
+type Tally { pixels: Int = 0, unlit: Int = 0, box: [Edge; 4], sum_x: Int = 0, sum_y: Int = 0 }
 
 // The box starts around the first run, which still has to be added.
 fn Tally.new(first: Run, row: Row) -> Tally {

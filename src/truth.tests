@@ -168,3 +168,62 @@ test "unlit pixels are those in rows where the model sees a white wall as black"
 fn is_nearest(told: Thousandths, fine: i128) -> Bool {
   (i128(told.units) * fine_per_milli - fine).abs() <= fine_per_milli / 2
 }
+
+test "a truth reads back as it was written" (seed: u32) {
+  truth = truth_of(dim_scene(seed), 1)
+  expect Truth.parse(json.encode(truth), 1) == truth
+}
+
+test "a part that has gone as far as any can still has a truth that reads back" {
+  far = Part {
+    ..rectangle(1, 9, 0, 0, 1, 1),
+    position: [1_000_000, -1_000_000],
+    velocity: [1_000_000_000, -1_000_000_000],
+  }
+
+  sensor = Sensor {
+    width: 1,
+    height: 1,
+    exposure_us: 0.001,
+    row_delay_us: 0,
+    start_us: 99_999_999_999.999,
+  }
+
+  truth = Truth.parse(json.encode(truth_of(Scene { sensor, parts: [far] }, 0)), 0)
+  expect truth.parts[0].position == [100_000_000_999_999, -100_000_000_999_999]
+}
+
+const saved = `{"frame":4,"time_us":5,"top_row_time_us":5,"row_delay_us":0,"parts":[`
+  + `{"number":7,"position":[-50,0],"angle":0,"seen":null,"symmetry":1},`
+  + `{"number":2,"position":[1,2],"angle":359.999,"seen":{"pixels":6,"box":[1,2,4,4],`
+  + `"center":[2.5,3],"covered":3,"unlit":6,"at_border":false},"symmetry":360}]}`
+
+table Damage    | right: Str           | wrong: Str              | path: Str {
+  cut_short     | `]}`                 | `]`                     | ""
+  other_frame   | `"frame":4`          | `"frame":5`             | "frame"
+  no_seen       | `"seen":null,`       | ""                      | "parts[0].seen"
+  no_symmetry   | `,"symmetry":1`      | ""                      | "parts[0].symmetry"
+  no_covered    | `"covered":3,`       | ""                      | "parts[1].seen.covered"
+  no_unlit      | `"unlit":6,`         | ""                      | "parts[1].seen.unlit"
+  no_at_border  | `,"at_border":false` | ""                      | "parts[1].seen.at_border"
+  same_number   | `"number":2`         | `"number":7`            | "parts[1].number"
+  zero_symmetry | `360}`               | `0}`                    | "parts[1].symmetry"
+  whole_turn    | `359.999`            | `360`                   | "parts[1].angle"
+  too_far       | `[1,2],`             | `[1,9000000000000000],` | "parts[1].position[1]"
+  inside_out    | `[1,2,4,4]`          | `[4,4,1,2]`             | "parts[1].seen"
+  huge_box      | `[1,2,4,4]`          | `[1,2,4,16385]`         | "parts[1].seen.box[3]"
+  crowded       | `"pixels":6`         | `"pixels":7`            | "parts[1].seen"
+  too_dark      | `"unlit":6`          | `"unlit":7`             | "parts[1].seen"
+  negative      | `"covered":3`        | `"covered":-1`          | "parts[1].seen.covered"
+}
+
+test "a truth that's damaged, or is older than the new fields, is refused" {
+  damage = each(Damage.all)
+  expect Truth.parse(saved, 4).parts.size == 2
+  _ = Truth.parse(saved.replace(damage.right, damage.wrong), 4) catch e {
+    expect e.path == damage.path
+    return
+  }
+
+  panic("it was accepted")
+}
