@@ -7,8 +7,9 @@ positions, to score the vision software against.
 
     stet build
     tmp/main examples/conveyor.json tmp/frames
+    tmp/main score tmp/frames detections.jsonl
 
-The folder must be new or empty. The exit code is 1 for a mistake in the scene, 2 if the run couldn't
+To render, the folder must be new or empty. The exit code is 1 for a mistake in the scene, 2 if the run couldn't
 start, and 3 if a frame couldn't be written.
 
 ## The scene
@@ -68,6 +69,47 @@ to 10^11 (about 28 hours). Lengths and rates may be negative, and an angle is fr
   - `covered` is how many more pixels of the map it would have with no parts above it.
   - `unlit` is how many of its `pixels` are in rows so dark that a shade of 255 would come out as 0.
   - `at_border` is whether any of its `pixels` is in the first or last row or column.
+
+## The score
+`skewcam score FOLDER DETECTIONS` waits for any run that's writing to the folder, and scores every
+frame that has a truth file. Each nonblank line of DETECTIONS is a JSON object:
+```json
+{"frame": 1, "box": [3, 2, 7, 6], "position": [3.35, 1.6], "angle": 359}
+```
+The `box` is left, top, right and bottom. `position` and `angle` may be null or left out, and other
+fields are ignored. Frames come in any order, and lines count from 1, blank ones too. Coordinates and
+angles go up to ten million either way, with any decimals or an exponent, and are rounded to the
+nearest thousandth.
+
+A part is *due* in a frame if it's seen, isn't at the border, and `pixels` − `unlit` is at least half
+of `pixels` + `covered`. A detection and a seen part can pair if their boxes' shared area over their
+union's is at least 0.5, or `--overlap N` (0.001 to 1, with three places at most). Those pairs are put
+in order: due parts first, then greater overlap, lower part number and earlier line. Each is kept if
+its members are both still free.
+
+| `result` | Is for |
+|-|-|
+| `found` | A due part that's paired |
+| `excused` | Any other part that's paired |
+| `missed` | A due part that isn't paired |
+| `false` | A detection that isn't paired |
+
+It prints a line for each: by frame, parts by number, and then false detections by line.
+```json
+{"frame":1,"result":"found","part":9,"line":1,"offset":[0.300,-0.400],"turn":1.000}
+{"frame":1,"result":"false","part":null,"line":2,"offset":null,"turn":null}
+{"frames":2,"found":1,"missed":0,"excused":0,"false":1,"recall":1.000,"precision":0.500,"distance":{"mean":0.500,"worst":0.500},"turn":{"mean":1.000,"worst":1.000}}
+```
+Only a found part has an `offset`, the detection's position minus the truth's, and a `turn`, the least
+angle between theirs, allowing for symmetry. In the last line, `recall` is found over found plus
+missed, `precision` is found over found plus false, and `distance` is of the offsets' lengths. Each
+is null with nothing to divide by. Lengths and turns, and then means and ratios, are rounded to
+thousandths, halves up.
+
+Any score exits 0. A malformed line, an inside-out box or a frame with no truth exits 1, and names the
+first such line. Bad arguments, an unreadable file or folder, no truth files, or one that's damaged
+exit 2. So does a truth that lacks `symmetry`, `covered`, `unlit` or `at_border`: render its scene
+again. None of those prints any score. If the score can't all be printed, the exit code is 3.
 
 ## How it works
 Time is counted in nanoseconds. For each line of samples, `crossing` solves in integers the

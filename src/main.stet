@@ -1,25 +1,41 @@
 // skewcam SCENE FOLDER
+// skewcam score FOLDER DETECTIONS
 import cli
 import io
 import json
 import system
+import ./boxes { Threshold }
 import ./camera { Camera, Scanline }
 import ./png
 import ./runs { Runs }
 import ./scene { Scene }
 import ./sensor { FrameNumber }
+import ./sheet { BadLine, Sheet }
 import ./truth { Truth }
 
 // Renders moving parts as a rolling-shutter camera sees them, with labels and true positions.
+// `skewcam score FOLDER DETECTIONS` scores vision software against those frames.
 data Options {
-  scene: cli.File,   // a JSON file with the sensor, the lamp and the parts
-  folder: cli.File,  // where the frames go, which must be new or empty
+  scene: cli.File,  // a JSON file with the sensor, the lamp and the parts, or the word `score`
+  folder: cli.File,  // where the frames go, which must be new or empty, or those to score against
+  detections: cli.File?,  // to score: a file with a JSON object on each line
+  overlap: Threshold?,  // to score: how much two boxes must overlap, by default 0.5
+}
+  where detections is none or scene.text() == "score", "only `score` takes DETECTIONS",
+    overlap is none or detections is not none, "--overlap is for `score FOLDER DETECTIONS`"
+
+// `score` isn't a subcommand, since a scene's file may be named that, or `help`.
+Options is cli.Cli {
+  scene as "SCENE", folder as "FOLDER", detections as "DETECTIONS", overlap as "--overlap N"
 }
 
-Options is cli.Cli { scene as "SCENE", folder as "FOLDER" }
-
 // Each holds the message for the user.
-type Failure = bad_scene(Text) | cant_start(Text) | cant_write(Text)
+type Failure =
+  | bad_scene(Text)
+  | bad_detection(Text)
+  | cant_start(Text)
+  | cant_write(Text)
+  | cant_print(Text)
 
 fn read_scene(path: Path) -> Scene {
   text = io.read(path) catch e { fail Failure.cant_start("{e}") }
@@ -48,13 +64,22 @@ fn encode(rows: [Scanline], depth: png.Depth, plane: fn(Scanline) -> read Runs) 
   encoder.finish()
 }
 
+fn truth_name(frame: FrameNumber) -> Text { "truth-{frame.zero_pad(6)}.json" }
+
+// Returns none unless it's the name of a truth file.
+fn frame_named(name: Str) -> FrameNumber? {
+  digits = name.trim_prefix("truth-").trim_suffix(".json")
+  frame = try FrameNumber.of(try digits.to_int())
+  if truth_name(frame) == name { frame } else { none }
+}
+
 // The truth is saved last, so a frame that has it is complete.
 fn write_frame(camera: Camera, frame: FrameNumber, folder: io.Folder) {
   rows = camera.shoot(frame)
   number = frame.zero_pad(6)
   folder.save_new("picture-{number}.png", encode(rows, :eight_bit, row => row.grays))
   folder.save_new("labels-{number}.png", encode(rows, :sixteen_bit, row => row.labels))
-  folder.save_new("truth-{number}.json", json.encode(Truth(camera, frame, rows)) + "\n")
+  folder.save_new(truth_name(frame), json.encode(Truth(camera, frame, rows)) + "\n")
 }
 
 fn run(options: Options) {
@@ -83,17 +108,65 @@ fn run(options: Options) {
   }
 }
 
+// Waits for any run that's writing to the folder, but not for other scores.
+fn read_truths(path: Path) -> Sheet {
+  folder = io.Folder.open_to_read(path)
+  _lock = folder.lock(shared: true)
+  frames = folder.list_names().filter_map(name => frame_named(name))
+  if frames.is_empty() { fail Failure.cant_start("the folder has no truth files") }
+
+  var sheet = Sheet()
+  for frame in frames {
+    name = truth_name(frame)
+    sheet.add_truth(Truth.parse(folder.read(name), frame) catch json.Error(e) {
+      fail Failure.cant_start("{name} is damaged, or is from an older version: {e}")
+    })
+  }
+
+  sheet
+}
+
+fn score(folder: Path, detections: Path, least: Threshold) {
+  var sheet = read_truths(folder) catch io.Error(e) { fail Failure.cant_start("{e}") }
+
+  io.reader(detections).each_line(f: line => sheet.add_line(line)) catch e {
+    match e {
+      BadLine(bad) => fail Failure.bad_detection("line {bad.line}: {bad.problem}")
+      io.Error(reason) => fail Failure.cant_start("{reason}")
+    }
+  }
+
+  io.with_stdout(add => sheet.write(least, add)) catch e { fail Failure.cant_print("{e}") }
+}
+
+fn obey(options: Options) {
+  if options.detections is some(detections) {
+    return score(options.folder.path(), detections.path(), options.overlap else 0.5)
+  }
+
+  if options.scene.text() == "score" {
+    is_scene = io.exists(options.scene.path()) catch e { fail Failure.cant_start("{e}") }
+    if not is_scene {
+      fail Failure.cant_start("`score` needs FOLDER and DETECTIONS")
+    }
+  }
+
+  run(options)
+}
+
 fn report(exit_code: u8, message: Str) -> u8 {
   io.report(exit_code, "skewcam: {system.unquoted_line(message)}")
 }
 
 fn main() -> u8 {
   options = cli.read<Options>("skewcam") catch e { return cli.report(e) }
-  run(options) catch failure {
+  obey(options) catch failure {
     return match failure {
       :bad_scene(message) => report(1, "bad scene: {message}")
+      :bad_detection(message) => report(1, "bad detection: {message}")
       :cant_start(message) => report(2, message)
       :cant_write(message) => report(3, "the frames are incomplete: {message}")
+      :cant_print(message) => report(3, "the score is incomplete: {message}")
     }
   }
 

@@ -304,3 +304,223 @@ test "a run whose folder is moved or removed stays out of the next one of that n
     }
   })
 }
+
+const belt = """
+  \{"sensor": \{"width": 40, "height": 10, "exposure_us": 1000, "row_delay_us": 0, "frames": 2, "frame_period_us": 10000},
+   "parts": [
+    \{"number": 9, "shade": 200, "outline": [[0, 0], [4, 0], [4, 4], [0, 4]], "position": [2, 2], "velocity": [100, 0]},
+    \{"number": 2, "shade": 200, "outline": [[0, 0], [4, 0], [4, 4], [0, 4]], "position": [10, 2]},
+    \{"number": 3, "shade": 200, "outline": [[0, 0], [4, 0], [4, 6], [0, 6]], "position": [12, 1]},
+    \{"number": 4, "shade": 200, "outline": [[0, 0], [4, 0], [4, 4], [0, 4]], "position": [20, 2]},
+    \{"number": 5, "shade": 200, "outline": [[0, 0], [4, 0], [4, 6], [0, 6]], "position": [21, 1]},
+    \{"number": 6, "shade": 200, "outline": [[0, 0], [4, 0], [4, 4], [0, 4]], "position": [38, 2]},
+    \{"number": 7, "shade": 200, "outline": [[0, 0], [4, 0], [4, 4], [0, 4]], "position": [-50, 2]}]}
+  """
+
+const belt_detections: List<Text> = [
+  `{"frame": 1, "box": [3, 2, 7, 6], "position": [3.35, 1.6], "angle": 359}`,
+  `{"frame": 0, "box": [2, 2, 6, 5]}`,
+  `{"frame": 0, "box": [2.0004, 2, 6, 6e0], "position": [2.04999995, 3.001], "confidence": 0.93}`,
+  "",
+  `{"frame": 0, "box": [10, 2, 14, 6], "angle": 182}`,
+  `{"frame": 0, "box": [38, 2, 40, 6], "position": [38, 2]}`,
+  `{"frame": 0, "box": [21, 1, 25, 7]}`,
+  `{"frame": 0, "box": [21, 1, 25, 7]}`,
+  `{"frame": 1, "box": [20, 2, 22, 6]}`,
+  `{"frame": 1, "box": [10, 2, 14.001, 6]}`,
+  `{"frame": 1, "box": [30, 5, 30, 5]}`,
+]
+
+// Renders the belt into `out`, with its detections in found.jsonl.
+fn with_belt(scene: fn()) {
+  with_tool(() => {
+    write_file("belt.json", belt)
+    write_file("found.jsonl", belt_detections.join("\n") + "\n")
+    expect run_command("belt.json out") == CommandResult {}
+    scene()
+  })
+}
+
+fn score_lines(arguments: Str) -> List<Text> {
+  outcome = run_command("score {arguments}")
+  expect outcome.exit_code == 0 and outcome.stderr == "" and outcome.stdout.ends_with("\n")
+  outcome.stdout.lines().map(line => copy line)
+}
+
+// Returns each part's number, `covered`, `unlit`, `at_border` and `symmetry`.
+fn difficulties(frame: Int) -> List<Text> {
+  saved_truth("out", frame).at("parts").list(part => {
+    seen = ["covered", "unlit", "at_border"].filter_map(name => part.at("seen").get(name)?.json())
+    ([part.at("number").json()] + seen + [part.at("symmetry").json()]).join(" ")
+  })
+}
+
+test "the belt's truth says which parts were hard to see" with scenarios {
+  frame = each(0, 1)
+  with_belt(() => {
+    expect difficulties(frame) == [
+      "9 0 0 false 1", "2 8 0 false 1", "3 0 0 false 1", "4 12 0 false 1", "5 0 0 false 1",
+      "6 0 0 true 1", "7 1",
+    ]
+  })
+}
+
+test "the belt's score" with scenarios {
+  with_belt(() => {
+    expect score_lines("out found.jsonl") == [
+      `{"frame":0,"result":"found","part":2,"line":5,"offset":null,"turn":178.000}`,
+      `{"frame":0,"result":"missed","part":3,"line":null,"offset":null,"turn":null}`,
+      `{"frame":0,"result":"found","part":5,"line":7,"offset":null,"turn":null}`,
+      `{"frame":0,"result":"excused","part":6,"line":6,"offset":null,"turn":null}`,
+      `{"frame":0,"result":"found","part":9,"line":3,"offset":[0.000,1.001],"turn":null}`,
+      `{"frame":0,"result":"false","part":null,"line":2,"offset":null,"turn":null}`,
+      `{"frame":0,"result":"false","part":null,"line":8,"offset":null,"turn":null}`,
+      `{"frame":1,"result":"missed","part":2,"line":null,"offset":null,"turn":null}`,
+      `{"frame":1,"result":"missed","part":3,"line":null,"offset":null,"turn":null}`,
+      `{"frame":1,"result":"excused","part":4,"line":9,"offset":null,"turn":null}`,
+      `{"frame":1,"result":"missed","part":5,"line":null,"offset":null,"turn":null}`,
+      `{"frame":1,"result":"found","part":9,"line":1,"offset":[0.300,-0.400],"turn":1.000}`,
+      `{"frame":1,"result":"false","part":null,"line":10,"offset":null,"turn":null}`,
+      `{"frame":1,"result":"false","part":null,"line":11,"offset":null,"turn":null}`,
+      `{"frames":2,"found":4,"missed":4,"excused":2,"false":4,"recall":0.500,"precision":0.500,"distance":{"mean":0.751,"worst":1.001},"turn":{"mean":89.500,"worst":178.000}}`,
+    ]
+  })
+}
+
+test "the belt's score with a lower overlap" with scenarios {
+  with_belt(() => {
+    expect score_lines("out found.jsonl --overlap 0.125") == [
+      `{"frame":0,"result":"found","part":2,"line":5,"offset":null,"turn":178.000}`,
+      `{"frame":0,"result":"missed","part":3,"line":null,"offset":null,"turn":null}`,
+      `{"frame":0,"result":"found","part":5,"line":7,"offset":null,"turn":null}`,
+      `{"frame":0,"result":"excused","part":6,"line":6,"offset":null,"turn":null}`,
+      `{"frame":0,"result":"found","part":9,"line":3,"offset":[0.000,1.001],"turn":null}`,
+      `{"frame":0,"result":"false","part":null,"line":2,"offset":null,"turn":null}`,
+      `{"frame":0,"result":"false","part":null,"line":8,"offset":null,"turn":null}`,
+      `{"frame":1,"result":"found","part":2,"line":10,"offset":null,"turn":null}`,
+      `{"frame":1,"result":"missed","part":3,"line":null,"offset":null,"turn":null}`,
+      `{"frame":1,"result":"found","part":5,"line":9,"offset":null,"turn":null}`,
+      `{"frame":1,"result":"found","part":9,"line":1,"offset":[0.300,-0.400],"turn":1.000}`,
+      `{"frame":1,"result":"false","part":null,"line":11,"offset":null,"turn":null}`,
+      `{"frames":2,"found":6,"missed":2,"excused":1,"false":3,"recall":0.750,"precision":0.667,"distance":{"mean":0.751,"worst":1.001},"turn":{"mean":89.500,"worst":178.000}}`,
+    ]
+  })
+}
+
+test "with no detections, every due part is missed" with scenarios {
+  text = each("\n", "", " \t\r\n")
+  with_belt(() => {
+    write_file("none.jsonl", text)
+    expect score_lines("out none.jsonl") == [
+      `{"frame":0,"result":"missed","part":2,"line":null,"offset":null,"turn":null}`,
+      `{"frame":0,"result":"missed","part":3,"line":null,"offset":null,"turn":null}`,
+      `{"frame":0,"result":"missed","part":5,"line":null,"offset":null,"turn":null}`,
+      `{"frame":0,"result":"missed","part":9,"line":null,"offset":null,"turn":null}`,
+      `{"frame":1,"result":"missed","part":2,"line":null,"offset":null,"turn":null}`,
+      `{"frame":1,"result":"missed","part":3,"line":null,"offset":null,"turn":null}`,
+      `{"frame":1,"result":"missed","part":5,"line":null,"offset":null,"turn":null}`,
+      `{"frame":1,"result":"missed","part":9,"line":null,"offset":null,"turn":null}`,
+      `{"frames":2,"found":0,"missed":8,"excused":0,"false":0,"recall":0.000,"precision":null,"distance":null,"turn":null}`,
+    ]
+  })
+}
+
+test "a part that a flash half misses is still due, and symmetry shortens a turn" with scenarios {
+  scene = """
+    \{"sensor": \{"width": 16, "height": 12, "exposure_us": 1000, "row_delay_us": 1000},
+     "lamp": \{"flashes": [\{"level": 1, "start_us": 0, "duration_us": 5500}]},
+     "parts": [
+      \{"number": 1, "shade": 200, "outline": [[0, 0], [2, 0], [2, 6], [0, 6]], "position": [1, 3], "velocity": [1000, 0]},
+      \{"number": 2, "shade": 200, "outline": [[-1, -1], [1, -1], [1, 1], [-1, 1]], "position": [14, 2], "angle": 90, "symmetry": 4},
+      \{"number": 3, "shade": 200, "outline": [[0, 0], [2, 0], [2, 4], [0, 4]], "position": [1, 5]}]}
+    """
+  detections = [
+    `{"frame": 0, "box": [4, 3, 11, 9], "position": [4, 3], "angle": -45}`,
+    `{"frame": 0, "box": [13, 1, 15, 3], "position": [15, 3], "angle": -92.5}`,
+  ]
+
+  with_tool(() => {
+    write_file("scene.json", scene)
+    write_file("found.jsonl", detections.join("\n") + "\n")
+    expect run_command("scene.json out") == CommandResult {}
+    expect difficulties(0) == ["1 0 6 false 1", "2 0 0 false 4", "3 0 6 false 1"]
+    expect score_lines("out found.jsonl") == [
+      `{"frame":0,"result":"found","part":1,"line":1,"offset":[-3.000,0.000],"turn":45.000}`,
+      `{"frame":0,"result":"found","part":2,"line":2,"offset":[1.000,1.000],"turn":2.500}`,
+      `{"frames":1,"found":2,"missed":0,"excused":0,"false":0,"recall":1.000,"precision":1.000,"distance":{"mean":2.207,"worst":3.000},"turn":{"mean":23.750,"worst":45.000}}`,
+    ]
+  })
+}
+
+test "the first bad line is named, whatever is wrong with it, and there's no score" with scenarios {
+  mistakes = [
+    (`{"frame": 2, "box": [4, 2, 8, 6]}`, "frame 2 has no truth file"),
+    (`{"frame": -1, "box": [4, 2, 8, 6]}`, "frame -1 has no truth file"),
+    (`{"frame": 0, "box": [8, 2, 4, 6]}`, `"box": is inside out`),
+    (`{"frame": 0`, "must be JSON, but ends too soon"),
+  ]
+
+  ((first, message), (second, _)) = (mistakes[each(0..4)], mistakes[each(0..4)])
+  with_belt(() => {
+    write_file("late.jsonl", [`{"frame": 0, "box": [2, 2, 6, 6]}`, "", first, second].join("\n"))
+    expect run_command("score out late.jsonl")
+      == CommandResult { exit_code: 1, stderr: "skewcam: bad detection: line 3: {message}\n" }
+  })
+}
+
+table Refusal | arguments: Str                           | message: Str {
+  no_truths   | "score notes found.jsonl"                | "the folder has no truth files"
+  no_folder   | "score x found.jsonl"                    | `"x": no such file or folder`
+  no_file     | "score out x"                            | `"x": no such file or folder`
+  too_few     | "score out"                              | "`score` needs FOLDER and DETECTIONS"
+  misspelled  | "scor out found.jsonl"                   | "only `score` takes DETECTIONS (see --help)"
+  no_overlap  | "score out found.jsonl --overlap 0"      | "--overlap must be 0.001 to 1 (see --help)"
+  over_one    | "score out found.jsonl --overlap 1.001"  | "--overlap must be 0.001 to 1 (see --help)"
+  too_fine    | "score out found.jsonl --overlap 0.1255" | "--overlap has to be a number with at most 3 decimal places (see --help)"
+  rendering   | "belt.json x --overlap 0.5"              | "--overlap is for `score FOLDER DETECTIONS` (see --help)"
+}
+
+test "a score that can't start says why" with scenarios {
+  refusal = each(Refusal.all)
+  with_belt(() => {
+    write_file("notes/notes.txt", "no frames here\n")
+    expect run_command(refusal.arguments)
+      == CommandResult { exit_code: 2, stderr: "skewcam: {refusal.message}\n" }
+  })
+}
+
+test "an old truth in the last frame leaves no score, and is named before a bad line"
+    with scenarios {
+  detections = each("", "oops")
+  with_belt(() => {
+    write_file("found.jsonl", detections)
+    truth = read_file("out/truth-000001.json") else panic("it was rendered")
+    write_file("out/truth-000001.json", truth.replace(`,"symmetry":1`, ""))
+    outcome = run_command("score out found.jsonl")
+    expect outcome.exit_code == 2 and outcome.stdout == ""
+    expect outcome.stderr.contains("truth-000001.json") and outcome.stderr.contains("symmetry")
+  })
+}
+
+test "only truth files are scored, and frames may be missing" with scenarios {
+  with_belt(() => {
+    write_file("some/truth-000001.json", read_file("out/truth-000001.json") else panic("rendered"))
+    for name in ["truth-0.json", "truth-+00000.json", "truth-000000.json.bak", "000000.json"] {
+      write_file("some/{name}", "junk")
+    }
+
+    write_file("one.jsonl", belt_detections[0])
+    lines = score_lines("some one.jsonl")
+    expect lines.size == 5 and lines[4].starts_with(`{"frames":1,"found":1,"missed":3,`)
+    expect run_command("score some found.jsonl").stderr.contains("line 2: frame 0 has no truth")
+  })
+}
+
+test "a scene's file may be named `score` or `help`" with scenarios {
+  name = each("score", "help")
+  with_tool(() => {
+    write_file(name, bar)
+    expect run_command("{name} out") == CommandResult {}
+    expect read_file("out/truth-000000.json") is not none
+  })
+}
