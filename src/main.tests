@@ -2,10 +2,14 @@
 import server/scenarios {
   CommandResult, check_concurrent, main_host, read_file, read_file_bytes, run_command, write_file,
 }
+import random
 import sim
 import ./model
 import ./png_reader
 import ./scenes { small_scene }
+import ./sensor { Sensor }
+import ./summary { Summary }
+import ./verdict { Verdict }
 
 const bar = """
   \{
@@ -522,5 +526,117 @@ test "a scene's file may be named `score` or `help`" with scenarios {
     write_file(name, bar)
     expect run_command("{name} out") == CommandResult {}
     expect read_file("out/truth-000000.json") is not none
+  })
+}
+
+// The pauses are short, since a file operation that's held for a minute fails.
+test "a score waits for a run that's writing, and two scores don't wait for each other"
+    with scenarios {
+  operation = each(1..=90)
+  with_belt(() => {
+    expected = run_command("score out found.jsonl")
+    (rendered, early) = sim.pause_at_file_operation(
+      operation,
+      4s,
+      () => run_command("belt.json new"),
+      _ => {
+        (
+          read_file_bytes("new/picture-000000.png") is not none,
+          run_command("score new found.jsonl"),
+        )
+      },
+    )
+
+    expect rendered.exit_code == 0
+    if operation == 90 { expect early is none }  // So no operation was left out.
+    if early is some((had_begun, outcome)) {
+      // Before the run has locked its folder, there's nothing to score or to wait for.
+      if had_begun or outcome.exit_code != 2 {
+        expect outcome.exit_code == 0 and outcome.stdout == expected.stdout
+        expect outcome.stderr.lines().all(line => line.starts_with("waiting for the lock on new"))
+      }
+    }
+
+    (first, second) = sim.pause_at_file_operation(
+      operation,
+      4s,
+      () => run_command("score out found.jsonl"),
+      _ => {
+        start = Clock.monotonic()
+        expect run_command("score out found.jsonl") == expected
+        Clock.monotonic() - start
+      },
+    )
+
+    expect first == expected
+    if second is some(took) { expect took < 2s }
+  })
+}
+
+test "scoring makes and changes nothing, however it ends" with scenarios {
+  arguments = each(
+    "out found.jsonl",
+    "out belt.json",
+    "out x",
+    "x found.jsonl",
+    "x/y x",
+    "x",
+    ". found.jsonl",
+  )
+  with_belt(() => {
+    before = (all_paths(), files_in("out"), read_file("found.jsonl"))
+    _ = run_command("score {arguments}")
+    expect (all_paths(), files_in("out"), read_file("found.jsonl")) == before
+  })
+}
+
+fn all_paths() -> List<Text> {
+  main_host().run_function(() => io.walk(".", _ => true).map(entry => copy entry.name))
+}
+
+test "every detection and every due part is in the printed score once" (seed: u32) with scenarios {
+  var scene = small_scene(seed), rng = random.new(seed)
+  scene.sensor = Sensor { ..scene.sensor, width: 16, height: 14 }
+  for edit part in scene.parts { part.position = [part.position[0] + 4, part.position[1] + 4] }
+  with_tool(() => {
+    write_file("scene.json", json.encode(scene))
+    expect run_command("scene.json out") == CommandResult {}
+
+    // Each seen part has up to two detections, which may be in the wrong frame.
+    var due = List<(Int, Int)>(), lines = List<Text>()
+    for frame in 0..2 {
+      truth = saved_truth("out", frame)
+      for part in truth.at("parts").items() {
+        seen = part.at("seen")
+        if not seen.has_value() { continue }
+        [pixels, covered, unlit] =
+          ["pixels", "covered", "unlit"].map(name => seen.at(name).int()) else panic("three")
+        if not seen.at("at_border").bool() and F64(pixels - unlit) >= F64(pixels + covered) / 2.0 {
+          due.push((frame, part.at("number").int()))
+        }
+
+        for _ in 0..rng.below(3) {
+          lines.push("\{\"frame\": {rng.below(2)}, \"box\": {seen.at("box").json()}}")
+        }
+      }
+    }
+
+    rng.shuffle(edit lines)
+    write_file("found.jsonl", lines.join("\n\n"))
+    printed = score_lines("out found.jsonl --overlap 0.2")
+    verdicts = printed[..printed.size - 1].map(line => json.decode<Verdict>(line))
+    expect verdicts
+        .filter(each => each.result is not :missed)
+        .map(each => each.line else 0)
+        .sorted()
+      == List.filled_by(lines.size, at => 2 * at + 1)
+    expect verdicts
+        .filter(each => each.result is :found | :missed)
+        .map(each => (Int(each.frame), Int(each.part else 0)))
+      == due.sorted()
+
+    summary = json.decode<Summary>(printed[printed.size - 1])
+    expect summary.found + summary.excused + summary.false_alarms == lines.size
+    expect summary.found + summary.missed == due.size
   })
 }

@@ -43,6 +43,18 @@ expect_exit 0 wait $long_run
 expect_exit 0 diff -r frames reused
 test "$(ls aside | wc -l)" -eq 900
 
+# A score that starts while a run is busy has all of its frames.
+echo '{"frame": 299, "box": [0, 0, 1, 1]}' > found.jsonl
+"$PROGRAM" long.json busy &
+long_run=$!
+until [ -e busy/truth-000002.json ]; do kill -0 $long_run; sleep 0.01; done
+expect_exit 0 "$PROGRAM" score --overlap 0.3 busy found.jsonl
+expect_text out '{"frames":300,'
+expect_exit 0 wait $long_run
+
+expect_exit 2 "$PROGRAM" score nowhere found.jsonl
+test ! -e nowhere
+
 expect_exit 2 "$PROGRAM" missing.json more
 expect_text err 'no such file or folder'
 
