@@ -6,6 +6,7 @@
 // for.
 import ./boxes { Overlap, Threshold }
 import ./detection { Detection }
+import ./lineup { Lineup }
 import ./target { Target }
 
 // The targets are in order of number, and the detections in order of line.
@@ -40,14 +41,18 @@ pub fn Pairing.new(contest: Contest) -> Pairing {
     target_of: List.filled(contest.detections.size, none),
   }
 
+  targets = Lineup(contest.targets.map(target => target.box))
+  detections = Lineup(contest.detections.map(detection => detection.box))
+
   // Each target here waits for the next, which has a better claim to its best detection. That one
   // is paired before it's removed, so the number of steps is at most three for each target.
   var waiting = List<Size>()
   for first in 0..contest.targets.size {
     if pairing.detection_of[first] is none { waiting.push(first) }
     while waiting.pop() is some(target) {
-      wanted = pairing.best_for_target(contest, target) else continue
-      best = pairing.best_for_detection(contest, wanted.detection) else panic("`wanted` is one")
+      wanted = pairing.best_for_target(contest, target, detections) else continue
+      best =
+        pairing.best_for_detection(contest, wanted.detection, targets) else panic("`wanted` is one")
       if best.target == target {
         pairing.keep(best)
       } else {
@@ -66,20 +71,22 @@ fn Pairing.keep(edit self, pair: Pair) {
 }
 
 // Of the pairs with a detection that's still free.
-fn Pairing.best_for_target(self, contest: Contest, target: Size) -> Pair? {
+fn Pairing.best_for_target(self, contest: Contest, target: Size, detections: Lineup) -> Pair? {
   var best: Pair? = none
-  for detection, partner in @target_of {
-    if partner is none { best = better(best, contest.pair(target, detection)) }
+  for near in detections.near(contest.targets[target].box, contest.least) {
+    if @target_of[near.index] is none { best = better(best, contest.pair(target, near.index)) }
   }
 
   best
 }
 
 // Of the pairs with a target that's still free.
-fn Pairing.best_for_detection(self, contest: Contest, detection: Size) -> Pair? {
+fn Pairing.best_for_detection(self, contest: Contest, detection: Size, targets: Lineup) -> Pair? {
   var best: Pair? = none
-  for target, partner in @detection_of {
-    if partner is none { best = better(best, contest.pair(target, detection)) }
+  for near in targets.near(contest.detections[detection].box, contest.least) {
+    if @detection_of[near.index] is none {
+      best = better(best, contest.pair(near.index, detection))
+    }
   }
 
   best

@@ -28,3 +28,19 @@ for name, depth in [("picture", 1), ("labels", 2)]:
         assert piece or stream.eof, "the data is cut short"
         data, size = stream.unconsumed_tail, size + len(piece)
     assert size == side * (1 + depth * side)
+
+# Each part is detected twice, a pixel off and then exactly. Those on the top and left edges are excused.
+with open("found.jsonl", "w") as file:
+    for shift in [1, 0]:
+        for part in truth["parts"]:
+            left, top, right, bottom = part["seen"]["box"]
+            print(json.dumps({"frame": 0, "box": [left + shift, top, right + shift, bottom]}), file=file)
+before = os.times().children_user
+score = subprocess.check_output([os.environ["PROGRAM"], "score", "out", "found.jsonl"])
+seconds = os.times().children_user - before
+*verdicts, summary = map(json.loads, score.splitlines())
+assert [verdict["line"] for verdict in verdicts] == [*range(count + 1, 2 * count + 1), *range(1, count + 1)]
+at_border = sum(part["seen"]["at_border"] for part in truth["parts"])
+assert (summary["found"], summary["excused"], summary["false"]) == (count - at_border, at_border, count)
+assert at_border == 256 + 4  # The shear takes the left column off the edge after row 262.
+assert seconds < 8, f"scoring took {seconds:.0f} s of CPU time"
