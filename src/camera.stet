@@ -290,12 +290,19 @@ fn Camera.label(self, strip: Strip) -> (Runs, List<Covered>) {
         == if x < reader.column { ideal.label(@bodies, strip.exposure, x, strip.row) } else { 0 }
     }
 
+    invariant every layer: Layer {
+      (covered.get(layer) else 0)
+        == ideal.pixels_covered(@bodies, strip.exposure, layer, reader.column, strip.row)
+    }
+
     from = reader.column
     reader.advance()
     stack.start(reader.history())
     label = if stack.top() is some(top) { @bodies[top].number } else { 0 }
     prove every x in from..reader.column {
-      label == ideal.label(@bodies, strip.exposure, x, strip.row)
+      label == ideal.label(@bodies, strip.exposure, x, strip.row) and every layer: Layer {
+        stack.is_covered(layer) == ideal.is_covered(@bodies, strip.exposure, layer, x, strip.row)
+      }
     } by {
       prove every layer: Layer {
         reader.has(layer, instant.start)
@@ -313,9 +320,30 @@ fn Camera.label(self, strip: Strip) -> (Runs, List<Covered>) {
 
     labels.grow_to(reader.column, u16(label))
     stack.count_covered(reader.column - from, edit covered)
+    prove every layer: Layer {
+      (covered.get(layer) else 0)
+        == ideal.pixels_covered(@bodies, strip.exposure, layer, reader.column, strip.row)
+    } by {
+      a_stretch_is_covered_alike(self, strip, layer, from, reader.column, stack.is_covered(layer))
+    }
   }
 
-  (labels, covered.map((layer, pixels) => Covered { layer: u16(layer), pixels: u16(pixels) }))
+  (labels, packed(covered))
+}
+
+fn packed(counts: Map<Layer, Int>) -> List<Covered> {
+  claim every layer: Layer { covered_in(result, layer) == (counts.get(layer) else 0) }
+
+  var covered = List<Covered>()
+  for layer, pixels in counts {
+    invariant every other: Layer {
+      covered_in(covered, other) == if _rest.has(other) { 0 } else { counts.get(other) else 0 }
+    }
+
+    covered.push(Covered { layer: u16(layer), pixels: u16(pixels) })
+  }
+
+  covered
 }
 
 // Returns a row's grays, and whether it's so dark that even white would come out as 0.
@@ -363,6 +391,8 @@ fn Camera.expose(self, strip: Strip, lighting: Lighting) -> (Runs, Bool) {
 
     slice_lighting = lighting.during(slice)
     lamp_light += slice_lighting.total
+    prove slice_lighting.total == @meter.light(slice.start, slice.end)
+    proof range_list_join(exposure.start, slice.start, slice.end)
     @collect(strip, slice, slice_lighting, edit wells)
     prove every x in 0..@sensor.width {
       wells.light(x) == world.pixel_light(

@@ -43,6 +43,11 @@ pub spec fn Runs.count(self, value: Int) -> Int {
   range_list(0, @width()).count(pixel => @at(pixel) == value)
 }
 
+// Whether the first or the last pixel has the value, or any does if the whole row is a border.
+pub spec fn Runs.has_at_border(self, value: Int, is_outer_row: Bool) -> Bool {
+  @at(0) == value or @at(@width() - 1) == value or (is_outer_row and @count(value) > 0)
+}
+
 pub spec fn pixels_in(runs: [Run], value: Int) -> Int {
   runs.sum(run => if run.value == value { Int(run.size()) } else { 0 })
 }

@@ -34,9 +34,23 @@ pub fn Stack.top(self) -> Layer? {
   @layers.last()
 }
 
+pub spec fn Stack.is_covered(self, layer: Int) -> Bool { @has(layer) and layer < (@top() else -1) }
+
 // Adds a number of pixels to the count of each layer that has another above it.
 pub fn Stack.count_covered(self, pixels: Int, edit counts: Map<Layer, Int>) {
-  for index in 0..@layers.size - 1 { counts.get_or_insert(@layers[index], 0) += pixels }
+  claim every layer: Layer {
+    (counts.get(layer) else 0)
+      == ((old counts).get(layer) else 0) + if @is_covered(layer) { pixels } else { 0 }
+  }
+
+  for index in 0..@layers.size - 1 {
+    invariant every layer: Layer {
+      (counts.get(layer) else 0)
+        == ((old counts).get(layer) else 0) + if @layers[..index].has(layer) { pixels } else { 0 }
+    }
+
+    counts.get_or_insert(@layers[index], 0) += pixels
+  }
 }
 
 // Whether it has the layers that these toggles leave present.

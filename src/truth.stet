@@ -5,8 +5,8 @@ import ./body { Body }
 import ./camera { Camera, Scanline, covered_in }
 import ./motion { fine_per_milli, full_turn }
 import ./part { Part, PartNumber, Symmetry }
-import ./runs { Run, pixels_in, runs_count_pixels }
-import ./sensor { FrameNumber, Row, Sensor }
+import ./runs { Run, pixels_in, runs_count_pixels, runs_show_the_border }
+import ./sensor { FrameNumber, Row }
 import ./ticks { Micros, Tick }
 
 pub type Thousandths = Decimal(3)
@@ -93,6 +93,13 @@ pub spec fn pixels_unlit(rows: [Scanline], number: Int) -> Int {
   rows.sum(row => if row.is_unlit { row.labels.count(number) } else { 0 })
 }
 
+// Whether a pixel in the first or last row or column has the number, in the top `count` rows.
+pub spec fn is_at_border(rows: [Scanline], count: Int, number: Int) -> Bool {
+  any row, scanline in rows {
+    row < count and scanline.labels.has_at_border(number, row == 0 or row == rows.size - 1)
+  }
+}
+
 pub spec fn pixels_covered(rows: [Scanline], layer: Int) -> Int {
   rows.sum(row => covered_in(row.covered, layer))
 }
@@ -127,6 +134,7 @@ pub fn Truth.new(camera: Camera, frame: FrameNumber, rows: [Scanline]) -> Truth 
       seen.pixels == pixels_labeled(rows, told.number)
         and seen.pixels > 0
         and seen.unlit == pixels_unlit(rows, told.number)
+        and seen.at_border == is_at_border(rows, rows.size, told.number)
     } else {
       pixels_labeled(rows, told.number) == 0
     }
@@ -145,7 +153,7 @@ pub fn Truth.new(camera: Camera, frame: FrameNumber, rows: [Scanline]) -> Truth 
     row_delay_us: camera.sensor.row_delay_us,
     parts: List.filled_by(camera.bodies.size, layer => {
       body = camera.bodies[layer]
-      seen = tallies.get(body.number).map(tally => tally.seen(covered[layer], camera.sensor))
+      seen = tallies.get(body.number).map(tally => tally.seen(covered[layer]))
       part_truth(body, tick, seen)
     }),
   }
@@ -166,6 +174,7 @@ fn tally_covered(rows: [Scanline], layers: Size) -> List<Int> {
 fn tally_labels(rows: [Scanline]) -> Map<Int, Tally> {
   claim every number: PartNumber {
     is_tallied(result, number, pixels_labeled(rows, number), pixels_unlit(rows, number))
+      and is_flagged(result, number) == is_at_border(rows, rows.size, number)
   }
 
   var tallies = Map<Int, Tally>()
@@ -179,9 +188,14 @@ fn tally_labels(rows: [Scanline]) -> Map<Int, Tally> {
       )
     }
 
-    for done, run in scanline.labels.list {
+    invariant every number: PartNumber {
+      is_flagged(tallies, number) == is_at_border(rows, row, number)
+    }
+
+    (labels, is_outer_row) = (scanline.labels, row == 0 or row == rows.size - 1)
+    for done, run in labels.list {
       invariant every number: PartNumber {
-        in_row = pixels_in(scanline.labels.list[..done], number)
+        in_row = pixels_in(labels.list[..done], number)
         is_tallied(
           tallies,
           number,
@@ -190,19 +204,33 @@ fn tally_labels(rows: [Scanline]) -> Map<Int, Tally> {
         )
       }
 
-      if run.value != 0 {
-        tallies.get_or_insert(run.value, Tally(run, row)).add(run, row, scanline.is_unlit)
+      invariant every number: PartNumber {
+        is_flagged(tallies, number)
+          == (is_at_border(rows, row, number) or labels.has_border_run(done, number, is_outer_row))
       }
+
+      if run.value == 0 { continue }
+      edit tally = tallies.get_or_insert(run.value, Tally(run, row))
+      tally.add(run, row)
+      if scanline.is_unlit { tally.unlit += run.size() }
+      if is_outer_row or run.start == 0 or run.end == labels.width() { tally.at_border = true }
     }
 
     prove every number: PartNumber {
-      pixels_in(scanline.labels.list, number) == scanline.labels.count(number)
+      pixels_in(labels.list, number) == labels.count(number)
+        and labels.has_border_run(labels.list.size, number, is_outer_row)
+          == labels.has_at_border(number, is_outer_row)
     } by {
-      runs_count_pixels(scanline.labels, number)
+      runs_count_pixels(labels, number)
+      runs_show_the_border(labels, number, is_outer_row)
     }
   }
 
   tallies
+}
+
+spec fn is_flagged(tallies: Map<Int, Tally>, number: Int) -> Bool {
+  tallies.get(number) is some(tally) and tally.at_border
 }
 
 spec fn is_tallied(tallies: Map<Int, Tally>, number: Int, pixels: Int, unlit: Int) -> Bool {
@@ -234,7 +262,14 @@ fn rounded(fine: i128) -> Thousandths {
 }
 
 // The sums are of the pixels' centers, doubled so that they're whole.
-type Tally { pixels: Int = 0, unlit: Int = 0, box: [Edge; 4], sum_x: Int = 0, sum_y: Int = 0 }
+type Tally {
+  pixels: Int = 0,
+  unlit: Int = 0,
+  at_border: Bool = false,
+  box: [Edge; 4],
+  sum_x: Int = 0,
+  sum_y: Int = 0,
+}
 
 // The box starts around the first run, which still has to be added.
 fn Tally.new(first: Run, row: Row) -> Tally {
@@ -242,23 +277,21 @@ fn Tally.new(first: Run, row: Row) -> Tally {
 }
 
 // The rows have to come in order.
-fn Tally.add(edit self, run: Run, row: Row, is_unlit: Bool) {
+fn Tally.add(edit self, run: Run, row: Row) {
   @pixels += run.size()
-  if is_unlit { @unlit += run.size() }
   @box = [min(@box[0], run.start), @box[1], max(@box[2], run.end), row + 1]
   @sum_x += run.size() * (run.start + run.end)
   @sum_y += run.size() * (2 * row + 1)
 }
 
-fn Tally.seen(self, covered: Int, sensor: Sensor) -> Seen {
-  [left, top, right, bottom] = @box
+fn Tally.seen(self, covered: Int) -> Seen {
   Seen {
     pixels: @pixels,
     box: @box,
     center: [@mean(@sum_x), @mean(@sum_y)],
     covered,
     unlit: @unlit,
-    at_border: left == 0 or top == 0 or right == sensor.width or bottom == sensor.height,
+    at_border: @at_border,
   }
 }
 

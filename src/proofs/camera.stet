@@ -172,3 +172,23 @@ proof fn the_top_of_the_stack_is_topmost(
 
   claim (stack.top() else -1) == ideal.topmost(camera.bodies, exposure, sample, tick)
 }
+
+proof fn a_stretch_is_covered_alike(
+  camera: Camera,
+  strip: Strip,
+  layer: Layer,
+  from: Int,
+  to: Int,
+  is_covered: Bool,
+) {
+  require 0 <= from <= to
+  require every x in from..to {
+    ideal.is_covered(camera.bodies, strip.exposure, layer, x, strip.row) == is_covered
+  }
+
+  claim ideal.pixels_covered(camera.bodies, strip.exposure, layer, to, strip.row)
+    == ideal.pixels_covered(camera.bodies, strip.exposure, layer, from, strip.row)
+      + if is_covered { to - from } else { 0 }
+
+  range_list_join(0, from, to)
+}

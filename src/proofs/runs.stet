@@ -31,3 +31,22 @@ proof fn first_runs_count_pixels(runs: Runs, value: Int, count: Int) {
     }
   }
 }
+
+// Whether one of the first `count` runs has the value, and is at the border.
+pub spec fn Runs.has_border_run(self, count: Int, value: Int, is_outer_row: Bool) -> Bool {
+  any index, run in @list {
+    index < count and run.value == value and (is_outer_row or run.start == 0 or run.end == @width())
+  }
+}
+
+pub proof fn runs_show_the_border(runs: Runs, value: Int, is_outer_row: Bool) {
+  require value > 0
+  claim runs.has_border_run(runs.list.size, value, is_outer_row)
+    == runs.has_at_border(value, is_outer_row)
+
+  runs_count_pixels(runs, value)
+  if runs.list.size > 0 {
+    a_pixel_has_its_own_run(runs, 0, 0)
+    a_pixel_has_its_own_run(runs, runs.list.size - 1, runs.width() - 1)
+  }
+}
