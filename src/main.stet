@@ -110,6 +110,8 @@ fn run(options: Options) {
 
 // Waits for any run that's writing to the folder, but not for other scores.
 fn read_truths(path: Path) -> Sheet {
+  claim before io.Folder.list_names(listed) { io.Folder.lock(listed) returned _ }
+
   folder = io.Folder.open_to_read(path)
   _lock = folder.lock(shared: true)
   frames = folder.list_names().filter_map(name => frame_named(name))
@@ -127,6 +129,10 @@ fn read_truths(path: Path) -> Sheet {
 }
 
 fn score(folder: Path, detections: Path, least: Threshold) {
+  // Nothing is made or changed. A folder that's open to read can only take a shared lock.
+  claim never uses files except [files.read, io.Folder.lock]
+  claim before io.Folder.lock(_, _, is_shared) { is_shared }
+
   var sheet = read_truths(folder) catch io.Error(e) { fail Failure.cant_start("{e}") }
 
   io.reader(detections).each_line(f: line => sheet.add_line(line)) catch e {
@@ -140,6 +146,9 @@ fn score(folder: Path, detections: Path, least: Threshold) {
 }
 
 fn obey(options: Options) {
+  claim if options.detections is not none { run never called }
+  claim never uses files except [files.read, run, score]
+
   if options.detections is some(detections) {
     return score(options.folder.path(), detections.path(), options.overlap else 0.5)
   }

@@ -35,6 +35,11 @@ pub type Totals {
 pub fn Totals.new() -> Totals { Totals {} }
 
 pub fn Totals.add_frame(edit self, verdicts: [Verdict]) {
+  claim @found == old @found + verdicts.count(each => each.result is :found)
+  claim @missed == old @missed + verdicts.count(each => each.result is :missed)
+  claim @excused == old @excused + verdicts.count(each => each.result is :excused)
+  claim @false_alarms == old @false_alarms + verdicts.count(each => each.result is :false_alarm)
+
   @frames += 1
   for verdict in verdicts {
     match verdict.result {

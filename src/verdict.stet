@@ -24,11 +24,65 @@ pub data Verdict {
 
 pub Verdict is Json { writes_null = true }
 
+pub spec fn times_detected(verdicts: [Verdict], line: Int) -> Int {
+  verdicts.count(each => each.line == line and each.result is :found | :excused | :false_alarm)
+}
+
+pub spec fn times_due(verdicts: [Verdict], number: PartNumber) -> Int {
+  verdicts.count(each => each.part == number and each.result is :found | :missed)
+}
+
+pub spec fn Verdict.is_from(self, contest: Contest, pairing: Pairing) -> Bool {
+  if @result is :false_alarm {
+    return @part is none and any index, detection in contest.detections {
+      @line == detection.line and pairing.target_of.get(index) is some(none)
+    }
+  }
+
+  any index, target in contest.targets {
+    @part == target.number
+      and target.is_due == (@result is not :excused)
+      and if @result is :missed {
+        @line is none and pairing.detection_of.get(index) is some(none)
+      } else {
+        pairing.detection_of.get(index) is some(some(partner))
+          and contest.detections.get(partner) is some(detection)
+          and @line == detection.line
+      }
+  }
+}
+
 // Returns the parts' verdicts by number, and then the false detections by line.
 pub fn judge(frame: FrameNumber, contest: Contest) -> List<Verdict> {
+  require contest.is_in_order()
+
+  // Every detection is counted once, as found, excused or false.
+  claim every detection in contest.detections { times_detected(result, detection.line) == 1 }
+
+  // Every due part is counted once, as found or missed, and no other part is.
+  claim every target in contest.targets { times_due(result, target.number) == Int(target.is_due) }
+
+  // Nothing else is counted, and each verdict goes by the pairing.
+  claim every verdict in result {
+    verdict.frame == frame and verdict.is_from(contest, Pairing(contest))
+  }
+
   pairing = Pairing(contest)
   var verdicts = List<Verdict>()
   for index, target in contest.targets {
+    invariant every other, detection in contest.detections {
+      times_detected(verdicts, detection.line)
+        == Int(pairing.target_of[other] is some(partner) and partner < index)
+    }
+
+    invariant every other, each in contest.targets {
+      times_due(verdicts, each.number) == Int(each.is_due and other < index)
+    }
+
+    invariant every verdict in verdicts {
+      verdict.frame == frame and verdict.is_from(contest, pairing)
+    }
+
     if pairing.detection_of[index] is some(partner) {
       verdicts.push(paired(frame, target, contest.detections[partner]))
     } else if target.is_due {
@@ -37,6 +91,19 @@ pub fn judge(frame: FrameNumber, contest: Contest) -> List<Verdict> {
   }
 
   for index, detection in contest.detections {
+    invariant every other, each in contest.detections {
+      times_detected(verdicts, each.line)
+        == Int(pairing.target_of[other] is not none or other < index)
+    }
+
+    invariant every target in contest.targets {
+      times_due(verdicts, target.number) == Int(target.is_due)
+    }
+
+    invariant every verdict in verdicts {
+      verdict.frame == frame and verdict.is_from(contest, pairing)
+    }
+
     if pairing.target_of[index] is none {
       verdicts.push(Verdict { frame, result: :false_alarm, line: detection.line })
     }
