@@ -336,10 +336,6 @@ fn packed(counts: Map<Layer, Int>) -> List<Covered> {
 
   var covered = List<Covered>()
   for layer, pixels in counts {
-    invariant every other: Layer {
-      covered_in(covered, other) == if _rest.has(other) { 0 } else { counts.get(other) else 0 }
-    }
-
     covered.push(Covered { layer: u16(layer), pixels: u16(pixels) })
   }
 

@@ -42,6 +42,8 @@ proof fn an_overlapping_box_begins_nearby(box: Rect, other: Rect, least: Thresho
   require overlap_enough(box, other, least)
   claim box.left.units - 1000 * box.width() / least.units <= other.left.units < box.right.units
 
+  // They share at most this box's width times the other's height, and their union has all of the
+  // other. So the other is at most 1 / least times as wide.
   height = other.bottom.units - other.top.units
   prove shared_area(box, other) > 0 and height > 0
   prove shared_area(box, other) <= box.width() * height

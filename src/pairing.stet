@@ -164,7 +164,6 @@ pub fn Pairing.new(contest: Contest) -> Pairing {
   var waiting = List<Size>()
   for first in 0..contest.targets.size {
     invariant pairing.is_sound(contest) and waiting.is_empty()
-    invariant every done in 0..first { pairing.is_done_with(contest, done) }
 
     waiting.push(first)
     while waiting.pop() is some(target) {
@@ -211,10 +210,6 @@ fn Pairing.best_for_target(self, contest: Contest, target: Size, detections: Lin
   var best: Pair? = none
   nearby = detections.near(contest.targets[target].box, contest.least)
   for done, near in nearby {
-    invariant if best is some(pair) {
-      pair.target == target and contest.has(pair) and @target_of[pair.detection] is none
-    }
-
     invariant every earlier in nearby[..done] {
       if @target_of.get(earlier.index) is some(none) {
         contest.is_as_good(best, target, earlier.index)
@@ -239,7 +234,6 @@ fn Pairing.best_for_detection(self, contest: Contest, detection: Size, targets: 
   var best: Pair? = none
   nearby = targets.near(contest.detections[detection].box, contest.least)
   for done, near in nearby {
-    invariant if best is some(pair) { pair.detection == detection and contest.has(pair) }
     invariant every earlier in nearby[..done] {
       if @detection_of.get(earlier.index) is some(none) {
         contest.is_as_good(best, earlier.index, detection)

@@ -188,10 +188,6 @@ fn tally_labels(rows: [Scanline]) -> Map<Int, Tally> {
       )
     }
 
-    invariant every number: PartNumber {
-      is_flagged(tallies, number) == is_at_border(rows, row, number)
-    }
-
     (labels, is_outer_row) = (scanline.labels, row == 0 or row == rows.size - 1)
     for done, run in labels.list {
       invariant every number: PartNumber {

@@ -79,10 +79,6 @@ pub fn judge(frame: FrameNumber, contest: Contest) -> List<Verdict> {
       times_due(verdicts, each.number) == Int(each.is_due and other < index)
     }
 
-    invariant every verdict in verdicts {
-      verdict.frame == frame and verdict.is_from(contest, pairing)
-    }
-
     if pairing.detection_of[index] is some(partner) {
       verdicts.push(paired(frame, target, contest.detections[partner]))
     } else if target.is_due {
@@ -94,14 +90,6 @@ pub fn judge(frame: FrameNumber, contest: Contest) -> List<Verdict> {
     invariant every other, each in contest.detections {
       times_detected(verdicts, each.line)
         == Int(pairing.target_of[other] is not none or other < index)
-    }
-
-    invariant every target in contest.targets {
-      times_due(verdicts, target.number) == Int(target.is_due)
-    }
-
-    invariant every verdict in verdicts {
-      verdict.frame == frame and verdict.is_from(contest, pairing)
     }
 
     if pairing.target_of[index] is none {

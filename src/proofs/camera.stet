@@ -189,6 +189,4 @@ proof fn a_stretch_is_covered_alike(
   claim ideal.pixels_covered(camera.bodies, strip.exposure, layer, to, strip.row)
     == ideal.pixels_covered(camera.bodies, strip.exposure, layer, from, strip.row)
       + if is_covered { to - from } else { 0 }
-
-  range_list_join(0, from, to)
 }

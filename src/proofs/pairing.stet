@@ -51,6 +51,7 @@ proof fn preference_is_transitive(
     contest.prefers(t1, d1, t3, d3)
   }
 
+  // Overlaps are compared by multiplying across, which is only an order if no union is empty.
   if contest.can_pair(t1, d1) and contest.can_pair(t2, d2) and contest.can_pair(t3, d3) {
     (a1, a2, a3) = (contest.targets[t1].box, contest.targets[t2].box, contest.targets[t3].box)
     (b1, b2, b3) =
