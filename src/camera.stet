@@ -335,6 +335,7 @@ fn packed(counts: Map<Layer, Int>) -> List<Covered> {
   claim every layer: Layer { covered_in(result, layer) == (counts.get(layer) else 0) }
 
   var covered = List<Covered>()
+  covered.reserve(counts.size)
   for layer, pixels in counts {
     covered.push(Covered { layer: u16(layer), pixels: u16(pixels) })
   }
