@@ -45,6 +45,8 @@
   so it needs no pictures or maps, and frames may be missing. A truth file that's a link is refused.
 - A truth file is damaged if it lacks any field, has a value that no run writes (such as an empty box,
   or more `unlit` than `pixels`), lists a part twice, or has a `frame` that isn't its name's.
+- DETECTIONS may be a pipe, but not a link inside FOLDER that leads out of it.
+- A score or a run that has waited a while for the folder says so on standard error.
 - The truth files are all read before the detections. So if both are at fault, the exit code is 2.
 - A detection's numbers are rounded before anything else, even the tests of their range and of an
   inside-out box. A box with no area is allowed, and overlaps nothing.

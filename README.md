@@ -3,7 +3,7 @@
 Renders flat, moving parts as a rolling-shutter camera sees them, for testing a robot's vision. Each
 row is exposed a little later than the one above, so a part on a conveyor leans, a fan's blades bend,
 and a flickering lamp leaves bands. Each picture comes with a map of part numbers and the parts' true
-positions, to score the vision software against.
+positions, and `skewcam score` scores the vision software against those.
 
     stet build
     tmp/main examples/conveyor.json tmp/frames
@@ -133,7 +133,11 @@ That leaves two limits:
 On four cores, a 1920×1080 frame of 200 sliding gears takes 0.08 s, and one of ten gears 400 pixels
 across at 3,000 rpm takes 0.3 s, with an exposure of 1 ms. The time grows with the blurred area, with
 how many parts overlap, with how far a part turns during an exposure, and with how many of the listed
-flashes reach a row.
+flashes reach a row. Counting `covered` takes four bytes for each covered part in each row of a frame.
+
+A score holds every frame's seen parts and detections in memory. A million frames with two of each
+take 8 s and 400 MB. One frame of 65,535 of each takes 0.3 s if they're spread out, 8 s with
+`--overlap 0.001`, and 90 s if every box overlaps every other.
 
 ## What's proved
 These hold for every scene, of the rows and the truth as they are in memory, just before they're
@@ -153,8 +157,21 @@ edges, both edge solvers, the sweep, the slicing of exposures and the picking of
 - The truth lists every part in order, with that pose at `time_us` to the nearest thousandth, and
   gives the time at which each row was labeled. It's made from the same frame's rows.
 - A part has a `seen` exactly when the map has pixels of it, and `pixels` is how many.
+- `covered` is how many pixels have the part at their center under a higher one. `unlit` is how many
+  of its pixels are in rows where the lamp's light, times 255, rounds to 0. `at_border` is whether the
+  map has its number in the first or last row or column. `symmetry` is the scene's.
 - The program changes no files except by making the folder, locking it and saving new files. It
   saves only in the folder that it has locked and then found empty, even if another takes its name.
+
+These hold for any frame's seen parts and detections, of the score as it is in memory:
+
+- The pairs are just those of the rule: each overlaps enough, no part or detection is in two, and any
+  other pair that overlaps enough has lost a member to one that comes before it.
+- Every detection is counted exactly once, as found, excused or false, and every due part exactly
+  once, as found or missed. Each line's result, part and detection go by the pairing, and each adds
+  one to its own total. Deciding which parts are due, and sorting the detections into their frames,
+  are only tested.
+- Scoring only reads files, and takes a shared lock on the folder before it lists it.
 
 The proofs take two things as the code works them out, since they need sines. One is the flicker's
 level at each time. The other is where each corner is from its part's origin, at any angle, even 0,
@@ -181,4 +198,8 @@ Elsewhere, overflows and indexes that the compiler can't rule out are checked at
   label, and on every pixel to within one gray level and a quarter.
 - The lock is held to the end, so two runs into one folder don't mix their frames. If the disk fails,
   a frame that has its truth is complete.
+- A row that's counted as unlit is black in the picture.
+- Reading truth files and detections, rounding their numbers, and printing the score in order.
+- Offsets, turns, lengths, means and ratios. Turns and lengths agree with floats on generated inputs.
+- A score that starts while a run is writing waits for all of its frames.
 - Flashes, parts and changes of motion that miss a frame cost nothing for each of its rows.
