@@ -1,8 +1,7 @@
 // A part that a frame's map shows, and that a detection may be paired with.
-import arrays
-import ./boxes { Rect }
+import ./boxes { Reading, Rect }
 import ./part { PartNumber, Symmetry }
-import ./truth { Heading, PartTruth, Place, Seen, Thousandths }
+import ./truth { Heading, PartTruth, Place, Seen }
 
 pub data Target {
   number: PartNumber,
@@ -16,11 +15,16 @@ pub data Target {
 // Returns none for a part that isn't seen.
 pub fn Target.of(part: PartTruth) -> Target? {
   seen = try part.seen
-  [left, top, right, bottom] = arrays.map(seen.box, edge => Thousandths(edge))
+  [left, top, right, bottom] = seen.box
   Target {
     number: part.number,
     is_due: is_due(seen),
-    box: Rect { left, top, right, bottom },
+    box: Rect {
+      left: Reading(left),
+      top: Reading(top),
+      right: Reading(right),
+      bottom: Reading(bottom),
+    },
     position: part.position,
     angle: part.angle,
     symmetry: part.symmetry,
