@@ -1,12 +1,12 @@
 # Notes
 
 ## Open questions
-- **Which way does a detection's number round when it's just halfway?** The ticket says only "to the
-  nearest thousandth". I round toward the greater, as the truth's positions do, so -0.0005 is 0 and
-  an angle rounds the same way as that angle plus 360.
-- **Is `skewcam score out` a render?** It was one, of a scene file named `score`, and the way you
-  render is to stay. So it still is, if there's such a file. Otherwise it's a score that lacks its
-  DETECTIONS, and exits 2.
+- **What should `--resume` do with another scene's frames?** The ticket would keep them, but rule 6
+  says that runs never mix. So it exits 2 and saves nothing if the scene has changed in anything but
+  `frames`, even if the change only matters later. To tell, each truth has a new last field, `scene`.
+- **Should frames from before `--resume` existed be taken on trust?** Their truths have no `scene`, so
+  for rule 6 each resume renders them again in memory, and keeps them if they match. That takes as
+  long as rendering them did. They stay as they are, so they lack the `scene` that a fresh run's have.
 
 ## Rules that must always hold
 1. With no delay between rows and steady light, my picture is exactly an all-at-once exposure.
@@ -23,6 +23,9 @@
 10. The truth's `covered`, `unlit` and `at_border` agree with the map and picture beside them, row by
     row.
 11. Scoring never makes or changes a file or folder.
+12. However often a run is stopped and resumed, its frames come out byte for byte as if it had never
+    stopped.
+13. `kept` and `rendered` add up to the scene's `frames`.
 
 ## Other rules
 - A part only slides and spins, at steady rates that may change at given times. It doesn't accelerate
@@ -36,10 +39,19 @@
 - Frames may overlap in time, if `frame_period_us` is shorter than a real sensor could manage.
 - A repeating flash can't last longer than its period, and doesn't fire before its start.
 - The truth lists every part, in the scene's order, with an angle from 0 up to but not including 360.
-- A run waits for any other that's writing to the same folder, and then refuses if that left files.
+- A run waits for any other that's writing to the same folder, and only then looks at what's there.
 - A run keeps to the folder that it opened. If that's moved, the rest of the frames go with it, and if
   it's removed, the run stops with exit code 3.
 - A run that's killed may leave one hidden, half-written file, whose name ends in `.saving~`.
+- A frame's file is one with just the name that a run gives it. `--resume` ignores all other files.
+- `--resume` never replaces a file. It exits 2 if one of a frame that was cut short isn't what the
+  scene gives, or if a link or a folder has the name of a frame's file. That goes for frames beyond
+  `frames` too.
+- A finished frame is known by its truth's `scene`. Its picture and map aren't read.
+- A scene is the same if only its spacing, its fields' order or the spelling of its numbers differs,
+  or if a default is written out, other than `frame_period_us`'s.
+- If `--resume` can't print its line, the exit code is 3, though the frames are complete.
+- `skewcam score out` renders if there's a scene file named `score`, and otherwise exits 2.
 - `symmetry` is taken on trust: it isn't checked against the outline, and changes no picture or map.
 - A truth file is one that's named `truth-`, six digits and `.json`. A score ignores all other files,
   so it needs no pictures or maps, and frames may be missing. A truth file that's a link is refused.
@@ -49,6 +61,7 @@
 - A score or a run that has waited a while for the folder says so on standard error.
 - The truth files are all read before the detections. So if both are at fault, the exit code is 2.
 - A detection's numbers are rounded before anything else, even the tests of their range and of an
-  inside-out box. A box with no area is allowed, and overlaps nothing.
+  inside-out box. Halves round toward the greater, so -0.0005 is 0.
+- A box with no area is allowed, and overlaps nothing.
 - A detection's `frame` is written without a point or an exponent. A line that gives one of its four
   fields twice is malformed, and a line of only white space is blank.
