@@ -5,9 +5,8 @@ import io
 import json
 import system
 import ./boxes { Threshold }
-import ./camera { Camera, Scanline }
-import ./png
-import ./runs { Runs }
+import ./camera { Camera }
+import ./frame { FrameFile, Shot }
 import ./scene { Scene }
 import ./sensor { FrameNumber }
 import ./sheet { BadLine, Sheet }
@@ -58,28 +57,9 @@ fn claim_folder(folder: io.Folder) -> io.Lock {
   lock
 }
 
-fn encode(rows: [Scanline], depth: png.Depth, plane: fn(Scanline) -> read Runs) -> List<u8> {
-  var encoder = png.Encoder(plane(rows[0]).width(), depth)
-  for row in rows { encoder.add_row(plane(row)) }
-  encoder.finish()
-}
-
-fn truth_name(frame: FrameNumber) -> Text { "truth-{frame.zero_pad(6)}.json" }
-
-// Returns none unless it's the name of a truth file.
-fn frame_named(name: Str) -> FrameNumber? {
-  digits = name.trim_prefix("truth-").trim_suffix(".json")
-  frame = try FrameNumber.of(try digits.to_int())
-  if truth_name(frame) == name { frame } else { none }
-}
-
-// The truth is saved last, so a frame that has it is complete.
 fn write_frame(camera: Camera, frame: FrameNumber, folder: io.Folder) {
-  rows = camera.shoot(frame)
-  number = frame.zero_pad(6)
-  folder.save_new("picture-{number}.png", encode(rows, :eight_bit, row => row.grays))
-  folder.save_new("labels-{number}.png", encode(rows, :sixteen_bit, row => row.labels))
-  folder.save_new(truth_name(frame), json.encode(Truth(camera, frame, rows)) + "\n")
+  shot = Shot(camera, frame)
+  for file in FrameFile.all { folder.save_new(file.name_in(frame), shot.contents(file)) }
 }
 
 fn run(options: Options) {
@@ -114,12 +94,12 @@ fn read_truths(path: Path) -> Sheet {
 
   folder = io.Folder.open_to_read(path)
   _lock = folder.lock(shared: true)
-  frames = folder.list_names().filter_map(name => frame_named(name))
+  frames = folder.list_names().filter_map(name => FrameFile.truth.frame_named(name))
   if frames.is_empty() { fail Failure.cant_start("the folder has no truth files") }
 
   var sheet = Sheet()
   for frame in frames {
-    name = truth_name(frame)
+    name = FrameFile.truth.name_in(frame)
     sheet.add_truth(Truth.parse(folder.read(name), frame) catch json.Error(e) {
       fail Failure.cant_start("{name} is damaged, or is from an older version: {e}")
     })
