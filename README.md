@@ -59,7 +59,8 @@ to 10^11 (about 28 hours). Lengths and rates may be negative, and an angle is fr
   averaged over its samples and its row's exposure, then rounded and capped at 255.
 - `labels-000000.png` is 16-bit gray. A pixel is the number of the topmost part at its center, in the
   middle of its row's exposure, or 0. Small numbers look black in a viewer.
-- `truth-000000.json` has `frame`, `time_us`, `top_row_time_us`, `row_delay_us` and `parts`. Every part
+- `truth-000000.json` has `frame`, `time_us`, `top_row_time_us`, `row_delay_us`, `parts` and `scene`,
+  a SHA-256 fingerprint of everything in the scene but `frames`. Every part
   has `number`, `position`, `angle`, `seen` and `symmetry`, in that order. The position and the angle are those at
   `time_us`, the middle of the whole frame's exposure. `seen` describes the part's pixels in the map:
   how many `pixels`, the left, top, right and bottom edges of their `box`, and their `center`. It's

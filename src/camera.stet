@@ -21,6 +21,7 @@ import ./wells { Wells, samples_from, to_gray }
 pub type Camera {
   pub readonly sensor: TimedSensor,
   pub readonly bodies: List<Body>,
+  pub readonly fingerprint: Text,  // The scene's.
   meter: Meter,
   background: u8,
 }
@@ -38,7 +39,13 @@ pub fn Camera.new(scene: Scene) -> Camera {
   claim identical(result.world().meter, Meter(scene.lamp))
 
   bodies = Body.all(scene.parts)
-  Camera { sensor: scene.sensor, bodies, meter: Meter(scene.lamp), background: scene.background }
+  Camera {
+    sensor: scene.sensor,
+    bodies,
+    fingerprint: scene.fingerprint(),
+    meter: Meter(scene.lamp),
+    background: scene.background,
+  }
 }
 
 // A label is a part's number, or 0 for the background.

@@ -40,7 +40,8 @@ test "a frame's truth" with scenarios {
     expect read_file("out/truth-000000.json")
       == `{"frame":0,"time_us":1500.000,"top_row_time_us":500.000,"row_delay_us":1000.000,`
         + `"parts":[{"number":300,"position":[1.500,0.000],"angle":0.000,`
-        + `"seen":{"pixels":6,"box":[0,0,4,3],"center":[2.000,1.500],"covered":0,"unlit":0,"at_border":true},"symmetry":1}]}`
+        + `"seen":{"pixels":6,"box":[0,0,4,3],"center":[2.000,1.500],"covered":0,"unlit":0,"at_border":true},"symmetry":1}],`
+        + `"scene":"48a11e9e4e26744b967eaeb39398fff49447b74d81e19b23ca4f48a859e9e422"}`
         + "\n"
   })
 }
@@ -130,7 +131,8 @@ test "a saved truth has every field, and agrees with the saved map" (seed: u32) 
     for frame in 0..scene.sensor.frames {
       truth = saved_truth("out", frame)
       expect field_names(truth.root())
-        == ["frame", "time_us", "top_row_time_us", "row_delay_us", "parts"]
+        == ["frame", "time_us", "top_row_time_us", "row_delay_us", "parts", "scene"]
+      expect truth.at("scene").json() == json.encode(scene.fingerprint())
       expect truth.at("parts").list(part => part.at("number").int())
         == scene.parts.map(part => part.number)
 
@@ -163,7 +165,8 @@ test "a real camera, 27 hours in, with a flash that reaches a few rows" with sce
     expect read_file("out/truth-000000.json")
       == `{"frame":0,"time_us":97200010080.000,"top_row_time_us":97200000500.000,`
         + `"row_delay_us":40.000,"parts":[{"number":9,"position":[150.400,0.000],"angle":0.000,`
-        + `"seen":{"pixels":19200,"box":[102,0,238,480],"center":[170.300,240.000],"covered":0,"unlit":17840,"at_border":true},"symmetry":1}]}`
+        + `"seen":{"pixels":19200,"box":[102,0,238,480],"center":[170.300,240.000],"covered":0,"unlit":17840,"at_border":true},"symmetry":1}],`
+        + `"scene":"730ccb4bd90e45e1e3e757b518ca2fb4e34e904e329a8757b9cccda328327ec8"}`
         + "\n"
 
     (grays, labels) = (pixels("out/picture-000000.png"), pixels("out/labels-000000.png"))

@@ -1,5 +1,7 @@
 // All that a scene's file says.
+import codec
 import json { Json }
+import sha256
 import ./lamp { Lamp }
 import ./part { Part }
 import ./sensor { Sensor }
@@ -16,6 +18,13 @@ pub data Scene {
 }
 
 pub Scene is Json
+
+// Stands for all of the scene but `frames`, on which no frame depends. It's saved, so a change to
+// how a scene is encoded would stop earlier runs from being resumed.
+pub fn Scene.fingerprint(self) -> Text {
+  sensor = Sensor { ..@sensor, frames: 1 }
+  codec.hex(sha256.sha256(json.encode(Scene { ..self, sensor })))
+}
 
 fn has_unique_numbers(parts: [Part]) -> Bool {
   Set.of(parts.map(part => part.number)).size == parts.size

@@ -25,6 +25,7 @@ pub data Truth {
   top_row_time_us: Micros,
   row_delay_us: Micros,
   parts: List<PartTruth>,
+  scene: Text? = none,  // The scene's fingerprint, which earlier versions didn't save.
 }
 
 // The position and the angle are those at time_us, with no skew.
@@ -156,6 +157,7 @@ pub fn Truth.new(camera: Camera, frame: FrameNumber, rows: [Scanline]) -> Truth 
       seen = tallies.get(body.number).map(tally => tally.seen(covered[layer]))
       part_truth(body, tick, seen)
     }),
+    scene: camera.fingerprint,
   }
 }
 
