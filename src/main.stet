@@ -1,12 +1,13 @@
-// skewcam SCENE FOLDER
+// skewcam SCENE FOLDER [--resume]
 // skewcam score FOLDER DETECTIONS
 import cli
 import io
-import json
+import json { Json }
 import system
 import ./boxes { Threshold }
 import ./camera { Camera }
 import ./frame { FrameFile, Shot }
+import ./inventory { Inventory }
 import ./scene { Scene }
 import ./sensor { FrameNumber }
 import ./sheet { BadLine, Sheet }
@@ -16,17 +17,25 @@ import ./truth { Truth }
 // `skewcam score FOLDER DETECTIONS` scores vision software against those frames.
 data Options {
   scene: cli.File,  // a JSON file with the sensor, the lamp and the parts, or the word `score`
-  folder: cli.File,  // where the frames go, which must be new or empty, or those to score against
+  // where the frames go, which is new or empty unless you resume, or those to score
+  folder: cli.File,
+  resume: Bool,           // keep the folder's finished frames of this scene, and render the rest
   detections: cli.File?,  // to score: a file with a JSON object on each line
-  overlap: Threshold?,  // to score: how much two boxes must overlap, by default 0.5
+  overlap: Threshold?,    // to score: how much two boxes must overlap, by default 0.5
 }
   where detections is none or scene.text() == "score", "only `score` takes DETECTIONS",
-    overlap is none or detections is not none, "--overlap is for `score FOLDER DETECTIONS`"
+    overlap is none or detections is not none, "--overlap is for `score FOLDER DETECTIONS`",
+    not resume or detections is none, "--resume isn't for `score FOLDER DETECTIONS`"
 
 // `score` isn't a subcommand, since a scene's file may be named that, or `help`.
 Options is cli.Cli {
   scene as "SCENE", folder as "FOLDER", detections as "DETECTIONS", overlap as "--overlap N"
 }
+
+// What a resumed run prints.
+data Progress { kept: Int = 0, rendered: Int = 0 }
+
+Progress is Json
 
 // Each holds the message for the user.
 type Failure =
@@ -43,26 +52,70 @@ fn read_scene(path: Path) -> Scene {
 
 // Frames that were left by another run could be taken for this one's, so there mustn't be any.
 // Other runs wait until the lock that's returned is dropped.
-fn claim_folder(folder: io.Folder) -> io.Lock {
+fn claim_folder(folder: io.Folder, scene: Scene, resume: Bool) -> (io.Lock, Inventory) {
   claim before io.Folder.list_names(_) { io.Folder.lock(folder, shared: false) returned _ }
-  claim if succeeds {
+  claim if succeeds and not resume {
     last io.Folder.list_names(folder, "") returned names and names.is_empty()
   }
 
   lock = folder.lock()
-  if folder.list_names().first() is some(name) {
+  names = folder.list_names()
+  if not resume and names.first() is some(name) {
     fail Failure.cant_start("the folder isn't empty: it has {name}")
   }
 
-  lock
+  found = Inventory(names)
+  check_frames(folder, found, scene)
+  (lock, found)
 }
 
-fn write_frame(camera: Camera, frame: FrameNumber, folder: io.Folder) {
+// Fails unless all the frames are this scene's, even those beyond its last, which get scored too.
+fn check_frames(folder: io.Folder, found: Inventory, scene: Scene) {
+  frames = found.frames()
+  last = frames.last() else return
+  camera = Camera(scene.ending_with(last) else fail another_runs("frame {last}"))
+  for frame in frames { check_frame(folder, found, camera, frame) }
+}
+
+// A finished frame's truth names its scene. Any other frame has to be rendered to tell.
+fn check_frame(folder: io.Folder, found: Inventory, camera: Camera, frame: FrameNumber) {
+  require frame < camera.sensor.frames
+
+  files = FrameFile.all.filter(file => found.has(frame, file))
+  for file in files {
+    name = file.name_in(frame)
+    if folder.stat(name)?.kind != :file { fail folder.error(name, :not_file) }
+  }
+
+  if found.is_finished(frame) {
+    truth = folder.read(FrameFile.truth.name_in(frame))
+    if scene_named_in(truth, frame) == camera.fingerprint { return }
+  }
+
   shot = Shot(camera, frame)
-  for file in FrameFile.all { folder.save_new(file.name_in(frame), shot.contents(file)) }
+  for file in files {
+    name = file.name_in(frame)
+    if folder.read(name) != shot.contents(file) { fail another_runs(name) }
+  }
 }
 
-fn run(options: Options) {
+// Returns none if the truth is damaged, or has no `scene`.
+fn scene_named_in(truth: [u8], frame: FrameNumber) -> Text? {
+  Truth.parse(truth, frame).scene catch json.Error(_) { none }
+}
+
+fn another_runs(what: Str) -> Failure {
+  :cant_start("can't resume: {what} is from another scene, or has been changed")
+}
+
+fn write_frame(camera: Camera, frame: FrameNumber, folder: io.Folder, found: Inventory) {
+  shot = Shot(camera, frame)
+  for file in FrameFile.all {
+    if not found.has(frame, file) { folder.save_new(file.name_in(frame), shot.contents(file)) }
+  }
+}
+
+fn run(options: Options) -> Progress {
   // No file is replaced or removed, and none is saved by a path, which may come to name another
   // run's folder.
   claim never uses files except [
@@ -72,20 +125,34 @@ fn run(options: Options) {
     io.Folder.save_new,
   ]
 
-  // Files are only saved in the folder that was asked for, once it's locked and found empty.
+  // Files are only saved in the folder that was asked for, once it's locked and found empty, or
+  // checked for resuming.
   claim before io.Folder.save_new(into) {
-    io.Folder.open_or_create(options.folder.path()) returned into and claim_folder(into) returned _
+    io.Folder.open_or_create(options.folder.path()) returned into
+      and claim_folder(into, resume: options.resume) returned _
   }
 
-  camera = Camera(read_scene(options.scene.path()))
+  scene = read_scene(options.scene.path())
+  camera = Camera(scene)
   folder = io.Folder.open_or_create(options.folder.path()) catch e {
     fail Failure.cant_start("{e}")
   }
 
-  _lock = claim_folder(folder) catch io.Error(e) { fail Failure.cant_start("{e}") }
-  for frame in 0..camera.sensor.frames {
-    write_frame(camera, frame, folder) catch e { fail Failure.cant_write("{e}") }
+  (_lock, found) = claim_folder(folder, scene, options.resume) catch io.Error(e) {
+    fail Failure.cant_start("{e}")
   }
+
+  var progress = Progress {}
+  for frame in 0..camera.sensor.frames {
+    if found.is_finished(frame) {
+      progress.kept += 1
+    } else {
+      write_frame(camera, frame, folder, found) catch e { fail Failure.cant_write("{e}") }
+      progress.rendered += 1
+    }
+  }
+
+  progress
 }
 
 // Waits for any run that's writing to the folder, but not for other scores.
@@ -122,7 +189,9 @@ fn score(folder: Path, detections: Path, least: Threshold) {
     }
   }
 
-  io.with_stdout(add => sheet.write(least, add)) catch e { fail Failure.cant_print("{e}") }
+  io.with_stdout(add => sheet.write(least, add)) catch e {
+    fail Failure.cant_print("the score is incomplete: {e}")
+  }
 }
 
 fn obey(options: Options) {
@@ -140,7 +209,12 @@ fn obey(options: Options) {
     }
   }
 
-  run(options)
+  progress = run(options)
+  if options.resume {
+    io.write_stdout(json.encode(progress) + "\n") catch e {
+      fail Failure.cant_print("the frames are complete, but their counts are lost: {e}")
+    }
+  }
 }
 
 fn report(exit_code: u8, message: Str) -> u8 {
@@ -155,7 +229,7 @@ fn main() -> u8 {
       :bad_detection(message) => report(1, "bad detection: {message}")
       :cant_start(message) => report(2, message)
       :cant_write(message) => report(3, "the frames are incomplete: {message}")
-      :cant_print(message) => report(3, "the score is incomplete: {message}")
+      :cant_print(message) => report(3, message)
     }
   }
 

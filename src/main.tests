@@ -1,6 +1,7 @@
 // These tests run the real main on a simulated machine.
 import server/scenarios {
-  CommandResult, check_concurrent, main_host, read_file, read_file_bytes, run_command, write_file,
+  CommandResult, check_concurrent, main_host, read_file, read_file_bytes, remove_file, run_command,
+  write_file,
 }
 import random
 import sim
@@ -484,6 +485,7 @@ table Refusal | arguments: Str                           | message: Str {
   no_overlap  | "score out found.jsonl --overlap 0"      | "--overlap must be 0.001 to 1 (see --help)"
   over_one    | "score out found.jsonl --overlap 1.001"  | "--overlap must be 0.001 to 1 (see --help)"
   too_fine    | "score out found.jsonl --overlap 0.1255" | "--overlap has to be a number with at most 3 decimal places (see --help)"
+  resuming    | "score out found.jsonl --resume"         | "--resume isn't for `score FOLDER DETECTIONS` (see --help)"
   rendering   | "belt.json x --overlap 0.5"              | "--overlap is for `score FOLDER DETECTIONS` (see --help)"
 }
 
@@ -641,5 +643,110 @@ test "every detection and every due part is in the printed score once" (seed: u3
     summary = json.decode<Summary>(printed[printed.size - 1])
     expect summary.found + summary.excused + summary.false_alarms == lines.size
     expect summary.found + summary.missed == due.size
+  })
+}
+
+fn square(frames: Int) -> Text {
+  """
+    \{"sensor": \{"width": 16, "height": 8, "exposure_us": 1000, "row_delay_us": 0, "frames": {frames}, "frame_period_us": 10000},
+     "parts": [\{"number": 9, "shade": 200, "outline": [[0, 0], [4, 0], [4, 4], [0, 4]], "position": [2, 2], "velocity": [100, 0]}]}
+    """
+}
+
+// The square has two frames in short.json, and four in long.json, which is rendered into `whole`.
+fn with_square(scene: fn()) {
+  with_tool(() => {
+    write_file("short.json", square(2))
+    write_file("long.json", square(4))
+    expect run_command("long.json whole") == CommandResult {}
+    scene()
+  })
+}
+
+fn resumed(kept: Int, rendered: Int) -> CommandResult {
+  CommandResult { stdout: "\{\"kept\":{kept},\"rendered\":{rendered}}\n" }
+}
+
+test "a run grows when it's resumed, and doesn't shrink" with scenarios {
+  detections = [
+    `{"frame": 1, "box": [3, 2, 7, 6], "position": [3.05, 2]}`,
+    `{"frame": 2, "box": [4, 2, 8, 6], "position": [4.05, 2]}`,
+    `{"frame": 3, "box": [5, 2, 9, 6], "position": [5.35, 2.4]}`,
+  ]
+
+  with_square(() => {
+    write_file("found.jsonl", detections.join("\n") + "\n")
+    expect run_command("short.json out") == CommandResult {}
+    expect run_command("long.json out --resume") == resumed(2, 2)
+    expect files_in("out") == files_in("whole")
+    expect run_command("short.json out --resume") == resumed(2, 0)
+    expect score_lines("out found.jsonl") == [
+      `{"frame":0,"result":"missed","part":9,"line":null,"offset":null,"turn":null}`,
+      `{"frame":1,"result":"found","part":9,"line":1,"offset":[0.000,0.000],"turn":null}`,
+      `{"frame":2,"result":"found","part":9,"line":2,"offset":[0.000,0.000],"turn":null}`,
+      `{"frame":3,"result":"found","part":9,"line":3,"offset":[0.300,0.400],"turn":null}`,
+      `{"frames":4,"found":3,"missed":1,"excused":0,"false":0,"recall":0.750,"precision":1.000,"distance":{"mean":0.167,"worst":0.500},"turn":null}`,
+    ]
+
+    expect run_command("long.json out") == CommandResult {
+      exit_code: 2,
+      stderr: "skewcam: the folder isn't empty: it has labels-000000.png\n",
+    }
+
+    expect run_command("long.json fresh --resume") == resumed(0, 4)
+    expect files_in("out") == files_in("whole") and files_in("fresh") == files_in("whole")
+  })
+}
+
+test "other files don't stop a resumed run, and are left alone" with scenarios {
+  with_square(() => {
+    write_file("out/notes.txt", "belt at 100 pixels a second\n")
+    expect run_command("short.json out --resume") == resumed(0, 2)
+    expect read_file("out/notes.txt") == "belt at 100 pixels a second\n"
+    expect run_command("short.json short") == CommandResult {}
+    expect files_in("out").filter(file => file.0 != "notes.txt") == files_in("short")
+  })
+}
+
+test "whichever files are missing, resuming puts them back" (seed: u32, gaps: [Bool; 6])
+    with scenarios {
+  with_tool(() => {
+    write_file("scene.json", json.encode(small_scene(seed)))
+    expect run_command("scene.json out") == CommandResult {}
+    whole = files_in("out")
+
+    // The names are sorted, so they alternate between the two frames.
+    for at, (name, _) in whole {
+      if gaps[at] { remove_file("out/{name}") }
+    }
+
+    cut = [0, 1].count(frame => gaps[frame] or gaps[frame + 2] or gaps[frame + 4])
+    expect run_command("scene.json out --resume") == resumed(2 - cut, cut)
+    expect files_in("out") == whole
+  })
+}
+
+// Expects that resuming into `out` is refused on account of this file or frame, and saves nothing.
+fn expect_refusal(scene: Str, what: Str) {
+  before = files_in("out")
+  expect run_command("{scene} out --resume") == CommandResult {
+    exit_code: 2,
+    stderr: "skewcam: can't resume: {what} is from another scene, or has been changed\n",
+  }
+
+  expect files_in("out") == before
+}
+
+test "another scene's frames aren't resumed, even if they look the same so far" with scenarios {
+  (before, after, name) = each(
+    (`"shade": 200`, `"shade": 90`, "picture-000000.png"),
+    (`"number": 9`, `"number": 8`, "labels-000000.png"),
+    (`"shade"`, `"changes": [{"time_us": 25000, "spin": 900}], "shade"`, "truth-000000.json"),
+  )
+  frames = each(1, 2, 4)
+  with_square(() => {
+    expect run_command("short.json out") == CommandResult {}
+    write_file("other.json", square(frames).replace(before, after))
+    expect_refusal("other.json", name)
   })
 }

@@ -4,7 +4,7 @@ import json { Json }
 import sha256
 import ./lamp { Lamp }
 import ./part { Part }
-import ./sensor { Sensor }
+import ./sensor { FrameNumber, Sensor }
 
 pub type TimedSensor = Sensor where it.ends_in_time(), "the last frame must end by 100000000000 us"
 pub type Parts = List<Part> where has_unique_numbers(it), "two parts have the same number"
@@ -24,6 +24,11 @@ pub Scene is Json
 pub fn Scene.fingerprint(self) -> Text {
   sensor = Sensor { ..@sensor, frames: 1 }
   codec.hex(sha256.sha256(json.encode(Scene { ..self, sensor })))
+}
+
+// The same scene, with this as its last frame. Returns none if that would end too late.
+pub fn Scene.ending_with(self, frame: FrameNumber) -> Scene? {
+  Scene { ..self, sensor: try TimedSensor.of(Sensor { ..@sensor, frames: frame + 1 }) }
 }
 
 fn has_unique_numbers(parts: [Part]) -> Bool {
