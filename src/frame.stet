@@ -43,9 +43,16 @@ pub fn Shot.contents(self, file: FrameFile) -> List<u8> {
   match file {
     :picture => encode(@rows, :eight_bit, row => row.grays)
     :labels => encode(@rows, :sixteen_bit, row => row.labels)
-    :truth => (json.encode(@truth) + "\n").into_bytes()
+    :truth => line_of(@truth)
   }
 }
+
+// Whether a run saves just these bytes for the file, or did before truths had a `scene`.
+pub fn Shot.matches(self, file: FrameFile, saved: [u8]) -> Bool {
+  saved == @contents(file) or (file is :truth and saved == line_of(Truth { ..@truth, scene: none }))
+}
+
+fn line_of(truth: Truth) -> List<u8> { (json.encode(truth) + "\n").into_bytes() }
 
 fn encode(rows: [Scanline], depth: png.Depth, plane: fn(Scanline) -> read Runs) -> List<u8> {
   var encoder = png.Encoder(plane(rows[0]).width(), depth)

@@ -77,7 +77,8 @@ fn check_frames(folder: io.Folder, found: Inventory, scene: Scene) {
   for frame in frames { check_frame(folder, found, camera, frame) }
 }
 
-// A finished frame's truth names its scene. Any other frame has to be rendered to tell.
+// A finished frame's truth names its scene, unless it's from an earlier version. Any other frame
+// has to be rendered to tell.
 fn check_frame(folder: io.Folder, found: Inventory, camera: Camera, frame: FrameNumber) {
   require frame < camera.sensor.frames
 
@@ -95,7 +96,7 @@ fn check_frame(folder: io.Folder, found: Inventory, camera: Camera, frame: Frame
   shot = Shot(camera, frame)
   for file in files {
     name = file.name_in(frame)
-    if folder.read(name) != shot.contents(file) { fail another_runs(name) }
+    if not shot.matches(file, folder.read(name)) { fail another_runs(name) }
   }
 }
 

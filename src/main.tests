@@ -750,3 +750,39 @@ test "another scene's frames aren't resumed, even if they look the same so far" 
     expect_refusal("other.json", name)
   })
 }
+
+// Renders short.json into `out` as earlier versions did, with no `scene` in the truths.
+fn render_as_before() {
+  expect run_command("short.json out") == CommandResult {}
+  for name in ["out/truth-000000.json", "out/truth-000001.json"] {
+    truth = read_file(name) else panic("it was rendered")
+    (start, some(_)) = truth.cut_text(`,"scene":`) else panic("it has a scene")
+    write_file(name, start + "}\n")
+  }
+}
+
+test "an earlier version's run is scored and resumed, and its files stay as they are"
+    with scenarios {
+  with_square(() => {
+    render_as_before()
+    before = files_in("out")
+    write_file("none.jsonl", "")
+    expect score_lines("out none.jsonl").size == 3
+    expect run_command("long.json out --resume") == resumed(2, 2)
+    expect run_command("long.json out --resume") == resumed(4, 0)
+    added = files_in("whole").filter(file => before.all(kept => kept.0 != file.0))
+    expect files_in("out") == (before + added).sorted()
+  })
+}
+
+test "an earlier version's run of another scene is refused, whichever frame differs"
+    with scenarios {
+  (frame, frames) = (each(0, 1), each(1, 4))
+  lamp = `"lamp": {"steady": 1, "flashes": [{"level": 1, "duration_us": 100, "start_us": `
+    + "{10_000 * frame}}]}, "
+  with_square(() => {
+    render_as_before()
+    write_file("flash.json", square(frames).replace(`"parts"`, lamp + `"parts"`))
+    expect_refusal("flash.json", "picture-00000{frame}.png")
+  })
+}
