@@ -3,6 +3,7 @@ import server/scenarios {
   CommandResult, check_concurrent, main_host, read_file, read_file_bytes, remove_file, run_command,
   write_file,
 }
+import file_details
 import random
 import sim
 import ./model
@@ -784,5 +785,77 @@ test "an earlier version's run of another scene is refused, whichever frame diff
     render_as_before()
     write_file("flash.json", square(frames).replace(`"parts"`, lamp + `"parts"`))
     expect_refusal("flash.json", "picture-00000{frame}.png")
+  })
+}
+
+test "one file of another scene stops a resumed run before it saves anything" with scenarios {
+  // The first is in a gap that would be filled, and the other is beyond the scene's last frame.
+  (file, frame) = (each(FrameFile.all), each(1, 3))
+  name = file.name_in(frame)
+  with_square(() => {
+    write_file("other.json", square(4).replace("[2, 2]", "[5, 3]"))
+    expect run_command("other.json other") == CommandResult {}
+    write_file("out/{name}", read_file_bytes("other/{name}") else panic("it was rendered"))
+    expect_refusal("short.json", name)
+
+    // The scene's own is fine there.
+    write_file("out/{name}", read_file_bytes("whole/{name}") else panic("it was rendered"))
+    expect run_command("short.json out --resume") == resumed(0, 2)
+    expect files_in("out").size == if frame == 1 { 6 } else { 7 }
+  })
+}
+
+test "a file of mine with a frame's name is neither replaced nor completed" with scenarios {
+  (name, text) = (each("picture-000001.png", "labels-000001.png"), each("mine", ""))
+  with_square(() => {
+    expect run_command("short.json out") == CommandResult {}
+    for file in ["picture-000001.png", "labels-000001.png"] { remove_file("out/{file}") }
+    write_file("out/{name}", text)
+    expect_refusal("long.json", name)
+  })
+}
+
+test "a finished frame whose truth is damaged, or is another frame's, is refused" with scenarios {
+  source = each("short.json", "whole/truth-000000.json")
+  with_square(() => {
+    expect run_command("short.json out") == CommandResult {}
+    write_file("out/truth-000001.json", read_file(source) else panic("it was written"))
+    expect_refusal("long.json", "truth-000001.json")
+  })
+}
+
+test "a frame that's too late for the scene to have is refused" with scenarios {
+  with_square(() => {
+    write_file("slow.json", square(2).replace("10000", "10000000"))
+    write_file("out/picture-999999.png", "mine")
+    expect_refusal("slow.json", "frame 999999")
+  })
+}
+
+test "a folder or a link doesn't finish a frame" with scenarios {
+  (name, is_link) = (each(FrameFile.all).name_in(1), each(true, false))
+  with_square(() => {
+    expect run_command("short.json out") == CommandResult {}
+    remove_file("out/{name}")
+    main_host().run_function(() => {
+      if is_link {
+        file_details.make_symlink("nowhere", "out/{name}")
+      } else {
+        io.make_folders("out/{name}")
+      }
+    })
+
+    outcome = run_command("long.json out --resume")
+    expect outcome.exit_code == 2 and outcome.stdout == "" and outcome.stderr.contains(name)
+    expect read_file_bytes("out/picture-000002.png") is none
+  })
+}
+
+test "runs that resume one folder at once take turns, and don't mix scenes" with scenarios {
+  second = each("short.json out --resume", "other.json out --resume", "other.json out")
+  with_tool(() => {
+    write_file("short.json", square(2))
+    write_file("other.json", square(3).replace("200", "90"))
+    check_concurrent("short.json out --resume", second)
   })
 }
