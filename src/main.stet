@@ -124,6 +124,7 @@ fn run(options: Options) -> Progress {
     io.Folder.open_or_create,
     io.Folder.lock,
     io.Folder.save_new,
+    io.Folder.sync,
   ]
 
   // Files are only saved in the folder that was asked for, once it's locked and found empty, or
@@ -141,6 +142,11 @@ fn run(options: Options) -> Progress {
 
   (_lock, found) = claim_folder(folder, scene, options.resume) catch io.Error(e) {
     fail Failure.cant_start("{e}")
+  }
+
+  // The last run may have stopped before its last file's name was safe from a power cut.
+  if options.resume {
+    folder.sync() catch e { fail Failure.cant_write("{e}") }
   }
 
   var progress = Progress {}

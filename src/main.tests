@@ -859,3 +859,69 @@ test "runs that resume one folder at once take turns, and don't mix scenes" with
     check_concurrent("short.json out --resume", second)
   })
 }
+
+// Resumes into `out`, and expects it to keep just the finished frames, and to end up as `whole` is.
+fn expect_completion() {
+  kept = [0, 1].count(frame => {
+    ["picture-00000{frame}.png", "labels-00000{frame}.png", "truth-00000{frame}.json"].all(
+      name => read_file_bytes("out/{name}") is not none
+    )
+  })
+
+  expect run_command("short.json out --resume") == resumed(kept, 2 - kept)
+  expect files_in("out").filter(file => not file.0.ends_with(".saving~")) == files_in("whole")
+}
+
+test "however a run is stopped, and stopped again, it ends as if it never had been" with scenarios {
+  with_tool(() => {
+    write_file("short.json", square(2))
+    expect run_command("short.json whole") == CommandResult {}
+    outcomes = simulate(() => {
+      _ = run_command("short.json out")
+      [run_command("short.json out --resume"), run_command("short.json out --resume")]
+    })
+
+    for outcome in outcomes {
+      if outcome.exit_code == 0 {
+        expect [0, 1, 2].any(kept => outcome == resumed(kept, 2 - kept))
+      } else if outcome.exit_code <= 3 {
+        expect outcome.stdout == "" and outcome.exit_code != 1
+      }
+    }
+
+    expect_completion()
+  })
+}
+
+test "a run that's killed at any point, again and again, still gets there" with scenarios {
+  operation = each(1..=90)
+  with_tool(() => {
+    write_file("short.json", square(2))
+    expect run_command("short.json whole") == CommandResult {}
+    for _ in 0..3 {
+      (_, killed) = sim.pause_at_file_operation(
+        operation,
+        1m,
+        () => run_command("short.json out --resume"),
+        caller => sim.kill(caller),
+      )
+
+      if operation == 90 { expect killed is none }  // So no operation was left out.
+    }
+
+    expect_completion()
+  })
+}
+
+test "a resumed run that fills the disk prints no counts, and can be resumed" with scenarios {
+  with_tool(() => {
+    write_file("short.json", square(2))
+    expect run_command("short.json whole") == CommandResult {}
+    size = files_in("whole").sum(file => file.1.size)
+    main_host().edit_disk(disk => disk.free_bytes = size * each(0..8) / 8)
+    outcome = run_command("short.json out --resume")
+    expect outcome.exit_code == 3 and outcome.stdout == ""
+    main_host().edit_disk(disk => disk.free_bytes = size)
+    expect_completion()
+  })
+}

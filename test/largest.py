@@ -14,6 +14,13 @@ parts = [
 sensor = {"width": side, "height": side, "exposure_us": 500, "row_delay_us": 1, "samples": 8}
 json.dump({"sensor": sensor, "parts": parts}, open("scene.json", "w"))
 subprocess.run([os.environ["PROGRAM"], "scene.json", "out"], check=True)
+rendering = os.times().children_user
+
+# The frame is finished, so resuming doesn't render it again.
+counts = subprocess.check_output([os.environ["PROGRAM"], "scene.json", "out", "--resume"])
+resuming = os.times().children_user - rendering
+assert counts == b'{"kept":1,"rendered":0}\n'
+assert resuming < rendering / 2, f"resuming took {resuming:.1f} s, and rendering {rendering:.1f} s"
 
 truth = json.load(open("out/truth-000000.json"))
 assert [part["seen"]["pixels"] for part in truth["parts"]] == [64] * count

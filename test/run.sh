@@ -52,6 +52,23 @@ expect_exit 0 "$PROGRAM" score --overlap 0.3 busy found.jsonl
 expect_text out '{"frames":300,'
 expect_exit 0 wait $long_run
 
+# A run is killed three times, and ends up with the frames of one that wasn't.
+for frame in 000002 000050 000100; do
+  "$PROGRAM" long.json killed --resume > out &
+  long_run=$!
+  until [ -e killed/picture-$frame.png ]; do kill -0 $long_run; sleep 0.01; done
+  kill -9 $long_run || true  # On a busy machine, it may have finished.
+  wait $long_run || true
+done
+kept=$(ls killed | grep -c truth)
+expect_exit 0 "$PROGRAM" --resume long.json killed
+expect_text out "{\"kept\":$kept,\"rendered\":$((300 - kept))}"
+expect_exit 0 diff -r -x '.*.saving~' busy killed
+
+# Counts that can't be printed are a failure.
+expect_exit 3 sh -c '"$PROGRAM" long.json killed --resume > /dev/full'
+expect_text err "the frames are complete"
+
 expect_exit 2 "$PROGRAM" score nowhere found.jsonl
 test ! -e nowhere
 
