@@ -35,6 +35,7 @@ pub fn Camera.new(scene: Scene) -> Camera {
   require scene.parts.size < 1 << 16  // No two have the same number.
   claim result.sensor == scene.sensor and result.bodies.size == scene.parts.size
   claim every layer, body in result.bodies { body.is_of(scene.parts[layer]) }
+  claim result.fingerprint == scene.fingerprint()
   claim result.world().background == scene.background
   claim identical(result.world().meter, Meter(scene.lamp))
 

@@ -58,6 +58,13 @@ fn claim_folder(folder: io.Folder, scene: Scene, resume: Bool) -> (io.Lock, Inve
     last io.Folder.list_names(folder, "") returned names and names.is_empty()
   }
 
+  // What's returned is what the folder has, and it has all been checked.
+  claim if succeeds {
+    last io.Folder.list_names(folder, "") returned names
+      and identical(result.1, Inventory(names))
+      and check_frames(folder, result.1, scene) returned _
+  }
+
   lock = folder.lock()
   names = folder.list_names()
   if not resume and names.first() is some(name) {
@@ -71,6 +78,11 @@ fn claim_folder(folder: io.Folder, scene: Scene, resume: Bool) -> (io.Lock, Inve
 
 // Fails unless all the frames are this scene's, even those beyond its last, which get scored too.
 fn check_frames(folder: io.Folder, found: Inventory, scene: Scene) {
+  claim before check_frame(_, _, camera, _) { camera.fingerprint == scene.fingerprint() }
+  claim if succeeds {
+    every frame in found.frames() { check_frame(folder, found, _, frame) returned _ }
+  }
+
   frames = found.frames()
   last = frames.last() else return
   camera = Camera(scene.ending_with(last) else fail another_runs("frame {last}"))
@@ -81,11 +93,20 @@ fn check_frames(folder: io.Folder, found: Inventory, scene: Scene) {
 // has to be rendered to tell.
 fn check_frame(folder: io.Folder, found: Inventory, camera: Camera, frame: FrameNumber) {
   require frame < camera.sensor.frames
+  claim if succeeds {
+    (found.is_finished(frame)
+        and last scene_named_in returned named
+        and named == camera.fingerprint)
+      or every file: FrameFile {
+        not found.has(frame, file) or Shot.matches(_, file, _) returned true
+      }
+  }
 
-  files = FrameFile.all.filter(file => found.has(frame, file))
-  for file in files {
+  for file in FrameFile.all {
     name = file.name_in(frame)
-    if folder.stat(name)?.kind != :file { fail folder.error(name, :not_file) }
+    if found.has(frame, file) and folder.stat(name)?.kind != :file {
+      fail folder.error(name, :not_file)
+    }
   }
 
   if found.is_finished(frame) {
@@ -94,9 +115,11 @@ fn check_frame(folder: io.Folder, found: Inventory, camera: Camera, frame: Frame
   }
 
   shot = Shot(camera, frame)
-  for file in files {
+  for file in FrameFile.all {
     name = file.name_in(frame)
-    if not shot.matches(file, folder.read(name)) { fail another_runs(name) }
+    if found.has(frame, file) and not shot.matches(file, folder.read(name)) {
+      fail another_runs(name)
+    }
   }
 }
 
@@ -114,6 +137,38 @@ fn write_frame(camera: Camera, frame: FrameNumber, folder: io.Folder, found: Inv
   for file in FrameFile.all {
     if not found.has(frame, file) { folder.save_new(file.name_in(frame), shot.contents(file)) }
   }
+}
+
+fn write_frames(camera: Camera, folder: io.Folder, found: Inventory) -> Progress {
+  // Only the scene's unfinished frames are written, in order, and none of them is left out.
+  claim before write_frame(_, frame, _, _) {
+    frame < camera.sensor.frames
+      and not found.is_finished(frame)
+      and every write_frame(_, earlier, _, _) returned _ { earlier < frame }
+  }
+
+  claim if succeeds {
+    every frame in 0..camera.sensor.frames {
+      found.is_finished(frame) or write_frame(camera, frame, folder, found) returned _
+    }
+  }
+
+  claim if succeeds {
+    result.rendered == write_frame.calls.size
+      and result.kept + result.rendered == camera.sensor.frames
+  }
+
+  var progress = Progress {}
+  for frame in 0..camera.sensor.frames {
+    if found.is_finished(frame) {
+      progress.kept += 1
+    } else {
+      write_frame(camera, frame, folder, found)
+      progress.rendered += 1
+    }
+  }
+
+  progress
 }
 
 fn run(options: Options) -> Progress {
@@ -134,6 +189,19 @@ fn run(options: Options) -> Progress {
       and claim_folder(into, resume: options.resume) returned _
   }
 
+  // The frames that are added are of the scene that the folder was checked against.
+  claim before write_frames(camera, into, found) {
+    any claim_folder(checked, scene, _) returned claimed {
+      checked == into and identical(claimed.1, found) and camera.fingerprint == scene.fingerprint()
+    }
+  }
+
+  // The counts add up to the scene's frames.
+  claim if succeeds {
+    last read_scene(options.scene.path()) returned asked
+      and result.kept + result.rendered == asked.sensor.frames
+  }
+
   scene = read_scene(options.scene.path())
   camera = Camera(scene)
   folder = io.Folder.open_or_create(options.folder.path()) catch e {
@@ -149,17 +217,13 @@ fn run(options: Options) -> Progress {
     folder.sync() catch e { fail Failure.cant_write("{e}") }
   }
 
-  var progress = Progress {}
-  for frame in 0..camera.sensor.frames {
-    if found.is_finished(frame) {
-      progress.kept += 1
-    } else {
-      write_frame(camera, frame, folder, found) catch e { fail Failure.cant_write("{e}") }
-      progress.rendered += 1
-    }
-  }
+  write_frames(camera, folder, found) catch e { fail Failure.cant_write("{e}") }
+}
 
-  progress
+fn print_progress(progress: Progress) {
+  io.write_stdout(json.encode(progress) + "\n") catch e {
+    fail Failure.cant_print("the frames are complete, but their counts are lost: {e}")
+  }
 }
 
 // Waits for any run that's writing to the folder, but not for other scores.
@@ -203,6 +267,9 @@ fn score(folder: Path, detections: Path, least: Threshold) {
 
 fn obey(options: Options) {
   claim if options.detections is not none { run never called }
+
+  // Counts are only printed for a resumed run that has succeeded.
+  claim before print_progress(progress) { options.resume and run returned progress }
   claim never uses files except [files.read, run, score]
 
   if options.detections is some(detections) {
@@ -217,11 +284,7 @@ fn obey(options: Options) {
   }
 
   progress = run(options)
-  if options.resume {
-    io.write_stdout(json.encode(progress) + "\n") catch e {
-      fail Failure.cant_print("the frames are complete, but their counts are lost: {e}")
-    }
-  }
+  if options.resume { print_progress(progress) }
 }
 
 fn report(exit_code: u8, message: Str) -> u8 {

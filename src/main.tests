@@ -925,3 +925,15 @@ test "a resumed run that fills the disk prints no counts, and can be resumed" wi
     expect_completion()
   })
 }
+
+test "raising `frames` changes no earlier frame" (seed: u32) with scenarios {
+  scene = small_scene(seed)
+  with_tool(() => {
+    write_file("one.json", json.encode(scene.ending_with(0)))
+    write_file("two.json", json.encode(scene))
+    expect run_command("two.json whole") == CommandResult {}
+    expect run_command("one.json out") == CommandResult {}
+    expect run_command("two.json out --resume") == resumed(1, 1)
+    expect files_in("out") == files_in("whole")
+  })
+}

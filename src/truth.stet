@@ -115,6 +115,7 @@ pub fn Truth.new(camera: Camera, frame: FrameNumber, rows: [Scanline]) -> Truth 
       camera.has_scanned(rows[row], sensor.row_exposure(frame, row), row)
     }
 
+  claim result.scene == camera.fingerprint
   claim result.frame == frame and result.time_us.units == sensor.frame_exposure(frame).middle()
   claim every row in 0..sensor.height {
     result.top_row_time_us.units + row * result.row_delay_us.units
