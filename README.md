@@ -7,10 +7,11 @@ positions, and `skewcam score` scores the vision software against those.
 
     stet build
     tmp/main examples/conveyor.json tmp/frames
+    tmp/main examples/conveyor.json tmp/frames --resume
     tmp/main score tmp/frames detections.jsonl
 
-To render, the folder must be new or empty. The exit code is 1 for a mistake in the scene, 2 if the run couldn't
-start, and 3 if a frame couldn't be written.
+To render without `--resume`, the folder must be new or empty. The exit code is 1 for a mistake in
+the scene, 2 if the run couldn't start, and 3 if a frame couldn't be written.
 
 ## The scene
 ```json
@@ -60,8 +61,8 @@ to 10^11 (about 28 hours). Lengths and rates may be negative, and an angle is fr
 - `labels-000000.png` is 16-bit gray. A pixel is the number of the topmost part at its center, in the
   middle of its row's exposure, or 0. Small numbers look black in a viewer.
 - `truth-000000.json` has `frame`, `time_us`, `top_row_time_us`, `row_delay_us`, `parts` and `scene`,
-  a SHA-256 fingerprint of everything in the scene but `frames`. Every part
-  has `number`, `position`, `angle`, `seen` and `symmetry`, in that order. The position and the angle are those at
+  a SHA-256 fingerprint of everything in the scene but `frames`. Every part has `number`, `position`,
+  `angle`, `seen` and `symmetry`, in that order. The position and the angle are those at
   `time_us`, the middle of the whole frame's exposure. `seen` describes the part's pixels in the map:
   how many `pixels`, the left, top, right and bottom edges of their `box`, and their `center`. It's
   null if there are none, as for a part that's out of view, covered, or on no pixel's center. Row n was
@@ -70,6 +71,18 @@ to 10^11 (about 28 hours). Lengths and rates may be negative, and an angle is fr
   - `covered` is how many more pixels of the map it would have with no parts above it.
   - `unlit` is how many of its `pixels` are in rows so dark that a shade of 255 would come out as 0.
   - `at_border` is whether any of its `pixels` is in the first or last row or column.
+
+## Resuming
+`skewcam SCENE FOLDER --resume` carries on with a run that stopped, or whose `frames` you've raised.
+It keeps each frame that has its picture, map and truth, and renders the others in order, saving just
+their missing files. Frames beyond `frames` stay, and aren't counted. Other files are ignored, and a
+new or empty folder gets every frame. When it's done it prints one line, and if it fails, none:
+```json
+{"kept":2,"rendered":2}
+```
+Only `frames` may have changed. If the folder has a frame of any other scene, it exits 2 and saves
+nothing. A finished frame is known by its truth's `scene`. One that was cut short, or whose truth is
+too old to have a `scene`, is first rendered in memory and compared with its files.
 
 ## The score
 `skewcam score FOLDER DETECTIONS` waits for any run that's writing to the folder, and scores every
@@ -136,6 +149,9 @@ across at 3,000 rpm takes 0.3 s, with an exposure of 1 ms. The time grows with t
 how many parts overlap, with how far a part turns during an exposure, and with how many of the listed
 flashes reach a row. Counting `covered` takes four bytes for each covered part in each row of a frame.
 
+Resuming reads every truth before it renders. A million finished frames of two parts take 10 s and
+260 MB.
+
 A score holds every frame's seen parts and detections in memory. A million frames with two of each
 take 8 s and 400 MB. One frame of 65,535 of each takes 0.3 s if they're spread out, 8 s with
 `--overlap 0.001`, and 90 s if every box overlaps every other.
@@ -161,8 +177,19 @@ edges, both edge solvers, the sweep, the slicing of exposures and the picking of
 - `covered` is how many pixels have the part at their center under a higher one. `unlit` is how many
   of its pixels are in rows where the lamp's light, times 255, rounds to 0. `at_border` is whether the
   map has its number in the first or last row or column. `symmetry` is the scene's.
-- The program changes no files except by making the folder, locking it and saving new files. It
-  saves only in the folder that it has locked and then found empty, even if another takes its name.
+- The program changes no files except by making the folder, locking it, syncing it and saving new
+  files. It saves only in the folder that it has locked and then found empty, or checked for
+  `--resume`, even if another takes its name.
+
+These hold for any resumed run, given its list of the frames' files in the folder. Making that list
+from their names is only tested.
+
+- Before anything is saved, every listed frame has passed a check: it's finished and its truth has
+  the scene's fingerprint, or each of its files matches a fresh rendering. Working out the
+  fingerprint, and reading and comparing the files, are only tested.
+- It writes only the scene's unfinished frames, in order, and if it succeeds, all of them.
+- `rendered` is how many it wrote, and with `kept` it adds up to the scene's `frames`. They're printed
+  only after a resumed run has succeeded.
 
 These hold for any frame's seen parts and detections, of the score as it is in memory:
 
@@ -199,6 +226,9 @@ Elsewhere, overflows and indexes that the compiler can't rule out are checked at
   label, and on every pixel to within one gray level and a quarter.
 - The lock is held to the end, so two runs into one folder don't mix their frames. If the disk fails,
   a frame that has its truth is complete.
+- A resumed run's frames are byte for byte those of one that never stopped: after kills at each file
+  operation, power cuts, a full or failing disk, any missing files, or a rise in `frames`.
+- Every number in the scene but `frames` changes its fingerprint, and another scene's files are refused.
 - A row that's counted as unlit is black in the picture.
 - Reading truth files and detections, rounding their numbers, and printing the score in order.
 - Offsets, turns, lengths, means and ratios. Turns and lengths agree with floats on generated inputs.

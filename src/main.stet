@@ -50,7 +50,8 @@ fn read_scene(path: Path) -> Scene {
   json.decode_strict<Scene>(text) catch e { fail Failure.bad_scene("{e}") }
 }
 
-// Frames that were left by another run could be taken for this one's, so there mustn't be any.
+// Frames that were left by another run could be taken for this one's, so there mustn't be any,
+// unless it's resuming and they're of the same scene.
 // Other runs wait until the lock that's returned is dropped.
 fn claim_folder(folder: io.Folder, scene: Scene, resume: Bool) -> (io.Lock, Inventory) {
   claim before io.Folder.list_names(_) { io.Folder.lock(folder, shared: false) returned _ }
