@@ -157,57 +157,67 @@ take 8 s and 400 MB. One frame of 65,535 of each takes 0.3 s if they're spread o
 `--overlap 0.001`, and 90 s if every box overlaps every other.
 
 ## What's proved
-These hold for every scene, of the rows and the truth as they are in memory, just before they're
-encoded. `src/ideal.stet` defines the right answer one sample and one nanosecond at a time. The
-claims on `Camera.shoot` and `Truth.new` cover all the steps under them: the skipping of parts and
-edges, both edge solvers, the sweep, the slicing of exposures and the picking of flashes.
+The proofs are about runs that finish. The solver for sliding edges is proved not to overflow.
+Elsewhere, overflows and indexes that the compiler can't rule out are checked at run time.
+
+### The picture, the map and the truth
+These hold for every scene, of a frame as it is in memory, just before it's encoded and saved.
+`src/ideal.stet` defines the right answer, one sample and one nanosecond at a time.
 
 - Each pixel's label is the topmost part at its center, in the middle of its row's exposure.
-- Each pixel's gray is the lamp's level times the shade on top, added up over its samples and over
-  each nanosecond of its row's exposure, once, and then rounded to the nearest level up to 255.
+- Each pixel's gray is the lamp's level times the shade on top, averaged over its samples and every
+  nanosecond of its row's exposure, and then rounded to the nearest level up to 255.
 - A flash adds its level in just the nanoseconds that it's on. So a row that it misses gets none of
   its light, and a row that it overlaps gets just the overlap.
 - Each row opens one delay after the row above, for the whole exposure time. With no delay, the
   picture is one exposure of all the rows at once.
-- A part's pose is where it began, plus its rates in every nanosecond since. The map puts every part's
-  origin at that position, and so does the picture while the part isn't spinning.
-- The truth lists every part in order, with that pose at `time_us` to the nearest thousandth, and
-  gives the time at which each row was labeled. It's made from the same frame's rows.
+- A part's position and angle are where it began, plus its rates in every nanosecond since. The map
+  puts its origin at that position, and so does the picture while the part isn't spinning.
+- The truth lists every part in order, with that position and angle at `time_us`, to the nearest
+  thousandth. It gives the time at which each row was labeled, and describes its own frame's map.
 - A part has a `seen` exactly when the map has pixels of it, and `pixels` is how many.
 - `covered` is how many pixels have the part at their center under a higher one. `unlit` is how many
   of its pixels are in rows where the lamp's light, times 255, rounds to 0. `at_border` is whether the
   map has its number in the first or last row or column. `symmetry` is the scene's.
+
+Those rules leave out three things:
+
+- **A part's shape, and that it's drawn at its true angle, are only tested,** even at an angle of 0.
+  The proofs take its corners as the code works them out. It's proved only that a further quarter
+  turn adds no rounding.
+- **The flicker's level at each time is only tested.**
+- **It isn't proved that a thin part keeps all its light.** The proofs hold each part still for a
+  nanosecond at a time. A part that passes a sample in a few nanoseconds can come out much too dark or
+  too bright.
+
+### Your files
 - The program changes no files except by making the folder, locking it, syncing it and saving new
-  files. It saves only in the folder that it has locked and then found empty, or checked for
-  `--resume`, even if another takes its name.
-
-These hold for any resumed run, given its list of the frames' files in the folder. Making that list
-from their names is only tested.
-
-- Before anything is saved, every listed frame has passed a check: it's finished and its truth has
-  the scene's fingerprint, or each of its files matches a fresh rendering. Working out the
-  fingerprint, and reading and comparing the files, are only tested.
-- It writes only the scene's unfinished frames, in order, and if it succeeds, all of them.
-- `rendered` is how many it wrote, and with `kept` it adds up to the scene's `frames`. They're printed
-  only after a resumed run has succeeded.
-
-These hold for any frame's seen parts and detections, of the score as it is in memory:
-
-- The pairs are just those of the rule: each overlaps enough, no part or detection is in two, and any
-  other pair that overlaps enough has lost a member to one that comes before it.
-- Every detection is counted exactly once, as found, excused or false, and every due part exactly
-  once, as found or missed. Each line's result, part and detection go by the pairing, and each adds
-  one to its own total. Deciding which parts are due, and sorting the detections into their frames,
-  are only tested.
+  files.
+- It saves only in the folder that it has locked and then found empty, or checked for `--resume`,
+  even if another folder takes its name.
 - Scoring only reads files, and takes a shared lock on the folder before it lists it.
 
-The proofs take two things as the code works them out, since they need sines. One is the flicker's
-level at each time. The other is where each corner is from its part's origin, at any angle, even 0,
-and along its chord during a spin. So a part's shape, and that it's drawn at its true angle, are only
-tested. It's proved that turning a part by a quarter turn more adds no rounding.
+### Resuming
+- Nothing is saved until every frame in the folder has passed a check. Either it's finished and its
+  truth has the scene's fingerprint, or each of its files matches a fresh rendering. The first way
+  doesn't look at the picture or the map, so a damaged one is kept.
+- After that it renders only the scene's unfinished frames, in order, and if it succeeds, all of them.
+- `rendered` counts those frames, and with `kept` it adds up to the scene's `frames`. They're printed
+  only after a resumed run has succeeded.
 
-The proofs are about runs that finish. The solver for sliding edges is proved not to overflow.
-Elsewhere, overflows and indexes that the compiler can't rule out are checked at run time.
+The steps under those rules are only tested: finding the folder's frames, telling which are finished,
+working out the fingerprint, reading and comparing files, and saving a rendered frame's missing files.
+
+### The score
+These hold for any frame's seen parts and detections, of the score before it's printed.
+
+- Parts and detections are paired just as described above. Each pair overlaps enough, nothing is in
+  two pairs, and any other pair that overlaps enough has lost a member to one that comes before it.
+- Every detection is counted exactly once, as found, excused or false, and every due part exactly
+  once, as found or missed. Each line's result, part and detection go by the pairing, and each line
+  adds one to its result's total.
+
+Deciding which parts are due, and sorting the detections into their frames, are only tested.
 
 ## What's only tested
 - A corner is within 0.004 pixel of its true place, and a spinning part keeps its size. A hair
