@@ -8,9 +8,10 @@ import random
 import sim
 import ./model
 import ./png_reader
-import ./scenes { small_scene }
+import ./scenes { small_scene, strobed_scene }
 import ./sensor { Sensor }
 import ./summary { Summary }
+import ./ticks { Micros }
 import ./verdict { Verdict }
 
 const bar = """
@@ -133,7 +134,12 @@ test "a saved truth has every field, and agrees with the saved map" (seed: u32) 
     for frame in 0..scene.sensor.frames {
       truth = saved_truth("out", frame)
       expect field_names(truth.root())
-        == ["frame", "time_us", "top_row_time_us", "row_delay_us", "parts", "scene"]
+        == if model.flash_time(scene, frame) is none {
+          ["frame", "time_us", "top_row_time_us", "row_delay_us", "parts", "scene"]
+        } else {
+          ["frame", "time_us", "top_row_time_us", "row_delay_us", "parts", "flash", "scene"]
+        }
+
       expect truth.at("scene").json() == json.encode(scene.fingerprint())
       expect truth.at("parts").list(part => part.at("number").int())
         == scene.parts.map(part => part.number)
@@ -1031,5 +1037,67 @@ test "a frame is strobed only if every row has all of one firing, and most of it
     truth = saved_truth("out", 0)
     expect truth.at("parts").list(part => part.at("seen").has_value()) == [true, true]
     expect truth.at("flash").at("parts").list(part => part.at("seen").has_value()) == [true, false]
+  })
+}
+
+// Returns the detections of a program that finds just the parts that it's fair to ask for, by
+// number. It sees a strobed frame in the middle of the flash, and any other as the map does.
+fn perfect_detections(scene: Scene, frame: Int) -> List<Text> {
+  (width, height) = (scene.sensor.width, scene.sensor.height)
+  exposure = scene.sensor.exposure_us.units
+  middles = List.filled_by(height, y => {
+    model.flash_time(scene, frame) else (model.row_start(scene, frame, y) + exposure / 2)
+  })
+
+  time = model.flash_time(scene, frame)
+    else (
+      (model.row_start(scene, frame, 0) + model.row_start(scene, frame, height - 1) + exposure) / 2
+    )
+  var lines = List<Text>()
+  for layer, part in reverse scene.parts {
+    var xs = List<Int>(), ys = List<Int>(), lit = 0, bare = 0
+    for y, tick in middles {
+      is_lit = 2 * 255 * model.row_light(scene, frame, y) >= exposure * 1_000_000
+      bare += model.labels_at(Scene { ..scene, parts: scene.parts[layer..layer + 1] }, y, tick)
+        .count(label => label > 0)
+      for x, label in model.labels_at(scene, y, tick) {
+        if label != part.number { continue }
+        xs.push(x)
+        ys.push(y)
+        lit += Int(is_lit)
+      }
+    }
+
+    if xs.is_empty() or 2 * lit < bare { continue }
+    xs.sort()
+    box = [xs[0], ys[0], xs[xs.size - 1] + 1, ys[ys.size - 1] + 1]
+    if box[0] == 0 or box[1] == 0 or box[2] == width or box[3] == height { continue }
+    place = model.place_at(part, time)
+    lines.push("""
+      \{"frame": {frame}, "box": {json.encode(box)}, "position": [{place.x}e-12, {place.y}e-12], "angle": {place.angle}e-12}
+      """)
+  }
+
+  lines
+}
+
+test "software that finds just what's pictured has a perfect score, under any flashes" (seed: u32)
+    with scenarios {
+  scene = strobed_scene(seed)
+  detections = perfect_detections(scene, 0) + perfect_detections(scene, 1)
+  with_tool(() => {
+    write_file("scene.json", json.encode(scene))
+    write_file("found.jsonl", detections.join("\n"))
+    expect run_command("scene.json out") == CommandResult {}
+    printed = score_lines("out found.jsonl --overlap 1")
+    expect printed.size == detections.size + 1
+    for line in printed[..detections.size] {
+      expect line.contains(`"found"`) and line.ends_with(`"offset":[0.000,0.000],"turn":0.000}`)
+    }
+
+    for frame in 0..2 {
+      flash = saved_truth("out", frame).at("flash").get("time_us")?.json()
+      expect flash == model.flash_time(scene, frame).map(tick => "{Micros.units(tick)}")
+    }
   })
 }

@@ -205,10 +205,42 @@ pub fn labels(scene: Scene, frame: Int) -> List<List<u16>> {
 }
 
 pub fn row_labels(scene: Scene, frame: Int, row: Int) -> List<u16> {
-  tick = row_start(scene, frame, row) + scene.sensor.exposure_us.units / 2
+  labels_at(scene, row, row_start(scene, frame, row) + scene.sensor.exposure_us.units / 2)
+}
+
+pub fn labels_at(scene: Scene, row: Int, tick: Int) -> List<u16> {
   shapes = scene.parts.map(part => shape_at(part, place_at(part, tick)))
   List.filled_by(scene.sensor.width, column => {
     (x, y) = ((2 * column + 1) * 500 * billion, (2 * row + 1) * 500 * billion)
     u16(shapes.last_where(shape => shape.covers(x, y))?.number else 0)
   })
+}
+
+pub fn row_light(scene: Scene, frame: Int, row: Int) -> Int {
+  opens = row_start(scene, frame, row)
+  List.filled_by(scene.sensor.exposure_us.units, at => level_at(scene.lamp, opens + at)).sum()
+}
+
+// The middle of a firing that every row is open for the whole of, and gets more than half of its
+// light from. It tries each firing since time 0.
+pub fn flash_time(scene: Scene, frame: Int) -> Int? {
+  exposure = scene.sensor.exposure_us.units
+  rows = List.filled_by(scene.sensor.height, row => {
+    (row_start(scene, frame, row), row_light(scene, frame, row))
+  })
+
+  for flash in scene.lamp.flashes {
+    (duration, period) = (flash.duration_us.units, flash.every_us?.units else (1 << 60))
+    for start in flash.start_us.units..rows[0].0 + exposure by period {
+      if rows.all(((opens, light)) => {
+        opens <= start
+          and start + duration <= opens + exposure
+          and 2 * flash.level.units * duration > light
+      }) {
+        return start + duration / 2
+      }
+    }
+  }
+
+  none
 }

@@ -125,6 +125,46 @@ pub fn small_scene(seed: u32) -> Scene {
   Scene { sensor, lamp: dice.lamp(), background: u8(dice.between(0, 255)), parts }
 }
 
+// A small scene with room for parts to clear the border, and with flashes that often only just
+// strobe a frame, or only just fail to. Some are too dim to light a row.
+pub fn strobed_scene(seed: u32) -> Scene {
+  var scene = small_scene(seed)
+  var dice = Dice { rng: random.new(seed), is_round: true, start: scene.sensor.start_us.units }
+  (delay, shared) = (dice.between(0, 2), dice.between(1, 12))
+  (exposure, period) = (11 * delay + shared, dice.between(10, 30))
+  scene.sensor = Sensor {
+    ..scene.sensor,
+    width: 14,
+    height: 12,
+    exposure_us: Micros.units(exposure),
+    row_delay_us: Micros.units(delay),
+    frame_period_us: Micros.units(period),
+    samples: 1,
+  }
+
+  for edit part in scene.parts { part.position = [part.position[0] + 3, part.position[1] + 3] }
+
+  unit = [100, 100_000][dice.between(0, 1)]
+  scene.lamp = Lamp { steady: Level.units(unit * dice.between(0, 1)) }
+  if dice.is_one_in(4) {
+    scene.lamp.flicker = Flicker { level: Level.units(unit), period_us: dice.ticks(1, 60) }
+  }
+
+  for _ in 0..dice.between(1, 3) {
+    duration = dice.between(1, min(shared + 1, 4))
+    start = max(11 * delay + dice.between(-1, shared - duration + 1), 0)
+    every = [period, period, duration + dice.between(0, 20)][dice.between(0, 2)]
+    scene.lamp.flashes.push(Flash {
+      level: Level.units(unit * exposure * dice.between(0, 4)),
+      start_us: Micros.units(dice.start + start),
+      duration_us: Micros.units(duration),
+      every_us: if dice.is_one_in(3) { none } else { Micros.units(every) },
+    })
+  }
+
+  scene
+}
+
 // A number whose size is as likely to be of any order between the two.
 fn Dice.scale(edit self, low: Int, high: Int) -> Int {
   (F64(low) * (F64(high) / F64(low)).pow(@rng.float())).to_int_clamped(low, high)
