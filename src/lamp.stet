@@ -49,6 +49,30 @@ fn Flash.lit_ticks_before(self, tick: Tick) -> Int {
 
 fn Flash.light_before(self, tick: Tick) -> i128 { i128(@level.units) * @lit_ticks_before(tick) }
 
+// One time that a flash is on, from its beginning to its end.
+pub data Firing { level: Level, span: Span }
+
+pub fn Firing.light(self) -> i128 { i128(@level.units) * @span.size() }
+
+pub spec fn Flash.has_firing(self, firing: Firing) -> Bool {
+  since = firing.span.start - @start_us.units
+  firing.level == @level
+    and firing.span.size() == @duration_us.units
+    and (since == 0 or (since > 0 and @every_us is some(period) and since % period.units == 0))
+}
+
+// Returns the first firing that's wholly inside a span.
+fn Flash.first_firing(self, span: Span) -> Firing? {
+  var start = @start_us.units
+  if start < span.start {
+    period = try @every_us
+    start += (span.start - start).ceil_div(period.units) * period.units
+  }
+
+  end = start + @duration_us.units
+  if end <= span.end { Firing { level: @level, span: Span { start, end } } } else { none }
+}
+
 // The wave holds its level for each of this many equal steps of its period.
 const wave_steps = 1024
 
@@ -123,6 +147,18 @@ pub spec fn Meter.light(self, start: Int, end: Int) -> Int {
   range_list(start, end).sum(tick => @level_at(tick))
 }
 
+pub spec fn Meter.has_firing(self, firing: Firing) -> Bool {
+  any flash in @flashes { flash.has_firing(firing) }
+}
+
+// Whether it's a firing that's wholly inside a span, and that gives more than half of its light.
+pub spec fn Meter.is_main_firing(self, firing: Firing, span: Span) -> Bool {
+  @has_firing(firing)
+    and span.start <= firing.span.start
+    and firing.span.end <= span.end
+    and 2 * firing.light() > @light(span.start, span.end)
+}
+
 pub fn Meter.new(lamp: Lamp) -> Meter {
   claim every tick: Tick {
     result.level_at(tick) == result.glow_at(tick) + lamp.flashes.sum(flash => flash.level_at(tick))
@@ -191,4 +227,14 @@ pub fn Lighting.left_at(self, tick: Tick) -> i128 {
   }
 
   if tick == @span.start { @total } else { @last_reading - @meter.reading(tick) }
+}
+
+// Returns the firing that's wholly inside the span and gives more than half of its light, if any.
+pub fn Lighting.main_firing(self) -> Firing? {
+  // If a flash fires twice in the span, neither firing gives more than half.
+  for flash in @meter.flashes {
+    if flash.first_firing(@span) is some(firing) and 2 * firing.light() > @total { return firing }
+  }
+
+  none
 }

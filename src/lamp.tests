@@ -62,3 +62,29 @@ test "so is that of a lamp that changes within the span" (times: [u8; 7], level:
     expected += model.level_at(lamp, end)
   }
 }
+
+fn main_firing(lamp: Lamp, start: Tick, end: Tick) -> Span? {
+  Meter(lamp).during(Span { start, end }).main_firing()?.span
+}
+
+test "a span's main firing is wholly inside it" {
+  lamp = Lamp { flashes: [Flash { level: 1, start_us: 5, duration_us: 0.01, every_us: 1 }] }
+  start = each(5000, 6000, last_tick - 1000)
+  firing = Span { start, end: start + 10 }
+  expect main_firing(lamp, start, start + 10) == firing
+  expect main_firing(lamp, start - 999, start + 999) == firing
+  expect main_firing(lamp, start + 1, start + 999) is none
+  expect main_firing(lamp, start - 9, start + 9) is none
+  expect main_firing(lamp, 3999, 4999) is none
+}
+
+test "a span's main firing gives more than half of its light" {
+  flash = Flash { level: 1, start_us: 0, duration_us: 0.01 }
+  firing = Span { start: 0, end: 10 }
+  expect main_firing(Lamp { steady: 0.1, flashes: [flash] }, 0, 99) == firing
+  expect main_firing(Lamp { steady: 0.1, flashes: [flash] }, 0, 100) is none
+  expect main_firing(Lamp { flashes: [Flash { ..flash, every_us: 0.05 }] }, 0, 59) == firing
+  expect main_firing(Lamp { flashes: [Flash { ..flash, every_us: 0.05 }] }, 0, 60) is none
+  expect main_firing(Lamp { flashes: [flash, flash] }, 0, 99) is none
+  expect main_firing(Lamp { flashes: [Flash { ..flash, level: 0 }] }, 0, 99) is none
+}
