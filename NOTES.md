@@ -1,12 +1,7 @@
 # Notes
 
 ## Open questions
-- **What should `--resume` do with another scene's frames?** The ticket would keep them, but rule 6
-  says that runs never mix. So it exits 2 and saves nothing if the scene has changed in anything but
-  `frames`, even if the change only matters later. To tell, each truth has a new last field, `scene`.
-- **Should frames from before `--resume` existed be taken on trust?** Their truths have no `scene`, so
-  for rule 6 each resume renders them again in memory, and keeps them if they match. That takes as
-  long as rendering them did. They stay as they are, so they lack the `scene` that a fresh run's have.
+None.
 
 ## Rules that must always hold
 1. With no delay between rows and steady light, my picture is exactly an all-at-once exposure.
@@ -14,10 +9,12 @@
 3. A row that a flash misses gets none of its light, and a row that it overlaps gets just the overlap.
 4. No light is lost or counted twice for a part that moves less than its width in a nanosecond, and
    two parts that share an edge from corner to corner leave no seam.
-5. The true positions that I score against belong to the picture and the map beside them.
+5. The true positions that I score against belong to the picture and the map beside them. In a strobed
+   frame, I'm scored against where the parts were in the middle of the flash.
 6. A run never overwrites my files, or mixes its frames with another run's.
 7. Every truth file, as saved, has every field that README.md describes, for every part.
-8. A part's `seen` is null exactly when no pixel of that frame's map has its number.
+8. A part's `seen` is null exactly when no pixel of that frame's map has its number. Inside `flash`,
+   here and in rule 10, the map is the one that labeling every row at the flash's time would give.
 9. Every detection is counted exactly once, as found, excused or false, and every due part exactly
    once, as found or missed.
 10. The truth's `covered`, `unlit` and `at_border` agree with the map and picture beside them, row by
@@ -38,6 +35,8 @@
   falls on half a nanosecond is rounded down.
 - Frames may overlap in time, if `frame_period_us` is shorter than a real sensor could manage.
 - A repeating flash can't last longer than its period, and doesn't fire before its start.
+- Each flash in the list, and each repeat of one, is a firing of its own, even if it touches or overlaps
+  another. So two alike at the same time don't strobe a frame, and nor does a level of 0.
 - The truth lists every part, in the scene's order, with an angle from 0 up to but not including 360.
 - A run waits for any other that's writing to the same folder, and only then looks at what's there.
 - A run keeps to the folder that it opened. If that's moved, the rest of the frames go with it, and if
@@ -48,6 +47,7 @@
   scene gives, or if a link or a folder has the name of a frame's file. That goes for frames beyond
   `frames` too.
 - A finished frame is known by its truth's `scene`. Its picture and map aren't read.
+- A truth that an earlier version saved stays as it is, so it may lack a fresh run's `flash` or `scene`.
 - A scene is the same if only its spacing, its fields' order or the spelling of its numbers differs,
   or if a default is written out, other than `frame_period_us`'s.
 - If `--resume` can't print its line, the exit code is 3, though the frames are complete.
@@ -56,7 +56,8 @@
 - A truth file is one that's named `truth-`, six digits and `.json`. A score ignores all other files,
   so it needs no pictures or maps, and frames may be missing. A truth file that's a link is refused.
 - A truth file is damaged if it lacks any field, has a value that no run writes (such as an empty box,
-  or more `unlit` than `pixels`), lists a part twice, or has a `frame` that isn't its name's.
+  or more `unlit` than `pixels`), lists a part twice, or has a `frame` that isn't its name's. The
+  same goes for its `flash`, which may be left out but can't be null.
 - DETECTIONS may be a pipe, but not a link inside FOLDER that leads out of it.
 - A score or a run that has waited a while for the folder says so on standard error.
 - The truth files are all read before the detections. So if both are at fault, the exit code is 2.

@@ -60,17 +60,30 @@ to 10^11 (about 28 hours). Lengths and rates may be negative, and an angle is fr
   averaged over its samples and its row's exposure, then rounded and capped at 255.
 - `labels-000000.png` is 16-bit gray. A pixel is the number of the topmost part at its center, in the
   middle of its row's exposure, or 0. Small numbers look black in a viewer.
-- `truth-000000.json` has `frame`, `time_us`, `top_row_time_us`, `row_delay_us`, `parts` and `scene`,
-  a SHA-256 fingerprint of everything in the scene but `frames`. Every part has `number`, `position`,
-  `angle`, `seen` and `symmetry`, in that order. The position and the angle are those at
-  `time_us`, the middle of the whole frame's exposure. `seen` describes the part's pixels in the map:
-  how many `pixels`, the left, top, right and bottom edges of their `box`, and their `center`. It's
-  null if there are none, as for a part that's out of view, covered, or on no pixel's center. Row n was
-  labeled at `top_row_time_us` + n × `row_delay_us`. This file is saved last, so a frame that has it
-  is complete. After `center`, a `seen` says how hard the part was to see:
+- `truth-000000.json` has `frame`, `time_us`, `top_row_time_us`, `row_delay_us`, `parts`, a `flash`
+  if the frame is strobed, and `scene`, a SHA-256 fingerprint of everything in the scene but `frames`.
+  Every part has `number`, `position`, `angle`, `seen` and `symmetry`, in that order. The position and
+  the angle are those at `time_us`, the middle of the whole frame's exposure. `seen` describes the
+  part's pixels in the map: how many `pixels`, the left, top, right and bottom edges of their `box`, and
+  their `center`. It's null if there are none, as for a part that's out of view, covered, or on no
+  pixel's center. Row n was labeled at `top_row_time_us` + n × `row_delay_us`. This file is saved last,
+  so a frame that has it is complete. After `center`, a `seen` says how hard the part was to see:
   - `covered` is how many more pixels of the map it would have with no parts above it.
   - `unlit` is how many of its `pixels` are in rows so dark that a shade of 255 would come out as 0.
   - `at_border` is whether any of its `pixels` is in the first or last row or column.
+
+### Strobed frames
+A frame is *strobed* if every row is open for the whole of one firing of a flash, and gets more than
+half of its light from that firing. Its picture shows the parts where they were in the flash, but its
+map still has them in mid-exposure. So its truth has a `flash`, with `time_us`, the firing's middle,
+and `parts` in the usual form and order. Those positions and angles are the ones at that time. Each
+`seen` describes the map that labeling every row at that time would give, which isn't saved, and
+`unlit` still goes by the picture's rows. The score takes all that it needs of such a frame from `flash`.
+
+- **A flash that misses rows, or is one of several alike, is scored by the map.** So is one that some
+  row gets only a part of. The picture may then show a part far from where it's scored.
+- **Render strobed scenes afresh,** into an empty folder, if their truths were written before there was
+  a `flash`. Those still resume, but they stay as they are, and are scored by the map.
 
 ## Resuming
 `skewcam SCENE FOLDER --resume` carries on with a run that stopped, or whose `frames` you've raised.

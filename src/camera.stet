@@ -5,7 +5,7 @@ import parallel
 import ./body { Body, Bounds, nothing_is_covered_out_of_bounds }
 import ./crossing { Column, Line, Spot, solve }
 import ./ideal { World, sample_at }
-import ./lamp { Lighting, Meter, full_level }
+import ./lamp { Firing, Lighting, Meter, full_level }
 import ./motion { fine_per_pixel }
 import ./moves { Extent, Stroke, strokes_passed }
 import ./runs { Runs }
@@ -49,8 +49,13 @@ pub fn Camera.new(scene: Scene) -> Camera {
   }
 }
 
-// A label is a part's number, or 0 for the background.
-pub data Scanline { grays: Runs, is_unlit: Bool, labels: Runs, covered: List<Covered> }
+pub data Scanline {
+  grays: Runs,
+  is_unlit: Bool,
+  main_firing: Firing?,  // The row is open for all of it, and it gives more than half of the light.
+  labels: Runs,          // A label is a part's number, or 0 for the background.
+  covered: List<Covered>,
+}
 
 // How many of a row's pixels a layer has lost to those above it. It's small, since a pile of parts
 // has one for each part in each row.
@@ -86,6 +91,19 @@ pub spec fn Camera.has_scanned(self, scanline: Scanline, exposure: Span, row: Ro
     and @has_exposed(scanline.grays, exposure, row)
     and scanline.is_unlit == @world().is_unlit(exposure)
     and @has_counted(scanline.covered, exposure, row)
+    and every firing: Firing {
+      (scanline.main_firing == firing) == @meter.is_main_firing(firing, exposure)
+    }
+}
+
+// Whether every row is open for the whole of a firing, and gets more than half of its light from
+// it.
+pub spec fn Camera.is_strobed_by(self, firing: Firing, frame: FrameNumber) -> Bool {
+  require frame < @sensor.frames
+
+  every row in 0..@sensor.height {
+    @meter.is_main_firing(firing, @sensor.row_exposure(frame, row))
+  }
 }
 
 // Returns a frame's rows, from the top.
@@ -120,17 +138,50 @@ pub fn Camera.shoot(self, frame: FrameNumber) -> List<Scanline> {
   parallel.filled_by(@sensor.height, row => @scan(frame, row, in_sight, lighting))
 }
 
+// Returns the rows as they would be if they were all labeled in the middle of one span.
+pub fn Camera.relabel(self, rows: [Scanline], span: Span) -> List<Scanline> {
+  require rows.size == @sensor.height, not span.is_empty()
+  claim result.size == rows.size
+  claim every row, scanline in result {
+    @has_labeled(scanline.labels, span, row)
+      and @has_counted(scanline.covered, span, row)
+      and scanline.is_unlit == rows[row].is_unlit
+  }
+
+  in_sight = @in_sight(span)
+  parallel.filled_by(rows.size, row => {
+    (labels, covered) = @label(@strip(row, span, in_sight))
+    Scanline { ..rows[row], labels, covered }
+  })
+}
+
 fn Camera.scan(
   self,
   frame: FrameNumber,
   row: Row,
   in_sight: [Sighting],
-  lighting: Lighting,
+  frame_lighting: Lighting,
 ) -> Scanline {
   require frame < @sensor.frames, row < @sensor.height
   proved require @has_sighted(in_sight, @sensor.frame_exposure(frame), @bodies.size)
-  proved require @is_lit_by(lighting)
+  proved require @is_lit_by(frame_lighting)
   claim @has_scanned(result, @sensor.row_exposure(frame, row), row)
+
+  strip = @strip(row, @sensor.row_exposure(frame, row), in_sight)
+  lighting = frame_lighting.during(strip.exposure)
+  (labels, covered) = @label(strip)
+  Scanline {
+    grays: @expose(strip, lighting),
+    is_unlit: to_gray(255 * lighting.total, strip.exposure.size() * full_level) == 0,
+    main_firing: lighting.main_firing(),
+    labels,
+    covered,
+  }
+}
+
+fn Camera.strip(self, row: Row, exposure: Span, in_sight: [Sighting]) -> Strip {
+  proved require row < @sensor.height, @has_sighted(in_sight, exposure, @bodies.size)
+  claim result.row == row and result.exposure == exposure and @is_whole(result)
 
   var layers = List<Layer>()
   for done, sighting in in_sight {
@@ -148,10 +199,7 @@ fn Camera.scan(
     if sighting.heights.overlaps(pixels_from(row, row + 1)) { layers.push(sighting.layer) }
   }
 
-  strip = Strip { row, exposure: @sensor.row_exposure(frame, row), layers }
-  (grays, is_unlit) = @expose(strip, lighting)
-  (labels, covered) = @label(strip)
-  Scanline { grays, is_unlit, labels, covered }
+  Strip { row, exposure, layers }
 }
 
 fn pixels_from(start: Int, end: Int) -> Extent {
@@ -351,15 +399,15 @@ fn packed(counts: Map<Layer, Int>) -> List<Covered> {
   covered
 }
 
-// Returns a row's grays, and whether it's so dark that even white would come out as 0.
-fn Camera.expose(self, strip: Strip, lighting: Lighting) -> (Runs, Bool) {
+// Returns a row's grays.
+fn Camera.expose(self, strip: Strip, lighting: Lighting) -> Runs {
   spec world = @world()
   spec exposure = strip.exposure
   proved require @is_whole(strip), @is_lit_by(lighting)
-  claim @has_exposed(result.0, exposure, strip.row) and result.1 == world.is_unlit(exposure)
+  claim @has_exposed(result, exposure, strip.row)
 
   samples = @sensor.samples
-  var wells = Wells(@sensor.width, samples), rest = strip.exposure, lamp_light = i128(0)
+  var wells = Wells(@sensor.width, samples), rest = strip.exposure
   prove every x in 0..@sensor.width {
     world.pixel_light(
       exposure,
@@ -380,7 +428,6 @@ fn Camera.expose(self, strip: Strip, lighting: Lighting) -> (Runs, Bool) {
   }
 
   while not rest.is_empty() {
-    invariant lamp_light == @meter.light(exposure.start, rest.start)
     invariant every x in 0..@sensor.width {
       wells.light(x) == world.pixel_light(
         exposure,
@@ -394,11 +441,7 @@ fn Camera.expose(self, strip: Strip, lighting: Lighting) -> (Runs, Bool) {
     var slice = rest
     for layer in strip.layers { slice = @bodies[layer].first_slice(slice) }
 
-    slice_lighting = lighting.during(slice)
-    lamp_light += slice_lighting.total
-    prove slice_lighting.total == @meter.light(slice.start, slice.end)
-    proof range_list_join(exposure.start, slice.start, slice.end)
-    @collect(strip, slice, slice_lighting, edit wells)
+    @collect(strip, slice, lighting.during(slice), edit wells)
     prove every x in 0..@sensor.width {
       wells.light(x) == world.pixel_light(
         exposure,
@@ -414,8 +457,7 @@ fn Camera.expose(self, strip: Strip, lighting: Lighting) -> (Runs, Bool) {
     rest = Span { start: slice.end, end: rest.end }
   }
 
-  per_gray = strip.exposure.size() * full_level
-  (wells.grays(per_gray * samples * samples), to_gray(255 * lamp_light, per_gray) == 0)
+  wells.grays(strip.exposure.size() * full_level * samples * samples)
 }
 
 // Adds the light of one slice of a row's exposure.

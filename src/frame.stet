@@ -47,9 +47,13 @@ pub fn Shot.contents(self, file: FrameFile) -> List<u8> {
   }
 }
 
-// Whether a run saves just these bytes for the file, or did before truths had a `scene`.
+// Whether a run saves just these bytes for the file, or did before truths had a `flash`, or before
+// they had a `scene` either.
 pub fn Shot.matches(self, file: FrameFile, saved: [u8]) -> Bool {
-  saved == @contents(file) or (file is :truth and saved == line_of(Truth { ..@truth, scene: none }))
+  if saved == @contents(file) { return true }
+  if file is not :truth { return false }
+  earlier = Truth { ..@truth, flash: none }
+  saved == line_of(earlier) or saved == line_of(Truth { ..earlier, scene: none })
 }
 
 fn line_of(truth: Truth) -> List<u8> { (json.encode(truth) + "\n").into_bytes() }

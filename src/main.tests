@@ -1101,3 +1101,31 @@ test "software that finds just what's pictured has a perfect score, under any fl
     }
   })
 }
+
+// Renders the strobed square into `out` as an earlier version did, which saved no `flash`.
+fn render_with_no_flash(has_scene: Bool) {
+  write_file("scene.json", strobed_square)
+  expect run_command("scene.json out") == CommandResult {}
+  truth = read_file("out/truth-000000.json") else panic("it was rendered")
+  (start, some(_)) = truth.cut_text(`,"flash":`) else panic("it's strobed")
+  (_, some(scene)) = truth.cut_text(`,"scene":`) else panic("it has a scene")
+  write_file("out/truth-000000.json", start + if has_scene { `,"scene":` + scene } else { "}\n" })
+}
+
+test "an earlier version's strobed frame is resumed, and is still scored by its map"
+    with scenarios {
+  (has_scene, is_finished) = (each(true, false), each(true, false))
+  with_tool(() => {
+    render_with_no_flash(has_scene)
+    before = files_in("out")
+    if not is_finished { remove_file("out/labels-000000.png") }
+    expect run_command("scene.json out --resume") == resumed(Int(is_finished), Int(not is_finished))
+    expect files_in("out") == before
+
+    write_file("found.jsonl", pictured_square + "\n" + `{"frame": 0, "box": [154, 100, 203, 140]}`)
+    expect score_lines("out found.jsonl")[..2] == [
+      `{"frame":0,"result":"found","part":1,"line":2,"offset":null,"turn":null}`,
+      `{"frame":0,"result":"false","part":null,"line":1,"offset":null,"turn":null}`,
+    ]
+  })
+}

@@ -20,7 +20,9 @@ pub fn Sheet.new() -> Sheet { Sheet { frames: Map() } }
 
 // The truths have to come in order of frame.
 pub fn Sheet.add_truth(edit self, truth: Truth) {
-  var targets = truth.parts.filter_map(part => Target.of(part))
+  // A strobed frame's picture shows the parts where they were in the flash.
+  parts = if truth.flash is some(flash) { flash.parts[..] } else { truth.parts[..] }
+  var targets = parts.filter_map(part => Target.of(part))
   targets.sort_by_int(target => target.number)
   @frames[truth.frame] = Frame { number: truth.frame, targets }
 }

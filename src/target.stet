@@ -1,4 +1,4 @@
-// A part that a frame's map shows, and that a detection may be paired with.
+// A part that's seen in a frame, and that a detection may be paired with.
 import ./boxes { Reading, Rect }
 import ./part { PartNumber, Symmetry }
 import ./truth { Heading, PartTruth, Place, Seen }

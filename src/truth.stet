@@ -3,6 +3,7 @@
 import json { Json }
 import ./body { Body }
 import ./camera { Camera, Scanline, covered_in }
+import ./lamp { Firing }
 import ./motion { fine_per_milli, full_turn }
 import ./part { Part, PartNumber, Symmetry }
 import ./runs { Run, pixels_in, runs_count_pixels, runs_show_the_border }
@@ -25,8 +26,13 @@ pub data Truth {
   top_row_time_us: Micros,
   row_delay_us: Micros,
   parts: List<PartTruth>,
-  scene: Text? = none,  // The scene's fingerprint, which earlier versions didn't save.
+  flash: FlashTruth? = none,  // Only a strobed frame has one, and earlier versions saved none.
+  scene: Text? = none,        // The scene's fingerprint, which earlier versions didn't save.
 }
+
+// The parts in the middle of the firing that strobes a frame. Each `seen` describes the map that
+// labeling every row at that time would give.
+pub data FlashTruth { time_us: Micros, parts: List<PartTruth> }
 
 // The position and the angle are those at time_us, with no skew.
 pub data PartTruth {
@@ -63,14 +69,18 @@ pub fn Truth.parse(text: [u8], frame: FrameNumber) -> Truth {
     fail doc.at("frame").error("isn't the one in the file's name")
   }
 
-  // `decode` takes a missing `seen` for a null, which would excuse the part.
+  check_parts(doc.at("parts"))
+  if doc.root().get("flash") is some(flash) { check_parts(flash.at("parts")) }
+  truth
+}
+
+// `decode` takes a missing `seen` for a null, which would excuse the part.
+fn check_parts(parts: json.Node) {
   var numbers = Set<Int>()
-  for part in doc.at("parts").items() {
+  for part in parts.items() {
     if part.get("seen") is none { fail part.at("seen").error("is needed") }
     if not numbers.add(part.at("number").int()) { fail part.at("number").error("is listed twice") }
   }
-
-  truth
 }
 
 // Whether it has the part's true position and angle, each to the nearest thousandth.
@@ -105,6 +115,25 @@ pub spec fn pixels_covered(rows: [Scanline], layer: Int) -> Int {
   rows.sum(row => covered_in(row.covered, layer))
 }
 
+// Every part is listed, in order, where it really is in the tick. A part is seen just if the rows
+// have pixels of it, and they're counted.
+pub spec fn are_true(parts: [PartTruth], bodies: [Body], rows: [Scanline], tick: Int) -> Bool {
+  parts.size == bodies.size and every layer, told in parts {
+    told.number == bodies[layer].number
+      and told.symmetry == bodies[layer].symmetry
+      and told.is_of(bodies[layer].motion.part, tick)
+      and if told.seen is some(seen) {
+        seen.pixels == pixels_labeled(rows, told.number)
+          and seen.pixels > 0
+          and seen.unlit == pixels_unlit(rows, told.number)
+          and seen.at_border == is_at_border(rows, rows.size, told.number)
+          and seen.covered == pixels_covered(rows, layer)
+      } else {
+        pixels_labeled(rows, told.number) == 0
+      }
+  }
+}
+
 pub fn Truth.new(camera: Camera, frame: FrameNumber, rows: [Scanline]) -> Truth {
   spec sensor = camera.sensor
   require frame < camera.sensor.frames
@@ -122,44 +151,52 @@ pub fn Truth.new(camera: Camera, frame: FrameNumber, rows: [Scanline]) -> Truth 
       == sensor.row_exposure(frame, row).middle()
   }
 
-  // Every part is listed, in order, where it really is at that time.
-  claim result.parts.size == camera.bodies.size
-  claim every layer, told in result.parts {
-    told.number == camera.bodies[layer].number
-      and told.symmetry == camera.bodies[layer].symmetry
-      and told.is_of(camera.bodies[layer].motion.part, result.time_us.units)
-  }
+  claim are_true(result.parts, camera.bodies, rows, result.time_us.units)
 
-  // A part is seen just if the map has pixels of it, and they're counted.
-  claim every told in result.parts {
-    if told.seen is some(seen) {
-      seen.pixels == pixels_labeled(rows, told.number)
-        and seen.pixels > 0
-        and seen.unlit == pixels_unlit(rows, told.number)
-        and seen.at_border == is_at_border(rows, rows.size, told.number)
-    } else {
-      pixels_labeled(rows, told.number) == 0
+  // Just a strobed frame has a `flash`, which says the same of the middle of the firing.
+  claim result.flash is none or any firing: Firing { camera.is_strobed_by(firing, frame) }
+  claim every firing: Firing {
+    if camera.is_strobed_by(firing, frame) {
+      result.flash is some(flash)
+        and flash.time_us.units == firing.span.middle()
+        and are_true(
+          flash.parts,
+          camera.bodies,
+          camera.relabel(rows, firing.span),
+          flash.time_us.units,
+        )
     }
   }
 
-  claim every layer, told in result.parts {
-    if told.seen is some(seen) { seen.covered == pixels_covered(rows, layer) }
-  }
-
-  (tallies, covered) = (tally_labels(rows), tally_covered(rows, camera.bodies.size))
   tick = camera.sensor.frame_exposure(frame).middle()
   Truth {
     frame,
     time_us: Micros.units(tick),
     top_row_time_us: Micros.units(camera.sensor.row_exposure(frame, 0).middle()),
     row_delay_us: camera.sensor.row_delay_us,
-    parts: List.filled_by(camera.bodies.size, layer => {
-      body = camera.bodies[layer]
-      seen = tallies.get(body.number).map(tally => tally.seen(covered[layer]))
-      part_truth(body, tick, seen)
+    parts: part_truths(camera.bodies, rows, tick),
+    flash: strobe_of(rows).map(firing => FlashTruth {
+      time_us: Micros.units(firing.span.middle()),
+      parts: part_truths(camera.bodies, camera.relabel(rows, firing.span), firing.span.middle()),
     }),
     scene: camera.fingerprint,
   }
+}
+
+// A frame is strobed if all its rows have the same main firing.
+fn strobe_of(rows: [Scanline]) -> Firing? {
+  firing = try rows[0].main_firing
+  if rows.all(row => row.main_firing == firing) { firing } else { none }
+}
+
+fn part_truths(bodies: [Body], rows: [Scanline], tick: Tick) -> List<PartTruth> {
+  claim are_true(result, bodies, rows, tick)
+
+  (tallies, covered) = (tally_labels(rows), tally_covered(rows, bodies.size))
+  List.filled_by(bodies.size, layer => {
+    seen = tallies.get(bodies[layer].number).map(tally => tally.seen(covered[layer]))
+    part_truth(bodies[layer], tick, seen)
+  })
 }
 
 fn tally_covered(rows: [Scanline], layers: Size) -> List<Int> {

@@ -2,7 +2,7 @@ import ./lamp { Flash, Lamp, Level }
 import ./model
 import ./part { Part, Pixels }
 import ./scene { Scene }
-import ./scenes { rectangle, small_scene }
+import ./scenes { rectangle, small_scene, strobed_scene }
 import ./sensor { Sensor }
 
 fn truth_of(scene: Scene, frame: FrameNumber) -> Truth {
@@ -47,12 +47,40 @@ test "the truth has the model's poses, and describes the model's map" (seed: u32
   closes = model.row_start(scene, frame, scene.sensor.height - 1) + exposure
   expect truth.time_us.units == (opens + closes) / 2
   expect truth.top_row_time_us.units == opens + exposure / 2
-  expect truth.parts.size == scene.parts.size
+  expect_described(scene, truth.parts, truth.time_us.units, model.labels(scene, frame))
+}
 
-  labels = model.labels(scene, frame)
+test "a flash has the model's poses, and describes the model's map of that time" (
+  seed: u32,
+  is_second: Bool,
+) {
+  (scene, frame) = (strobed_scene(seed), Int(is_second))
+  truth = truth_of(scene, frame)
+  expect truth.flash?.time_us.units == model.flash_time(scene, frame)
+  flash = truth.flash else return
+  tick = flash.time_us.units
+  labels = List.filled_by(scene.sensor.height, y => model.labels_at(scene, y, tick))
+  expect_described(scene, flash.parts, tick, labels)
+
+  wall = model.picture(Scene { ..scene, background: 255, parts: [] }, frame)
+  for layer, told in flash.parts {
+    seen = told.seen else continue
+    var unlit = 0, bare = 0
+    for y, row in labels {
+      if wall[y][0] == 0 { unlit += row.count(label => label == told.number) }
+      bare += model.labels_at(Scene { ..scene, parts: scene.parts[..layer + 1] }, y, tick)
+        .count(label => label == told.number)
+    }
+
+    expect seen.unlit == unlit and seen.covered == bare - seen.pixels
+  }
+}
+
+fn expect_described(scene: Scene, parts: [PartTruth], tick: Tick, labels: [List<u16>]) {
+  expect parts.size == scene.parts.size
   for index, part in scene.parts {
-    told = truth.parts[index]
-    place = model.place_at(part, truth.time_us.units)
+    told = parts[index]
+    place = model.place_at(part, tick)
     expect told.number == part.number
     expect is_nearest(told.position[0], place.x) and is_nearest(told.position[1], place.y)
     expect is_nearest(told.angle, place.angle) or is_nearest(told.angle + 360, place.angle)
@@ -170,7 +198,7 @@ fn is_nearest(told: Thousandths, fine: i128) -> Bool {
 }
 
 test "a truth reads back as it was written" (seed: u32) {
-  truth = truth_of(dim_scene(seed), 1)
+  truth = truth_of(each(dim_scene(seed), strobed_scene(seed)), 1)
   expect Truth.parse(json.encode(truth), 1) == truth
 }
 
@@ -226,4 +254,25 @@ test "a truth that's damaged, or is older than the new fields, is refused" {
   }
 
   panic("it was accepted")
+}
+
+test "a flash is refused for the same damage as the truth's own parts" {
+  damage = each(Damage.all.filter(each => each.path.starts_with("parts")))
+  (start, some(parts)) = saved.cut_text(`"parts":`) else panic("it has parts")
+  before = start + `"parts":[],"flash":{"time_us":4,"parts":`
+  expect Truth.parse(before + parts + "}", 4).flash?.parts.size == 2
+  _ = Truth.parse(before + parts.replace(damage.right, damage.wrong) + "}", 4) catch e {
+    expect e.path == "flash.{damage.path}"
+    return
+  }
+
+  panic("it was accepted")
+}
+
+test "so is a flash that's null, or lacks a field" {
+  flash = each("null", `{"time_us":4}`, `{"parts":[]}`)
+  expect Truth.parse(
+    saved.replace(`"parts":`, `"flash":` + flash + `,"parts":`),
+    4,
+  ) fails json.Error { .. }
 }
