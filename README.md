@@ -192,6 +192,9 @@ These hold for every scene, of a frame as it is in memory, just before it's enco
 - `covered` is how many pixels have the part at their center under a higher one. `unlit` is how many
   of its pixels are in rows where the lamp's light, times 255, rounds to 0. `at_border` is whether the
   map has its number in the first or last row or column. `symmetry` is the scene's.
+- The truth has a `flash` exactly when the frame is strobed, and its `time_us` is the firing's middle.
+  All that's said above of the truth's parts holds of the flash's, at that time and with every row
+  labeled at that time.
 
 Those rules leave out three things:
 
@@ -230,7 +233,8 @@ These hold for any frame's seen parts and detections, of the score before it's p
   once, as found or missed. Each line's result, part and detection go by the pairing, and each line
   adds one to its result's total.
 
-Deciding which parts are due, and sorting the detections into their frames, are only tested.
+Taking a strobed frame's parts from its `flash`, deciding which parts are due, and sorting the
+detections into their frames, are only tested.
 
 ## What's only tested
 - A corner is within 0.004 pixel of its true place, and a spinning part keeps its size. A hair
@@ -252,6 +256,8 @@ Deciding which parts are due, and sorting the detections into their frames, are 
 - A resumed run's frames are byte for byte those of one that never stopped: after kills at each file
   operation, power cuts, a full or failing disk, any missing files, or a rise in `frames`.
 - Every number in the scene but `frames` changes its fingerprint, and another scene's files are refused.
+- On small generated scenes, strobed or nearly so, software that finds just what the slow camera
+  pictures gets a perfect score. An earlier version's truths resume, and are scored by the map.
 - A row that's counted as unlit is black in the picture.
 - Reading truth files and detections, rounding their numbers, and printing the score in order.
 - Offsets, turns, lengths, means and ratios. Turns and lengths agree with floats on generated inputs.

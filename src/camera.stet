@@ -164,11 +164,13 @@ fn Camera.scan(
 ) -> Scanline {
   require frame < @sensor.frames, row < @sensor.height
   proved require @has_sighted(in_sight, @sensor.frame_exposure(frame), @bodies.size)
-  proved require @is_lit_by(frame_lighting)
+  proved require @is_lit_by(frame_lighting), @is_fired_by(frame_lighting)
   claim @has_scanned(result, @sensor.row_exposure(frame, row), row)
 
   strip = @strip(row, @sensor.row_exposure(frame, row), in_sight)
   lighting = frame_lighting.during(strip.exposure)
+  prove lighting.total == @meter.light(strip.exposure.start, strip.exposure.end)
+  prove lighting.total >= 0
   (labels, covered) = @label(strip)
   Scanline {
     grays: @expose(strip, lighting),

@@ -54,6 +54,10 @@ pub data Firing { level: Level, span: Span }
 
 pub fn Firing.light(self) -> i128 { i128(@level.units) * @span.size() }
 
+pub spec fn Firing.is_inside(self, span: Span) -> Bool {
+  span.start <= @span.start and @span.end <= span.end
+}
+
 pub spec fn Flash.has_firing(self, firing: Firing) -> Bool {
   since = firing.span.start - @start_us.units
   firing.level == @level
@@ -63,6 +67,13 @@ pub spec fn Flash.has_firing(self, firing: Firing) -> Bool {
 
 // Returns the first firing that's wholly inside a span.
 fn Flash.first_firing(self, span: Span) -> Firing? {
+  claim if result is some(first) { @has_firing(first) and first.is_inside(span) }
+  claim every firing: Firing {
+    if @has_firing(firing) and firing.is_inside(span) {
+      result is some(first) and first.span.start <= firing.span.start
+    }
+  }
+
   var start = @start_us.units
   if start < span.start {
     period = try @every_us
@@ -76,7 +87,7 @@ fn Flash.first_firing(self, span: Span) -> Firing? {
 // The wave holds its level for each of this many equal steps of its period.
 const wave_steps = 1024
 
-type Step { first_tick: Int, level: Int, light_before: i128 }
+type Step { first_tick: Int, level: Int where it >= 0, light_before: i128 }
 
 // One period of a flicker, from a peak to the next.
 type Wave { period: Int where it > 0, lead: Tick, steps: List<Step>, light_per_period: i128 }
@@ -140,10 +151,14 @@ pub spec fn Meter.glow_at(self, tick: Int) -> Int {
 }
 
 pub spec fn Meter.level_at(self, tick: Int) -> Int {
+  claim result >= 0
+
   @glow_at(tick) + @flashes.sum(flash => flash.level_at(tick))
 }
 
 pub spec fn Meter.light(self, start: Int, end: Int) -> Int {
+  claim result >= 0
+
   range_list(start, end).sum(tick => @level_at(tick))
 }
 
@@ -154,14 +169,17 @@ pub spec fn Meter.has_firing(self, firing: Firing) -> Bool {
 // Whether it's a firing that's wholly inside a span, and that gives more than half of its light.
 pub spec fn Meter.is_main_firing(self, firing: Firing, span: Span) -> Bool {
   @has_firing(firing)
-    and span.start <= firing.span.start
-    and firing.span.end <= span.end
+    and firing.is_inside(span)
     and 2 * firing.light() > @light(span.start, span.end)
 }
 
 pub fn Meter.new(lamp: Lamp) -> Meter {
   claim every tick: Tick {
     result.level_at(tick) == result.glow_at(tick) + lamp.flashes.sum(flash => flash.level_at(tick))
+  }
+
+  claim every firing: Firing {
+    result.has_firing(firing) == any flash in lamp.flashes { flash.has_firing(firing) }
   }
 
   claim if lamp.flicker is none {
@@ -196,11 +214,21 @@ pub type Lighting {
 
 pub spec fn Lighting.level_at(self, tick: Int) -> Int { @meter.level_at(tick) }
 
+pub spec fn Lighting.has_firing(self, firing: Firing) -> Bool { @meter.has_firing(firing) }
+
 pub fn Meter.during(self, span: Span) -> Lighting {
   // No flash that reaches the span is left out.
   claim result.span == span
   claim every tick in span.start..span.end { result.level_at(tick) == @level_at(tick) } by {
     only_dark_flashes_are_left_out(@flashes, span, tick)
+  }
+
+  claim every firing: Firing {
+    if firing.is_inside(span) and firing.light() > 0 {
+      result.has_firing(firing) == @has_firing(firing)
+    }
+  } by {
+    no_bright_firing_is_left_out(@flashes, span, firing)
   }
 
   flashes = @flashes.filter(flash => flash.light_before(span.end) > flash.light_before(span.start))
@@ -215,6 +243,11 @@ pub fn Lighting.during(self, span: Span) -> Lighting {
   require @span.start <= span.start, span.end <= @span.end
   claim result.span == span
   claim every tick in span.start..span.end { result.level_at(tick) == @level_at(tick) }
+  claim every firing: Firing {
+    if firing.is_inside(span) and firing.light() > 0 {
+      result.has_firing(firing) == @has_firing(firing)
+    }
+  }
 
   @meter.during(span)
 }
@@ -231,6 +264,13 @@ pub fn Lighting.left_at(self, tick: Tick) -> i128 {
 
 // Returns the firing that's wholly inside the span and gives more than half of its light, if any.
 pub fn Lighting.main_firing(self) -> Firing? {
+  claim every firing: Firing {
+    (result == firing)
+      == (@has_firing(firing) and firing.is_inside(@span) and 2 * firing.light() > @total)
+  } by {
+    if result is some(found) { there_is_one_main_firing(@meter, @span, found, firing) }
+  }
+
   // If a flash fires twice in the span, neither firing gives more than half.
   for flash in @meter.flashes {
     if flash.first_firing(@span) is some(firing) and 2 * firing.light() > @total { return firing }

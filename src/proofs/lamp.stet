@@ -103,3 +103,86 @@ pub proof fn a_flicker_adds_to_the_steady_light(lamp: Lamp, tick: Tick) {
     whole.glow_at(tick) == lamp.steady.units + alone.glow_at(tick)
   }
 }
+
+spec fn Flash.light_in(self, span: Span) -> Int {
+  @light_before(span.end) - @light_before(span.start)
+}
+
+proof fn a_flash_never_takes_light_back(flash: Flash, start: Tick, end: Tick) {
+  require start <= end
+  claim flash.light_before(start) <= flash.light_before(end)
+}
+
+proof fn a_flash_gives_its_firings_light(flash: Flash, firing: Firing, start: Tick, end: Tick) {
+  require flash.has_firing(firing), start <= firing.span.start, firing.span.end <= end
+  claim flash.light_before(end) - flash.light_before(start) >= firing.light()
+
+  prove flash.lit_ticks_before(firing.span.end) - flash.lit_ticks_before(firing.span.start)
+    == firing.span.size()
+
+  a_flash_never_takes_light_back(flash, start, firing.span.start)
+  a_flash_never_takes_light_back(flash, firing.span.end, end)
+}
+
+proof fn no_bright_firing_is_left_out(flashes: [Flash], span: Span, firing: Firing) {
+  claim every flash in flashes {
+    if flash.has_firing(firing) and firing.is_inside(span) and firing.light() > 0 {
+      flash.light_before(span.end) > flash.light_before(span.start)
+    }
+  } by {
+    a_flash_gives_its_firings_light(flash, firing, span.start, span.end)
+  }
+}
+
+// What a flash owes to one firing, if that's one of its own.
+spec fn Flash.share_of(self, firing: Firing) -> Int {
+  if @has_firing(firing) { Int(firing.light()) } else { 0 }
+}
+
+proof fn a_flash_gives_both_firings_light(flash: Flash, span: Span, a: Firing, b: Firing) {
+  require a != b, a.is_inside(span), b.is_inside(span)
+  claim flash.share_of(a) + flash.share_of(b) <= flash.light_in(span)
+
+  a_flash_never_takes_light_back(flash, span.start, span.end)
+  if flash.has_firing(a) and flash.has_firing(b) {
+    (early, late) = if a.span.start < b.span.start { (a, b) } else { (b, a) }
+    prove early.span.end <= late.span.start
+    a_flash_gives_its_firings_light(flash, early, span.start, late.span.start)
+    a_flash_gives_its_firings_light(flash, late, late.span.start, span.end)
+  } else if flash.has_firing(a) {
+    a_flash_gives_its_firings_light(flash, a, span.start, span.end)
+  } else if flash.has_firing(b) {
+    a_flash_gives_its_firings_light(flash, b, span.start, span.end)
+  }
+}
+
+proof fn the_glow_never_takes_light_back(meter: Meter, start: Tick, end: Tick) {
+  require start <= end
+  claim meter.light(start, end)
+    >= meter.flashes.sum(flash => flash.light_before(end) - flash.light_before(start))
+
+  readings_add_up_the_levels(meter, start, end)
+  glow = Meter { ..meter, flashes: [] }
+  readings_add_up_the_levels(glow, start, end)
+  prove glow.light(start, end) >= 0
+}
+
+// Two firings can't each give more than half of the light.
+proof fn there_is_one_main_firing(meter: Meter, span: Span, a: Firing, b: Firing) {
+  claim if meter.is_main_firing(a, span) and meter.is_main_firing(b, span) { a == b }
+
+  if meter.is_main_firing(a, span) and meter.is_main_firing(b, span) and a != b {
+    the_glow_never_takes_light_back(meter, span.start, span.end)
+    prove every flash in meter.flashes {
+      flash.share_of(a) + flash.share_of(b) <= flash.light_in(span)
+    } by {
+      a_flash_gives_both_firings_light(flash, span, a, b)
+    }
+
+    prove meter.flashes.sum(flash => flash.share_of(a)) >= a.light()
+    prove meter.flashes.sum(flash => flash.share_of(b)) >= b.light()
+    prove meter.flashes.sum(flash => flash.share_of(a))
+        + meter.flashes.sum(flash => flash.share_of(b))
+      <= meter.flashes.sum(flash => flash.light_in(span))
+  }
+}

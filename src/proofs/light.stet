@@ -79,6 +79,14 @@ spec fn Camera.is_lit_by(self, lighting: Lighting) -> Bool {
   }
 }
 
+spec fn Camera.is_fired_by(self, lighting: Lighting) -> Bool {
+  every firing: Firing {
+    if firing.is_inside(lighting.span) and firing.light() > 0 {
+      lighting.has_firing(firing) == @meter.has_firing(firing)
+    }
+  }
+}
+
 proof fn a_true_history_gives_the_true_light(
   camera: Camera,
   history: History,
