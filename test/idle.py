@@ -1,8 +1,9 @@
 #!/usr/bin/env python3
 # What adds nothing to a picture must add little to its time. Each scene here is compared with a
 # lean one, which leaves that out.
-import json, os, subprocess, tempfile
+import json, os, random, subprocess, tempfile
 
+random.seed(1)
 too_slow = []
 
 
@@ -54,5 +55,22 @@ assert subprocess.check_output([os.environ["PROGRAM"], "score", folder, "found.j
     '{"frames":20,"found":20,"missed":0,"excused":0,"false":0,"recall":1.000,"precision":1.000,'
     '"distance":{"mean":0.000,"worst":0.000},"turn":{"mean":0.180,"worst":0.180}}',
 ]
+
+# Any fast part, under any lamp that's dark but for a few brief firings, which may miss some rows.
+for case in range(8):
+    count, gap, start = random.randint(1, 3), random.randint(3000, 6000), random.randint(2000, 18000)
+    motion = {"spin": random.choice([-1, 1]) * random.randint(18000, 40000), "velocity": [random.randint(-9000, 9000), 0]}
+    if case % 4 == 3:
+        count, motion = 1, {"velocity": [random.randint(20000, 40000), 0]}
+    parts = [{"number": 1, "shade": 200, "position": [960, 540], **motion, "outline": box(-900, -400, 1800, 800),
+              "holes": [box(x, -300, 20, 600) for x in range(-800, 800, 500 if "spin" in motion else 40)]}]
+    flash = {"level": 1000, "start_us": start, "duration_us": random.randint(1, 20)}
+    flashes = [{**flash, "start_us": start + gap * n} for n in range(count)]
+    if case % 4 == 1:
+        flashes = [{**flash, "every_us": gap}]
+    lamp = {"flashes": flashes, **random.choice([{}, {"flicker": {"level": 0, "period_us": 10000}}])}
+    lamp["flashes"] += random.choice([[], [{"level": 0, "start_us": 0, "duration_us": 40000}]])
+    lean = film(parts, exposure_us=flash["duration_us"], row_delay_us=0, start_us=start, frames=count, frame_period_us=gap)
+    compare(f"dark lamp {case}", film(parts, lamp, exposure_us=20000), lean)
 
 assert not too_slow, too_slow
