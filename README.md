@@ -160,7 +160,12 @@ That leaves two limits:
 On four cores, a 1920×1080 frame of 200 sliding gears takes 0.08 s, and one of ten gears 400 pixels
 across at 3,000 rpm takes 0.3 s, with an exposure of 1 ms. The time grows with the blurred area, with
 how many parts overlap, with how far a part turns during an exposure, and with how many of the listed
-flashes reach a row. Counting `covered` takes four bytes for each covered part in each row of a frame.
+flashes reach a row. Under a lamp of flashes alone, the dark before a row's first firing and after its
+last is skipped, and so is any gap in which a spinning part takes 32 steps or more. So a hundred frames
+of a blade at 3,000 rpm, with one 20 µs flash in each 20 ms exposure, take 0.5 s. With any steady light
+or flicker beside the flash, the whole exposure has to be followed, which takes over a second a frame.
+
+Counting `covered` takes four bytes for each covered part in each row of a frame.
 
 Resuming reads every truth before it renders. A million finished frames of two parts take 10 s and
 260 MB.

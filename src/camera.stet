@@ -405,7 +405,7 @@ fn packed(counts: Map<Layer, Int>) -> List<Covered> {
 fn Camera.expose(self, strip: Strip, lighting: Lighting) -> Runs {
   spec world = @world()
   spec exposure = strip.exposure
-  proved require @is_whole(strip), @is_lit_by(lighting)
+  proved require @is_whole(strip), lighting.span == exposure, @is_lit_by(lighting)
   claim @has_exposed(result, exposure, strip.row)
 
   samples = @sensor.samples
@@ -419,7 +419,7 @@ fn Camera.expose(self, strip: Strip, lighting: Lighting) -> Runs {
       samples,
     ) == 0
   } by {
-    no_time_gives_no_light(
+    the_dark_gives_no_light(
       world,
       exposure,
       Span { start: exposure.start, end: exposure.start },
@@ -430,6 +430,7 @@ fn Camera.expose(self, strip: Strip, lighting: Lighting) -> Runs {
   }
 
   while not rest.is_empty() {
+    invariant exposure.start <= rest.start and rest.end == exposure.end
     invariant every x in 0..@sensor.width {
       wells.light(x) == world.pixel_light(
         exposure,
@@ -440,10 +441,8 @@ fn Camera.expose(self, strip: Strip, lighting: Lighting) -> Runs {
       )
     }
 
-    var slice = rest
-    for layer in strip.layers { slice = @bodies[layer].first_slice(slice) }
-
-    @collect(strip, slice, lighting.during(slice), edit wells)
+    slice = @next_slice(strip, rest, lighting)
+    if not slice.is_empty() { @collect(strip, slice, lighting.during(slice), edit wells) }
     prove every x in 0..@sensor.width {
       wells.light(x) == world.pixel_light(
         exposure,
@@ -453,13 +452,31 @@ fn Camera.expose(self, strip: Strip, lighting: Lighting) -> Runs {
         samples,
       )
     } by {
+      skipped = Span { start: rest.start, end: slice.start }
+      the_dark_gives_no_light(world, exposure, skipped, x, strip.row, samples)
+      slices_add_up(world, exposure, skipped, x, strip.row, samples)
       slices_add_up(world, exposure, slice, x, strip.row, samples)
+      if slice.is_empty() {
+        the_dark_gives_no_light(world, exposure, slice, x, strip.row, samples)
+      }
     }
 
     rest = Span { start: slice.end, end: rest.end }
   }
 
   wells.grays(strip.exposure.size() * full_level * samples * samples)
+}
+
+// Returns the next span of an exposure to trace, or its end if the rest is dark. What the parts do
+// in the dark adds nothing, so a slice doesn't begin or end with it.
+fn Camera.next_slice(self, strip: Strip, rest: Span, lighting: Lighting) -> Span {
+  claim rest.start <= result.start and result.end <= rest.end
+  claim every tick in rest.start..result.start { lighting.level_at(tick) == 0 }
+
+  var slice = lighting.lit_part(rest)
+  if slice.is_empty() { return slice }
+  for layer in strip.layers { slice = @bodies[layer].first_slice(slice) }
+  lighting.lit_part(slice)
 }
 
 // Adds the light of one slice of a row's exposure.

@@ -3,7 +3,7 @@ import random
 import ./lamp { Flash, Flicker, Lamp, Level }
 import ./model
 import ./part { Change, Degrees, Part, PerSecond, Pixels }
-import ./scenes { real_scene, rectangle, small_scene }
+import ./scenes { real_scene, rectangle, small_scene, strobed_scene }
 import ./sensor { Sensor }
 import ./smooth
 import ./ticks { Micros, Tick, last_tick }
@@ -34,6 +34,12 @@ test "a bar on a conveyor leans, and its edges blur" {
 
 test "any picture is what the model sees, tick by tick" (seed: u32, is_second: Bool) {
   scene = small_scene(seed)
+  expect picture(scene, Int(is_second)) == model.picture(scene, Int(is_second))
+}
+
+test "so is one whose exposure is mostly dark" (seed: u32, is_second: Bool) {
+  drawn = strobed_scene(seed)
+  scene = Scene { ..drawn, lamp: Lamp { flashes: drawn.lamp.flashes } }
   expect picture(scene, Int(is_second)) == model.picture(scene, Int(is_second))
 }
 
@@ -243,7 +249,8 @@ test "slicing a long exposure of spinning parts changes nothing" (seed: u32) {
     samples: 1,
   }
 
-  scene = Scene { ..drawn, sensor, parts }
+  strobe = Flash { level: 8, start_us, duration_us: 0.011, every_us: Micros.units(20 + seed % 200) }
+  scene = Scene { ..drawn, sensor, parts, lamp: each(drawn.lamp, Lamp { flashes: [strobe] }) }
   expect picture(scene) == model.picture(scene, 0)
   expect labels(scene) == model.labels(scene, 0)
 }

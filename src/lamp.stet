@@ -49,6 +49,27 @@ fn Flash.lit_ticks_before(self, tick: Tick) -> Int {
 
 fn Flash.light_before(self, tick: Tick) -> i128 { i128(@level.units) * @lit_ticks_before(tick) }
 
+// Returns the first tick from this one on in which it's lit, or the last tick.
+fn Flash.dark_until(self, tick: Tick) -> Tick {
+  claim result >= tick and every dark in tick..result { not @is_lit(dark) }
+
+  since = tick - @start_us.units
+  if since < 0 { return @start_us.units }
+  period = @every_us else return if since < @duration_us.units { tick } else { last_tick }
+  phase = since % period.units
+  if phase < @duration_us.units { tick } else { min(tick - phase + period.units, last_tick) }
+}
+
+// Returns the end of the last tick before this one in which it was lit, or 0.
+fn Flash.dark_since(self, tick: Tick) -> Tick {
+  claim result <= tick and every dark in result..tick { not @is_lit(dark) }
+
+  since = tick - 1 - @start_us.units
+  if since < 0 { return 0 }
+  phase = if @every_us is some(period) { since % period.units } else { since }
+  tick - max(phase + 1 - @duration_us.units, 0)
+}
+
 // One time that a flash is on, from its beginning to its end.
 pub data Firing { level: Level, span: Span }
 
@@ -186,7 +207,12 @@ pub fn Meter.new(lamp: Lamp) -> Meter {
     every tick: Tick { result.glow_at(tick) == lamp.steady.units }
   }
 
-  wave = lamp.flicker.map(flicker => Frozen.of(Wave(flicker)))
+  wave = if lamp.flicker is some(flicker) and flicker.level > 0 {
+    Frozen.of(Wave(flicker))
+  } else {
+    none
+  }
+
   Meter { steady: lamp.steady, wave, flashes: lamp.flashes }
 }
 
@@ -250,6 +276,22 @@ pub fn Lighting.during(self, span: Span) -> Lighting {
   }
 
   @meter.during(span)
+}
+
+// Returns a span without any darkness at its start and its end. It's empty if it's all dark.
+pub fn Lighting.lit_part(self, span: Span) -> Span {
+  claim span.start <= result.start and result.end <= span.end
+  claim every tick in span.start..span.end { result.has(tick) or @level_at(tick) == 0 }
+
+  if @meter.steady > 0 or @meter.wave is not none { return span }
+
+  var start = span.end, end = span.start
+  for flash in @meter.flashes {
+    start = min(start, flash.dark_until(span.start))
+    end = max(end, flash.dark_since(span.end))
+  }
+
+  Span { start, end: max(start, end) }
 }
 
 // Returns the light from a tick to the end of the span. Most calls are for its start.

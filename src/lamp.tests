@@ -88,3 +88,23 @@ test "a span's main firing gives more than half of its light" {
   expect main_firing(Lamp { flashes: [flash, flash] }, 0, 99) is none
   expect main_firing(Lamp { flashes: [Flash { ..flash, level: 0 }] }, 0, 99) is none
 }
+
+test "a span's lit part runs from its first lit tick to its last" (times: [u8; 7]) {
+  micros = times.map(time => Micros.units(time))
+  duration_us = Micros.units(times[0] % 20 + 1)
+  lamp = Lamp {
+    flicker: each(none, Flicker { level: 0, period_us: 1 }),
+    flashes: [
+      Flash { level: 0, start_us: 0, duration_us: 1 },
+      Flash { level: 3, start_us: micros[1], duration_us },
+      Flash { level: 5, start_us: micros[2], duration_us, every_us: duration_us + micros[3] },
+    ],
+  }
+
+  span = Span { start: times[4], end: Int(times[4]) + times[5] }
+  lit = List
+    .filled_by(span.size(), at => span.start + at)
+    .filter(tick => model.level_at(lamp, tick) > 0)
+  expect Meter(lamp).during(Span { start: 0, end: span.end + times[6] }).lit_part(span)
+    == Span { start: lit.first() else span.end, end: (lit.last() else (span.end - 1)) + 1 }
+}

@@ -184,7 +184,7 @@ proof fn slices_add_up(
   }
 }
 
-proof fn no_time_gives_no_light(
+proof fn the_dark_gives_no_light(
   world: World,
   exposure: Span,
   span: Span,
@@ -192,9 +192,10 @@ proof fn no_time_gives_no_light(
   y: Int,
   samples: Samples,
 ) {
-  require span.is_empty()
+  require every tick in span.start..span.end { world.meter.level_at(tick) == 0 }
   claim world.pixel_light(exposure, span, x, y, samples) == 0
 
+  prove every sample: Spot { world.sample_light(exposure, span, sample) == 0 }
   prove every down in y * samples..(y + 1) * samples {
     world.line_light(exposure, span, x, down, samples) == 0
   }
