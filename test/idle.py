@@ -73,4 +73,14 @@ for case in range(8):
     lean = film(parts, exposure_us=flash["duration_us"], row_delay_us=0, start_us=start, frames=count, frame_period_us=gap)
     compare(f"dark lamp {case}", film(parts, lamp, exposure_us=20000), lean)
 
+# A punched strip slides by, and 3% of it is in view. The lean scene has it in 105 pieces.
+def strip(number, left, width):
+    return {"number": number, "shade": 200, "velocity": [-3000, 0], "outline": box(left, 0, width, 1080),
+            "holes": [box(x + 20, y + 20, 20, 20) for x in range(left, left + width, 60) for y in range(0, 1080, 60)]}
+
+
+times = {"exposure_us": 200, "frames": 10, "frame_period_us": 33333, "start_us": 5_000_000}
+compare("long strip", film([strip(1, 0, 63000)], **times),
+        film([strip(n + 1, 600 * n, 600) for n in range(105)], **times), same=["picture"])
+
 assert not too_slow, too_slow
