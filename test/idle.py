@@ -83,4 +83,20 @@ times = {"exposure_us": 200, "frames": 10, "frame_period_us": 33333, "start_us":
 compare("long strip", film([strip(1, 0, 63000)], **times),
         film([strip(n + 1, 600 * n, 600) for n in range(105)], **times), same=["picture"])
 
+# Any long part, at any angle, with holes in it or teeth on its outline. The lean one is as long, but
+# has just those that come near.
+def rack(places, has_teeth, **motion):
+    teeth = [corner for x in places for corner in [[x, 0], [x, -30], [x + 10, -30], [x + 10, 0]]]
+    return {"number": 1, "shade": 200, "position": [960, 540], **motion,
+            "outline": [[-200_000, 0], *(teeth if has_teeth else []), [200_000, 0], [200_000, 300], [-200_000, 300]],
+            "holes": [] if has_teeth else [box(x, 100, 10, 30) for x in places]}
+
+
+for case in range(8):
+    motion = {"angle": [0, 90, random.randint(1, 359), random.randint(1, 359)][case // 2],
+              "velocity": [random.randint(-3000, 3000), random.randint(-3000, 3000)]}
+    whole, near = (film([rack(range(-reach, reach, 20), case % 2, **motion)], exposure_us=200, frames=4)
+                   for reach in [199_000, 2000])
+    compare(f"long part {case}", whole, near, same=["picture", "labels"])
+
 assert not too_slow, too_slow
