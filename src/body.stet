@@ -3,10 +3,13 @@ part proofs/body
 
 import ./crossing { Point, Spot }
 import ./motion { Motion, Ramp, Rate, Stage, fine_per_milli, full_turn }
-import ./moves { Extent, Move, Reach, Stroke, Turn, corners_stay_in_reach, strokes_passed, swept }
+import ./moves {
+  Arc, Extent, Move, Reach, Stroke, Turn, corners_stay_in_reach, strokes_passed, swept,
+}
 import ./outlines { is_inside, nothing_is_inside_that_is_clear, sides_passed }
 import ./part { Part, PartNumber, Pixels, Ring, Symmetry }
 import ./ticks { Span, Tick, last_tick }
+import ./travel { Bounds, Travel }
 
 // The rings are the outline and then each hole.
 pub type Body {
@@ -162,12 +165,6 @@ fn Body.step_at(self, stage: Stage, exposure: Span, tick: Tick) -> Span {
   Span { start, end: min(start + size, exposure.end) }
 }
 
-fn joined(a: Extent, b: Extent) -> Extent {
-  Extent { low: min(a.low, b.low), high: max(a.high, b.high) }
-}
-
-pub data Bounds { x: Extent, y: Extent }
-
 pub spec fn Body.stays_in(self, bounds: Bounds, exposure: Span, tick: Tick) -> Bool {
   every ring in @rings {
     every point in ring {
@@ -177,12 +174,45 @@ pub spec fn Body.stays_in(self, bounds: Bounds, exposure: Span, tick: Tick) -> B
   }
 }
 
-spec fn Body.stays_in_during(self, bounds: Bounds, start: Tick, end: Tick) -> Bool {
+spec fn Body.keeps_to(self, travel: Travel, start: Tick, end: Tick) -> Bool {
   every exposure: Span {
     every tick in start..end {
-      if exposure.has(tick) { @stays_in(bounds, exposure, tick) }
+      if exposure.has(tick) { travel.has(@move_at(exposure, tick), tick) }
     }
   }
+}
+
+fn Body.travel(self, span: Span) -> Travel {
+  claim @keeps_to(result, span.start, span.end)
+
+  stages = @motion.stages_during(span)
+  var travel = @stage_travel(stages[0], span)
+  for index in 1..stages.size {
+    invariant travel.reach == @reach
+    invariant @keeps_to(travel, span.start, min(stages[index - 1].span.end, span.end))
+
+    next = @stage_travel(stages[index], span)
+    travel.origin = travel.origin.joined(next.origin)
+    travel.arc = travel.arc.joined(next.arc)
+  }
+
+  travel
+}
+
+fn Body.stage_travel(self, stage: Stage, during: Span) -> Travel {
+  proved require every tick in stage.span.start..stage.span.end { @motion.stage_at(tick) == stage }
+  claim result.reach == @reach
+  claim @keeps_to(result, max(stage.span.start, during.start), min(stage.span.end, during.end))
+
+  span = stage.span.overlap(during)
+  arc = if stage.angle.rate == 0 {
+    Arc.of(Turn(stage.angle_at(span.start), @reach))
+  } else {
+    Arc.whole()
+  }
+
+  origin = Bounds { x: swept(stage.x, span, 0, 0), y: swept(stage.y, span, 0, 0) }
+  Travel { origin, arc, reach: @reach }
 }
 
 // Returns a box that the body stays inside for all of a span.
@@ -191,81 +221,15 @@ pub fn Body.bounds(self, span: Span) -> Bounds {
     every tick in span.start..span.end {
       if exposure.has(tick) { @stays_in(result, exposure, tick) }
     }
-  }
-
-  stages = @motion.stages_during(span)
-  var bounds = @stage_bounds(stages[0], span)
-  for index in 1..stages.size {
-    invariant @stays_in_during(bounds, span.start, min(stages[index - 1].span.end, span.end))
-
-    next = @stage_bounds(stages[index], span)
-    bounds = Bounds { x: joined(bounds.x, next.x), y: joined(bounds.y, next.y) }
-  }
-
-  bounds
-}
-
-fn Body.stage_bounds(self, stage: Stage, during: Span) -> Bounds {
-  proved require every tick in stage.span.start..stage.span.end { @motion.stage_at(tick) == stage }
-  claim @stays_in_during(
-    result,
-    max(stage.span.start, during.start),
-    min(stage.span.end, during.end),
-  )
-
-  span = stage.span.overlap(during)
-  (low, high) = if stage.angle.rate == 0 {
-    @box(Turn(stage.angle_at(span.start), @reach))
-  } else {
-    (Point { x: -@reach, y: -@reach }, Point { x: @reach, y: @reach })
-  }
-
-  bounds = Bounds { x: swept(stage.x, span, low.x, high.x), y: swept(stage.y, span, low.y, high.y) }
-  prove every exposure: Span {
-    every tick in span.start..span.end {
-      every ring in @rings {
-        every point in ring {
-          if exposure.has(tick) {
-            bounds.x.has(@corner(point, exposure, tick).x)
-              and bounds.y.has(@corner(point, exposure, tick).y)
-          }
-        }
-      }
-    }
   } by {
-    if stage.angle.rate != 0 { corners_stay_near_the_origin(self, exposure, point, tick) }
-  }
-
-  bounds
-}
-
-spec fn is_between(low: Point, point: Point, high: Point) -> Bool {
-  low.x <= point.x <= high.x and low.y <= point.y <= high.y
-}
-
-// Returns the top left and the bottom right of a box around the turned points.
-fn Body.box(self, turn: Turn) -> (Point, Point) {
-  claim every ring in @rings {
-    every point in ring { is_between(result.0, turn.apply(point), result.1) }
-  }
-
-  var low = Point { x: @reach, y: @reach }, high = Point { x: -@reach, y: -@reach }
-  for ring in @rings {
-    spec (first_low, first_high) = (low, high)
-    for done, point in ring {
-      invariant low.x <= first_low.x,
-        low.y <= first_low.y,
-        first_high.x <= high.x,
-        first_high.y <= high.y
-      invariant every earlier in ring[..done] { is_between(low, turn.apply(earlier), high) }
-
-      turned = turn.apply(point)
-      low = Point { x: min(low.x, turned.x), y: min(low.y, turned.y) }
-      high = Point { x: max(high.x, turned.x), y: max(high.y, turned.y) }
+    prove every ring in @rings {
+      every point in ring { result.has(@corner(point, exposure, tick)) }
+    } by {
+      a_move_is_true(self, exposure, point, tick)
     }
   }
 
-  (low, high)
+  @travel(span).around(@rings)
 }
 
 const steps_per_slice = 32

@@ -166,3 +166,17 @@ test "a part takes a larger one's steps only if they spin on one pivot" {
 
   expect Body.all([small, apart])[0].first_step() == alone(small).first_step()
 }
+
+// It's proved that bounds hold a body, but the camera is only fast if they hold little else.
+test "a still part's bounds are within 0.005 pixel of its corners" (drawn: Part) {
+  part = Part { ..drawn, position: [0, 0], velocity: [0, 0], spin: 0, changes: [] }
+  bounds = alone(part).bounds(Span { start: 0, end: last_tick })
+  radians = (F64(part.angle.units) / 1e3).to_radians()
+  corners = ([part.outline] + part.holes).flat_map(ring => ring)
+  xs = corners.map(([x, y]) => F64(x.units) * radians.cos() - F64(y.units) * radians.sin())
+  ys = corners.map(([x, y]) => F64(x.units) * radians.sin() + F64(y.units) * radians.cos())
+  for (extent, lengths) in [(bounds.x, xs), (bounds.y, ys)] {
+    expect lengths.any(length => length < F64(extent.low) / 1e9 + 5.0)
+    expect lengths.any(length => length > F64(extent.high) / 1e9 - 5.0)
+  }
+}

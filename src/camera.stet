@@ -2,7 +2,7 @@
 part proofs/camera, proofs/light
 
 import parallel
-import ./body { Body, Bounds, nothing_is_covered_out_of_bounds }
+import ./body { Body, nothing_is_covered_out_of_bounds }
 import ./crossing { Column, Line, Spot, solve }
 import ./ideal { World, sample_at }
 import ./lamp { Firing, Lighting, Meter, full_level }
@@ -15,6 +15,7 @@ import ./stack { Stack, a_stack_holds_between_toggles }
 import ./swing { Swing }
 import ./sweep { History, Layer, Probe, Sweep, layer_of }
 import ./ticks { Span, Tick }
+import ./travel { Bounds }
 import ./wells { Wells, samples_from, to_gray }
 
 // A body's index is its layer.

@@ -1,5 +1,5 @@
 // How a part's edges move during one step.
-part proofs/moves
+part arcs, proofs/arcs, proofs/moves
 
 import math { tau }
 import ./crossing { Edge, Leg, Milli, Point, Spot }
@@ -11,9 +11,11 @@ import ./ticks { Span, Tick }
 // Every point of a part is nearer to its origin than this.
 pub type Reach = Milli where it > 0
 
+type Ratio = F64 where -1.0 <= it <= 1.0
+
 // A turn can't take a point out of reach. It's held to that all the same, since the camera skips
 // what's out of reach, and nothing is proved of a sine.
-pub type Turn { quarters: Int, cos: F64, sin: F64, pub readonly reach: Reach }
+pub type Turn { quarters: Int where 0 <= it < 4, cos: Ratio, sin: Ratio, pub readonly reach: Reach }
 
 const quarter_turn = 90 * fine_per_degree
 
@@ -23,8 +25,10 @@ pub fn Turn.new(angle: Angle, reach: Reach) -> Turn {
   claim never panics
 
   radians = F64(angle % quarter_turn) / F64(4 * quarter_turn) * tau
-  Turn { quarters: angle / quarter_turn, cos: radians.cos(), sin: radians.sin(), reach }
+  Turn { quarters: angle / quarter_turn, cos: held(radians.cos()), sin: held(radians.sin()), reach }
 }
+
+fn held(ratio: F64) -> Ratio { ratio.max_ignoring_nan(-1.0).min_ignoring_nan(1.0) }
 
 // The result is rounded to a thousandth of a pixel.
 pub fn Turn.apply(self, point: Point) -> Point {
