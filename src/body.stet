@@ -1,6 +1,7 @@
 // A part that's ready to be drawn: its edges, and how they move.
 part proofs/body
 
+import ./cropping { Glance, crop }
 import ./crossing { Point, Spot }
 import ./motion { Motion, Ramp, Rate, Stage, fine_per_milli, full_turn }
 import ./moves {
@@ -16,7 +17,7 @@ pub type Body {
   pub readonly number: PartNumber,
   pub readonly shade: u8,
   pub readonly symmetry: Symmetry,
-  pub readonly motion: Motion,
+  pub readonly motion: Frozen<Motion>,  // Each frame's cropped body shares it.
   rings: List<List<Point>>,
   reach: Reach,
   pivots: Frozen<Map<Pivot, Reach>>,  // The reach of the largest part that spins on each.
@@ -98,7 +99,7 @@ fn Body.new(part: Part, pivots: Frozen<Map<Pivot, Reach>>) -> Body {
     number: part.number,
     shade: part.shade,
     symmetry: part.symmetry,
-    motion: Motion(part),
+    motion: Frozen.of(Motion(part)),
     rings,
     reach: reach_of(part),
     pivots,
@@ -213,6 +214,31 @@ fn Body.stage_travel(self, stage: Stage, during: Span) -> Travel {
 
   origin = Bounds { x: swept(stage.x, span, 0, 0), y: swept(stage.y, span, 0, 0) }
   Travel { origin, arc, reach: @reach }
+}
+
+// Returns a body that looks just the same in a view during a span, without the corners that stay
+// outside it. Returns none if none of its rings comes near.
+pub fn Body.cropped(self, view: Bounds, span: Span) -> Body? {
+  claim every exposure: Span {
+    every sample: Spot {
+      every tick in span.start..span.end {
+        if exposure.has(tick) and view.has(sample) {
+          @covers(exposure, sample, tick)
+            == (result is some(near) and near.covers(exposure, sample, tick))
+        }
+      }
+    }
+  } by {
+    glance = Glance { move: @move_at(exposure, tick), tick, sample }
+    a_glance_is_true(self, exposure, sample, tick)
+    if result is some(near) {
+      a_glance_is_true(near, exposure, sample, tick)
+      prove identical(near.move_at(exposure, tick), glance.move)
+    }
+  }
+
+  rings = crop(@rings, @travel(span), view)
+  if rings.is_empty() { none } else { Body { ..self, rings } }
 }
 
 // Returns a box that the body stays inside for all of a span.

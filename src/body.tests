@@ -180,3 +180,24 @@ test "a still part's bounds are within 0.005 pixel of its corners" (drawn: Part)
     expect lengths.any(length => length > F64(extent.high) / 1e9 - 5.0)
   }
 }
+
+test "cropping leaves the corners in view, and a few to join them up" {
+  saw = List.filled_by(2001, at => [Pixels(at - 1000), Pixels(at % 2)])
+  part = Part {
+    number: 1,
+    shade: 1,
+    outline: saw + [[1000, 50], [-1000, 50]],
+    holes: List.filled_by(
+      99,
+      at => rectangle(1, 1, Pixels(20 * at - 999), 2, Pixels(20 * at - 997), 4).outline,
+    ),
+  }
+
+  side = Extent { low: fine_per_milli * 500, high: fine_per_milli * 9500 }
+  (view, span) = (Bounds { x: side, y: side }, Span { start: 0, end: 1 })
+  near = alone(part).cropped(view, span) else panic("it's in view")
+  expect near.rings[0].map(point => point.x / 1000)
+    == [-1000, 0, 1, 2, 3, 4, 5, 6, 7, 8, 9, 10, 1000, -1000]
+  expect near.rings[1..].map(ring => ring[0].x) == [1000]
+  expect alone(Part { ..part, position: [0, 11] }).cropped(view, span) is none
+}

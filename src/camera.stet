@@ -66,8 +66,8 @@ pub spec fn covered_in(covered: [Covered], layer: Int) -> Int {
   covered.sum(each => if each.layer == layer { Int(each.pixels) } else { 0 })
 }
 
-// One row of one frame, with the layers that it may see.
-type Strip { row: Row, exposure: Span, layers: List<Layer> }
+// One row of one frame, with the bodies that it may see.
+type Strip { row: Row, exposure: Span, sightings: List<read Sighting> }
 
 pub spec fn Camera.has_labeled(self, labels: Runs, exposure: Span, row: Row) -> Bool {
   labels.width() == @sensor.width
@@ -186,53 +186,69 @@ fn Camera.strip(self, row: Row, exposure: Span, in_sight: [Sighting]) -> Strip {
   proved require row < @sensor.height, @has_sighted(in_sight, exposure, @bodies.size)
   claim result.row == row and result.exposure == exposure and @is_whole(result)
 
-  var layers = List<Layer>()
+  var sightings = List<read Sighting>()
   for done, sighting in in_sight {
-    invariant every later in 0..layers.size {
-      (every earlier in 0..later { layers[earlier] < layers[later] })
-        and every left in done..in_sight.size { layers[later] < in_sight[left].layer }
+    invariant every later in 0..sightings.size {
+      @stands_in(sightings[later], exposure)
+        and (every earlier in 0..later { sightings[earlier].layer < sightings[later].layer })
+        and every left in done..in_sight.size { sightings[later].layer < in_sight[left].layer }
     }
 
     invariant every earlier in in_sight[..done] {
       if earlier.heights.overlaps(pixels_from(row, row + 1)) {
-        any listed in layers { listed == earlier.layer }
+        any listed in sightings { listed.layer == earlier.layer }
       }
     }
 
-    if sighting.heights.overlaps(pixels_from(row, row + 1)) { layers.push(sighting.layer) }
+    if sighting.heights.overlaps(pixels_from(row, row + 1)) { sightings.push(sighting) }
   }
 
-  Strip { row, exposure, layers }
+  Strip { row, exposure, sightings }
 }
 
 fn pixels_from(start: Int, end: Int) -> Extent {
   Extent { low: i128(start) * fine_per_pixel, high: i128(end) * fine_per_pixel }
 }
 
-// A body that may be over the sensor, and the heights that it may reach.
-type Sighting { layer: Layer, heights: Extent }
+// As much of a layer's body as may be over the sensor, and the heights that it may reach.
+type Sighting { layer: Layer, body: Body, heights: Extent }
+
+fn Camera.view(self) -> Bounds {
+  Bounds { x: pixels_from(0, @sensor.width), y: pixels_from(0, @sensor.height) }
+}
 
 fn Camera.in_sight(self, span: Span) -> List<Sighting> {
   claim @has_sighted(result, span, @bodies.size)
 
   var found = List<Sighting>()
-  for layer, body in @bodies {
-    bounds = body.bounds(span)
-    prove every row: Row {
-      (bounds.x.overlaps(pixels_from(0, @sensor.width))
-          and bounds.y.overlaps(pixels_from(row, row + 1)))
-        or @misses(body, row, span)
-    } by {
-      a_body_misses_rows_out_of_bounds(self, body, bounds, span, row)
-    }
+  for layer in 0..@bodies.size {
+    invariant @has_sighted(found, span, layer)
 
-    if bounds.x.overlaps(pixels_from(0, @sensor.width))
-        and bounds.y.overlaps(pixels_from(0, @sensor.height)) {
-      found.push(Sighting { layer, heights: bounds.y })
-    }
+    if @sight(layer, span) is some(sighting) { found.push(sighting) }
   }
 
   found
+}
+
+fn Camera.sight(self, layer: Layer, span: Span) -> Sighting? {
+  require layer < @bodies.size
+  claim if result is some(sighting) { sighting.layer == layer and @stands_in(sighting, span) }
+  claim every row in 0..@sensor.height {
+    (result is some(sighting) and sighting.heights.overlaps(pixels_from(row, row + 1)))
+      or @misses(@bodies[layer], row, span)
+  }
+
+  body = try @bodies[layer].cropped(@view(), span)
+  bounds = body.bounds(span)
+  prove every row: Row {
+    (bounds.x.overlaps(pixels_from(0, @sensor.width))
+        and bounds.y.overlaps(pixels_from(row, row + 1)))
+      or @misses(body, row, span)
+  } by {
+    a_body_misses_rows_out_of_bounds(self, body, bounds, span, row)
+  }
+
+  if bounds.overlaps(@view()) { Sighting { layer, body, heights: bounds.y } } else { none }
 }
 
 fn Camera.line(self, row: Row, samples: Samples, index: Int) -> Line {
@@ -259,12 +275,13 @@ fn Camera.trace(self, strip: Strip, span: Span, samples: Samples) -> List<Sweep>
   var sweeps = List.filled(samples, Sweep(span, @sensor.width * samples)), strokes = List<Stroke>()
   band = Extent { low: lines[0].y, high: lines[samples - 1].y }
   prove every line in lines { band.has(line.y) }
-  for done, layer in strip.layers {
+  for done, sighting in strip.sightings {
     invariant every index, sweep in sweeps {
-      sweep.span == span and @has_traced(sweep, strip.exposure, lines[index], strip.layers[..done])
+      sweep.span == span
+        and @has_traced(sweep, strip.exposure, lines[index], strip.sightings[..done])
     }
 
-    @bodies[layer].draw(strip.exposure, span, band, edit strokes)
+    sighting.body.draw(strip.exposure, span, band, edit strokes)
     for index, line in lines {
       invariant every other, sweep in sweeps {
         sweep.span == span
@@ -272,12 +289,12 @@ fn Camera.trace(self, strip: Strip, span: Span, samples: Samples) -> List<Sweep>
             sweep,
             strip.exposure,
             lines[other],
-            strip.layers[..done + Int(other < index)],
+            strip.sightings[..done + Int(other < index)],
           )
       }
 
       spec before = sweeps[index]
-      add_strokes(edit sweeps[index], strokes, line, layer)
+      add_strokes(edit sweeps[index], strokes, line, sighting.layer)
       proof a_layer_is_added(self, before, sweeps[index], strokes, strip, line, band, done)
     }
   }
@@ -442,7 +459,7 @@ fn Camera.expose(self, strip: Strip, lighting: Lighting) -> Runs {
       )
     }
 
-    slice = @next_slice(strip, rest, lighting)
+    slice = strip.next_slice(rest, lighting)
     if not slice.is_empty() { @collect(strip, slice, lighting.during(slice), edit wells) }
     prove every x in 0..@sensor.width {
       wells.light(x) == world.pixel_light(
@@ -470,13 +487,13 @@ fn Camera.expose(self, strip: Strip, lighting: Lighting) -> Runs {
 
 // Returns the next span of an exposure to trace, or its end if the rest is dark. What the parts do
 // in the dark adds nothing, so a slice doesn't begin or end with it.
-fn Camera.next_slice(self, strip: Strip, rest: Span, lighting: Lighting) -> Span {
+fn Strip.next_slice(self, rest: Span, lighting: Lighting) -> Span {
   claim rest.start <= result.start and result.end <= rest.end
   claim every tick in rest.start..result.start { lighting.level_at(tick) == 0 }
 
   var slice = lighting.lit_part(rest)
   if slice.is_empty() { return slice }
-  for layer in strip.layers { slice = @bodies[layer].first_slice(slice) }
+  for sighting in @sightings { slice = sighting.body.first_slice(slice) }
   lighting.lit_part(slice)
 }
 

@@ -255,6 +255,24 @@ test "slicing a long exposure of spinning parts changes nothing" (seed: u32) {
   expect labels(scene) == model.labels(scene, 0)
 }
 
+test "outlines that wander in and out of view are what the model sees" (seed: u32) {
+  var scene = small_scene(seed), rng = random.new(seed)
+  scene.sensor.samples = 1
+  for edit part in scene.parts {
+    // It goes in whole pixels, so corners often lie on the sensor's border.
+    var x = 0, y = 0
+    for _ in 0..30 {
+      (x, y) = (x + rng.below(11) - 5, y + rng.below(11) - 5)
+      part.outline.push([Pixels(x), Pixels(y)])
+    }
+
+    part.holes = part.holes.map(ring => ring.map(([right, down]) => [right + Pixels(x / 2), down]))
+  }
+
+  expect picture(scene, 1) == model.picture(scene, 1)
+  expect labels(scene, 1) == model.labels(scene, 1)
+}
+
 test "parts and lamps of any size are what the model sees" (
   parts: List<Part>,
   lamp: Lamp,

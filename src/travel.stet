@@ -1,14 +1,24 @@
 // Where a part's corners may go during a frame, whichever row's exposure they're drawn for.
 import ./crossing { Point, Spot }
 import ./motion { fine_per_milli }
-import ./moves { Arc, Extent, Move, Patch, Reach, corners_stay_in_their_patch }
+import ./moves {
+  Arc, Extent, Move, Patch, Reach, corners_stay_in_reach, corners_stay_in_their_patch,
+}
 import ./ticks { Tick }
 
 pub data Bounds { x: Extent, y: Extent }
 
 pub spec fn Bounds.has(self, spot: Spot) -> Bool { @x.has(spot.x) and @y.has(spot.y) }
 
+pub fn Bounds.overlaps(self, other: Bounds) -> Bool {
+  @x.overlaps(other.x) and @y.overlaps(other.y)
+}
+
 pub fn Bounds.joined(self, other: Bounds) -> Bounds {
+  claim every spot: Spot {
+    if @has(spot) or other.has(spot) { result.has(spot) }
+  }
+
   Bounds { x: joined(@x, other.x), y: joined(@y, other.y) }
 }
 
@@ -26,6 +36,21 @@ pub spec fn Travel.has(self, move: Move, tick: Tick) -> Bool {
     and @arc.has(move.first)
     and @arc.has(move.last else move.first)
     and move.first.reach == @reach
+}
+
+// Returns a box that's around all that's within the part's reach.
+pub fn Travel.anywhere(self) -> Bounds {
+  claim every move: Move {
+    every tick: Tick {
+      every point: Point {
+        if @has(move, tick) { result.has(move.spot(point, tick)) }
+      }
+    }
+  } by {
+    corners_stay_in_reach(move, point, tick)
+  }
+
+  Bounds { x: widened(@origin.x, -@reach, @reach), y: widened(@origin.y, -@reach, @reach) }
 }
 
 // Returns a box that a patch of the part stays inside.
@@ -48,7 +73,15 @@ fn widened(origin: Extent, low: Int, high: Int) -> Extent {
   Extent { low: origin.low + low * fine_per_milli, high: origin.high + high * fine_per_milli }
 }
 
-fn Travel.corner_bounds(self, point: Point) -> Bounds { @bounds(Patch { low: point, high: point }) }
+pub fn Travel.corner_bounds(self, point: Point) -> Bounds {
+  claim every move: Move {
+    every tick: Tick {
+      if @has(move, tick) { result.has(move.spot(point, tick)) }
+    }
+  }
+
+  @bounds(Patch { low: point, high: point })
+}
 
 spec fn Travel.keeps_inside(self, ring: [Point], bounds: Bounds) -> Bool {
   every move: Move {

@@ -80,3 +80,18 @@ proof fn a_body_out_of_reach_covers_nothing(body: Body, exposure: Span, sample: 
 
   nothing_is_inside_that_is_clear(body.outline(exposure, tick), sample)
 }
+
+proof fn a_glance_is_true(body: Body, exposure: Span, sample: Spot, tick: Tick) {
+  require exposure.has(tick)
+
+  spec move = body.move_at(exposure, tick)
+
+  claim body.covers(exposure, sample, tick) == Glance { move, tick, sample }.is_inside(body.rings)
+
+  prove every point: Point { body.corner(point, exposure, tick) == move.spot(point, tick) } by {
+    a_move_is_true(body, exposure, point, tick)
+  }
+
+  prove body.outline(exposure, tick)
+    == body.rings.map(ring => ring.map(point => move.spot(point, tick)))
+}

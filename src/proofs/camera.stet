@@ -19,15 +19,32 @@ spec fn Camera.misses(self, body: Body, row: Row, span: Span) -> Bool {
   }
 }
 
+// Whether a sighting's body looks just like its layer's, anywhere on the sensor.
+spec fn Camera.stands_in(self, sighting: Sighting, span: Span) -> Bool {
+  every exposure: Span {
+    every sample: Spot {
+      every tick in span.start..span.end {
+        if exposure.has(tick) and @view().has(sample) {
+          sighting.body.covers(exposure, sample, tick)
+            == @is_over(sighting.layer, exposure, sample, tick)
+        }
+      }
+    }
+  }
+}
+
 // The list has each of the first `count` bodies that may be seen, once, with a box around it.
 spec fn Camera.has_sighted(self, found: [Sighting], span: Span, count: Int) -> Bool {
   (every later in 0..found.size {
     every earlier in 0..later { found[earlier].layer < found[later].layer }
   })
     and (every sighting in found {
-      sighting.layer < count and @bodies.get(sighting.layer) is some(body) and every row: Row {
-        sighting.heights.overlaps(pixels_from(row, row + 1)) or @misses(body, row, span)
-      }
+      sighting.layer < count
+        and @stands_in(sighting, span)
+        and @bodies.get(sighting.layer) is some(body)
+        and every row in 0..@sensor.height {
+          sighting.heights.overlaps(pixels_from(row, row + 1)) or @misses(body, row, span)
+        }
     })
     and every layer, body in @bodies {
       layer >= count
@@ -38,11 +55,16 @@ spec fn Camera.has_sighted(self, found: [Sighting], span: Span, count: Int) -> B
 
 // The strip has each body that its row may see, once.
 spec fn Camera.is_whole(self, strip: Strip) -> Bool {
-  (every later in 0..strip.layers.size {
-    every earlier in 0..later { strip.layers[earlier] < strip.layers[later] }
-  })
+  strip.row < @sensor.height
+    and (every later in 0..strip.sightings.size {
+      every earlier in 0..later {
+        strip.sightings[earlier].layer < strip.sightings[later].layer
+      }
+    })
+    and (every sighting in strip.sightings { @stands_in(sighting, strip.exposure) })
     and every layer, body in @bodies {
-      (any listed in strip.layers { listed == layer }) or @misses(body, strip.row, strip.exposure)
+      (any listed in strip.sightings { listed.layer == layer })
+        or @misses(body, strip.row, strip.exposure)
     }
 }
 
@@ -50,13 +72,19 @@ spec fn Camera.is_over(self, layer: Int, exposure: Span, sample: Spot, tick: Tic
   @bodies.get(layer) is some(body) and body.covers(exposure, sample, tick)
 }
 
-// The sweep has just the bodies that cover each sample of a line, of those in `layers`.
-spec fn Camera.has_traced(self, sweep: Sweep, exposure: Span, line: Line, layers: [Layer]) -> Bool {
+// The sweep has just the bodies that cover each sample of a line, of those that are listed.
+spec fn Camera.has_traced(
+  self,
+  sweep: Sweep,
+  exposure: Span,
+  line: Line,
+  sightings: [read Sighting],
+) -> Bool {
   sweep.columns == line.columns and every probe: Probe {
     if probe.column < line.columns {
       sweep.has(probe)
         == (sweep.span.has(probe.tick)
-          and (any listed in layers { listed == probe.layer })
+          and (any listed in sightings { listed.layer == probe.layer })
           and @is_over(probe.layer, exposure, line.sample(probe.column), probe.tick))
     }
   }
@@ -115,7 +143,7 @@ proof fn skipped_layers_cover_nothing(
     sweep,
     strip.exposure,
     camera.line(strip.row, samples, index),
-    strip.layers,
+    strip.sightings,
   )
 
   claim camera.is_true(sweep, strip.exposure, strip.row * samples + index, samples)
@@ -148,15 +176,24 @@ proof fn a_layer_is_added(
   band: Extent,
   done: Int,
 ) {
-  require camera.is_whole(strip),
-    0 <= done < strip.layers.size,
-    strip.layers[done] < camera.bodies.size
-  require camera.has_traced(before, strip.exposure, line, strip.layers[..done])
-  require camera.bodies[strip.layers[done]].is_drawn_by(strokes, strip.exposure, before.span, band),
+  require camera.is_whole(strip), 0 <= done < strip.sightings.size
+  require strip.exposure.start <= before.span.start, before.span.end <= strip.exposure.end
+  require every column in 0..line.columns { camera.view().has(line.sample(column)) }
+  require camera.has_traced(before, strip.exposure, line, strip.sightings[..done])
+  require strip.sightings[done].body.is_drawn_by(strokes, strip.exposure, before.span, band),
     band.has(line.y)
-  require has_added(before, after, strokes, line, strip.layers[done])
+  require has_added(before, after, strokes, line, strip.sightings[done].layer)
 
-  claim camera.has_traced(after, strip.exposure, line, strip.layers[..done + 1])
+  claim camera.has_traced(after, strip.exposure, line, strip.sightings[..done + 1])
+
+  sighting = strip.sightings[done]
+  prove camera.stands_in(sighting, strip.exposure)
+  prove every probe: Probe {
+    if probe.column < line.columns and before.span.has(probe.tick) {
+      sighting.body.covers(strip.exposure, line.sample(probe.column), probe.tick)
+        == camera.is_over(sighting.layer, strip.exposure, line.sample(probe.column), probe.tick)
+    }
+  }
 }
 
 proof fn the_top_of_the_stack_is_topmost(
