@@ -1,7 +1,7 @@
 #!/usr/bin/env python3
 # What adds nothing to a picture must add little to its time. Each scene here is compared with a
 # lean one, which leaves that out.
-import json, os, random, subprocess, tempfile
+import json, math, os, random, subprocess, tempfile
 
 random.seed(1)
 too_slow = []
@@ -98,5 +98,17 @@ for case in range(8):
     whole, near = (film([rack(range(-reach, reach, 20), case % 2, **motion)], exposure_us=200, frames=4)
                    for reach in [199_000, 2000])
     compare(f"long part {case}", whole, near, same=["picture", "labels"])
+
+# A table turns at 1 rpm with 4,800 discs on it. The lean scene has just those that come near.
+def disc(x, y, radius, corners):
+    turns = [math.tau * n / corners for n in range(corners)]
+    return [[round(x + radius * math.cos(turn), 3), round(y + radius * math.sin(turn), 3)] for turn in turns]
+
+
+discs = [{"number": n + 1, "shade": 200, "outline": disc(0, n % 8 * 110 - 10000, 40, 80), "spin": 6,
+          "position": [960, 10100], "angle": (n // 8 - 300) * 6 / 10} for n in range(4800)]
+times = {"exposure_us": 1000, "frames": 10, "frame_period_us": 33333}
+compare("rotary table", film(discs, **times), film([part for part in discs if -28 < part["angle"] < 8], **times),
+        same=["picture", "labels"])
 
 assert not too_slow, too_slow
