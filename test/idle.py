@@ -111,4 +111,24 @@ times = {"exposure_us": 1000, "frames": 10, "frame_period_us": 33333}
 compare("rotary table", film(discs, **times), film([part for part in discs if -28 < part["angle"] < 8], **times),
         same=["picture", "labels"])
 
+# Any table, with its pivot on any side of the view, whose spin may change during a frame. Its discs
+# are parts of their own, or are holes in one part. The lean one has just those that start near.
+def table(places, are_holes, radius, **motion):
+    rings = [disc(x, y, 12, 24) for x, y in places]
+    if are_holes:
+        return [{"number": 1, "shade": 200, "outline": box(-radius, -radius, 2 * radius, 2 * radius), "holes": rings, **motion}]
+    return [{"number": n + 1, "shade": 200, "outline": ring, **motion} for n, ring in enumerate(rings)]
+
+
+for case in range(8):
+    radius, heading = random.randint(10_000, 30_000), random.uniform(0, math.tau)
+    rim = (radius * math.cos(heading), radius * math.sin(heading))
+    spin = random.choice([-1, 1]) * random.randint(1, 20)
+    motion = {"position": [round(960 - rim[0]), round(540 - rim[1])], "spin": spin,
+              "changes": random.choice([[], [{"time_us": 9000, "spin": -spin, "velocity": [500, 0]}]])}
+    places = sorted(disc(0, 0, radius, 2000), key=lambda place: math.dist(place, rim))
+    whole, near = (film(table(kept, case % 2, radius + 50, **motion), exposure_us=200, frames=4)
+                   for kept in [places, [place for place in places if math.dist(place, rim) < 2500]])
+    compare(f"table {case}", whole, near, same=["picture", "labels"])
+
 assert not too_slow, too_slow
