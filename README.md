@@ -160,12 +160,17 @@ That leaves two limits:
 On four cores, a 1920×1080 frame of 200 sliding gears takes 0.08 s, and one of ten gears 400 pixels
 across at 3,000 rpm takes 0.3 s, with an exposure of 1 ms. The time grows with the blurred area, with
 how many parts overlap, with how far a part turns during an exposure, and with how many of the listed
-flashes reach a row. Under a lamp of flashes alone, the dark before a row's first firing and after its
-last is skipped, and so is any gap in which a spinning part takes 32 steps or more. So a hundred frames
-of a blade at 3,000 rpm, with one 20 µs flash in each 20 ms exposure, take 0.5 s. With any steady light
-or flicker beside the flash, the whole exposure has to be followed, which takes over a second a frame.
+flashes reach a row. Counting `covered` takes four bytes for each covered part in each row of a frame.
 
-Counting `covered` takes four bytes for each covered part in each row of a frame.
+Under a lamp of flashes alone, a row skips the dark before its first firing and after its last, and any
+gap in which one of its parts spins through 32 steps. So a hundred frames of a blade at 3,000 rpm, with
+one 20 µs flash in each 20 ms exposure, take 0.5 s. With any steady light or flicker beside that flash,
+the whole exposure has to be followed, which takes over a second a frame.
+
+Each part is cropped once for each frame, and the rows only look at the holes and corners that come near
+the view. So sixty frames of a punched strip 63,000 pixels long take 1.3 s, as they would if it were in
+pieces, and ten of a table that turns 4,800 discs past the camera take 0.3 s. A part that spins a quarter
+turn or more during a frame is taken to pass through every angle.
 
 Resuming reads every truth before it renders. A million finished frames of two parts take 10 s and
 260 MB.
@@ -205,7 +210,7 @@ Those rules leave out three things:
 
 - **A part's shape, and that it's drawn at its true angle, are only tested,** even at an angle of 0.
   The proofs take its corners as the code works them out. It's proved only that a further quarter
-  turn adds no rounding.
+  turn adds no rounding, and that cropping the part to the view changes no sample.
 - **The flicker's level at each time is only tested.**
 - **It isn't proved that a thin part keeps all its light.** The proofs hold each part still for a
   nanosecond at a time. A part that passes a sample in a few nanoseconds can come out much too dark or
@@ -267,4 +272,6 @@ detections into their frames, are only tested.
 - Reading truth files and detections, rounding their numbers, and printing the score in order.
 - Offsets, turns, lengths, means and ratios. Turns and lengths agree with floats on generated inputs.
 - A score that starts while a run is writing waits for all of its frames.
-- Flashes, parts and changes of motion that miss a frame cost nothing for each of its rows.
+- Flashes, parts and changes of motion that miss a frame cost nothing for each of its rows. Nor do the
+  far corners of a long part, or the discs that a turning table keeps out of view. A fast part under a few
+  brief flashes takes about as long as exposing just those flashes.

@@ -32,7 +32,46 @@ fn Range.times(self, low: Milli, high: Milli) -> Range {
   @scaled(F64(low)).joined(@scaled(F64(high)))
 }
 
-type Ratios = Range where -2.0 <= it.low <= 2.0 and -2.0 <= it.high <= 2.0
+type Ratios = Range where -1.0 <= it.low <= 1.0 and -1.0 <= it.high <= 1.0
+
+fn Range.hold(self, value: F64) -> F64 { value.max_ignoring_nan(@low).min_ignoring_nan(@high) }
+
+// A quarter turn is cut into notches of a hundredth of a degree.
+const notches = 9000
+const notch_size = quarter_turn / notches
+
+type Notch = Int where 0 <= it < notches
+
+// The sine at each end of each notch.
+type SineTable { sines: List<Ratio> } where sines.size == notches + 1
+  claim is_rising(@sines)
+
+spec fn is_rising(ratios: [Ratio]) -> Bool {
+  opaque
+  every later in 0..ratios.size {
+    every earlier in 0..=later { ratios[earlier] <= ratios[later] }
+  }
+}
+
+fn SineTable.new() -> SineTable {
+  sines: List<Ratio> = List.filled_by(notches + 1, end => (F64(end) / F64(4 * notches) * tau).sin())
+  for end in 1..sines.size {
+    invariant is_rising(sines[..end])
+
+    if sines[end] < sines[end - 1] { panic("a sine rises for a quarter turn") }
+  }
+
+  SineTable { sines }
+}
+
+const sine_table = SineTable()
+
+// These have a notch to spare at each end, which is far more than a sine's error.
+fn sines(first: Notch, last: Notch) -> Ratios {
+  Range { low: sine_table.sines[max(first - 1, 0)], high: sine_table.sines[min(last + 2, notches)] }
+}
+
+fn cosines(first: Notch, last: Notch) -> Ratios { sines(notches - 1 - last, notches - 1 - first) }
 
 // A range of turns, as the ranges of their whole angles' cosines and sines.
 pub type Arc { cos: Ratios, sin: Ratios }
@@ -40,6 +79,11 @@ pub type Arc { cos: Ratios, sin: Ratios }
 pub spec fn Arc.has(self, turn: Turn) -> Bool {
   (cos, sin) = turn.whole_ratios()
   @cos.has(cos) and @sin.has(sin)
+}
+
+spec fn Arc.has_angle(self, angle: Angle) -> Bool {
+  opaque
+  every reach: Reach { @has(Turn(angle, reach)) }
 }
 
 spec fn Turn.whole_ratios(self) -> (F64, F64) {
@@ -51,7 +95,7 @@ spec fn Turn.whole_ratios(self) -> (F64, F64) {
   }
 }
 
-pub fn Arc.of(turn: Turn) -> Arc {
+fn Arc.of(turn: Turn) -> Arc {
   claim result.has(turn)
 
   Arc {
@@ -60,10 +104,58 @@ pub fn Arc.of(turn: Turn) -> Arc {
   }.by_quarters(turn.quarters)
 }
 
-pub fn Arc.whole() -> Arc {
-  claim every turn: Turn { result.has(turn) }
+// Returns the turns that a stage gives in a span, and for `margin` ticks before and after it.
+pub fn Arc.during(stage: Stage, span: Span, margin: Tick, reach: Reach) -> Arc {
+  claim every tick: Tick {
+    if span.start - margin <= tick <= span.end + margin {
+      result.has(Turn(stage.angle_at(tick), reach))
+    }
+  } by {
+    a_ramp_goes_one_way(stage.angle, span, margin, tick)
+  }
 
-  Arc { cos: Range { low: -1.0, high: 1.0 }, sin: Range { low: -1.0, high: 1.0 } }
+  if stage.angle.rate == 0 { return Arc.of(Turn(stage.angle_at(span.start), reach)) }
+
+  beyond = i128(stage.angle.rate) * margin
+  (early, late) = (stage.angle.at(span.start) - beyond, stage.angle.at(span.end) + beyond)
+  (least, most) = (min(early, late), max(early, late))
+  if most - least >= quarter_turn {
+    return Arc { cos: Range { low: -1.0, high: 1.0 }, sin: Range { low: -1.0, high: 1.0 } }
+  }
+
+  (first, last) = (Int(least.floor_mod(full_turn)), Int(most.floor_mod(full_turn)))
+  arc = Arc.between(first, last)
+  prove every tick: Tick {
+    if least <= stage.angle.at(tick) <= most { arc.has_angle(stage.angle_at(tick)) }
+  } by {
+    an_angle_wraps_at_most_once(least, stage.angle.at(tick), most)
+    prove is_on_the_way(first, stage.angle_at(tick), last)
+  }
+
+  arc
+}
+
+// The last angle is less than a quarter turn on from the first, though it may have wrapped round.
+fn Arc.between(first: Angle, last: Angle) -> Arc {
+  claim every angle: Angle {
+    if is_on_the_way(first, angle, last) { result.has_angle(angle) }
+  }
+
+  if first / quarter_turn == last / quarter_turn { return Arc.in_quarter(first, last) }
+  Arc.in_quarter(first, first - first % quarter_turn + quarter_turn - 1)
+    .joined(Arc.in_quarter(last - last % quarter_turn, last))
+}
+
+fn Arc.in_quarter(first: Angle, last: Angle) -> Arc {
+  require first <= last, first / quarter_turn == last / quarter_turn
+  claim every angle: Angle {
+    if first <= angle <= last { result.has_angle(angle) }
+  } by {
+    unfold is_rising(sine_table.sines) 1
+  }
+
+  (from, to) = (first % quarter_turn / notch_size, last % quarter_turn / notch_size)
+  Arc { cos: cosines(from, to), sin: sines(from, to) }.by_quarters(first / quarter_turn)
 }
 
 fn Arc.by_quarters(self, quarters: Int) -> Arc {

@@ -160,6 +160,7 @@ fn Body.step_size(self, stage: Stage) -> Int {
 fn Body.step_at(self, stage: Stage, exposure: Span, tick: Tick) -> Span {
   require exposure.has(tick)
   claim result.has(tick) and exposure.start <= result.start and result.end <= exposure.end
+  claim result.size() <= @step_size(stage)
 
   size = @step_size(stage)
   start = tick - (tick - exposure.start) % size
@@ -206,14 +207,10 @@ fn Body.stage_travel(self, stage: Stage, during: Span) -> Travel {
   claim @keeps_to(result, max(stage.span.start, during.start), min(stage.span.end, during.end))
 
   span = stage.span.overlap(during)
-  arc = if stage.angle.rate == 0 {
-    Arc.of(Turn(stage.angle_at(span.start), @reach))
-  } else {
-    Arc.whole()
-  }
-
   origin = Bounds { x: swept(stage.x, span, 0, 0), y: swept(stage.y, span, 0, 0) }
-  Travel { origin, arc, reach: @reach }
+
+  // A chord runs between the turns at its step's two ends, which may be outside the span.
+  Travel { origin, arc: Arc.during(stage, span, @step_size(stage), @reach), reach: @reach }
 }
 
 // Returns a body that looks just the same in a view during a span, without the corners that stay

@@ -201,3 +201,16 @@ test "cropping leaves the corners in view, and a few to join them up" {
   expect near.rings[1..].map(ring => ring[0].x) == [1000]
   expect alone(Part { ..part, position: [0, 11] }).cropped(view, span) is none
 }
+
+test "a spinning corner's bounds are around its own arc, and not the whole circle" (
+  angle: Degrees,
+  is_clockwise: Bool,
+) {
+  // In 10 ms, it goes 10.5 pixels along its circle.
+  spin: PerSecond = if is_clockwise { 6 } else { -6 }
+  part = Part { number: 1, shade: 1, outline: [[10_000, 0], [10_000, 0], [10_000, 0]], angle, spin }
+  bounds = alone(part).bounds(Span { start: 0, end: 10_000_000 })
+  for extent in [bounds.x, bounds.y] {
+    expect extent.high - extent.low < 30 * fine_per_milli * 1000
+  }
+}

@@ -3,7 +3,7 @@ part arcs, proofs/arcs, proofs/moves
 
 import math { tau }
 import ./crossing { Edge, Leg, Milli, Point, Spot }
-import ./motion { Angle, Ramp, Stage, fine_per_degree, fine_per_milli }
+import ./motion { Angle, Ramp, Stage, fine_per_degree, fine_per_milli, full_turn }
 import ./outlines { is_past, sides_passed }
 import ./swing { Corner, Swing, Track }
 import ./ticks { Span, Tick }
@@ -13,8 +13,9 @@ pub type Reach = Milli where it > 0
 
 type Ratio = F64 where -1.0 <= it <= 1.0
 
-// A turn can't take a point out of reach. It's held to that all the same, since the camera skips
-// what's out of reach, and nothing is proved of a sine.
+// A turn can't take a point out of reach, and its sine and cosine can't leave the ranges that a
+// table gives for its angle. It's held to those all the same, since the camera skips what they put
+// out of view, and nothing is proved of a sine.
 pub type Turn { quarters: Int where 0 <= it < 4, cos: Ratio, sin: Ratio, pub readonly reach: Reach }
 
 const quarter_turn = 90 * fine_per_degree
@@ -23,12 +24,17 @@ const quarter_turn = 90 * fine_per_degree
 // quarter turns are rounded alike.
 pub fn Turn.new(angle: Angle, reach: Reach) -> Turn {
   claim never panics
+  claim result.reach == reach
 
   radians = F64(angle % quarter_turn) / F64(4 * quarter_turn) * tau
-  Turn { quarters: angle / quarter_turn, cos: held(radians.cos()), sin: held(radians.sin()), reach }
+  notch = angle % quarter_turn / notch_size
+  Turn {
+    quarters: angle / quarter_turn,
+    cos: cosines(notch, notch).hold(radians.cos()),
+    sin: sines(notch, notch).hold(radians.sin()),
+    reach,
+  }
 }
-
-fn held(ratio: F64) -> Ratio { ratio.max_ignoring_nan(-1.0).min_ignoring_nan(1.0) }
 
 // The result is rounded to a thousandth of a pixel.
 pub fn Turn.apply(self, point: Point) -> Point {
@@ -109,6 +115,11 @@ pub spec fn Move.spot(self, point: Point, tick: Int) -> Spot {
 }
 
 pub fn Move.new(stage: Stage, step: Span, reach: Reach) -> Move {
+  require not step.is_empty()
+  claim never panics
+  claim result.step == step and result.x == stage.x and result.y == stage.y
+  claim result.first.reach == reach
+
   is_turning = stage.angle.rate != 0 and step.size() > 1
   Move {
     step,

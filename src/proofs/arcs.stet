@@ -131,3 +131,31 @@ pub proof fn corners_stay_in_their_patch(
   a_turned_point_is_in_its_patch(arc, move.first, patch, point)
   a_turned_point_is_in_its_patch(arc, move.last else move.first, patch, point)
 }
+
+spec fn is_on_the_way(first: Int, angle: Int, last: Int) -> Bool {
+  opaque
+  if first / quarter_turn == last / quarter_turn { return first <= angle <= last }
+  first <= angle <= first - first % quarter_turn + quarter_turn - 1
+    or last - last % quarter_turn <= angle <= last
+}
+
+proof fn an_angle_wraps_at_most_once(least: Int, angle: Int, most: Int) {
+  require least <= angle <= most, most - least < quarter_turn
+  claim is_on_the_way(
+    least.floor_mod(full_turn),
+    angle.floor_mod(full_turn),
+    most.floor_mod(full_turn),
+  )
+}
+
+proof fn a_ramp_goes_one_way(ramp: Ramp, span: Span, margin: Int, tick: Tick) {
+  require span.start - margin <= tick <= span.end + margin
+
+  spec (first, last) =
+    (ramp.at(span.start) - ramp.rate * margin, ramp.at(span.end) + ramp.rate * margin)
+
+  claim min(first, last) <= ramp.at(tick) <= max(first, last)
+
+  prove ramp.at(tick) - first == ramp.rate * (tick - span.start + margin)
+  prove last - ramp.at(tick) == ramp.rate * (span.end + margin - tick)
+}
