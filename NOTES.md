@@ -7,8 +7,9 @@ None.
 1. With no delay between rows and steady light, my picture is exactly an all-at-once exposure.
 2. Each pixel's label is the topmost part at the middle of its row's exposure.
 3. A row that a flash misses gets none of its light, and a row that it overlaps gets just the overlap.
-4. No light is lost or counted twice for a part that moves less than its width in a nanosecond, and
-   two parts that share an edge from corner to corner leave no seam.
+4. No light is lost or counted twice, except that an edge may pass a sample up to a nanosecond early or
+   late, and a turned edge may be 0.005 pixel out of place. Two parts that share an edge from corner to
+   corner leave no seam.
 5. The true positions that I score against belong to the picture and the map beside them. In a strobed
    frame, I'm scored against where the parts were in the middle of the flash.
 6. A run never overwrites my files, or mixes its frames with another run's.

@@ -153,9 +153,11 @@ That leaves two limits:
   lies partway along another's edge, and they're turned by other than a right angle, a crack under
   0.002 pixel wide can open, with a few darker pixels and labels of 0. Giving both outlines the same
   origin and the same corners closes it.
-- **A part keeps all its light only if it moves less than its own width in a nanosecond.** A faster
-  one can jump over a sample, and isn't refused. A hair 0.01 pixel wide is right at ten million
-  pixels a second, but at twenty million it gives 0 or 200 for 100.
+- **No light is lost or counted twice, except that an edge may pass a sample up to a nanosecond early or
+  late, and a turned edge may be 0.005 pixel out of place.** That matters for a thin part, which isn't
+  refused. A hair 0.01 pixel wide, at 6,250,000 pixels a second, is over a sample for 1.6 ns. That counts
+  as 1 ns or 2, so it gives 63 or 125 for 100, and a faster one can jump over a sample. Turned by 45°,
+  even a slow one gives 150 for 141.
 
 On four cores, a 1920×1080 frame of 200 sliding gears takes 0.08 s, and one of ten gears 400 pixels
 across at 3,000 rpm takes 0.3 s, with an exposure of 1 ms. The time grows with the blurred area, with
@@ -248,7 +250,8 @@ detections into their frames, are only tested.
 
 ## What's only tested
 - A corner is within 0.004 pixel of its true place, and a spinning part keeps its size. A hair
-  that spins leaves each sample the light that geometry gives it.
+  that spins leaves each sample the light that geometry gives it, and one that slides does so to within
+  a nanosecond for each edge, and 0.005 pixel more if it's turned.
 - Parts that share an edge from corner to corner leave no seam, even if they spin, differ in size or
   are a quarter turn apart.
 - The flicker's wave, when each frame starts, and a `seen`'s `box` and `center`.

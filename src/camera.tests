@@ -99,6 +99,53 @@ test "a hair that crosses the whole sensor during an exposure leaves all its lig
   expect picture(scene) == [[77, 77, 77, 77, 77], [77, 77, 77, 77, 77]]
 }
 
+test "a hair is held still for each nanosecond, and its turned corners are rounded" {
+  // Geometry gives 100 for the first, which is over a sample for 1.6 ns, and 141 for the second.
+  hair = rectangle(1, 100, 0, -5, 0.01, 5)
+  (part, exposure_us, gray) = each(
+    (Part { ..hair, position: [-1.004, 0], velocity: [6_250_000, 0] }, Micros(10), u8(63)),
+    (Part { ..hair, position: [-6, 0], velocity: [6250, 0], angle: 45 }, Micros(10_000), u8(150)),
+  )
+
+  sensor = Sensor { width: 8, height: 1, exposure_us, row_delay_us: 0 }
+  expect picture(Scene { sensor, lamp: Lamp { steady: 6250 }, parts: [part] })
+    == [List.filled(8, gray)]
+}
+
+test "each edge of any hair is at most a nanosecond off, and 0.005 pixel more if it's turned" (
+  seed: u32,
+) {
+  // It crosses the sensor at up to 0.02 pixel a tick, and is up to 0.1 pixel wide.
+  var rng = random.new(seed)
+  (width, speed) = (1 + rng.below(100), 10_000 + rng.below(20_000_000 >> rng.below(11)))
+  angle = Degrees.units(if seed % 2 == 0 { 0 } else { rng.below(120_001) - 60_000 })
+  hair = Part {
+    ..rectangle(1, 200, 0, -5, Pixels.units(width), 5),
+    position: [Pixels.units(-6000 - rng.below(1000)), 0],
+    velocity: [PerSecond(speed), 0],
+    angle,
+  }
+
+  // The lamp makes geometry's answer about 100.
+  across = F64(speed) / 1e9 * (F64(angle.units) / 1e3).to_radians().cos()
+  ticks = F64(width) / 1e3 / across
+  exposure = 20_000_000_000 / speed
+  steady = Level.units((F64(exposure) / ticks / 2.0 * 1e6).to_int() else panic("it's finite"))
+  sensor = Sensor {
+    width: 4,
+    height: 1,
+    exposure_us: Micros.units(exposure),
+    row_delay_us: 0,
+    samples: 1,
+  }
+
+  per_tick = 200.0 * F64(steady.units) / 1e6 / F64(exposure)
+  doubt = 2.0 * (1.0 + if angle == 0 { 0.0 } else { 0.005 / across })
+  for gray in picture(Scene { sensor, lamp: Lamp { steady }, parts: [hair] })[0] {
+    expect (F64(gray) - ticks * per_tick).abs() <= 0.5 + doubt * per_tick
+  }
+}
+
 test "two halves that share an edge look like the whole" (seed: u32) {
   drawn = small_scene(seed)
   moving = drawn.parts.first() else return
