@@ -210,8 +210,9 @@ fn pixels_from(start: Int, end: Int) -> Extent {
   Extent { low: i128(start) * fine_per_pixel, high: i128(end) * fine_per_pixel }
 }
 
-// As much of a layer's body as may be over the sensor, and the heights that it may reach.
-type Sighting { layer: Layer, body: Body, heights: Extent }
+// As much of a layer's body as may be over the sensor, and the heights that it may reach. Each row
+// looks through all of a frame's sightings, so the body is boxed to keep them small.
+type Sighting { layer: Layer, body: Box<Body>, heights: Extent }
 
 fn Camera.view(self) -> Bounds {
   Bounds { x: pixels_from(0, @sensor.width), y: pixels_from(0, @sensor.height) }
@@ -221,10 +222,11 @@ fn Camera.in_sight(self, span: Span) -> List<Sighting> {
   claim @has_sighted(result, span, @bodies.size)
 
   var found = List<Sighting>()
-  for layer in 0..@bodies.size {
+  sightings = parallel.filled_by(@bodies.size, layer => @sight(layer, span))
+  for layer, sighted in take sightings {
     invariant @has_sighted(found, span, layer)
 
-    if @sight(layer, span) is some(sighting) { found.push(sighting) }
+    if take sighted is some(sighting) { found.push(sighting) }
   }
 
   found
@@ -248,7 +250,11 @@ fn Camera.sight(self, layer: Layer, span: Span) -> Sighting? {
     a_body_misses_rows_out_of_bounds(self, body, bounds, span, row)
   }
 
-  if bounds.overlaps(@view()) { Sighting { layer, body, heights: bounds.y } } else { none }
+  if bounds.overlaps(@view()) {
+    Sighting { layer, body: Box.of(body), heights: bounds.y }
+  } else {
+    none
+  }
 }
 
 fn Camera.line(self, row: Row, samples: Samples, index: Int) -> Line {
