@@ -42,6 +42,8 @@ const notch_size = quarter_turn / notches
 
 type Notch = Int where 0 <= it < notches
 
+fn notch_of(angle: Angle) -> Notch { angle % quarter_turn / notch_size }
+
 // The sine at each end of each notch.
 type SineTable { sines: List<Ratio> } where sines.size == notches + 1
   claim is_rising(@sines)
@@ -151,10 +153,12 @@ fn Arc.in_quarter(first: Angle, last: Angle) -> Arc {
   claim every angle: Angle {
     if first <= angle <= last { result.has_angle(angle) }
   } by {
-    unfold is_rising(sine_table.sines) 1
+    prove every reach: Reach { result.has(Turn(angle, reach)) } by {
+      a_turn_is_within_its_notches(angle, reach, notch_of(first), notch_of(last))
+    }
   }
 
-  (from, to) = (first % quarter_turn / notch_size, last % quarter_turn / notch_size)
+  (from, to) = (notch_of(first), notch_of(last))
   Arc { cos: cosines(from, to), sin: sines(from, to) }.by_quarters(first / quarter_turn)
 }
 

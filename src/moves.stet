@@ -24,10 +24,10 @@ const quarter_turn = 90 * fine_per_degree
 // quarter turns are rounded alike.
 pub fn Turn.new(angle: Angle, reach: Reach) -> Turn {
   claim never panics
-  claim result.reach == reach
+  claim result.quarters == angle / quarter_turn and result.reach == reach
 
   radians = F64(angle % quarter_turn) / F64(4 * quarter_turn) * tau
-  notch = angle % quarter_turn / notch_size
+  notch = notch_of(angle)
   Turn {
     quarters: angle / quarter_turn,
     cos: cosines(notch, notch).hold(radians.cos()),

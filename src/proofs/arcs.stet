@@ -132,6 +132,37 @@ pub proof fn corners_stay_in_their_patch(
   a_turned_point_is_in_its_patch(arc, move.last else move.first, patch, point)
 }
 
+proof fn a_held_sine_is_within_its_notches(first: Notch, notch: Notch, last: Notch, sine: F64) {
+  require first <= notch <= last
+  claim sines(first, last).has(sines(notch, notch).hold(sine))
+
+  prove sines(first, last).low
+      <= sines(notch, notch).low
+      <= sines(notch, notch).high
+      <= sines(first, last).high by {
+    unfold is_rising(sine_table.sines) 1
+  }
+}
+
+proof fn a_turn_is_within_its_notches(angle: Angle, reach: Reach, first: Notch, last: Notch) {
+  require first <= notch_of(angle) <= last
+  claim sines(first, last).has(Turn(angle, reach).sin)
+  claim cosines(first, last).has(Turn(angle, reach).cos)
+
+  prove every sine: F64 {
+    sines(first, last).has(sines(notch_of(angle), notch_of(angle)).hold(sine))
+      and cosines(first, last).has(cosines(notch_of(angle), notch_of(angle)).hold(sine))
+  } by {
+    a_held_sine_is_within_its_notches(first, notch_of(angle), last, sine)
+    a_held_sine_is_within_its_notches(
+      notches - 1 - last,
+      notches - 1 - notch_of(angle),
+      notches - 1 - first,
+      sine,
+    )
+  }
+}
+
 spec fn is_on_the_way(first: Int, angle: Int, last: Int) -> Bool {
   opaque
   if first / quarter_turn == last / quarter_turn { return first <= angle <= last }
