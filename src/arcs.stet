@@ -58,8 +58,6 @@ spec fn is_rising(ratios: [Ratio]) -> Bool {
 fn SineTable.new() -> SineTable {
   sines: List<Ratio> = List.filled_by(notches + 1, end => (F64(end) / F64(4 * notches) * tau).sin())
   for end in 1..sines.size {
-    invariant is_rising(sines[..end])
-
     if sines[end] < sines[end - 1] { panic("a sine rises for a quarter turn") }
   }
 
@@ -112,8 +110,6 @@ pub fn Arc.during(stage: Stage, span: Span, margin: Tick, reach: Reach) -> Arc {
     if span.start - margin <= tick <= span.end + margin {
       result.has(Turn(stage.angle_at(tick), reach))
     }
-  } by {
-    a_ramp_goes_one_way(stage.angle, span, margin, tick)
   }
 
   if stage.angle.rate == 0 { return Arc.of(Turn(stage.angle_at(span.start), reach)) }
@@ -131,7 +127,6 @@ pub fn Arc.during(stage: Stage, span: Span, margin: Tick, reach: Reach) -> Arc {
     if least <= stage.angle.at(tick) <= most { arc.has_angle(stage.angle_at(tick)) }
   } by {
     an_angle_wraps_at_most_once(least, stage.angle.at(tick), most)
-    prove is_on_the_way(first, stage.angle_at(tick), last)
   }
 
   arc

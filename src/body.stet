@@ -190,7 +190,6 @@ fn Body.travel(self, span: Span) -> Travel {
   stages = @motion.stages_during(span)
   var travel = @stage_travel(stages[0], span)
   for index in 1..stages.size {
-    invariant travel.reach == @reach
     invariant @keeps_to(travel, span.start, min(stages[index - 1].span.end, span.end))
 
     next = @stage_travel(stages[index], span)
@@ -226,12 +225,7 @@ pub fn Body.cropped(self, view: Bounds, span: Span) -> Body? {
       }
     }
   } by {
-    glance = Glance { move: @move_at(exposure, tick), tick, sample }
     a_glance_is_true(self, exposure, sample, tick)
-    if result is some(near) {
-      a_glance_is_true(near, exposure, sample, tick)
-      prove identical(near.move_at(exposure, tick), glance.move)
-    }
   }
 
   rings = crop(@rings, @travel(span), view)

@@ -171,7 +171,6 @@ fn Camera.scan(
   strip = @strip(row, @sensor.row_exposure(frame, row), in_sight)
   lighting = frame_lighting.during(strip.exposure)
   prove lighting.total == @meter.light(strip.exposure.start, strip.exposure.end)
-  prove lighting.total >= 0
   (labels, covered) = @label(strip)
   Scanline {
     grays: @expose(strip, lighting),
@@ -223,9 +222,7 @@ fn Camera.in_sight(self, span: Span) -> List<Sighting> {
 
   var found = List<Sighting>()
   sightings = parallel.filled_by(@bodies.size, layer => @sight(layer, span))
-  for layer, sighted in take sightings {
-    invariant @has_sighted(found, span, layer)
-
+  for sighted in take sightings {
     if take sighted is some(sighting) { found.push(sighting) }
   }
 
@@ -455,6 +452,8 @@ fn Camera.expose(self, strip: Strip, lighting: Lighting) -> Runs {
 
   while not rest.is_empty() {
     invariant exposure.start <= rest.start and rest.end == exposure.end
+
+    // The wells have all the light so far, though the dark has been skipped.
     invariant every x in 0..@sensor.width {
       wells.light(x) == world.pixel_light(
         exposure,
@@ -480,9 +479,6 @@ fn Camera.expose(self, strip: Strip, lighting: Lighting) -> Runs {
       the_dark_gives_no_light(world, exposure, skipped, x, strip.row, samples)
       slices_add_up(world, exposure, skipped, x, strip.row, samples)
       slices_add_up(world, exposure, slice, x, strip.row, samples)
-      if slice.is_empty() {
-        the_dark_gives_no_light(world, exposure, slice, x, strip.row, samples)
-      }
     }
 
     rest = Span { start: slice.end, end: rest.end }

@@ -71,8 +71,9 @@ fn shortened(ring: [Point], travel: Travel, view: Bounds) -> List<Point> {
   claim every glance: Glance {
     if glance.is_within(travel, view) { glance.passed(result) % 2 == glance.passed(ring) % 2 }
   } by {
-    a_ring_is_a_closed_path(glance, result, result.size)
+    // Both rings are closed by the same side, since the first and last corners are kept.
     a_ring_is_a_closed_path(glance, ring, ring.size)
+    a_ring_is_a_closed_path(glance, result, result.size)
   }
 
   var kept: List<Point> = [ring[0], ring[1]]
@@ -98,8 +99,6 @@ fn shortened(ring: [Point], travel: Travel, view: Bounds) -> List<Point> {
         glance.path_passed(kept) % 2 == glance.path_passed(ring[..index + 1]) % 2
       }
     } by {
-      prove ring[..index + 1] == ring[..index] + [ring[index]]
-      a_path_goes_on(glance, ring[..index], ring[index])
       a_path_goes_on(glance, earlier, ring[index])
       if not triangle.overlaps(view) {
         a_corner_can_be_cut(glance, earlier, ring[index], triangle, view)

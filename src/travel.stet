@@ -46,8 +46,6 @@ pub fn Travel.anywhere(self) -> Bounds {
         if @has(move, tick) { result.has(move.spot(point, tick)) }
       }
     }
-  } by {
-    corners_stay_in_reach(move, point, tick)
   }
 
   Bounds { x: widened(@origin.x, -@reach, @reach), y: widened(@origin.y, -@reach, @reach) }
@@ -99,8 +97,6 @@ pub fn Travel.around(self, rings: [List<Point>]) -> Bounds {
 
   var bounds = @corner_bounds(rings[0][0])
   for rings_done, ring in rings {
-    invariant every earlier in rings[..rings_done] { @keeps_inside(earlier, bounds) }
-
     for done, point in ring {
       invariant every earlier in rings[..rings_done] { @keeps_inside(earlier, bounds) }
       invariant @keeps_inside(ring[..done], bounds)

@@ -132,35 +132,10 @@ pub proof fn corners_stay_in_their_patch(
   a_turned_point_is_in_its_patch(arc, move.last else move.first, patch, point)
 }
 
-proof fn a_held_sine_is_within_its_notches(first: Notch, notch: Notch, last: Notch, sine: F64) {
-  require first <= notch <= last
-  claim sines(first, last).has(sines(notch, notch).hold(sine))
-
-  prove sines(first, last).low
-      <= sines(notch, notch).low
-      <= sines(notch, notch).high
-      <= sines(first, last).high by {
-    unfold is_rising(sine_table.sines) 1
-  }
-}
-
 proof fn a_turn_is_within_its_notches(angle: Angle, reach: Reach, first: Notch, last: Notch) {
   require first <= notch_of(angle) <= last
   claim sines(first, last).has(Turn(angle, reach).sin)
   claim cosines(first, last).has(Turn(angle, reach).cos)
-
-  prove every sine: F64 {
-    sines(first, last).has(sines(notch_of(angle), notch_of(angle)).hold(sine))
-      and cosines(first, last).has(cosines(notch_of(angle), notch_of(angle)).hold(sine))
-  } by {
-    a_held_sine_is_within_its_notches(first, notch_of(angle), last, sine)
-    a_held_sine_is_within_its_notches(
-      notches - 1 - last,
-      notches - 1 - notch_of(angle),
-      notches - 1 - first,
-      sine,
-    )
-  }
 }
 
 spec fn is_on_the_way(first: Int, angle: Int, last: Int) -> Bool {
@@ -177,16 +152,4 @@ proof fn an_angle_wraps_at_most_once(least: Int, angle: Int, most: Int) {
     angle.floor_mod(full_turn),
     most.floor_mod(full_turn),
   )
-}
-
-proof fn a_ramp_goes_one_way(ramp: Ramp, span: Span, margin: Int, tick: Tick) {
-  require span.start - margin <= tick <= span.end + margin
-
-  spec (first, last) =
-    (ramp.at(span.start) - ramp.rate * margin, ramp.at(span.end) + ramp.rate * margin)
-
-  claim min(first, last) <= ramp.at(tick) <= max(first, last)
-
-  prove ramp.at(tick) - first == ramp.rate * (tick - span.start + margin)
-  prove last - ramp.at(tick) == ramp.rate * (span.end + margin - tick)
 }

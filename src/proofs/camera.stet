@@ -185,15 +185,6 @@ proof fn a_layer_is_added(
   require has_added(before, after, strokes, line, strip.sightings[done].layer)
 
   claim camera.has_traced(after, strip.exposure, line, strip.sightings[..done + 1])
-
-  sighting = strip.sightings[done]
-  prove camera.stands_in(sighting, strip.exposure)
-  prove every probe: Probe {
-    if probe.column < line.columns and before.span.has(probe.tick) {
-      sighting.body.covers(strip.exposure, line.sample(probe.column), probe.tick)
-        == camera.is_over(sighting.layer, strip.exposure, line.sample(probe.column), probe.tick)
-    }
-  }
 }
 
 proof fn the_top_of_the_stack_is_topmost(

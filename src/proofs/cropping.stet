@@ -76,8 +76,6 @@ proof fn a_corner_can_be_cut(
     glance.spot(next),
     triangle,
   )
-  a_path_goes_on(glance, path, next)
-  a_path_goes_on(glance, path[..path.size - 1], next)
 }
 
 proof fn a_ring_is_added(glance: Glance, rings: [List<Point>], ring: List<Point>) {

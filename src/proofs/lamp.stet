@@ -129,8 +129,6 @@ proof fn no_bright_firing_is_left_out(flashes: [Flash], span: Span, firing: Firi
     if flash.has_firing(firing) and firing.is_inside(span) and firing.light() > 0 {
       flash.light_before(span.end) > flash.light_before(span.start)
     }
-  } by {
-    a_flash_gives_its_firings_light(flash, firing, span.start, span.end)
   }
 }
 
@@ -143,10 +141,8 @@ proof fn a_flash_gives_both_firings_light(flash: Flash, span: Span, a: Firing, b
   require a != b, a.is_inside(span), b.is_inside(span)
   claim flash.share_of(a) + flash.share_of(b) <= flash.light_in(span)
 
-  a_flash_never_takes_light_back(flash, span.start, span.end)
   if flash.has_firing(a) and flash.has_firing(b) {
     (early, late) = if a.span.start < b.span.start { (a, b) } else { (b, a) }
-    prove early.span.end <= late.span.start
     a_flash_gives_its_firings_light(flash, early, span.start, late.span.start)
     a_flash_gives_its_firings_light(flash, late, late.span.start, span.end)
   } else if flash.has_firing(a) {
@@ -164,7 +160,6 @@ proof fn the_glow_never_takes_light_back(meter: Meter, start: Tick, end: Tick) {
   readings_add_up_the_levels(meter, start, end)
   glow = Meter { ..meter, flashes: [] }
   readings_add_up_the_levels(glow, start, end)
-  prove glow.light(start, end) >= 0
 }
 
 // Two firings can't each give more than half of the light.

@@ -196,7 +196,4 @@ proof fn the_dark_gives_no_light(
   claim world.pixel_light(exposure, span, x, y, samples) == 0
 
   prove every sample: Spot { world.sample_light(exposure, span, sample) == 0 }
-  prove every down in y * samples..(y + 1) * samples {
-    world.line_light(exposure, span, x, down, samples) == 0
-  }
 }
