@@ -108,6 +108,7 @@ fields are ignored. Frames come in any order, and lines count from 1, blank ones
 angles go up to ten million either way, with any decimals or an exponent, and are rounded to the
 nearest thousandth.
 
+A frame is scored by its truth's `flash` if it has one, and otherwise by its `parts`.
 A part is *due* in a frame if it's seen, isn't at the border, and `pixels` − `unlit` is at least half
 of `pixels` + `covered`. A detection and a seen part can pair if their boxes' shared area over their
 union's is at least 0.5, or `--overlap N` (0.001 to 1, with three places at most). Those pairs are put
@@ -227,8 +228,9 @@ Those rules leave out three things:
 
 ### Resuming
 - Nothing is saved until every frame in the folder has passed a check. Either it's finished and its
-  truth has the scene's fingerprint, or each of its files matches a fresh rendering. The first way
-  doesn't look at the picture or the map, so a damaged one is kept.
+  truth has the scene's fingerprint, or each of its files matches a fresh rendering, though an
+  earlier version's truth may lack `flash` and `scene`. The first way doesn't look at the picture or
+  the map, so a damaged one is kept.
 - After that it renders only the scene's unfinished frames, in order, and if it succeeds, all of them.
 - `rendered` counts those frames, and with `kept` it adds up to the scene's `frames`. They're printed
   only after a resumed run has succeeded.
