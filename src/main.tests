@@ -618,7 +618,8 @@ test "every detection and every due part is in the printed score once" (seed: u3
     var due = List<(Int, Int)>(), lines = List<Text>()
     for frame in 0..2 {
       truth = saved_truth("out", frame)
-      for part in truth.at("parts").items() {
+      scored = if model.flash_time(scene, frame) is none { truth.root() } else { truth.at("flash") }
+      for part in scored.at("parts").items() {
         seen = part.at("seen")
         if not seen.has_value() { continue }
         [pixels, covered, unlit] =
