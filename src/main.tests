@@ -290,15 +290,34 @@ fn files_in(folder: Path) -> List<(Text, List<u8>)> {
   })
 }
 
+// No command in these tests makes this many file operations.
+const operation_limit = 90
+
+// Tries a test once for each file operation that a command may make.
+fn each_operation() -> Int { each(1..=operation_limit) }
+
+// Runs `second` while `first` is paused at a file operation. Its result is none if `first` ended
+// before that.
+fn pause_at<A, B>(
+  operation: Int,
+  timeout: Duration,
+  first: concurrent fn() -> A,
+  second: concurrent fn(Int) -> B,
+) -> (A, B?) {
+  results = sim.pause_at_file_operation(operation, timeout, first, second)
+  if operation == operation_limit { expect results.1 is none }  // So no operation was left out.
+  results
+}
+
 test "a run whose folder is moved or removed stays out of the next one of that name"
     with scenarios {
-  (operation, is_kept) = (each(1..=90), each(true, false))
+  (operation, is_kept) = (each_operation(), each(true, false))
   with_tool(() => {
     write_file("two.json", bar.replace(`"width": 6`, `"width": 6, "frames": 2`))
     write_file("other.json", bar.replace("300", "301").replace("200", "90"))
     expect run_command("two.json whole") == CommandResult {}
     expect run_command("other.json other") == CommandResult {}
-    (outcome, was_replaced) = sim.pause_at_file_operation(
+    (outcome, was_replaced) = pause_at(
       operation,
       1m,
       () => run_command("two.json out"),
@@ -310,7 +329,6 @@ test "a run whose folder is moved or removed stays out of the next one of that n
       }),
     )
 
-    if operation == 90 { expect was_replaced is none }  // So no operation was left out.
     if was_replaced != true { return }
     expect run_command("other.json again") == CommandResult {}
     expect files_in("out") == files_in("again")
@@ -544,10 +562,10 @@ test "a scene's file may be named `score` or `help`" with scenarios {
 // The pauses are short, since a file operation that's held for a minute fails.
 test "a score waits for a run that's writing, and two scores don't wait for each other"
     with scenarios {
-  operation = each(1..=90)
+  operation = each_operation()
   with_belt(() => {
     expected = run_command("score out found.jsonl")
-    (rendered, early) = sim.pause_at_file_operation(
+    (rendered, early) = pause_at(
       operation,
       4s,
       () => run_command("belt.json new"),
@@ -560,7 +578,6 @@ test "a score waits for a run that's writing, and two scores don't wait for each
     )
 
     expect rendered.exit_code == 0
-    if operation == 90 { expect early is none }  // So no operation was left out.
     if early is some((had_begun, outcome)) {
       // Before the run has locked its folder, there's nothing to score or to wait for.
       if had_begun or outcome.exit_code != 2 {
@@ -569,7 +586,7 @@ test "a score waits for a run that's writing, and two scores don't wait for each
       }
     }
 
-    (first, second) = sim.pause_at_file_operation(
+    (first, second) = pause_at(
       operation,
       4s,
       () => run_command("score out found.jsonl"),
@@ -661,12 +678,13 @@ fn square(frames: Int) -> Text {
     """
 }
 
-// The square has two frames in short.json, and four in long.json, which is rendered into `whole`.
-fn with_square(scene: fn()) {
+// The square has two frames in short.json, and four in long.json. The one that's named is rendered
+// into `whole`.
+fn with_square(whole: Str, scene: fn()) {
   with_tool(() => {
     write_file("short.json", square(2))
     write_file("long.json", square(4))
-    expect run_command("long.json whole") == CommandResult {}
+    expect run_command("{whole} whole") == CommandResult {}
     scene()
   })
 }
@@ -682,7 +700,7 @@ test "a run grows when it's resumed, and doesn't shrink" with scenarios {
     `{"frame": 3, "box": [5, 2, 9, 6], "position": [5.35, 2.4]}`,
   ]
 
-  with_square(() => {
+  with_square("long.json", () => {
     write_file("found.jsonl", detections.join("\n") + "\n")
     expect run_command("short.json out") == CommandResult {}
     expect run_command("long.json out --resume") == resumed(2, 2)
@@ -707,7 +725,7 @@ test "a run grows when it's resumed, and doesn't shrink" with scenarios {
 }
 
 test "other files don't stop a resumed run, and are left alone" with scenarios {
-  with_square(() => {
+  with_square("long.json", () => {
     write_file("out/notes.txt", "belt at 100 pixels a second\n")
     expect run_command("short.json out --resume") == resumed(0, 2)
     expect read_file("out/notes.txt") == "belt at 100 pixels a second\n"
@@ -752,27 +770,30 @@ test "another scene's frames aren't resumed, even if they look the same so far" 
     (`"shade"`, `"changes": [{"time_us": 25000, "spin": 900}], "shade"`, "truth-000000.json"),
   )
   frames = each(1, 2, 4)
-  with_square(() => {
+  with_square("long.json", () => {
     expect run_command("short.json out") == CommandResult {}
     write_file("other.json", square(frames).replace(before, after))
     expect_refusal("other.json", name)
   })
 }
 
-// Renders short.json into `out` as earlier versions did, with no `scene` in the truths.
-fn render_as_before() {
-  expect run_command("short.json out") == CommandResult {}
-  for name in ["out/truth-000000.json", "out/truth-000001.json"] {
-    truth = read_file(name) else panic("it was rendered")
-    (start, some(_)) = truth.cut_text(`,"scene":`) else panic("it has a scene")
-    write_file(name, start + "}\n")
+// Renders a scene into `out` as an earlier version did, whose truths lacked these fields.
+fn render_without(scene: Str, fields: [Str]) {
+  expect run_command("{scene} out") == CommandResult {}
+  for (name, contents) in files_in("out") {
+    if not name.starts_with("truth-") { continue }
+    truth = json.parse(contents)
+    expect fields.all(field => truth.root().get(field) is not none)
+    kept = truth.root().entries().filter(field => not fields.has(field.name))
+    members = kept.map(field => "\"{field.name}\":{truth.at(field.name).json()}")
+    write_file("out/{name}", "\{{members.join(",")}}\n")
   }
 }
 
 test "an earlier version's run is scored and resumed, and its files stay as they are"
     with scenarios {
-  with_square(() => {
-    render_as_before()
+  with_square("long.json", () => {
+    render_without("short.json", ["scene"])
     before = files_in("out")
     write_file("none.jsonl", "")
     expect score_lines("out none.jsonl").size == 3
@@ -788,8 +809,8 @@ test "an earlier version's run of another scene is refused, whichever frame diff
   (frame, frames) = (each(0, 1), each(1, 4))
   lamp = `"lamp": {"steady": 1, "flashes": [{"level": 1, "duration_us": 100, "start_us": `
     + "{10_000 * frame}}]}, "
-  with_square(() => {
-    render_as_before()
+  with_square("long.json", () => {
+    render_without("short.json", ["scene"])
     write_file("flash.json", square(frames).replace(`"parts"`, lamp + `"parts"`))
     expect_refusal("flash.json", "picture-00000{frame}.png")
   })
@@ -799,7 +820,7 @@ test "one file of another scene stops a resumed run before it saves anything" wi
   // The first is in a gap that would be filled, and the other is beyond the scene's last frame.
   (file, frame) = (each(FrameFile.all), each(1, 3))
   name = file.name_in(frame)
-  with_square(() => {
+  with_square("long.json", () => {
     write_file("other.json", square(4).replace("[2, 2]", "[5, 3]"))
     expect run_command("other.json other") == CommandResult {}
     write_file("out/{name}", read_file_bytes("other/{name}") else panic("it was rendered"))
@@ -814,7 +835,7 @@ test "one file of another scene stops a resumed run before it saves anything" wi
 
 test "a file of mine with a frame's name is neither replaced nor completed" with scenarios {
   (name, text) = (each("picture-000001.png", "labels-000001.png"), each("mine", ""))
-  with_square(() => {
+  with_square("long.json", () => {
     expect run_command("short.json out") == CommandResult {}
     for file in ["picture-000001.png", "labels-000001.png"] { remove_file("out/{file}") }
     write_file("out/{name}", text)
@@ -824,7 +845,7 @@ test "a file of mine with a frame's name is neither replaced nor completed" with
 
 test "a finished frame whose truth is damaged, or is another frame's, is refused" with scenarios {
   source = each("short.json", "whole/truth-000000.json")
-  with_square(() => {
+  with_square("long.json", () => {
     expect run_command("short.json out") == CommandResult {}
     write_file("out/truth-000001.json", read_file(source) else panic("it was written"))
     expect_refusal("long.json", "truth-000001.json")
@@ -832,7 +853,7 @@ test "a finished frame whose truth is damaged, or is another frame's, is refused
 }
 
 test "a frame that's too late for the scene to have is refused" with scenarios {
-  with_square(() => {
+  with_square("long.json", () => {
     write_file("slow.json", square(2).replace("10000", "10000000"))
     write_file("out/picture-999999.png", "mine")
     expect_refusal("slow.json", "frame 999999")
@@ -841,7 +862,7 @@ test "a frame that's too late for the scene to have is refused" with scenarios {
 
 test "a folder or a link doesn't finish a frame" with scenarios {
   (name, is_link) = (each(FrameFile.all).name_in(1), each(true, false))
-  with_square(() => {
+  with_square("long.json", () => {
     expect run_command("short.json out") == CommandResult {}
     remove_file("out/{name}")
     main_host().run_function(() => {
@@ -880,9 +901,7 @@ fn expect_completion() {
 }
 
 test "however a run is stopped, and stopped again, it ends as if it never had been" with scenarios {
-  with_tool(() => {
-    write_file("short.json", square(2))
-    expect run_command("short.json whole") == CommandResult {}
+  with_square("short.json", () => {
     outcomes = simulate(() => {
       _ = run_command("short.json out")
       [run_command("short.json out --resume"), run_command("short.json out --resume")]
@@ -901,19 +920,15 @@ test "however a run is stopped, and stopped again, it ends as if it never had be
 }
 
 test "a run that's killed at any point, again and again, still gets there" with scenarios {
-  operation = each(1..=90)
-  with_tool(() => {
-    write_file("short.json", square(2))
-    expect run_command("short.json whole") == CommandResult {}
+  operation = each_operation()
+  with_square("short.json", () => {
     for _ in 0..3 {
-      (_, killed) = sim.pause_at_file_operation(
+      _ = pause_at(
         operation,
         1m,
         () => run_command("short.json out --resume"),
         caller => sim.kill(caller),
       )
-
-      if operation == 90 { expect killed is none }  // So no operation was left out.
     }
 
     expect_completion()
@@ -921,9 +936,7 @@ test "a run that's killed at any point, again and again, still gets there" with 
 }
 
 test "a resumed run that fills the disk prints no counts, and can be resumed" with scenarios {
-  with_tool(() => {
-    write_file("short.json", square(2))
-    expect run_command("short.json whole") == CommandResult {}
+  with_square("short.json", () => {
     size = files_in("whole").sum(file => file.1.size)
     main_host().edit_disk(disk => disk.free_bytes = size * each(0..8) / 8)
     outcome = run_command("short.json out --resume")
@@ -1103,21 +1116,12 @@ test "software that finds just what's pictured has a perfect score, under any fl
   })
 }
 
-// Renders the strobed square into `out` as an earlier version did, which saved no `flash`.
-fn render_with_no_flash(has_scene: Bool) {
-  write_file("scene.json", strobed_square)
-  expect run_command("scene.json out") == CommandResult {}
-  truth = read_file("out/truth-000000.json") else panic("it was rendered")
-  (start, some(_)) = truth.cut_text(`,"flash":`) else panic("it's strobed")
-  (_, some(scene)) = truth.cut_text(`,"scene":`) else panic("it has a scene")
-  write_file("out/truth-000000.json", start + if has_scene { `,"scene":` + scene } else { "}\n" })
-}
-
 test "an earlier version's strobed frame is resumed, and is still scored by its map"
     with scenarios {
   (has_scene, is_finished) = (each(true, false), each(true, false))
   with_tool(() => {
-    render_with_no_flash(has_scene)
+    write_file("scene.json", strobed_square)
+    render_without("scene.json", if has_scene { ["flash"] } else { ["flash", "scene"] })
     before = files_in("out")
     if not is_finished { remove_file("out/labels-000000.png") }
     expect run_command("scene.json out --resume") == resumed(Int(is_finished), Int(not is_finished))
