@@ -90,5 +90,6 @@ test "a scene's file may be named `score` or `help`" with scenarios {
     write_file(name, bar)
     expect run_command("{name} out") == CommandResult {}
     expect read_file("out/truth-000000.json") is not none
+    expect run_command("{name} new --resume") == resumed(0, 1)
   })
 }

@@ -181,9 +181,10 @@ test "a mistake in the scene is named, and nothing is written" with scenarios {
   mistake = each(Mistake.all)
   with_tool(() => {
     write_file("bad.json", bar.replace(mistake.right, mistake.wrong))
+    before = all_paths()
     expect run_command("bad.json out")
       == CommandResult { exit_code: 1, stderr: "skewcam: bad scene: {mistake.message}\n" }
-    expect read_file_bytes("out/picture-000000.png") is none
+    expect all_paths() == before
   })
 }
 

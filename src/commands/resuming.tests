@@ -25,6 +25,22 @@ fn with_square(whole: Str, scene: fn()) {
   })
 }
 
+// A long strip slides by, under three squares on a large table whose spin turns back at a time.
+fn rotary_table(turns_back_us: Int) -> Text {
+  squares = [(2, "0"), (3, "-0.7"), (4, "180")].map(((number, angle)) => """
+    \{"number": {number}, "shade": 220, "outline": [[-3, -2003], [3, -2003], [3, -1997], [-3, -1997]],
+     "position": [20.1, 2012.1], "angle": {angle}, "spin": 12, "changes": [\{"time_us": {turns_back_us}, "spin": -6}]}
+    """)
+  holes = [-2000, 8, 30, 2000].map(x => "[[{x}, 3], [{x + 4}, 3], [{x + 4}, 6], [{x}, 6]]")
+  """
+    \{"sensor": \{"width": 40, "height": 24, "exposure_us": 500, "row_delay_us": 100, "frames": 3, "frame_period_us": 20000},
+     "parts": [
+      \{"number": 1, "shade": 90, "outline": [[-3000, 2], [3000, 2], [3000, 22], [-3000, 22]],
+       "holes": [{holes.join(", ")}], "velocity": [-100, 0]},
+      {squares.join(", ")}]}
+    """
+}
+
 // Expects that resuming into `out` is refused on account of this file or frame, and saves nothing.
 fn expect_refusal(scene: Str, what: Str) {
   before = files_in("out")
@@ -130,6 +146,39 @@ test "another scene's frames aren't resumed, even if they look the same so far" 
     expect run_command("short.json out") == CommandResult {}
     write_file("other.json", square(frames).replace(before, after))
     expect_refusal("other.json", name)
+  })
+}
+
+test "a table that turns back later is refused, and the first run still scores" with scenarios {
+  detections = [
+    `{"frame": 0, "box": [0, 2, 40, 22]}`,
+    `{"frame": 0, "box": [18, 9, 24, 15], "position": [20, 2012], "angle": 0}`,
+    `{"frame": 1, "box": [26, 9, 32, 15], "position": [20, 2012], "angle": 0}`,
+    `{"frame": 1, "box": [1, 9, 7, 15]}`,
+    `{"frame": 2, "box": [22, 9, 28, 15], "position": [20, 2012], "angle": 0}`,
+    `{"frame": 2, "box": [0, 9, 3, 15]}`,
+  ]
+
+  with_tool(() => {
+    write_file("table.json", rotary_table(21_000))
+    write_file("later.json", rotary_table(50_000))
+    write_file("found.jsonl", detections.join("\n") + "\n")
+    expect run_command("table.json out") == CommandResult {}
+    for frame in 0..3 {
+      expect saved_truth("out", frame).at("parts").list(part => part.at("seen").has_value())
+        == [true, true, frame > 0, false]
+    }
+
+    expect_refusal("later.json", "truth-000000.json")
+    expect score_lines("out found.jsonl --overlap 1") == [
+      `{"frame":0,"result":"excused","part":1,"line":1,"offset":null,"turn":null}`,
+      `{"frame":0,"result":"found","part":2,"line":2,"offset":[-0.100,-0.100],"turn":0.017}`,
+      `{"frame":1,"result":"found","part":2,"line":3,"offset":[-0.100,-0.100],"turn":0.250}`,
+      `{"frame":1,"result":"found","part":3,"line":4,"offset":null,"turn":null}`,
+      `{"frame":2,"result":"found","part":2,"line":5,"offset":[-0.100,-0.100],"turn":0.130}`,
+      `{"frame":2,"result":"excused","part":3,"line":6,"offset":null,"turn":null}`,
+      `{"frames":3,"found":4,"missed":0,"excused":2,"false":0,"recall":1.000,"precision":1.000,"distance":{"mean":0.141,"worst":0.141},"turn":{"mean":0.132,"worst":0.250}}`,
+    ]
   })
 }
 

@@ -1,6 +1,6 @@
 // Strobed frames, which the real main renders, resumes and scores by rules of their own.
 import json
-import server/scenarios { CommandResult, remove_file, run_command, write_file }
+import server/scenarios { CommandResult, read_file, remove_file, run_command, write_file }
 import ../main { files_in, render_without, resumed, saved_truth, score_lines, with_tool }
 import ../model
 import ../scene { Scene }
@@ -15,6 +15,13 @@ const strobed_square = """
 
 const pictured_square =
   `{"frame": 0, "box": [114, 100, 155, 140], "position": [114, 100], "angle": 0}`
+
+// A strobed frame's truth, as a version with neither `flash` nor `scene` saved it.
+const earliest_truth =
+  `{"frame":0,"time_us":5000.000,"top_row_time_us":5000.000,"row_delay_us":0.000,`
+    + `"parts":[{"number":1,"position":[7.000,2.000],"angle":0.000,`
+    + `"seen":{"pixels":16,"box":[7,2,11,6],"center":[9.000,4.000],"covered":0,"unlit":0,"at_border":false},"symmetry":1}]}`
+    + "\n"
 
 // A square that goes ten pixels one way and then back, in each of six frames.
 fn shuttle(number: Int, left: Int, speed: Int) -> Text {
@@ -181,5 +188,49 @@ test "an earlier version's strobed frame is resumed, and is still scored by its 
       `{"frame":0,"result":"found","part":1,"line":2,"offset":null,"turn":null}`,
       `{"frame":0,"result":"false","part":null,"line":1,"offset":null,"turn":null}`,
     ]
+  })
+}
+
+test "a run may have an earlier truth, a strobed frame and two flashes alike" with scenarios {
+  scene = """
+    \{"sensor": \{"width": 40, "height": 8, "exposure_us": 10000, "row_delay_us": 0, "frames": 3, "frame_period_us": 10000},
+     "lamp": \{"flashes": [
+       \{"level": 100, "start_us": 1000, "duration_us": 20},
+       \{"level": 100, "start_us": 11000, "duration_us": 20},
+       \{"level": 100, "start_us": 21000, "duration_us": 20},
+       \{"level": 100, "start_us": 21000, "duration_us": 20}]},
+     "parts": [\{"number": 1, "shade": 200, "outline": [[0, 0], [4, 0], [4, 4], [0, 4]], "position": [2, 2], "velocity": [1000, 0]}]}
+    """
+  detections = [
+    `{"frame": 0, "box": [3, 2, 7, 6], "position": [3, 2]}`,
+    `{"frame": 1, "box": [13, 2, 17, 6], "position": [13, 2]}`,
+    `{"frame": 2, "box": [23, 2, 27, 6], "position": [23, 2]}`,
+  ]
+
+  with_tool(() => {
+    write_file("scene.json", scene)
+    write_file("found.jsonl", detections.join("\n") + "\n")
+    write_file("out/truth-000000.json", earliest_truth)
+    expect run_command("scene.json out --resume") == resumed(0, 3)
+    expect read_file("out/truth-000000.json") == earliest_truth
+    expect [1, 2].map(frame => saved_truth("out", frame).at("flash").get("time_us")?.json())
+      == ["11010.000", none]
+    expect score_lines("out found.jsonl") == [
+      `{"frame":0,"result":"missed","part":1,"line":null,"offset":null,"turn":null}`,
+      `{"frame":0,"result":"false","part":null,"line":1,"offset":null,"turn":null}`,
+      `{"frame":1,"result":"found","part":1,"line":2,"offset":[-0.010,0.000],"turn":null}`,
+      `{"frame":2,"result":"missed","part":1,"line":null,"offset":null,"turn":null}`,
+      `{"frame":2,"result":"false","part":null,"line":3,"offset":null,"turn":null}`,
+      `{"frames":3,"found":1,"missed":2,"excused":0,"false":2,"recall":0.333,"precision":0.333,"distance":{"mean":0.010,"worst":0.010},"turn":null}`,
+    ]
+  })
+}
+
+test "a truth whose `flash` is null isn't scored" with scenarios {
+  with_tool(() => {
+    write_file("out/truth-000000.json", earliest_truth.replace("]}\n", "],\"flash\":null}\n"))
+    write_file("found.jsonl", `{"frame": 0, "box": [7, 2, 11, 6]}`)
+    outcome = run_command("score out found.jsonl")
+    expect outcome.exit_code == 2 and outcome.stdout == "" and outcome.stderr.contains("damaged")
   })
 }
