@@ -1,60 +1,31 @@
 #!/usr/bin/env python3
-# What adds nothing to a picture must add little to its time. Each scene here is compared with a
+# What adds nothing to a picture must add little to its time. Most scenes here are compared with a
 # lean one, which leaves that out.
-import json, math, os, random, subprocess, tempfile
+import math, os, random
+from skewcam import box, film, render, strobed_blade
 
 random.seed(1)
 too_slow = []
 
 
-def box(left, top, width, height):
-    return [[left, top], [left + width, top], [left + width, top + height], [left, top + height]]
+def expect_within(name, seconds, limit):
+    if seconds >= limit:
+        too_slow.append(f"{name}: {seconds:.1f} s of CPU time, but the limit is {limit:.1f} s")
 
 
-def film(parts, lamp={"steady": 1}, **sensor):
-    return {"sensor": {"width": 1920, "height": 1080, "row_delay_us": 15, **sensor},
-            "lamp": lamp, "parts": parts}
-
-
-# Returns the CPU time and the folder.
-def render(scene):
-    with open("scene.json", "w") as file:
-        json.dump(scene, file)
-    folder, before = tempfile.mkdtemp(dir="."), os.times().children_user
-    subprocess.run([os.environ["PROGRAM"], "scene.json", folder], check=True)
-    return os.times().children_user - before, folder
-
-
-# The kinds of file that are named in `same` have to be the same in both. Returns the scene's folder.
-def compare(name, scene, lean, same=[]):
+# The kinds of file that are named in `same` have to be the same in both. If what's left out has a
+# cost that can't be helped, `allowed` is that many seconds.
+def compare(name, scene, lean, same=[], allowed=0):
     (seconds, folder), (lean_seconds, lean_folder) = render(scene), render(lean)
-    for file in os.listdir(folder):
+    for file in {*os.listdir(folder), *os.listdir(lean_folder)}:
         if file.split("-")[0] in same:
             assert open(f"{folder}/{file}", "rb").read() == open(f"{lean_folder}/{file}", "rb").read(), (name, file)
-    if seconds > 3 * lean_seconds + 0.5:
-        too_slow.append(f"{name}: {seconds:.1f} s, but the lean scene took {lean_seconds:.1f} s")
-    return folder
+    expect_within(name, seconds, 3 * (lean_seconds + allowed) + 0.5)
 
 
-# A blade at 3,000 rpm is lit by one flash in each long exposure. The lean scene exposes just that.
-blade = {"number": 1, "shade": 200, "position": [960, 540], "spin": 18000, "symmetry": 2,
-         "outline": box(-500, -30, 1000, 60)}
-flash = {"level": 1000, "start_us": 17000, "duration_us": 20, "every_us": 40000}
-times = {"frames": 20, "frame_period_us": 40000}
-folder = compare("strobed blade", film([blade], {"flashes": [flash]}, exposure_us=20000, **times),
-                 film([blade], exposure_us=20, row_delay_us=0, start_us=17000, **times))
-
-with open("found.jsonl", "w") as file:
-    for frame in range(20):
-        [part] = json.load(open(f"{folder}/truth-{frame:06}.json"))["flash"]["parts"]
-        assert (part["angle"], part["seen"]["box"]) == (306.18, [641, 119, 1279, 961])
-        print(json.dumps({"frame": frame, "box": [641, 119, 1279, 961], "position": [960, 540], "angle": 126}), file=file)
-assert subprocess.check_output([os.environ["PROGRAM"], "score", folder, "found.jsonl"], text=True).splitlines() == [
-    *(f'{{"frame":{frame},"result":"found","part":1,"line":{frame + 1},"offset":[0.000,0.000],"turn":0.180}}'
-      for frame in range(20)),
-    '{"frames":20,"found":20,"missed":0,"excused":0,"false":0,"recall":1.000,"precision":1.000,'
-    '"distance":{"mean":0.000,"worst":0.000},"turn":{"mean":0.180,"worst":0.180}}',
-]
+# The lean scene exposes just the blade's flash.
+compare("strobed blade", strobed_blade,
+        film(strobed_blade["parts"], exposure_us=20, row_delay_us=0, start_us=17000, frames=20, frame_period_us=40000))
 
 # Any fast part, under any lamp that's dark but for a few brief firings, which may miss some rows.
 for case in range(8):
@@ -130,5 +101,41 @@ for case in range(8):
     whole, near = (film(table(kept, case % 2, radius + 50, **motion), exposure_us=200, frames=4)
                    for kept in [places, [place for place in places if math.dist(place, rim) < 2500]])
     compare(f"table {case}", whole, near, same=["picture", "labels"])
+
+# Each list in a scene can grow with the length of the film. What a frame can't see of one must cost
+# no more for many rows than for one.
+opens, count = 1_000_000, 60_000
+flash = {"level": 1, "start_us": opens + 5000, "duration_us": 300}
+
+
+def column(height, flashes=[], changes=[], parts=[]):
+    blade = {"number": 1, "shade": 200, "outline": [[0, 0], [4, 0], [4, 16384]], "spin": 1, "changes": changes}
+    return film([blade] + parts, {"steady": 0.3, "flashes": flashes + [flash]},
+                width=4, height=height, exposure_us=1000, row_delay_us=1, start_us=opens)
+
+
+# The frame takes less than 20 ms. Half of these times are before it, and half are after it.
+times = [10 * index + (index >= count // 2) * opens for index in range(count)]
+unseen = {
+    "flashes": {"flashes": [{**flash, "start_us": time} for time in times]},
+    "strobes": {"flashes": [{**flash, "start_us": time, "every_us": 2 * opens} for time in times]},
+    "changes": {"changes": [{"time_us": time} for time in times]},
+    "parts": {"parts": [
+        {"number": index + 2, "shade": 9, "outline": box(0, 0, 4, 4), "velocity": [1000, 0],
+         "position": [-time / 1000, index % 16384]}
+        for index, time in enumerate(times)
+    ]},
+}
+for name, extras in unseen.items():
+    for_one_row, _ = render(column(1, **extras))
+    compare(f"unseen {name}", column(16384, **extras), column(16384), same=["picture", "labels"], allowed=for_one_row)
+
+# A light blinks a code for 20 seconds, and is filmed at 30 frames a second. Its flashes are spread
+# over the whole film, so there's no lean scene.
+random.seed(1)
+flashes = [{"level": 1, "start_us": 100 * bit, "duration_us": 100} for bit in range(200_000) if random.random() < 0.5]
+blinking = film([], {"flashes": flashes}, width=8, exposure_us=1000, frames=600, frame_period_us=33333)
+seconds, _ = render({**blinking, "background": 200})
+expect_within("blinking lamp", seconds, 40)
 
 assert not too_slow, too_slow

@@ -1,6 +1,7 @@
 #!/usr/bin/env python3
 # Runs the built program on the largest sensor, with the most samples and the most parts.
-import json, os, subprocess, zlib
+import json, zlib
+from skewcam import render, run
 
 side, count = 16384, 65535
 
@@ -12,23 +13,20 @@ parts = [
     for index in range(count)
 ]
 sensor = {"width": side, "height": side, "exposure_us": 500, "row_delay_us": 1, "samples": 8}
-json.dump({"sensor": sensor, "parts": parts}, open("scene.json", "w"))
-subprocess.run([os.environ["PROGRAM"], "scene.json", "out"], check=True)
-rendering = os.times().children_user
+rendering, folder = render({"sensor": sensor, "parts": parts})
 
 # The frame is finished, so resuming doesn't render it again.
-counts = subprocess.check_output([os.environ["PROGRAM"], "scene.json", "out", "--resume"])
-resuming = os.times().children_user - rendering
-assert counts == b'{"kept":1,"rendered":0}\n'
+resuming, counts = run("scene.json", folder, "--resume")
+assert counts == '{"kept":1,"rendered":0}\n'
 assert resuming < rendering / 2, f"resuming took {resuming:.1f} s, and rendering {rendering:.1f} s"
 
-truth = json.load(open("out/truth-000000.json"))
+truth = json.load(open(f"{folder}/truth-000000.json"))
 assert [part["seen"]["pixels"] for part in truth["parts"]] == [64] * count
 assert truth["parts"][-1]["seen"]["box"] == [254 * 64 + 16, 255 * 64, 254 * 64 + 24, 255 * 64 + 8]
 
 for name, depth in [("picture", 1), ("labels", 2)]:
     stream = zlib.decompressobj()
-    data = open(f"out/{name}-000000.png", "rb").read()
+    data = open(f"{folder}/{name}-000000.png", "rb").read()
     data, size = data[data.index(b"IDAT") + 4:], 0
     while not stream.eof:
         piece = stream.decompress(data, 1 << 24)
@@ -42,9 +40,7 @@ with open("found.jsonl", "w") as file:
         for part in truth["parts"]:
             left, top, right, bottom = part["seen"]["box"]
             print(json.dumps({"frame": 0, "box": [left + shift, top, right + shift, bottom]}), file=file)
-before = os.times().children_user
-score = subprocess.check_output([os.environ["PROGRAM"], "score", "out", "found.jsonl"])
-seconds = os.times().children_user - before
+seconds, score = run("score", folder, "found.jsonl")
 *verdicts, summary = map(json.loads, score.splitlines())
 assert [verdict["line"] for verdict in verdicts] == [*range(count + 1, 2 * count + 1), *range(1, count + 1)]
 at_border = sum(part["seen"]["at_border"] for part in truth["parts"])
