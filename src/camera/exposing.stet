@@ -3,63 +3,20 @@ part of camera
 
 // Returns a row's grays.
 fn Camera.expose(self, strip: Strip, lighting: Lighting) -> Runs {
-  spec world = @world()
-  spec exposure = strip.exposure
-  proved require @is_whole(strip), lighting.span == exposure, @is_lit_by(lighting)
-  claim @has_exposed(result, exposure, strip.row)
+  proved require @is_whole(strip), lighting.span == strip.exposure, @is_lit_by(lighting)
+  claim @has_exposed(result, strip.exposure, strip.row)
 
   samples = @sensor.samples
   var wells = Wells(@sensor.width, samples), rest = strip.exposure
-  prove every x in 0..@sensor.width {
-    world.pixel_light(
-      exposure,
-      Span { start: exposure.start, end: exposure.start },
-      x,
-      strip.row,
-      samples,
-    ) == 0
-  } by {
-    the_dark_gives_no_light(
-      world,
-      exposure,
-      Span { start: exposure.start, end: exposure.start },
-      x,
-      strip.row,
-      samples,
-    )
-  }
-
+  proof an_exposure_starts_empty(self, strip, wells)
   while not rest.is_empty() {
-    invariant exposure.start <= rest.start and rest.end == exposure.end
+    invariant strip.exposure.start <= rest.start and rest.end == strip.exposure.end
+    invariant @has_collected(wells, strip, rest.start)
 
-    // The wells have all the light so far, though the dark has been skipped.
-    invariant every x in 0..@sensor.width {
-      wells.light(x) == world.pixel_light(
-        exposure,
-        Span { start: exposure.start, end: rest.start },
-        x,
-        strip.row,
-        samples,
-      )
-    }
-
+    spec before = wells
     slice = strip.next_slice(rest, lighting)
     if not slice.is_empty() { @collect(strip, slice, lighting.during(slice), edit wells) }
-    prove every x in 0..@sensor.width {
-      wells.light(x) == world.pixel_light(
-        exposure,
-        Span { start: exposure.start, end: slice.end },
-        x,
-        strip.row,
-        samples,
-      )
-    } by {
-      skipped = Span { start: rest.start, end: slice.start }
-      the_dark_gives_no_light(world, exposure, skipped, x, strip.row, samples)
-      slices_add_up(world, exposure, skipped, x, strip.row, samples)
-      slices_add_up(world, exposure, slice, x, strip.row, samples)
-    }
-
+    proof a_slice_is_collected(self, strip, before, wells, rest.start, slice)
     rest = Span { start: slice.end, end: rest.end }
   }
 

@@ -197,3 +197,59 @@ proof fn the_dark_gives_no_light(
 
   prove every sample: Spot { world.sample_light(exposure, span, sample) == 0 }
 }
+
+// The wells have all the light of the row's exposure before a tick.
+spec fn Camera.has_collected(self, wells: Wells, strip: Strip, until: Tick) -> Bool {
+  strip.exposure.start <= until and every x in 0..@sensor.width {
+    so_far = Span { start: strip.exposure.start, end: until }
+    wells.light(x) == @world().pixel_light(strip.exposure, so_far, x, strip.row, @sensor.samples)
+  }
+}
+
+proof fn an_exposure_starts_empty(camera: Camera, strip: Strip, wells: Wells) {
+  require every x in 0..camera.sensor.width { wells.light(x) == 0 }
+  claim camera.has_collected(wells, strip, strip.exposure.start)
+
+  (world, exposure, samples) = (camera.world(), strip.exposure, camera.sensor.samples)
+  nothing = Span { start: exposure.start, end: exposure.start }
+  prove every x in 0..camera.sensor.width {
+    world.pixel_light(exposure, nothing, x, strip.row, samples) == 0
+  } by {
+    the_dark_gives_no_light(world, exposure, nothing, x, strip.row, samples)
+  }
+}
+
+// Nothing is lost by skipping the dark before a slice, or the whole of a slice that's empty.
+proof fn a_slice_is_collected(
+  camera: Camera,
+  strip: Strip,
+  before: Wells,
+  after: Wells,
+  from: Tick,
+  slice: Span,
+) {
+  spec (world, exposure, samples) = (camera.world(), strip.exposure, camera.sensor.samples)
+
+  require camera.has_collected(before, strip, from), from <= slice.start
+  require every tick in from..slice.start { world.meter.level_at(tick) == 0 }
+  require every x in 0..camera.sensor.width {
+    after.light(x) - before.light(x)
+      == if slice.is_empty() {
+        0
+      } else {
+        world.pixel_light(exposure, slice, x, strip.row, samples)
+      }
+  }
+
+  claim camera.has_collected(after, strip, slice.end)
+
+  (skipped, so_far) =
+    (Span { start: from, end: slice.start }, Span { start: exposure.start, end: slice.end })
+  prove every x in 0..camera.sensor.width {
+    after.light(x) == world.pixel_light(exposure, so_far, x, strip.row, samples)
+  } by {
+    the_dark_gives_no_light(world, exposure, skipped, x, strip.row, samples)
+    slices_add_up(world, exposure, skipped, x, strip.row, samples)
+    slices_add_up(world, exposure, slice, x, strip.row, samples)
+  }
+}
