@@ -53,13 +53,18 @@ pub fn Camera.new(scene: Scene) -> Camera {
   }
 }
 
-pub data Scanline {
+// A frame's rows, from the top.
+pub data Images { picture: List<PictureRow>, map: List<MapRow> }
+
+// What a row collects during its exposure.
+pub data PictureRow {
   grays: Runs,
   is_unlit: Bool,
   main_firing: Firing?,  // The row is open for all of it, and it gives more than half of the light.
-  labels: Runs,          // A label is a part's number, or 0 for the background.
-  covered: List<Covered>,
 }
+
+// What's over a row's pixels in one tick. A label is a part's number, or 0 for the background.
+pub data MapRow { labels: Runs, covered: List<Covered> }
 
 // How many of a row's pixels a layer has lost to those above it. It's small, since a pile of parts
 // has one for each part in each row.
@@ -86,14 +91,27 @@ pub spec fn Camera.has_counted(self, covered: [Covered], exposure: Span, row: Ro
   }
 }
 
-// Whether a row is right in all that it says.
-pub spec fn Camera.has_scanned(self, scanline: Scanline, exposure: Span, row: Row) -> Bool {
-  @has_labeled(scanline.labels, exposure, row)
-    and @has_exposed(scanline.grays, exposure, row)
-    and scanline.is_unlit == @world().is_unlit(exposure)
-    and @has_counted(scanline.covered, exposure, row)
+// These three say whether a row, or each row of a frame, is right in all that it says.
+pub spec fn Camera.has_pictured(self, pictured: PictureRow, exposure: Span, row: Row) -> Bool {
+  @has_exposed(pictured.grays, exposure, row)
+    and pictured.is_unlit == @world().is_unlit(exposure)
     and every firing: Firing {
-      (scanline.main_firing == firing) == @meter.is_main_firing(firing, exposure)
+      (pictured.main_firing == firing) == @meter.is_main_firing(firing, exposure)
+    }
+}
+
+pub spec fn Camera.has_mapped(self, mapped: MapRow, exposure: Span, row: Row) -> Bool {
+  @has_labeled(mapped.labels, exposure, row) and @has_counted(mapped.covered, exposure, row)
+}
+
+pub spec fn Camera.has_shot(self, images: Images, frame: FrameNumber) -> Bool {
+  require frame < @sensor.frames
+
+  images.picture.size == @sensor.height
+    and images.map.size == @sensor.height
+    and every row in 0..@sensor.height {
+      @has_pictured(images.picture[row], @sensor.row_exposure(frame, row), row)
+        and @has_mapped(images.map[row], @sensor.row_exposure(frame, row), row)
     }
 }
 
@@ -107,53 +125,56 @@ pub spec fn Camera.is_strobed_by(self, firing: Firing, frame: FrameNumber) -> Bo
   }
 }
 
-// Returns a frame's rows, from the top.
-pub fn Camera.shoot(self, frame: FrameNumber) -> List<Scanline> {
+pub fn Camera.shoot(self, frame: FrameNumber) -> Images {
   require frame < @sensor.frames
-  claim result.size == @sensor.height
+  claim @has_shot(result, frame)
 
   // Each pixel's label is the topmost part at the middle of its row's exposure.
   claim every row in 0..@sensor.height {
-    @has_labeled(result[row].labels, @sensor.row_exposure(frame, row), row)
+    @has_labeled(result.map[row].labels, @sensor.row_exposure(frame, row), row)
   }
 
   // Each pixel has the light of every tick of its row's exposure, once, and of no other tick.
   claim every row in 0..@sensor.height {
-    @has_exposed(result[row].grays, @sensor.row_exposure(frame, row), row)
-  }
-
-  claim every row in 0..@sensor.height {
-    @has_scanned(result[row], @sensor.row_exposure(frame, row), row)
+    @has_exposed(result.picture[row].grays, @sensor.row_exposure(frame, row), row)
   }
 
   // With no delay between rows, that's one exposure for the whole picture.
   claim if @sensor.row_delay_us == 0 {
     every row in 0..@sensor.height {
-      @has_exposed(result[row].grays, @sensor.frame_exposure(frame), row)
+      @has_exposed(result.picture[row].grays, @sensor.frame_exposure(frame), row)
     }
   }
 
   // A long scene has many parts and flashes, and a row only looks through those of its own frame.
   exposure = @sensor.frame_exposure(frame)
   (in_sight, lighting) = (@in_sight(exposure), @meter.during(exposure))
-  parallel.filled_by(@sensor.height, row => @scan(frame, row, in_sight, lighting))
+  Images(parallel.filled_by(@sensor.height, row => @scan(frame, row, in_sight, lighting)))
 }
 
-// Returns the rows as they would be if they were all labeled in the middle of one span.
-pub fn Camera.relabel(self, rows: [Scanline], span: Span) -> List<Scanline> {
-  require rows.size == @sensor.height, not span.is_empty()
-  claim result.size == rows.size
-  claim every row, scanline in result {
-    @has_labeled(scanline.labels, span, row)
-      and @has_counted(scanline.covered, span, row)
-      and scanline.is_unlit == rows[row].is_unlit
+fn Images.new(take rows: List<(PictureRow, MapRow)>) -> Images {
+  claim result.picture.size == (old rows).size and result.map.size == (old rows).size
+  claim every row, (pictured, mapped) in old rows {
+    identical(result.picture[row], pictured) and identical(result.map[row], mapped)
   }
 
+  var picture = List<PictureRow>(), map = List<MapRow>()
+  for (pictured, mapped) in take rows {
+    picture.push(pictured)
+    map.push(mapped)
+  }
+
+  Images { picture, map }
+}
+
+// Returns the map that labeling every row in the middle of one span gives.
+pub fn Camera.map_at_once(self, span: Span) -> List<MapRow> {
+  require not span.is_empty()
+  claim result.size == @sensor.height
+  claim every row, mapped in result { @has_mapped(mapped, span, row) }
+
   in_sight = @in_sight(span)
-  parallel.filled_by(rows.size, row => {
-    (labels, covered) = @label(@strip(row, span, in_sight))
-    Scanline { ..rows[row], labels, covered }
-  })
+  parallel.filled_by(@sensor.height, row => @label(@strip(row, span, in_sight)))
 }
 
 fn Camera.scan(
@@ -162,21 +183,21 @@ fn Camera.scan(
   row: Row,
   in_sight: [Sighting],
   frame_lighting: Lighting,
-) -> Scanline {
+) -> (PictureRow, MapRow) {
   require frame < @sensor.frames, row < @sensor.height
   proved require @has_sighted(in_sight, @sensor.frame_exposure(frame), @bodies.size)
   proved require @is_lit_by(frame_lighting), @is_fired_by(frame_lighting)
-  claim @has_scanned(result, @sensor.row_exposure(frame, row), row)
+  claim @has_pictured(result.0, @sensor.row_exposure(frame, row), row)
+  claim @has_mapped(result.1, @sensor.row_exposure(frame, row), row)
 
   strip = @strip(row, @sensor.row_exposure(frame, row), in_sight)
   lighting = frame_lighting.during(strip.exposure)
   prove lighting.total == @meter.light(strip.exposure.start, strip.exposure.end)
-  (labels, covered) = @label(strip)
-  Scanline {
+  pictured = PictureRow {
     grays: @expose(strip, lighting),
     is_unlit: to_gray(255 * lighting.total, strip.exposure.size() * full_level) == 0,
     main_firing: lighting.main_firing(),
-    labels,
-    covered,
   }
+
+  (pictured, @label(strip))
 }

@@ -13,10 +13,10 @@ fn pixels(runs: Runs) -> List<u16> {
 }
 
 fn picture(scene: Scene, frame: FrameNumber = 0) -> List<List<u8>> {
-  Camera(scene).shoot(frame).map(row => pixels(row.grays).map(gray => u8(gray)))
+  Camera(scene).shoot(frame).picture.map(row => pixels(row.grays).map(gray => u8(gray)))
 }
 
-fn Camera.scan_alone(self, frame: FrameNumber, row: Row) -> Scanline {
+fn Camera.scan_alone(self, frame: FrameNumber, row: Row) -> (PictureRow, MapRow) {
   exposure = @sensor.frame_exposure(frame)
   @scan(frame, row, @in_sight(exposure), @meter.during(exposure))
 }
@@ -176,10 +176,9 @@ test "four copies of a tile, a quarter turn apart, leave no seam" {
     velocity: [37, 11],
   })
 
-  for row in Camera(Scene { sensor, parts }).shoot(each(0..3)) {
-    expect row.grays.list.map(run => run.value) == [200]
-    expect row.labels.list.all(run => run.value != 0)
-  }
+  images = Camera(Scene { sensor, parts }).shoot(each(0..3))
+  for row in images.picture { expect row.grays.list.map(run => run.value) == [200] }
+  for row in images.map { expect row.labels.list.all(run => run.value != 0) }
 }
 
 test "unequal pieces look like the whole, even if one has a change that changes nothing" (
@@ -210,14 +209,16 @@ test "parts that share an edge leave no seam in a real camera's rows" (seed: u32
 
   frame = drawn.sensor.frames - 1
   row = min(whole.position[1].units / 1000, drawn.sensor.height - 1)
-  rows = [pieces, [whole]].map(parts => Camera(Scene { ..drawn, parts }).scan_alone(frame, row))
-  expect pixels(rows[0].grays) == pixels(rows[1].grays)
-  expect pixels(rows[0].labels).map(label => label > 0)
-    == pixels(rows[1].labels).map(label => label > 0)
+  seen = [pieces, [whole]].map(parts => {
+    (pictured, mapped) = Camera(Scene { ..drawn, parts }).scan_alone(frame, row)
+    (pixels(pictured.grays), pixels(mapped.labels).map(label => label > 0))
+  })
+
+  expect seen[0] == seen[1]
 }
 
 fn labels(scene: Scene, frame: FrameNumber = 0) -> List<List<u16>> {
-  Camera(scene).shoot(frame).map(row => pixels(row.labels))
+  Camera(scene).shoot(frame).map.map(row => pixels(row.labels))
 }
 
 test "the part that's listed last is on top, and a hole shows what's under it" {
@@ -386,11 +387,11 @@ test "a real camera's rows are what the smooth camera sees, however late" (seed:
   var rng = random.new(seed)
   for part in scene.parts {
     row = (part.position[1].units / 1000 + rng.below(21) - 10).clamp(0, scene.sensor.height - 1)
-    scanline = camera.scan_alone(frame, row)
+    (pictured, mapped) = camera.scan_alone(frame, row)
     expected = model.row_labels(scene, frame, row)
-    expect pixels(scanline.labels) == expected
+    expect pixels(mapped.labels) == expected
 
-    var borders = List<Int>(), shaded = scanline.grays.list.map(run => Int(run.start))
+    var borders = List<Int>(), shaded = pictured.grays.list.map(run => Int(run.start))
     for column in 1..expected.size {
       if expected[column] != expected[column - 1] { borders.push(column) }
     }
@@ -398,7 +399,7 @@ test "a real camera's rows are what the smooth camera sees, however late" (seed:
     rng.shuffle(edit borders)
     rng.shuffle(edit shaded)
     columns = borders.first_items(2) + shaded.first_items(4) + [rng.below(scene.sensor.width)]
-    grays = pixels(scanline.grays)
+    grays = pixels(pictured.grays)
     for index, allowed in smooth.grays(scene, frame, row, columns) {
       expect allowed.least <= grays[columns[index]] <= allowed.most
     }

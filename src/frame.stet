@@ -1,6 +1,6 @@
 // The three files that make up a frame: their names and their contents.
 import json
-import ./camera { Camera, Scanline }
+import ./camera { Camera, Images }
 import ./png
 import ./runs { Runs }
 import ./sensor { FrameNumber }
@@ -29,20 +29,20 @@ expect FrameFile.labels.frame_named("labels-000042.png") == 42
 expect FrameFile.labels.frame_named(each("picture-000042.png", "labels-42.png", "labels-")) is none
 
 // A frame that has been rendered, but not yet encoded.
-pub type Shot { rows: List<Scanline>, truth: Truth }
+pub type Shot { images: Images, truth: Truth }
 
 pub fn Shot.new(camera: Camera, frame: FrameNumber) -> Shot {
   require frame < camera.sensor.frames
 
-  rows = camera.shoot(frame)
-  truth = Truth(camera, frame, rows)
-  Shot { rows, truth }
+  images = camera.shoot(frame)
+  truth = Truth(camera, frame, images)
+  Shot { images, truth }
 }
 
 pub fn Shot.contents(self, file: FrameFile) -> List<u8> {
   match file {
-    :picture => encode(@rows, :eight_bit, row => row.grays)
-    :labels => encode(@rows, :sixteen_bit, row => row.labels)
+    :picture => encode(@images.picture, :eight_bit, row => row.grays)
+    :labels => encode(@images.map, :sixteen_bit, row => row.labels)
     :truth => line_of(@truth)
   }
 }
@@ -58,7 +58,7 @@ pub fn Shot.matches(self, file: FrameFile, saved: [u8]) -> Bool {
 
 fn line_of(truth: Truth) -> List<u8> { (json.encode(truth) + "\n").into_bytes() }
 
-fn encode(rows: [Scanline], depth: png.Depth, plane: fn(Scanline) -> read Runs) -> List<u8> {
+fn encode<R>(rows: [R], depth: png.Depth, plane: fn(R) -> read Runs) -> List<u8> {
   var encoder = png.Encoder(plane(rows[0]).width(), depth)
   for row in rows { encoder.add_row(plane(row)) }
   encoder.finish()

@@ -2,7 +2,7 @@
 // frame's map shows it.
 import json { Json }
 import ./body { Body }
-import ./camera { Camera, Scanline, covered_in }
+import ./camera { Camera, Images, MapRow, PictureRow, covered_in }
 import ./lamp { Firing }
 import ./motion { fine_per_milli, full_turn }
 import ./part { Part, PartNumber, Symmetry }
@@ -96,53 +96,63 @@ pub spec fn is_near(thousandths: Int, fine: Int) -> Bool {
   -fine_per_milli <= 2 * (thousandths * fine_per_milli - fine) <= fine_per_milli
 }
 
-pub spec fn pixels_labeled(rows: [Scanline], number: Int) -> Int {
-  rows.sum(row => row.labels.count(number))
+pub spec fn pixels_labeled(map: [MapRow], number: Int) -> Int {
+  map.sum(row => row.labels.count(number))
 }
 
-pub spec fn pixels_unlit(rows: [Scanline], number: Int) -> Int {
-  rows.sum(row => if row.is_unlit { row.labels.count(number) } else { 0 })
+// Those of them that are in the picture's unlit rows, of the top `count`.
+pub spec fn pixels_unlit(picture: [PictureRow], map: [MapRow], count: Int, number: Int) -> Int {
+  range_list(0, count).sum(row => {
+    if picture.get(row) is some(pictured) and pictured.is_unlit and map.get(row) is some(mapped) {
+      mapped.labels.count(number)
+    } else {
+      0
+    }
+  })
 }
 
 // Whether a pixel in the first or last row or column has the number, in the top `count` rows.
-pub spec fn is_at_border(rows: [Scanline], count: Int, number: Int) -> Bool {
-  any row, scanline in rows {
-    row < count and scanline.labels.has_at_border(number, row == 0 or row == rows.size - 1)
+pub spec fn is_at_border(map: [MapRow], count: Int, number: Int) -> Bool {
+  any row, mapped in map {
+    row < count and mapped.labels.has_at_border(number, row == 0 or row == map.size - 1)
   }
 }
 
-pub spec fn pixels_covered(rows: [Scanline], layer: Int) -> Int {
-  rows.sum(row => covered_in(row.covered, layer))
+pub spec fn pixels_covered(map: [MapRow], layer: Int) -> Int {
+  map.sum(row => covered_in(row.covered, layer))
 }
 
-// Every part is listed, in order, where it really is in the tick. A part is seen just if the rows
-// have pixels of it, and they're counted.
-pub spec fn are_true(parts: [PartTruth], bodies: [Body], rows: [Scanline], tick: Int) -> Bool {
+// Every part is listed, in order, where it really is in the tick. A part is seen just if the map
+// has pixels of it, and they're counted.
+pub spec fn are_true(
+  parts: [PartTruth],
+  bodies: [Body],
+  picture: [PictureRow],
+  map: [MapRow],
+  tick: Int,
+) -> Bool {
   parts.size == bodies.size and every layer, told in parts {
     told.number == bodies[layer].number
       and told.symmetry == bodies[layer].symmetry
       and told.is_of(bodies[layer].motion.part, tick)
       and if told.seen is some(seen) {
-        seen.pixels == pixels_labeled(rows, told.number)
+        seen.pixels == pixels_labeled(map, told.number)
           and seen.pixels > 0
-          and seen.unlit == pixels_unlit(rows, told.number)
-          and seen.at_border == is_at_border(rows, rows.size, told.number)
-          and seen.covered == pixels_covered(rows, layer)
+          and seen.unlit == pixels_unlit(picture, map, map.size, told.number)
+          and seen.at_border == is_at_border(map, map.size, told.number)
+          and seen.covered == pixels_covered(map, layer)
       } else {
-        pixels_labeled(rows, told.number) == 0
+        pixels_labeled(map, told.number) == 0
       }
   }
 }
 
-pub fn Truth.new(camera: Camera, frame: FrameNumber, rows: [Scanline]) -> Truth {
+pub fn Truth.new(camera: Camera, frame: FrameNumber, images: Images) -> Truth {
   spec sensor = camera.sensor
   require frame < camera.sensor.frames
 
-  // The rows are this frame's, and no other's.
-  proved require rows.size == sensor.height,
-    every row in 0..sensor.height {
-      camera.has_scanned(rows[row], sensor.row_exposure(frame, row), row)
-    }
+  // The images are this frame's, and no other's.
+  proved require camera.has_shot(images, frame)
 
   claim result.scene == camera.fingerprint
   claim result.frame == frame and result.time_us.units == sensor.frame_exposure(frame).middle()
@@ -151,7 +161,7 @@ pub fn Truth.new(camera: Camera, frame: FrameNumber, rows: [Scanline]) -> Truth 
       == sensor.row_exposure(frame, row).middle()
   }
 
-  claim are_true(result.parts, camera.bodies, rows, result.time_us.units)
+  claim are_true(result.parts, camera.bodies, images.picture, images.map, result.time_us.units)
 
   // Just a strobed frame has a `flash`, which says the same of the middle of the firing.
   claim result.flash is none or any firing: Firing { camera.is_strobed_by(firing, frame) }
@@ -162,7 +172,8 @@ pub fn Truth.new(camera: Camera, frame: FrameNumber, rows: [Scanline]) -> Truth 
         and are_true(
           flash.parts,
           camera.bodies,
-          camera.relabel(rows, firing.span),
+          images.picture,
+          camera.map_at_once(firing.span),
           flash.time_us.units,
         )
     }
@@ -174,81 +185,96 @@ pub fn Truth.new(camera: Camera, frame: FrameNumber, rows: [Scanline]) -> Truth 
     time_us: Micros.units(tick),
     top_row_time_us: Micros.units(camera.sensor.row_exposure(frame, 0).middle()),
     row_delay_us: camera.sensor.row_delay_us,
-    parts: part_truths(camera.bodies, rows, tick),
-    flash: strobe_of(rows).map(firing => FlashTruth {
+    parts: part_truths(camera.bodies, images.picture, images.map, tick),
+    flash: strobe_of(images.picture).map(firing => FlashTruth {
       time_us: Micros.units(firing.span.middle()),
-      parts: part_truths(camera.bodies, camera.relabel(rows, firing.span), firing.span.middle()),
+      parts: part_truths(
+        camera.bodies,
+        images.picture,
+        camera.map_at_once(firing.span),
+        firing.span.middle(),
+      ),
     }),
     scene: camera.fingerprint,
   }
 }
 
 // A frame is strobed if all its rows have the same main firing.
-fn strobe_of(rows: [Scanline]) -> Firing? {
-  firing = try rows[0].main_firing
-  if rows.all(row => row.main_firing == firing) { firing } else { none }
+fn strobe_of(picture: [PictureRow]) -> Firing? {
+  firing = try picture[0].main_firing
+  if picture.all(row => row.main_firing == firing) { firing } else { none }
 }
 
-fn part_truths(bodies: [Body], rows: [Scanline], tick: Tick) -> List<PartTruth> {
-  claim are_true(result, bodies, rows, tick)
+fn part_truths(
+  bodies: [Body],
+  picture: [PictureRow],
+  map: [MapRow],
+  tick: Tick,
+) -> List<PartTruth> {
+  claim are_true(result, bodies, picture, map, tick)
 
-  (tallies, covered) = (tally_labels(rows), tally_covered(rows, bodies.size))
+  (tallies, covered) = (tally_labels(picture, map), tally_covered(map, bodies.size))
   List.filled_by(bodies.size, layer => {
     seen = tallies.get(bodies[layer].number).map(tally => tally.seen(covered[layer]))
     part_truth(bodies[layer], tick, seen)
   })
 }
 
-fn tally_covered(rows: [Scanline], layers: Size) -> List<Int> {
+fn tally_covered(map: [MapRow], layers: Size) -> List<Int> {
   claim result.size == layers
-  claim every layer, pixels in result { pixels == pixels_covered(rows, layer) }
+  claim every layer, pixels in result { pixels == pixels_covered(map, layer) }
 
   var totals = List.filled(layers, 0)
-  for scanline in rows {
-    for covered in scanline.covered { totals[covered.layer] += covered.pixels }
+  for mapped in map {
+    for covered in mapped.covered { totals[covered.layer] += covered.pixels }
   }
 
   totals
 }
 
-fn tally_labels(rows: [Scanline]) -> Map<Int, Tally> {
+fn tally_labels(picture: [PictureRow], map: [MapRow]) -> Map<Int, Tally> {
+  require picture.size == map.size
   claim every number: PartNumber {
-    is_tallied(result, number, pixels_labeled(rows, number), pixels_unlit(rows, number))
-      and is_flagged(result, number) == is_at_border(rows, rows.size, number)
+    is_tallied(
+      result,
+      number,
+      pixels_labeled(map, number),
+      pixels_unlit(picture, map, map.size, number),
+    ) and is_flagged(result, number) == is_at_border(map, map.size, number)
   }
 
   var tallies = Map<Int, Tally>()
-  for row, scanline in rows {
+  for row, mapped in map {
     invariant every number: PartNumber {
       is_tallied(
         tallies,
         number,
-        pixels_labeled(rows[..row], number),
-        pixels_unlit(rows[..row], number),
+        pixels_labeled(map[..row], number),
+        pixels_unlit(picture, map, row, number),
       )
     }
 
-    (labels, is_outer_row) = (scanline.labels, row == 0 or row == rows.size - 1)
+    (labels, is_outer_row) = (mapped.labels, row == 0 or row == map.size - 1)
     for done, run in labels.list {
       invariant every number: PartNumber {
         in_row = pixels_in(labels.list[..done], number)
         is_tallied(
           tallies,
           number,
-          pixels_labeled(rows[..row], number) + in_row,
-          pixels_unlit(rows[..row], number) + if scanline.is_unlit { in_row } else { 0 },
+          pixels_labeled(map[..row], number) + in_row,
+          pixels_unlit(picture, map, row, number) + if picture[row].is_unlit { in_row } else { 0 },
         )
       }
 
       invariant every number: PartNumber {
         is_flagged(tallies, number)
-          == (is_at_border(rows, row, number) or labels.has_border_run(done, number, is_outer_row))
+          == (is_at_border(map, row, number) or labels.has_border_run(done, number, is_outer_row))
       }
 
       if run.value == 0 { continue }
       edit tally = tallies.get_or_insert(run.value, Tally(run, row))
       tally.add(run, row)
-      if scanline.is_unlit { tally.unlit += run.size() }
+      if picture[row].is_unlit { tally.unlit += run.size() }
       if is_outer_row or run.start == 0 or run.end == labels.width() { tally.at_border = true }
     }
 

@@ -147,14 +147,14 @@ test "a pixel is covered once however many parts are above it, and only if it's 
 test "covered pixels are those that the model's map gains with no parts above" (seed: u32) {
   scene = small_scene(seed)
   (labels, camera) = (model.labels(scene, 1), Camera(scene))
-  rows = camera.shoot(1)
-  for layer, told in Truth(camera, 1, rows).parts {
+  images = camera.shoot(1)
+  for layer, told in Truth(camera, 1, images).parts {
     bare = model.labels(Scene { ..scene, parts: scene.parts[..layer + 1] }, 1)
-    gains = List.filled_by(rows.size, y => {
+    gains = List.filled_by(images.map.size, y => {
       bare[y].count(label => label == told.number) - labels[y].count(label => label == told.number)
     })
 
-    expect gains == rows.map(row => row.covered.sum(each => if each.layer == layer {
+    expect gains == images.map.map(row => row.covered.sum(each => if each.layer == layer {
       Int(each.pixels)
     } else {
       0
@@ -176,13 +176,13 @@ test "unlit pixels are those in rows where the model sees a white wall as black"
   scene = dim_scene(seed)
   wall = model.picture(Scene { ..scene, background: 255, parts: [] }, 0)
   (labels, camera) = (model.labels(scene, 0), Camera(scene))
-  rows = camera.shoot(0)
-  for y, row in rows {
+  images = camera.shoot(0)
+  for y, row in images.picture {
     expect row.is_unlit == (wall[y][0] == 0)
     if row.is_unlit { expect row.grays.list.all(run => run.value == 0) }
   }
 
-  for told in Truth(camera, 0, rows).parts {
+  for told in Truth(camera, 0, images).parts {
     seen = told.seen else continue
     var unlit = 0
     for y, row in labels {

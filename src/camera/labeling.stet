@@ -3,10 +3,9 @@ part of camera
 
 // Returns the number of the topmost part at each pixel's center, in the middle of the exposure, and
 // counts the pixels of the parts under it.
-fn Camera.label(self, strip: Strip) -> (Runs, List<Covered>) {
+fn Camera.label(self, strip: Strip) -> MapRow {
   proved require @is_whole(strip), not strip.exposure.is_empty()
-  claim @has_labeled(result.0, strip.exposure, strip.row)
-  claim @has_counted(result.1, strip.exposure, strip.row)
+  claim @has_mapped(result, strip.exposure, strip.row)
 
   // It's an exposure of its own, so that a spinning part is at its true angle and not on a chord.
   instant = Span { start: strip.exposure.middle(), end: strip.exposure.middle() + 1 }
@@ -58,7 +57,7 @@ fn Camera.label(self, strip: Strip) -> (Runs, List<Covered>) {
     }
   }
 
-  (labels, packed(covered))
+  MapRow { labels, covered: packed(covered) }
 }
 
 fn packed(counts: Map<Layer, Int>) -> List<Covered> {
