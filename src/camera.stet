@@ -6,11 +6,12 @@ part proofs/sighting, proofs/tracing, proofs/labeling, proofs/exposing
 
 import parallel
 import ./body { Body, nothing_is_covered_out_of_bounds }
+import ./bounds { Bounds, Extent }
 import ./crossing { Column, Line, Spot, solve }
 import ./ideal { World, sample_at }
 import ./lamp { Firing, Lighting, Meter, full_level }
 import ./motion { fine_per_pixel }
-import ./moves { Extent, Stroke, strokes_passed }
+import ./moves { Stroke, strokes_passed }
 import ./runs { Runs }
 import ./scene { Scene, TimedSensor }
 import ./sensor { FrameNumber, Row, Samples }
@@ -18,7 +19,6 @@ import ./stack { Stack, a_stack_holds_between_toggles }
 import ./swing { Swing }
 import ./sweep { History, Layer, Probe, Sweep, layer_of }
 import ./ticks { Span, Tick }
-import ./travel { Bounds }
 import ./wells { Wells, samples_from, to_gray }
 
 // A body's index is its layer.

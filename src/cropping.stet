@@ -1,11 +1,12 @@
 // Leaves out the corners that can't change what's in view, so that no row has to look at them.
 part proofs/cropping
 
+import ./bounds { Bounds }
 import ./crossing { Point, Spot }
 import ./moves { Move, Patch }
 import ./outlines { is_inside, is_past, nothing_is_inside_that_is_clear, sides_passed }
 import ./ticks { Tick }
-import ./travel { Bounds, Travel }
+import ./travel { Travel }
 
 // Returns rings that enclose the same samples of a view as these do, wherever they travel.
 pub fn crop(rings: [List<Point>], travel: Travel, view: Bounds) -> List<List<Point>> {

@@ -2,6 +2,7 @@
 part arcs, proofs/arcs, proofs/moves
 
 import math { tau }
+import ./bounds { Extent, swept }
 import ./crossing { Edge, Leg, Milli, Point, Spot }
 import ./motion { Angle, Ramp, Stage, fine_per_degree, fine_per_milli, full_turn }
 import ./outlines { is_past, sides_passed }
@@ -67,27 +68,6 @@ type Offset = Int where -1_500_000_000 * fine_per_milli <= it <= 1_500_000_000 *
 
 fn Turn.in_fine_units(self, length: F64) -> Offset {
   (length * F64(fine_per_milli)).to_int_clamped(-@reach * fine_per_milli, @reach * fine_per_milli)
-}
-
-// A range of one coordinate, with both its ends, in fine units.
-pub data Extent { low: i128, high: i128 }
-
-pub fn Extent.overlaps(self, other: Extent) -> Bool { @low <= other.high and other.low <= @high }
-
-pub spec fn Extent.has(self, value: Int) -> Bool { @low <= value <= @high }
-
-// Returns the range that's passed over by the lengths from low to high, as their origin moves.
-pub fn swept(origin: Ramp, span: Span, low: Int, high: Int) -> Extent {
-  claim every tick in span.start..span.end {
-    result.low <= origin.value(tick) + low * fine_per_milli
-      and origin.value(tick) + high * fine_per_milli <= result.high
-  }
-
-  (first, last) = (origin.at(span.start), origin.at(span.end - 1))
-  Extent {
-    low: min(first, last) + low * fine_per_milli,
-    high: max(first, last) + high * fine_per_milli,
-  }
 }
 
 // How an edge moves for a time.

@@ -1,5 +1,5 @@
 // The layers that are over one sample, as its history is played.
-import ./sweep { History, Layer, Toggle, has_toggled, layer_of }
+import ./sweep { History, Layer, Toggle, layer_of }
 
 pub type Stack { layers: List<Layer> = [] }
   claim every later in 0..@layers.size {

@@ -1,30 +1,8 @@
 // Where a part's corners may go during a frame, whichever row's exposure they're drawn for.
-import ./crossing { Point, Spot }
-import ./motion { fine_per_milli }
-import ./moves {
-  Arc, Extent, Move, Patch, Reach, corners_stay_in_reach, corners_stay_in_their_patch,
-}
+import ./bounds { Bounds }
+import ./crossing { Point }
+import ./moves { Arc, Move, Patch, Reach, corners_stay_in_their_patch }
 import ./ticks { Tick }
-
-pub data Bounds { x: Extent, y: Extent }
-
-pub spec fn Bounds.has(self, spot: Spot) -> Bool { @x.has(spot.x) and @y.has(spot.y) }
-
-pub fn Bounds.overlaps(self, other: Bounds) -> Bool {
-  @x.overlaps(other.x) and @y.overlaps(other.y)
-}
-
-pub fn Bounds.joined(self, other: Bounds) -> Bounds {
-  claim every spot: Spot {
-    if @has(spot) or other.has(spot) { result.has(spot) }
-  }
-
-  Bounds { x: joined(@x, other.x), y: joined(@y, other.y) }
-}
-
-fn joined(a: Extent, b: Extent) -> Extent {
-  Extent { low: min(a.low, b.low), high: max(a.high, b.high) }
-}
 
 // The places that a part's origin goes to, and the turns that it takes.
 pub data Travel { origin: Bounds, arc: Arc, reach: Reach }
@@ -48,7 +26,7 @@ pub fn Travel.anywhere(self) -> Bounds {
     }
   }
 
-  Bounds { x: widened(@origin.x, -@reach, @reach), y: widened(@origin.y, -@reach, @reach) }
+  Bounds { x: @origin.x.widened(-@reach, @reach), y: @origin.y.widened(-@reach, @reach) }
 }
 
 // Returns a box that a patch of the part stays inside.
@@ -64,11 +42,7 @@ pub fn Travel.bounds(self, patch: Patch) -> Bounds {
   }
 
   Patch { low, high } = @arc.apply(patch, @reach)
-  Bounds { x: widened(@origin.x, low.x, high.x), y: widened(@origin.y, low.y, high.y) }
-}
-
-fn widened(origin: Extent, low: Int, high: Int) -> Extent {
-  Extent { low: origin.low + low * fine_per_milli, high: origin.high + high * fine_per_milli }
+  Bounds { x: @origin.x.widened(low.x, high.x), y: @origin.y.widened(low.y, high.y) }
 }
 
 pub fn Travel.corner_bounds(self, point: Point) -> Bounds {
