@@ -1,5 +1,15 @@
 // Where a part's points may be turned to, over a range of angles.
-part of moves
+part proofs/arcs
+
+import ./crossing { Milli, Point }
+import ./motion { Angle, Stage, fine_per_milli, full_turn }
+import ./moves { Move }
+import ./ranges { Range }
+import ./sines { Notch, Ratios, cosines, notch_of, quarter_turn, sines }
+import ./ticks { Span, Tick }
+import ./turn {
+  Reach, Turn, has_room, is_close, quarters_can_turn_the_ratios, there_is_room_for_rounding,
+}
 
 // The points from a top left corner to a bottom right one, with both.
 pub data Patch { low: Point, high: Point }
@@ -7,71 +17,6 @@ pub data Patch { low: Point, high: Point }
 pub spec fn Patch.has(self, point: Point) -> Bool {
   @low.x <= point.x <= @high.x and @low.y <= point.y <= @high.y
 }
-
-// A range of floats, with both its ends.
-type Range { low: F64, high: F64 }
-
-spec fn Range.has(self, value: F64) -> Bool { @low <= value <= @high }
-
-fn Range.joined(self, other: Range) -> Range {
-  Range { low: min(@low, other.low), high: max(@high, other.high) }
-}
-
-fn Range.negated(self) -> Range { Range { low: -@high, high: -@low } }
-
-fn Range.scaled(self, length: F64) -> Range {
-  if length >= 0.0 {
-    Range { low: length * @low, high: length * @high }
-  } else {
-    Range { low: length * @high, high: length * @low }
-  }
-}
-
-// The products of one of these ratios and a length from low to high.
-fn Range.times(self, low: Milli, high: Milli) -> Range {
-  @scaled(F64(low)).joined(@scaled(F64(high)))
-}
-
-type Ratios = Range where -1.0 <= it.low <= 1.0 and -1.0 <= it.high <= 1.0
-
-fn Range.hold(self, value: F64) -> F64 { value.max_ignoring_nan(@low).min_ignoring_nan(@high) }
-
-// A quarter turn is cut into notches of a hundredth of a degree.
-const notches = 9000
-const notch_size = quarter_turn / notches
-
-type Notch = Int where 0 <= it < notches
-
-fn notch_of(angle: Angle) -> Notch { angle % quarter_turn / notch_size }
-
-// The sine at each end of each notch.
-type SineTable { sines: List<Ratio> } where sines.size == notches + 1
-  claim is_rising(@sines)
-
-spec fn is_rising(ratios: [Ratio]) -> Bool {
-  opaque
-  every later in 0..ratios.size {
-    every earlier in 0..=later { ratios[earlier] <= ratios[later] }
-  }
-}
-
-fn SineTable.new() -> SineTable {
-  sines: List<Ratio> = List.filled_by(notches + 1, end => (F64(end) / F64(4 * notches) * tau).sin())
-  for end in 1..sines.size {
-    if sines[end] < sines[end - 1] { panic("a sine rises for a quarter turn") }
-  }
-
-  SineTable { sines }
-}
-
-const sine_table = SineTable()
-
-// These have a notch to spare at each end, which is far more than a sine's error.
-fn sines(first: Notch, last: Notch) -> Ratios {
-  Range { low: sine_table.sines[max(first - 1, 0)], high: sine_table.sines[min(last + 2, notches)] }
-}
-
-fn cosines(first: Notch, last: Notch) -> Ratios { sines(notches - 1 - last, notches - 1 - first) }
 
 // A range of turns, as the ranges of their whole angles' cosines and sines.
 pub type Arc { cos: Ratios, sin: Ratios }
@@ -84,15 +29,6 @@ pub spec fn Arc.has(self, turn: Turn) -> Bool {
 spec fn Arc.has_angle(self, angle: Angle) -> Bool {
   opaque
   every reach: Reach { @has(Turn(angle, reach)) }
-}
-
-spec fn Turn.whole_ratios(self) -> (F64, F64) {
-  match @quarters {
-    0 => (@cos, @sin)
-    1 => (-@sin, @cos)
-    2 => (-@cos, -@sin)
-    else => (@sin, -@cos)
-  }
 }
 
 fn Arc.of(turn: Turn) -> Arc {

@@ -1,15 +1,17 @@
 // A part that's ready to be drawn: its edges, and how they move.
 part proofs/body
 
+import ./arcs { Arc }
 import ./bounds { Bounds, Extent, swept }
 import ./cropping { Glance, crop }
 import ./crossing { Point, Spot }
 import ./motion { Motion, Ramp, Rate, Stage, fine_per_milli, full_turn }
-import ./moves { Arc, Move, Reach, Stroke, Turn, corners_stay_in_reach, strokes_passed }
+import ./moves { Move, Stroke, corners_stay_in_reach, strokes_passed }
 import ./outlines { is_inside, nothing_is_inside_that_is_clear, sides_passed }
 import ./part { Part, PartNumber, Pixels, Ring, Symmetry }
 import ./ticks { Span, Tick, last_tick }
 import ./travel { Travel }
+import ./turn { Reach, Turn }
 
 // The rings are the outline and then each hole.
 pub type Body {

@@ -1,9 +1,10 @@
 // Leaves out the corners that can't change what's in view, so that no row has to look at them.
 part proofs/cropping
 
+import ./arcs { Patch }
 import ./bounds { Bounds }
 import ./crossing { Point, Spot }
-import ./moves { Move, Patch }
+import ./moves { Move }
 import ./outlines { is_inside, is_past, nothing_is_inside_that_is_clear, sides_passed }
 import ./ticks { Tick }
 import ./travel { Travel }

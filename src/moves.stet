@@ -1,74 +1,13 @@
 // How a part's edges move during one step.
-part arcs, proofs/arcs, proofs/moves
+part proofs/moves
 
-import math { tau }
 import ./bounds { Extent, swept }
 import ./crossing { Edge, Leg, Milli, Point, Spot }
-import ./motion { Angle, Ramp, Stage, fine_per_degree, fine_per_milli, full_turn }
+import ./motion { Ramp, Stage, fine_per_milli }
 import ./outlines { is_past, sides_passed }
 import ./swing { Corner, Swing, Track }
 import ./ticks { Span, Tick }
-
-// Every point of a part is nearer to its origin than this.
-pub type Reach = Milli where it > 0
-
-type Ratio = F64 where -1.0 <= it <= 1.0
-
-// A turn can't take a point out of reach, and its sine and cosine can't leave the ranges that a
-// table gives for its angle. It's held to those all the same, since the camera skips what they put
-// out of view, and nothing is proved of a sine.
-pub type Turn { quarters: Int where 0 <= it < 4, cos: Ratio, sin: Ratio, pub readonly reach: Reach }
-
-const quarter_turn = 90 * fine_per_degree
-
-// Whole quarter turns are exact, and the sine is only of what's left. So angles that differ by
-// quarter turns are rounded alike.
-pub fn Turn.new(angle: Angle, reach: Reach) -> Turn {
-  claim never panics
-  claim result.quarters == angle / quarter_turn and result.reach == reach
-
-  radians = F64(angle % quarter_turn) / F64(4 * quarter_turn) * tau
-  notch = notch_of(angle)
-  Turn {
-    quarters: angle / quarter_turn,
-    cos: cosines(notch, notch).hold(radians.cos()),
-    sin: sines(notch, notch).hold(radians.sin()),
-    reach,
-  }
-}
-
-// The result is rounded to a thousandth of a pixel.
-pub fn Turn.apply(self, point: Point) -> Point {
-  Point { x: @nearest(@x_of(point)), y: @nearest(@y_of(point)) }
-}
-
-fn Turn.x_of(self, point: Point) -> F64 {
-  Point { x, y } = @by_quarters(point)
-  F64(x) * @cos - F64(y) * @sin
-}
-
-fn Turn.y_of(self, point: Point) -> F64 {
-  Point { x, y } = @by_quarters(point)
-  F64(x) * @sin + F64(y) * @cos
-}
-
-fn Turn.by_quarters(self, point: Point) -> Point {
-  match @quarters {
-    0 => point
-    1 => Point { x: -point.y, y: point.x }
-    2 => Point { x: -point.x, y: -point.y }
-    else => Point { x: point.y, y: -point.x }
-  }
-}
-
-fn Turn.nearest(self, length: F64) -> Milli { length.round().to_int_clamped(-@reach, @reach) }
-
-// Fine units from a part's origin.
-type Offset = Int where -1_500_000_000 * fine_per_milli <= it <= 1_500_000_000 * fine_per_milli
-
-fn Turn.in_fine_units(self, length: F64) -> Offset {
-  (length * F64(fine_per_milli)).to_int_clamped(-@reach * fine_per_milli, @reach * fine_per_milli)
-}
+import ./turn { Offset, Reach, Turn, a_long_length_stays_long, a_short_length_stays_short }
 
 // How an edge moves for a time.
 pub type Stroke = slides(Edge, Leg) | swings(Swing, Span)

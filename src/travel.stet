@@ -1,8 +1,10 @@
 // Where a part's corners may go during a frame, whichever row's exposure they're drawn for.
+import ./arcs { Arc, Patch, corners_stay_in_their_patch }
 import ./bounds { Bounds }
 import ./crossing { Point }
-import ./moves { Arc, Move, Patch, Reach, corners_stay_in_their_patch }
+import ./moves { Move }
 import ./ticks { Tick }
+import ./turn { Reach }
 
 // The places that a part's origin goes to, and the turns that it takes.
 pub data Travel { origin: Bounds, arc: Arc, reach: Reach }

@@ -1,5 +1,5 @@
 // Why a turned point stays in the patch that its arc gives.
-part of moves
+part of arcs
 
 proof fn a_product_is_in_range(ratios: Ratios, ratio: F64, low: Milli, length: Milli, high: Milli) {
   require ratios.has(ratio), low <= length <= high
@@ -17,40 +17,6 @@ proof fn a_product_is_in_range(ratios: Ratios, ratio: F64, low: Milli, length: M
   }
 }
 
-spec fn is_close(a: F64, b: F64) -> Bool {
-  opaque
-  -0.1 <= a - b <= 0.1
-}
-
-proof fn signs_can_move(x: Milli, y: Milli, cos: Ratio, sin: Ratio) {
-  claim is_close(F64(x) * cos - F64(y) * sin, F64(x) * cos - F64(y) * sin)
-  claim is_close(F64(x) * sin + F64(y) * cos, F64(x) * sin + F64(y) * cos)
-  claim is_close(F64(-y) * cos - F64(x) * sin, F64(x) * -sin - F64(y) * cos)
-  claim is_close(F64(-y) * sin + F64(x) * cos, F64(x) * cos + F64(y) * -sin)
-  claim is_close(F64(-x) * cos - F64(-y) * sin, F64(x) * -cos - F64(y) * -sin)
-  claim is_close(F64(-x) * sin + F64(-y) * cos, F64(x) * -sin + F64(y) * -cos)
-  claim is_close(F64(y) * cos - F64(-x) * sin, F64(x) * sin - F64(y) * -cos)
-  claim is_close(F64(y) * sin + F64(-x) * cos, F64(x) * -cos + F64(y) * sin)
-}
-
-proof fn quarters_can_turn_the_ratios(turn: Turn, point: Point) {
-  spec (cos, sin) = (turn.whole_ratios().0, turn.whole_ratios().1)
-
-  claim is_close(turn.x_of(point), F64(point.x) * cos - F64(point.y) * sin)
-  claim is_close(turn.y_of(point), F64(point.x) * sin + F64(point.y) * cos)
-
-  signs_can_move(point.x, point.y, turn.cos, turn.sin)
-}
-
-spec fn Turn.rounds_within(self, length: F64, low: Int, high: Int) -> Bool {
-  low <= @nearest(length) <= high
-    and low * fine_per_milli <= @in_fine_units(length) <= high * fine_per_milli
-}
-
-spec fn has_room(low: F64, length: F64, high: F64) -> Bool {
-  -1e10 <= low and low + 2.5 <= length and length + 2.5 <= high and high <= 1e10 and low <= high
-}
-
 proof fn a_sum_is_in_range(firsts: Range, a: F64, seconds: Range, b: F64, length: F64) {
   require -4e9 <= firsts.low <= a <= firsts.high <= 4e9,
     -4e9 <= seconds.low <= b <= seconds.high <= 4e9
@@ -63,15 +29,6 @@ proof fn a_difference_is_in_range(firsts: Range, a: F64, seconds: Range, b: F64,
     -4e9 <= seconds.low <= b <= seconds.high <= 4e9
   require is_close(length, a - b)
   claim has_room(firsts.low - seconds.high - 3.0, length, firsts.high - seconds.low + 3.0)
-}
-
-proof fn there_is_room_for_rounding(turn: Turn, low: F64, length: F64, high: F64) {
-  require has_room(low, length, high)
-  claim turn.rounds_within(
-    length,
-    low.to_int_clamped(-turn.reach, turn.reach),
-    high.to_int_clamped(-turn.reach, turn.reach),
-  )
 }
 
 proof fn a_turned_point_is_in_its_patch(arc: Arc, turn: Turn, patch: Patch, point: Point) {

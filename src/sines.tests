@@ -1,3 +1,6 @@
+import ./motion { full_turn }
+import ./turn { Turn }
+
 fn expect_unheld(angle: Angle) {
   (turn, radians) = (Turn(angle, 1), F64(angle % quarter_turn) / F64(full_turn) * tau)
   expect turn.cos == radians.cos() and turn.sin == radians.sin()
