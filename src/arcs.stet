@@ -1,4 +1,4 @@
-// Where a part's points may be turned to, over a range of angles.
+// Where a part's points may be turned to, over a range of angles. travel.stet says what that's for.
 part proofs/arcs
 
 import ./crossing { Milli, Point }
@@ -11,7 +11,8 @@ import ./turn {
   Reach, Turn, has_room, is_close, quarters_can_turn_the_ratios, there_is_room_for_rounding,
 }
 
-// The points from a top left corner to a bottom right one, with both.
+// The points from a top left corner to a bottom right one, with both. Unlike `Bounds`, it's
+// measured from a part's origin.
 pub data Patch { low: Point, high: Point }
 
 pub spec fn Patch.has(self, point: Point) -> Bool {
@@ -110,21 +111,24 @@ pub fn Arc.joined(self, other: Arc) -> Arc {
   Arc { cos: @cos.joined(other.cos), sin: @sin.joined(other.sin) }
 }
 
+// In thousandths of a pixel. A turned point is rounded by up to 0.5, a patch's end is cut to a
+// whole number by up to 1, and the floats that give the two are proved to agree within 0.1. The
+// rest is slack for the proof, which asks for 2.5 in `has_room`.
+const rounding_room = 3.0
+
 // Returns a patch around all the places that these turns give a patch's points.
 pub fn Arc.apply(self, patch: Patch, reach: Reach) -> Patch {
   Patch { low, high } = patch
   (x_cos, y_cos) = (@cos.times(low.x, high.x), @cos.times(low.y, high.y))
   (x_sin, y_sin) = (@sin.times(low.x, high.x), @sin.times(low.y, high.y))
-
-  // There's room for rounding.
   Patch {
     low: Point {
-      x: (x_cos.low - y_sin.high - 3.0).to_int_clamped(-reach, reach),
-      y: (x_sin.low + y_cos.low - 3.0).to_int_clamped(-reach, reach),
+      x: (x_cos.low - y_sin.high - rounding_room).to_int_clamped(-reach, reach),
+      y: (x_sin.low + y_cos.low - rounding_room).to_int_clamped(-reach, reach),
     },
     high: Point {
-      x: (x_cos.high - y_sin.low + 3.0).to_int_clamped(-reach, reach),
-      y: (x_sin.high + y_cos.high + 3.0).to_int_clamped(-reach, reach),
+      x: (x_cos.high - y_sin.low + rounding_room).to_int_clamped(-reach, reach),
+      y: (x_sin.high + y_cos.high + rounding_room).to_int_clamped(-reach, reach),
     },
   }
 }

@@ -247,7 +247,7 @@ pub fn Body.bounds(self, span: Span) -> Bounds {
     }
   }
 
-  @travel(span).around(@rings)
+  @travel(span).bounds_of_rings(@rings)
 }
 
 const steps_per_slice = 32

@@ -1,4 +1,5 @@
-// Ranges and boxes on the sensor, which say where something may be.
+// Ranges and boxes on the sensor, which say where something may be. travel.stet says how a part's
+// are worked out.
 import ./crossing { Spot }
 import ./motion { Ramp, fine_per_milli }
 import ./ticks { Span }

@@ -1,4 +1,5 @@
 // Leaves out the corners that can't change what's in view, so that no row has to look at them.
+// travel.stet has the boxes that this goes by.
 part proofs/cropping
 
 import ./arcs { Patch }
@@ -16,11 +17,11 @@ pub fn crop(rings: [List<Point>], travel: Travel, view: Bounds) -> List<List<Poi
   }
 
   var kept = List<List<Point>>()
-  if not travel.anywhere().overlaps(view) {
+  if not travel.bounds_of_reach().overlaps(view) {
     prove every glance: Glance {
       if glance.is_within(travel, view) { not glance.is_inside(rings) }
     } by {
-      nothing_out_of_bounds_is_seen(glance, rings, travel.anywhere(), view)
+      nothing_out_of_bounds_is_seen(glance, rings, travel.bounds_of_reach(), view)
     }
 
     return kept
@@ -34,7 +35,7 @@ pub fn crop(rings: [List<Point>], travel: Travel, view: Bounds) -> List<List<Poi
     }
 
     spec earlier = kept
-    bounds = travel.bounds(patch_around(ring))
+    bounds = travel.bounds_of_patch(patch_around(ring))
     if bounds.overlaps(view) { kept.push(shortened(ring, travel, view)) }
     prove every glance: Glance {
       if glance.is_within(travel, view) {
@@ -79,7 +80,7 @@ fn shortened(ring: [Point], travel: Travel, view: Bounds) -> List<Point> {
   }
 
   var kept: List<Point> = [ring[0], ring[1]]
-  var before = travel.corner_bounds(ring[0]), last = travel.corner_bounds(ring[1])
+  var before = travel.bounds_of_corner(ring[0]), last = travel.bounds_of_corner(ring[1])
   for index in 2..ring.size {
     invariant kept.size >= 2 and kept[0] == ring[0] and kept[kept.size - 1] == ring[index - 1]
     invariant every glance: Glance {
@@ -91,7 +92,7 @@ fn shortened(ring: [Point], travel: Travel, view: Bounds) -> List<Point> {
     }
 
     spec earlier = kept
-    next = travel.corner_bounds(ring[index])
+    next = travel.bounds_of_corner(ring[index])
     triangle = before.joined(last).joined(next)
     if triangle.overlaps(view) { before = last } else { _ = kept.pop() }
     kept.push(ring[index])

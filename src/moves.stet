@@ -1,4 +1,4 @@
-// How a part's edges move during one step.
+// How a part's edges move during one step, in which each corner goes in a straight line.
 part proofs/moves
 
 import ./bounds { Extent, swept }

@@ -21,14 +21,22 @@ proof fn a_sum_is_in_range(firsts: Range, a: F64, seconds: Range, b: F64, length
   require -4e9 <= firsts.low <= a <= firsts.high <= 4e9,
     -4e9 <= seconds.low <= b <= seconds.high <= 4e9
   require is_close(length, a + b)
-  claim has_room(firsts.low + seconds.low - 3.0, length, firsts.high + seconds.high + 3.0)
+  claim has_room(
+    firsts.low + seconds.low - rounding_room,
+    length,
+    firsts.high + seconds.high + rounding_room,
+  )
 }
 
 proof fn a_difference_is_in_range(firsts: Range, a: F64, seconds: Range, b: F64, length: F64) {
   require -4e9 <= firsts.low <= a <= firsts.high <= 4e9,
     -4e9 <= seconds.low <= b <= seconds.high <= 4e9
   require is_close(length, a - b)
-  claim has_room(firsts.low - seconds.high - 3.0, length, firsts.high - seconds.low + 3.0)
+  claim has_room(
+    firsts.low - seconds.high - rounding_room,
+    length,
+    firsts.high - seconds.low + rounding_room,
+  )
 }
 
 proof fn a_turned_point_is_in_its_patch(arc: Arc, turn: Turn, patch: Patch, point: Point) {
@@ -52,15 +60,15 @@ proof fn a_turned_point_is_in_its_patch(arc: Arc, turn: Turn, patch: Patch, poin
   a_sum_is_in_range(x_sin, x * sin, y_cos, y * cos, turn.y_of(point))
   there_is_room_for_rounding(
     turn,
-    x_cos.low - y_sin.high - 3.0,
+    x_cos.low - y_sin.high - rounding_room,
     turn.x_of(point),
-    x_cos.high - y_sin.low + 3.0,
+    x_cos.high - y_sin.low + rounding_room,
   )
   there_is_room_for_rounding(
     turn,
-    x_sin.low + y_cos.low - 3.0,
+    x_sin.low + y_cos.low - rounding_room,
     turn.y_of(point),
-    x_sin.high + y_cos.high + 3.0,
+    x_sin.high + y_cos.high + rounding_room,
   )
 }
 

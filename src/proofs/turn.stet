@@ -52,6 +52,10 @@ pub spec fn is_close(a: F64, b: F64) -> Bool {
   -0.1 <= a - b <= 0.1
 }
 
+// A Turn swaps and negates a point's coordinates for its whole quarters, but an Arc does so to the
+// cosine and the sine. There's a pair of claims, for x and y, for each number of quarters from 0 to
+// 3. With none, both ways are the same expression. That still has to be claimed, since `is_close`
+// is opaque, and is false of an infinity or a NaN.
 proof fn signs_can_move(x: Milli, y: Milli, cos: Ratio, sin: Ratio) {
   claim is_close(F64(x) * cos - F64(y) * sin, F64(x) * cos - F64(y) * sin)
   claim is_close(F64(x) * sin + F64(y) * cos, F64(x) * sin + F64(y) * cos)
