@@ -23,6 +23,8 @@ fn Flash.lit_ticks_before(self, tick: Tick) -> Int {
 
 fn Flash.light_before(self, tick: Tick) -> i128 { i128(@level.units) * @lit_ticks_before(tick) }
 
+fn Flash.light_in(self, span: Span) -> i128 { @light_before(span.end) - @light_before(span.start) }
+
 // Returns the first tick from this one on in which it's lit, or the last tick.
 fn Flash.dark_until(self, tick: Tick) -> Tick {
   claim result >= tick and every dark in tick..result { not @is_lit(dark) }

@@ -60,12 +60,8 @@ pub fn Meter.new(lamp: Lamp) -> Meter {
 fn Meter.reading(self, tick: Tick) -> i128 {
   claim result == @total(tick)
 
-  @unflashed_reading(tick) + @flashes.sum(flash => flash.light_before(tick))
-}
-
-fn Meter.unflashed_reading(self, tick: Tick) -> i128 {
-  glow = i128(@steady.units) * tick
-  if @wave is some(wave) { glow + wave.light_before(tick) } else { glow }
+  flickered = if @wave is some(wave) { wave.light_before(tick) } else { i128(0) }
+  i128(@steady.units) * tick + flickered + @flashes.sum(flash => flash.light_before(tick))
 }
 
 // The light of one span. Its meter leaves out the flashes that miss the span.
@@ -97,7 +93,7 @@ pub fn Meter.during(self, span: Span) -> Lighting {
     no_bright_firing_is_left_out(@flashes, span, firing)
   }
 
-  flashes = @flashes.filter(flash => flash.light_before(span.end) > flash.light_before(span.start))
+  flashes = @flashes.filter(flash => flash.light_in(span) > 0)
   meter = Meter { steady: @steady, wave: @wave, flashes }
   last_reading = meter.reading(span.end)
   proof readings_add_up_the_levels(meter, span.start, span.end)

@@ -11,14 +11,8 @@ pub proof fn a_flash_lights_just_its_own_ticks(flash: Flash, tick: Tick) {
 proof fn only_dark_flashes_are_left_out(flashes: [Flash], span: Span, tick: Tick) {
   require span.has(tick)
 
-  claim flashes
-      .filter(flash => flash.light_before(span.end) > flash.light_before(span.start))
-      .sum(flash => flash.level_at(tick))
+  claim flashes.filter(flash => flash.light_in(span) > 0).sum(flash => flash.level_at(tick))
     == flashes.sum(flash => flash.level_at(tick))
-}
-
-spec fn Flash.light_in(self, span: Span) -> Int {
-  @light_before(span.end) - @light_before(span.start)
 }
 
 proof fn a_flash_never_takes_light_back(flash: Flash, start: Tick, end: Tick) {
@@ -26,21 +20,21 @@ proof fn a_flash_never_takes_light_back(flash: Flash, start: Tick, end: Tick) {
   claim flash.light_before(start) <= flash.light_before(end)
 }
 
-proof fn a_flash_gives_its_firings_light(flash: Flash, firing: Firing, start: Tick, end: Tick) {
-  require flash.has_firing(firing), start <= firing.span.start, firing.span.end <= end
-  claim flash.light_before(end) - flash.light_before(start) >= firing.light()
+proof fn a_flash_gives_its_firings_light(flash: Flash, firing: Firing, span: Span) {
+  require flash.has_firing(firing), firing.is_inside(span)
+  claim flash.light_in(span) >= firing.light()
 
   prove flash.lit_ticks_before(firing.span.end) - flash.lit_ticks_before(firing.span.start)
     == firing.span.size()
 
-  a_flash_never_takes_light_back(flash, start, firing.span.start)
-  a_flash_never_takes_light_back(flash, firing.span.end, end)
+  a_flash_never_takes_light_back(flash, span.start, firing.span.start)
+  a_flash_never_takes_light_back(flash, firing.span.end, span.end)
 }
 
 proof fn no_bright_firing_is_left_out(flashes: [Flash], span: Span, firing: Firing) {
   claim every flash in flashes {
     if flash.has_firing(firing) and firing.is_inside(span) and firing.light() > 0 {
-      flash.light_before(span.end) > flash.light_before(span.start)
+      flash.light_in(span) > 0
     }
   }
 }
@@ -56,11 +50,11 @@ proof fn a_flash_gives_both_firings_light(flash: Flash, span: Span, a: Firing, b
 
   if flash.has_firing(a) and flash.has_firing(b) {
     (early, late) = if a.span.start < b.span.start { (a, b) } else { (b, a) }
-    a_flash_gives_its_firings_light(flash, early, span.start, late.span.start)
-    a_flash_gives_its_firings_light(flash, late, late.span.start, span.end)
+    a_flash_gives_its_firings_light(flash, early, Span { ..span, end: late.span.start })
+    a_flash_gives_its_firings_light(flash, late, Span { ..span, start: late.span.start })
   } else if flash.has_firing(a) {
-    a_flash_gives_its_firings_light(flash, a, span.start, span.end)
+    a_flash_gives_its_firings_light(flash, a, span)
   } else if flash.has_firing(b) {
-    a_flash_gives_its_firings_light(flash, b, span.start, span.end)
+    a_flash_gives_its_firings_light(flash, b, span)
   }
 }

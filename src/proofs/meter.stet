@@ -46,14 +46,12 @@ pub proof fn a_flicker_adds_to_the_steady_light(lamp: Lamp, tick: Tick) {
   }
 }
 
-proof fn the_glow_never_takes_light_back(meter: Meter, start: Tick, end: Tick) {
-  require start <= end
-  claim meter.light(start, end)
-    >= meter.flashes.sum(flash => flash.light_before(end) - flash.light_before(start))
+proof fn the_glow_never_takes_light_back(meter: Meter, span: Span) {
+  claim meter.light(span.start, span.end) >= meter.flashes.sum(flash => flash.light_in(span))
 
-  readings_add_up_the_levels(meter, start, end)
+  readings_add_up_the_levels(meter, span.start, span.end)
   glow = Meter { ..meter, flashes: [] }
-  readings_add_up_the_levels(glow, start, end)
+  readings_add_up_the_levels(glow, span.start, span.end)
 }
 
 // Two firings can't each give more than half of the light.
@@ -61,7 +59,7 @@ proof fn there_is_one_main_firing(meter: Meter, span: Span, a: Firing, b: Firing
   claim if meter.is_main_firing(a, span) and meter.is_main_firing(b, span) { a == b }
 
   if meter.is_main_firing(a, span) and meter.is_main_firing(b, span) and a != b {
-    the_glow_never_takes_light_back(meter, span.start, span.end)
+    the_glow_never_takes_light_back(meter, span)
     prove every flash in meter.flashes {
       flash.share_of(a) + flash.share_of(b) <= flash.light_in(span)
     } by {
