@@ -186,7 +186,7 @@ fn Camera.scan(
 ) -> (PictureRow, MapRow) {
   require frame < @sensor.frames, row < @sensor.height
   proved require @has_sighted(in_sight, @sensor.frame_exposure(frame), @bodies.size)
-  proved require @is_lit_by(frame_lighting), @is_fired_by(frame_lighting)
+  proved require frame_lighting.has_levels_of(@meter), frame_lighting.has_firings_of(@meter)
   claim @has_pictured(result.0, @sensor.row_exposure(frame, row), row)
   claim @has_mapped(result.1, @sensor.row_exposure(frame, row), row)
 

@@ -3,7 +3,7 @@ part of camera
 
 // Returns a row's grays.
 fn Camera.expose(self, strip: Strip, lighting: Lighting) -> Runs {
-  proved require @is_whole(strip), lighting.span == strip.exposure, @is_lit_by(lighting)
+  proved require @is_whole(strip), lighting.span == strip.exposure, lighting.has_levels_of(@meter)
   claim @has_exposed(result, strip.exposure, strip.row)
 
   samples = @sensor.samples
@@ -40,7 +40,7 @@ fn Camera.collect(self, strip: Strip, slice: Span, lighting: Lighting, edit well
   spec world = @world()
   spec samples = @sensor.samples
   proved require @is_whole(strip), wells.width == @sensor.width, wells.samples == samples
-  proved require lighting.span == slice, @is_lit_by(lighting)
+  proved require lighting.span == slice, lighting.has_levels_of(@meter)
   claim wells.width == @sensor.width and wells.samples == samples
   claim every x in 0..@sensor.width {
     wells.light(x)
@@ -71,7 +71,9 @@ fn Camera.collect_line(
   spec world = @world()
   spec samples = @sensor.samples
   proved require wells.width == @sensor.width, wells.samples == samples
-  proved require sweep.span == scan.slice, lighting.span == scan.slice, @is_lit_by(lighting)
+  proved require sweep.span == scan.slice,
+    lighting.span == scan.slice,
+    lighting.has_levels_of(@meter)
   proved require scan.exposure.start <= scan.slice.start, scan.slice.end <= scan.exposure.end
   proved require @is_true(sweep, scan.exposure, scan.down, samples)
   claim wells.width == @sensor.width and wells.samples == samples

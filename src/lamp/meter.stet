@@ -78,20 +78,30 @@ pub spec fn Lighting.level_at(self, tick: Int) -> Int { @meter.level_at(tick) }
 
 pub spec fn Lighting.has_firing(self, firing: Firing) -> Bool { @meter.has_firing(firing) }
 
+// In each tick of its span, it's as bright as the meter.
+pub spec fn Lighting.has_levels_of(self, meter: Meter) -> Bool {
+  every tick in @span.start..@span.end { @level_at(tick) == meter.level_at(tick) }
+}
+
+// Inside its span, no bright firing of the meter's is left out, and none is added.
+pub spec fn Lighting.has_firings_of(self, meter: Meter) -> Bool {
+  every firing: Firing {
+    if firing.is_inside(@span) and firing.light() > 0 {
+      @has_firing(firing) == meter.has_firing(firing)
+    }
+  }
+}
+
 pub fn Meter.during(self, span: Span) -> Lighting {
   // No flash that reaches the span is left out.
   claim result.span == span
-  claim every tick in span.start..span.end { result.level_at(tick) == @level_at(tick) } by {
-    only_dark_flashes_are_left_out(@flashes, span, tick)
+  claim result.has_levels_of(self) by {
+    prove every tick in span.start..span.end { result.level_at(tick) == @level_at(tick) } by {
+      only_dark_flashes_are_left_out(@flashes, span, tick)
+    }
   }
 
-  claim every firing: Firing {
-    if firing.is_inside(span) and firing.light() > 0 {
-      result.has_firing(firing) == @has_firing(firing)
-    }
-  } by {
-    no_bright_firing_is_left_out(@flashes, span, firing)
-  }
+  claim result.has_firings_of(self) by { no_bright_firing_is_left_out(@flashes, span) }
 
   flashes = @flashes.filter(flash => flash.light_in(span) > 0)
   meter = Meter { steady: @steady, wave: @wave, flashes }
@@ -104,12 +114,7 @@ pub fn Meter.during(self, span: Span) -> Lighting {
 pub fn Lighting.during(self, span: Span) -> Lighting {
   require @span.start <= span.start, span.end <= @span.end
   claim result.span == span
-  claim every tick in span.start..span.end { result.level_at(tick) == @level_at(tick) }
-  claim every firing: Firing {
-    if firing.is_inside(span) and firing.light() > 0 {
-      result.has_firing(firing) == @has_firing(firing)
-    }
-  }
+  claim result.has_levels_of(@meter) and result.has_firings_of(@meter)
 
   @meter.during(span)
 }

@@ -73,20 +73,6 @@ proof fn a_shade_lasts_until_the_next_toggle(
   }
 }
 
-spec fn Camera.is_lit_by(self, lighting: Lighting) -> Bool {
-  every tick in lighting.span.start..lighting.span.end {
-    lighting.level_at(tick) == @meter.level_at(tick)
-  }
-}
-
-spec fn Camera.is_fired_by(self, lighting: Lighting) -> Bool {
-  every firing: Firing {
-    if firing.is_inside(lighting.span) and firing.light() > 0 {
-      lighting.has_firing(firing) == @meter.has_firing(firing)
-    }
-  }
-}
-
 proof fn a_true_history_gives_the_true_light(
   camera: Camera,
   history: History,
@@ -96,7 +82,9 @@ proof fn a_true_history_gives_the_true_light(
 ) {
   spec span = lighting.span
 
-  require exposure.start <= span.start, span.end <= exposure.end, camera.is_lit_by(lighting)
+  require exposure.start <= span.start,
+    span.end <= exposure.end,
+    lighting.has_levels_of(camera.meter)
   require every tick in span.start..span.end {
     every layer: Layer {
       history.has(layer, tick) == camera.is_over(layer, exposure, sample, tick)

@@ -31,10 +31,12 @@ proof fn a_flash_gives_its_firings_light(flash: Flash, firing: Firing, span: Spa
   a_flash_never_takes_light_back(flash, firing.span.end, span.end)
 }
 
-proof fn no_bright_firing_is_left_out(flashes: [Flash], span: Span, firing: Firing) {
-  claim every flash in flashes {
-    if flash.has_firing(firing) and firing.is_inside(span) and firing.light() > 0 {
-      flash.light_in(span) > 0
+proof fn no_bright_firing_is_left_out(flashes: [Flash], span: Span) {
+  claim every firing: Firing {
+    every flash in flashes {
+      if flash.has_firing(firing) and firing.is_inside(span) and firing.light() > 0 {
+        flash.light_in(span) > 0
+      }
     }
   }
 }
