@@ -56,11 +56,8 @@ fn obey(options: Options) {
     return score(options.folder.path(), detections.path(), options.overlap else 0.5)
   }
 
-  if options.scene.text() == "score" {
-    is_scene = io.exists(options.scene.path()) catch e { fail Failure.cant_start("{e}") }
-    if not is_scene {
-      fail Failure.cant_start("`score` needs FOLDER and DETECTIONS")
-    }
+  if options.scene.text() == "score" and not io.exists(options.scene.path()) {
+    fail Failure.cant_start("`score` needs FOLDER and DETECTIONS")
   }
 
   progress = run(options)
@@ -71,15 +68,23 @@ fn report(exit_code: u8, message: Str) -> u8 {
   io.report(exit_code, "skewcam: {system.unquoted_line(message)}")
 }
 
+fn Failure.report(self) -> u8 {
+  match self {
+    :bad_scene(message) => report(1, "bad scene: {message}")
+    :bad_detection(message) => report(1, "bad detection: {message}")
+    :cant_start(message) => report(2, message)
+    :cant_write(message) => report(3, "the frames are incomplete: {message}")
+    :cant_print(message) => report(3, message)
+  }
+}
+
 fn main() -> u8 {
   options = cli.read<Options>("skewcam") catch e { return cli.report(e) }
-  obey(options) catch failure {
-    return match failure {
-      :bad_scene(message) => report(1, "bad scene: {message}")
-      :bad_detection(message) => report(1, "bad detection: {message}")
-      :cant_start(message) => report(2, message)
-      :cant_write(message) => report(3, "the frames are incomplete: {message}")
-      :cant_print(message) => report(3, message)
+  obey(options) catch e {
+    return match e {
+      Failure(failure) => failure.report()
+      // Whatever saves or prints catches its own errors. Any other comes before there's any output.
+      io.Error(error) => Failure.cant_start("{error}").report()
     }
   }
 

@@ -35,13 +35,8 @@ fn run(options: Options) -> Progress {
 
   scene = read_scene(options.scene.path())
   camera = Camera(scene)
-  folder = io.Folder.open_or_create(options.folder.path()) catch e {
-    fail Failure.cant_start("{e}")
-  }
-
-  (_lock, found) = claim_folder(folder, scene, options.resume) catch io.Error(e) {
-    fail Failure.cant_start("{e}")
-  }
+  folder = io.Folder.open_or_create(options.folder.path())
+  (_lock, found) = claim_folder(folder, scene, options.resume)
 
   // The last run may have stopped before its last file's name was safe from a power cut.
   if options.resume {
@@ -52,7 +47,7 @@ fn run(options: Options) -> Progress {
 }
 
 fn read_scene(path: Path) -> Scene {
-  text = io.read(path) catch e { fail Failure.cant_start("{e}") }
+  text = io.read(path)
   json.decode_strict<Scene>(text) catch e { fail Failure.bad_scene("{e}") }
 }
 

@@ -6,13 +6,9 @@ fn score(folder: Path, detections: Path, least: Threshold) {
   claim never uses files except [files.read, io.Folder.lock]
   claim before io.Folder.lock(_, _, is_shared) { is_shared }
 
-  var sheet = read_truths(folder) catch io.Error(e) { fail Failure.cant_start("{e}") }
-
-  io.reader(detections).each_line(f: line => sheet.add_line(line)) catch e {
-    match e {
-      BadLine(bad) => fail Failure.bad_detection("line {bad.line}: {bad.problem}")
-      io.Error(reason) => fail Failure.cant_start("{reason}")
-    }
+  var sheet = read_truths(folder)
+  io.reader(detections).each_line(f: line => sheet.add_line(line)) catch BadLine(bad) {
+    fail Failure.bad_detection("line {bad.line}: {bad.problem}")
   }
 
   io.with_stdout(add => sheet.write(least, add)) catch e {
