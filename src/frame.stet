@@ -5,6 +5,7 @@ import ./png
 import ./runs { Runs }
 import ./sensor { FrameNumber }
 import ./truth { Truth }
+import ./versions { EarlierVersion }
 
 // They're saved in this order, so a frame that has its truth is complete.
 pub table FrameFile | prefix: Str | suffix: Str {
@@ -47,13 +48,10 @@ pub fn Shot.contents(self, file: FrameFile) -> List<u8> {
   }
 }
 
-// Whether a run saves just these bytes for the file, or did before truths had a `flash`, or before
-// they had a `scene` either.
+// Whether a run saves just these bytes for the file, or an earlier version's did.
 pub fn Shot.matches(self, file: FrameFile, saved: [u8]) -> Bool {
   if saved == @contents(file) { return true }
-  if file is not :truth { return false }
-  earlier = Truth { ..@truth, flash: none }
-  saved == line_of(earlier) or saved == line_of(Truth { ..earlier, scene: none })
+  file is :truth and EarlierVersion.all.any(version => saved == line_of(version.saved_form(@truth)))
 }
 
 fn line_of(truth: Truth) -> List<u8> { (json.encode(truth) + "\n").into_bytes() }

@@ -17,6 +17,7 @@ import ./scene { Scene }
 import ./sensor { FrameNumber }
 import ./sheet { BadLine, Sheet }
 import ./truth { Truth }
+import ./versions { scene_named_in }
 
 // Renders moving parts as a rolling-shutter camera sees them, with labels and true positions.
 // `skewcam score FOLDER DETECTIONS` scores vision software against those frames.

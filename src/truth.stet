@@ -19,15 +19,16 @@ pub type Heading = Thousandths where 0 <= it < 360
 pub type Edge = Int where 0 <= it <= 16_384
 pub type Area = Int where 0 <= it <= 16_384 * 16_384
 
-// Row n was labeled at top_row_time_us + n * row_delay_us.
+// Row n was labeled at top_row_time_us + n * row_delay_us. versions.stet says which fields a saved
+// truth may lack.
 pub data Truth {
   frame: FrameNumber,
   time_us: Micros,
   top_row_time_us: Micros,
   row_delay_us: Micros,
   parts: List<PartTruth>,
-  flash: FlashTruth? = none,  // Only a strobed frame has one, and earlier versions saved none.
-  scene: Text? = none,        // The scene's fingerprint, which earlier versions didn't save.
+  flash: FlashTruth? = none,  // Only a strobed frame has one.
+  scene: Text? = none,        // The scene's fingerprint.
 }
 
 // The parts in the middle of the firing that strobes a frame. Each `seen` describes the map that

@@ -54,11 +54,6 @@ fn check_frame(folder: io.Folder, found: Inventory, camera: Camera, frame: Frame
   }
 }
 
-// Returns none if the truth is damaged, or has no `scene`.
-fn scene_named_in(truth: [u8], frame: FrameNumber) -> Text? {
-  Truth.parse(truth, frame).scene catch json.Error(_) { none }
-}
-
 fn another_runs(what: Str) -> Failure {
   :cant_start("can't resume: {what} is from another scene, or has been changed")
 }
