@@ -2,16 +2,20 @@
 import ./frame { FrameFile }
 import ./sensor { FrameNumber }
 
+const files_per_frame = FrameFile.all.size
+
+type Flags = [Bool; files_per_frame]
+
 // A frame has a flag for each of its files, and no entry if it has none of them.
-pub type Inventory { files: Map<FrameNumber, [Bool; 3]> }
+pub type Inventory { files: Map<FrameNumber, Flags> }
 
 // Names that aren't those of a frame's files are ignored.
 pub fn Inventory.new(names: [Text]) -> Inventory {
-  var files = Map<FrameNumber, [Bool; 3]>()
+  var files = Map<FrameNumber, Flags>()
   for name in names {
     for file in FrameFile.all {
       frame = file.frame_named(name) else continue
-      files.get_or_insert(frame, [false; 3])[Int(file)] = true
+      files.get_or_insert(frame, [false; files_per_frame])[Int(file)] = true
     }
   }
 
@@ -26,7 +30,7 @@ pub fn Inventory.has(self, frame: FrameNumber, file: FrameFile) -> Bool {
 }
 
 pub fn Inventory.is_finished(self, frame: FrameNumber) -> Bool {
-  @has(frame, :picture) and @has(frame, :labels) and @has(frame, :truth)
+  FrameFile.all.all(file => @has(frame, file))
 }
 
 test "only a frame with all three of its own files is finished" {
