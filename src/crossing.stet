@@ -79,11 +79,11 @@ pub spec fn Crossing.has_passed(self, column: Int, tick: Int) -> Bool {
 }
 
 // What it takes to find the tick at which a sample is passed.
-pub type Course = slides(Side) | swings(Swing, Line)
+pub type Course = slides(CrossProduct) | swings(Swing, Line)
 
 pub spec fn Course.has_behind(self, column: Int, tick: Int) -> Bool {
   match self {
-    :slides(side) => side.at_zero + side.per_column * column + side.per_tick * tick >= 0
+    :slides(product) => product.at_zero + product.per_column * column + product.per_tick * tick >= 0
     :swings(swing, line) =>
       line.sample(column).cross_product(swing.top.spot(tick), swing.bottom.spot(tick)) >= 0
   }
@@ -136,14 +136,15 @@ pub fn Crossing.new(
   }
 }
 
-// A cross product that's negative where a sample is left of the edge.
-pub data Side { at_zero: Area, per_column: Slope where it > 0, per_tick: Slope }
+// A sliding edge's cross product with each sample of a line. It's negative where a sample is left
+// of the edge.
+pub data CrossProduct { at_zero: Product, per_column: Slope where it > 0, per_tick: Slope }
 
 // The limits on lengths, rates and times keep a cross product and its changes this small.
-type Area = i128 where -(1 << 121) <= it <= 1 << 121
+type Product = i128 where -(1 << 121) <= it <= 1 << 121
 type Slope = i128 where -(1 << 73) <= it <= 1 << 73
 
-fn Side.at(self, column: Column, tick: Tick) -> i128 {
+fn CrossProduct.at(self, column: Column, tick: Tick) -> i128 {
   @at_zero + @per_column * column + @per_tick * tick
 }
 
@@ -181,12 +182,12 @@ fn meeting(edge: Edge, leg: Leg, line: Line) -> Span {
   not_negative(past_top, edge.bottom.y * fine_per_milli - depth - 1, leg.y.rate)
 }
 
-fn side_of(edge: Edge, leg: Leg, line: Line) -> Side {
+fn cross_product_of(edge: Edge, leg: Leg, line: Line) -> CrossProduct {
   run = i128(edge.bottom.x - edge.top.x)
   rise = i128(edge.bottom.y - edge.top.y)
   across = line.half_pitch - leg.x.at_zero - edge.top.x * fine_per_milli
   down = line.y - leg.y.at_zero - edge.top.y * fine_per_milli
-  Side {
+  CrossProduct {
     at_zero: across * rise - down * run,
     per_column: rise * (2 * line.half_pitch),
     per_tick: run * leg.y.rate - rise * leg.x.rate,
@@ -202,21 +203,21 @@ pub fn solve(edge: Edge, leg: Leg, line: Line) -> Crossing? {
         == leg.has_behind(edge, line.sample(column), tick)
     }
   } by {
-    a_side_is_a_cross_product(edge, leg, line, column, tick)
+    the_cross_product_is_true(edge, leg, line, column, tick)
   }
 
   span = meeting(edge, leg, line)
   if span.is_empty() { return none }
 
-  side = side_of(edge, leg, line)
-  early = count_negative(line.columns, side.at(0, span.start), side.per_column)
-  late = count_negative(line.columns, side.at(0, span.end - 1), side.per_column)
-  proof a_side_goes_one_way(side, span)
-  Crossing(:slides(side), span, line, early, late)
+  product = cross_product_of(edge, leg, line)
+  early = count_negative(line.columns, product.at(0, span.start), product.per_column)
+  late = count_negative(line.columns, product.at(0, span.end - 1), product.per_column)
+  proof a_slide_goes_one_way(product, span)
+  Crossing(:slides(product), span, line, early, late)
 }
 
 // Returns the ticks of a span at which a sample is behind the edge.
-fn Side.ticks_behind(self, span: Span, column: Column) -> Span {
+fn CrossProduct.ticks_behind(self, span: Span, column: Column) -> Span {
   claim never panics
 
   not_negative(span, @at(column, 0), @per_tick)
@@ -228,24 +229,24 @@ pub fn Crossing.passing_tick(self, column: Column) -> Tick {
   claim every tick: Tick { @has_passed(column, tick) == (result <= tick) }
 
   match @course {
-    :slides(side) => {
-      behind = side.ticks_behind(@span, column)
+    :slides(product) => {
+      behind = product.ticks_behind(@span, column)
       if @is_moving_right { behind.end } else { behind.start }
     }
     :swings(swing, line) => swing.passing_tick(@span, line, column, @is_moving_right)
   }
 }
 
-proof fn a_side_goes_one_way(side: Side, span: Span) {
-  claim Course.slides(side).goes(span, side.per_tick < 0)
+proof fn a_slide_goes_one_way(product: CrossProduct, span: Span) {
+  claim Course.slides(product).goes(span, product.per_tick < 0)
 }
 
-// A Side is the definition's cross product, multiplied out.
-proof fn a_side_is_a_cross_product(edge: Edge, leg: Leg, line: Line, column: Column, tick: Tick) {
+// It's the definition's cross product, multiplied out.
+proof fn the_cross_product_is_true(edge: Edge, leg: Leg, line: Line, column: Column, tick: Tick) {
   claim leg.has_behind(edge, line.sample(column), tick)
     == (meeting(edge, leg, line).has(tick)
-      and Course.slides(side_of(edge, leg, line)).has_behind(column, tick))
+      and Course.slides(cross_product_of(edge, leg, line)).has_behind(column, tick))
 
   prove line.sample(column).cross_product(leg.spot(edge.top, tick), leg.spot(edge.bottom, tick))
-    == side_of(edge, leg, line).at(column, tick) * fine_per_milli
+    == cross_product_of(edge, leg, line).at(column, tick) * fine_per_milli
 }

@@ -13,8 +13,8 @@ fn leg_from(x: Int, speed_x: Int, speed_y: Int) -> Leg {
 }
 
 fn Crossing.ticks_behind(self, column: Column) -> Span {
-  :slides(side) = @course else panic("`solve` is for sliding edges")
-  side.ticks_behind(@span, column)
+  :slides(product) = @course else panic("`solve` is for sliding edges")
+  product.ticks_behind(@span, column)
 }
 
 test "a sample that's exactly on a still edge is behind it" {

@@ -2,7 +2,7 @@
 import json { Json }
 import ./ticks { Interval, Micros, Span, Time, last_tick }
 
-pub type Side = Int where 1 <= it <= 16_384
+pub type Dimension = Int where 1 <= it <= 16_384
 pub type Row = Int where 0 <= it < 16_384
 pub type Frames = Int where 1 <= it <= 1_000_000
 pub type FrameNumber = Int where 0 <= it < 1_000_000
@@ -12,8 +12,8 @@ pub type Exposure = Micros where 0 < it <= 1_000_000
 pub type Samples = Int where it == 1 or it == 2 or it == 4 or it == 8, "must be 1, 2, 4 or 8"
 
 pub data Sensor {
-  width: Side,
-  height: Side,
+  width: Dimension,
+  height: Dimension,
   exposure_us: Exposure,
   row_delay_us: Time,
   start_us: Time = 0,

@@ -52,8 +52,8 @@ pub fn Swing.first_crossing(self, span: Span, line: Line) -> Crossing? {
     pass.has(tick) == (span.has(tick) and @top.y.value(tick) <= line.y < @bottom.y.value(tick))
   }
 
-  early = @place(line, pass.start)
-  var late = @place(line, pass.end - 1)
+  early = @intercept(line, pass.start)
+  var late = @intercept(line, pass.end - 1)
   spec var last = max(pass.end - 2, 0)
   if pass.size() >= 3 {
     heading = @side_of(early, line, pass.start + 1)
@@ -61,7 +61,7 @@ pub fn Swing.first_crossing(self, span: Span, line: Line) -> Crossing? {
     prove heading == sign(@drift(line, pass.start)), backward == -sign(@drift(line, pass.end - 2))
     if heading * backward > 0 {
       pass.end = @turning_tick(Span { start: pass.start + 1, end: pass.end - 2 }, line, heading)
-      late = @place(line, pass.end - 1)
+      late = @intercept(line, pass.end - 1)
       spec last = pass.end - 1
     }
   }
@@ -80,38 +80,38 @@ fn Swing.turning_tick(self, span: Span, line: Line, heading: Int) -> Tick {
   claim span.start <= result <= span.end
   claim result == span.start or sign(@drift(line, result - 1)) == heading
 
-  span.partition_point(tick => @side_of(@place(line, tick), line, tick + 1) == heading)
+  span.partition_point(tick => @side_of(@intercept(line, tick), line, tick + 1) == heading)
 }
 
 // The edge meets the line at x = whole + rest / rise.
-type Place { whole: i128, rest: Int, rise: Int }
+type Intercept { whole: i128, rest: Int, rise: Int }
 
-spec fn Swing.is_at(self, place: Place, line: Line, tick: Int) -> Bool {
-  0 <= place.rest < place.rise
-    and place.rise == @rise_at(tick)
-    and place.whole * place.rise + place.rest == @scaled_x(line, tick)
+spec fn Swing.is_at(self, intercept: Intercept, line: Line, tick: Int) -> Bool {
+  0 <= intercept.rest < intercept.rise
+    and intercept.rise == @rise_at(tick)
+    and intercept.whole * intercept.rise + intercept.rest == @scaled_x(line, tick)
 }
 
-fn Swing.place(self, line: Line, tick: Tick) -> Place {
+fn Swing.intercept(self, line: Line, tick: Tick) -> Intercept {
   claim if @rise_at(tick) > 0 { @is_at(result, line, tick) }
 
   (run, rise, down) = @lengths(line, tick)
   whole = (i128(run) * down).floor_div(rise)
-  Place { whole: @top.x.at(tick) + whole, rest: Int(i128(run) * down - whole * rise), rise }
+  Intercept { whole: @top.x.at(tick) + whole, rest: Int(i128(run) * down - whole * rise), rise }
 }
 
-// Returns how many samples are left of the place.
-fn Swing.columns_ahead(self, place: Place, line: Line, tick: ProofOnly<Tick>) -> Column {
-  proved require @is_at(place, line, tick)
+// Returns how many samples are left of the intercept.
+fn Swing.columns_ahead(self, intercept: Intercept, line: Line, tick: ProofOnly<Tick>) -> Column {
+  proved require @is_at(intercept, line, tick)
   claim result <= line.columns
   claim every column in 0..line.columns {
     Course.swings(self, line).has_behind(column, tick) == (column >= result)
   } by {
     prove (@lead_at(line.sample(column).x, line, tick) <= 0)
-      == (line.sample(column).x >= place.whole + Int(place.rest > 0))
+      == (line.sample(column).x >= intercept.whole + Int(intercept.rest > 0))
   }
 
-  x = place.whole + Int(place.rest > 0)
+  x = intercept.whole + Int(intercept.rest > 0)
   count_negative(line.columns, line.half_pitch - x, 2 * line.half_pitch)
 }
 
@@ -129,19 +129,20 @@ fn Swing.lead(self, x: i128, line: Line, tick: Tick) -> i128 {
   i128(run) * down - i128(Int(x - @top.x.at(tick))) * rise
 }
 
-// Returns 1 if the edge meets the line right of a place, -1 if it's left of it, and 0 if it's on
-// it.
-fn Swing.side_of(self, place: Place, line: Line, tick: Tick) -> Int {
-  claim if @rise_at(tick) > 0 and 0 <= place.rest < place.rise {
+// Returns 1 if the edge meets the line right of an intercept, -1 if it's left of it, and 0 if it's
+// on it.
+fn Swing.side_of(self, intercept: Intercept, line: Line, tick: Tick) -> Int {
+  claim if @rise_at(tick) > 0 and 0 <= intercept.rest < intercept.rise {
     result == sign(
-      @scaled_x(line, tick) * place.rise - (place.whole * place.rise + place.rest) * @rise_at(tick)
+      @scaled_x(line, tick) * intercept.rise
+        - (intercept.whole * intercept.rise + intercept.rest) * @rise_at(tick)
     )
   }
 
-  (lead, rise) = (@lead(place.whole, line, tick), @lengths(line, tick).1)
+  (lead, rise) = (@lead(intercept.whole, line, tick), @lengths(line, tick).1)
   if lead < 0 { return -1 }
   if lead >= rise { return 1 }
-  Int((lead * place.rise - i128(place.rest) * rise).sign())
+  Int((lead * intercept.rise - i128(intercept.rest) * rise).sign())
 }
 
 // Returns the first tick of a crossing after the edge has passed a sample.

@@ -1,13 +1,13 @@
 // A part that's seen in a frame, and that a detection may be paired with.
 import ./boxes { Reading, Rect }
 import ./part { PartNumber, Symmetry }
-import ./truth { Heading, PartTruth, Place, Seen }
+import ./truth { Coordinate, Heading, PartTruth, Seen }
 
 pub data Target {
   number: PartNumber,
   is_due: Bool,
   box: Rect,
-  position: [Place; 2] = [0, 0],
+  position: [Coordinate; 2] = [0, 0],
   angle: Heading = 0,
   symmetry: Symmetry = 1,
 }

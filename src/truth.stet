@@ -14,10 +14,10 @@ pub type Thousandths = Decimal(3)
 
 // A truth is read back to be scored, so its types rule out what no run writes. The farthest that a
 // part can get is from the farthest start, at the highest speed, by the last tick.
-pub type Place = Thousandths where -100_000_001_000_000 <= it <= 100_000_001_000_000
+pub type Coordinate = Thousandths where -100_000_001_000_000 <= it <= 100_000_001_000_000
 pub type Heading = Thousandths where 0 <= it < 360
-pub type Edge = Int where 0 <= it <= 16_384
-pub type Area = Int where 0 <= it <= 16_384 * 16_384
+pub type BoxEdge = Int where 0 <= it <= 16_384
+pub type PixelCount = Int where 0 <= it <= 16_384 * 16_384
 
 // Row n was labeled at top_row_time_us + n * row_delay_us. versions.stet says which fields a saved
 // truth may lack.
@@ -38,7 +38,7 @@ pub data FlashTruth { time_us: Micros, parts: List<PartTruth> }
 // The position and the angle are those at time_us, with no skew.
 pub data PartTruth {
   number: PartNumber,
-  position: [Place; 2],
+  position: [Coordinate; 2],
   angle: Heading,
   seen: Seen?,
   symmetry: Symmetry,
@@ -46,12 +46,12 @@ pub data PartTruth {
 
 // The pixels that have a part's label. `box` is their left, top, right and bottom edges.
 pub data Seen {
-  pixels: Area,
-  box: [Edge; 4],
+  pixels: PixelCount,
+  box: [BoxEdge; 4],
   center: [Thousandths; 2],
-  covered: Area,    // How many more it would have with no parts above it.
-  unlit: Area,      // How many are in rows so dark that even white would come out as 0.
-  at_border: Bool,  // Whether any is in the first or last row or column.
+  covered: PixelCount,  // How many more it would have with no parts above it.
+  unlit: PixelCount,    // How many are in rows so dark that even white would come out as 0.
+  at_border: Bool,      // Whether any is in the first or last row or column.
 }
   where box[0] < box[2] and box[1] < box[3], "its box is empty or inside out",
     0 < pixels <= (box[2] - box[0]) * (box[3] - box[1]), "its pixels don't fit its box",
@@ -329,7 +329,7 @@ type Tally {
   pixels: Int = 0,
   unlit: Int = 0,
   at_border: Bool = false,
-  box: [Edge; 4],
+  box: [BoxEdge; 4],
   sum_x: Int = 0,
   sum_y: Int = 0,
 }
