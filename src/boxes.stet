@@ -1,5 +1,5 @@
 // Upright boxes, and how much two of them overlap.
-import ./truth { Thousandths }
+import ./thousandths { Thousandths }
 
 // A detection's coordinate or angle.
 pub type Reading = Thousandths where -10_000_000 <= it <= 10_000_000

@@ -2,7 +2,7 @@
 import decimal
 import json
 import ./boxes { Reading, Rect }
-import ./truth { Thousandths }
+import ./thousandths { Thousandths }
 
 pub data Detection {
   line: Int,

@@ -1,6 +1,6 @@
 // The last line of a score.
 import json { Json }
-import ./truth { Thousandths }
+import ./thousandths { Thousandths }
 import ./verdict { Verdict }
 
 pub data Summary {

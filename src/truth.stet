@@ -8,9 +8,8 @@ import ./motion { fine_per_milli, full_turn }
 import ./part { Part, PartNumber, Symmetry }
 import ./runs { Run, pixels_in, runs_count_pixels, runs_show_the_border }
 import ./sensor { FrameNumber, Row }
+import ./thousandths { Thousandths }
 import ./ticks { Micros, Tick }
-
-pub type Thousandths = Decimal(3)
 
 // A truth is read back to be scored, so its types rule out what no run writes. The farthest that a
 // part can get is from the farthest start, at the highest speed, by the last tick.

@@ -6,7 +6,7 @@ import ./pairing { Contest, Pairing }
 import ./part { PartNumber }
 import ./sensor { FrameNumber }
 import ./target { Target }
-import ./truth { Thousandths }
+import ./thousandths { Thousandths }
 
 pub type Outcome = found | missed | excused | false_alarm
 
