@@ -276,7 +276,7 @@ test "a hair that spins a whole turn leaves each sample all its light, and no mo
 }
 
 test "slicing a long exposure of spinning parts changes nothing" (seed: u32) {
-  // The parts stay where they are, and each holds its angles for a different number of ticks.
+  // Each part spins at its own rate, so their steps differ in size, and turns back partway through.
   drawn = small_scene(seed)
   start_us = drawn.sensor.start_us
   var parts = drawn.parts.first_items(2).map(part => part)

@@ -1,4 +1,5 @@
-// Solves when a sliding edge passes each sample of a line, with no rounding.
+// A Crossing says when an edge passes each sample of a line, with no rounding, whether the edge
+// slides or turns. `solve` finds a sliding edge's, and swing.stet finds those of one that turns.
 //
 // A sample is *behind* an edge if the edge meets the sample's line at the sample or to its left. An
 // edge has its top end but not its bottom one. A sample is inside a part when it's behind an odd

@@ -33,7 +33,8 @@ spec fn Camera.stands_in(self, sighting: Sighting, span: Span) -> Bool {
   }
 }
 
-// The list has each of the first `count` bodies that may be seen, once, with a box around it.
+// The list has each of the first `count` bodies that may be seen, once and in order. Each is
+// cropped to look the same on the sensor, and misses every row that's outside its heights.
 spec fn Camera.has_sighted(self, found: [Sighting], span: Span, count: Int) -> Bool {
   (every later in 0..found.size {
     every earlier in 0..later { found[earlier].layer < found[later].layer }
