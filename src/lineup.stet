@@ -45,12 +45,9 @@ proof fn an_overlapping_box_begins_nearby(box: Rect, other: Rect, least: Thresho
   // They share at most this box's width times the other's height, and their union has all of the
   // other. So the other is at most 1 / least times as wide.
   height = other.bottom.units - other.top.units
-  prove shared_area(box, other) > 0 and height > 0
   prove shared_area(box, other) <= box.width() * height
-  prove shared_area(box, other) <= shared_area(box, box)
   prove union_area(box, other) >= other.width() * height
   prove 1000 * box.width() * height >= least.units * other.width() * height
-  prove 1000 * box.width() >= least.units * other.width()
 }
 
 test "only the boxes that begin nearby are looked at" {

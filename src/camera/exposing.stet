@@ -10,7 +10,7 @@ fn Camera.expose(self, strip: Strip, lighting: Lighting) -> Runs {
   var wells = Wells(@sensor.width, samples), rest = strip.exposure
   proof an_exposure_starts_empty(self, strip, wells)
   while not rest.is_empty() {
-    invariant strip.exposure.start <= rest.start and rest.end == strip.exposure.end
+    // The wells have all the light so far, though the dark has been skipped.
     invariant @has_collected(wells, strip, rest.start)
 
     spec before = wells
@@ -146,6 +146,7 @@ fn Camera.reflected(self, history: History, lighting: Lighting, edit stack: Stac
   stack.clear()
   spec var now = lighting.span.start, played = 0
   for done, toggle in history.toggles {
+    // The stack has the layers that the toggles so far leave present.
     invariant played == done and stack.has_played(history.toggles[..done])
     invariant (stack.top() else -1) < @bodies.size and shade == @shade_on(stack.top() else -1)
     invariant light == @light_in(history, lighting, now) + light_from(lighting, now) * shade

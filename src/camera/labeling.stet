@@ -19,6 +19,7 @@ fn Camera.label(self, strip: Strip) -> MapRow {
         == if x < reader.column { ideal.label(@bodies, strip.exposure, x, strip.row) } else { 0 }
     }
 
+    // The counts are those of the pixels that have been read.
     invariant every layer: Layer {
       (covered.get(layer) else 0)
         == ideal.pixels_covered(@bodies, strip.exposure, layer, reader.column, strip.row)

@@ -68,7 +68,6 @@ proof fn a_shade_lasts_until_the_next_toggle(
     a_shade_lasts_until_the_next_toggle(camera, history, lighting, stack, done, from, to - 1)
     a_stack_holds_between_toggles(stack, history, done, to - 1)
     the_highest_layer_gives_the_shade(camera, history, to - 1, top, camera.bodies.size)
-    range_list_join(to - 1, to, lighting.span.end)
     prove light_from(lighting, to - 1) == lighting.level_at(to - 1) + light_from(lighting, to)
   }
 }

@@ -54,9 +54,5 @@ proof fn a_flash_gives_both_firings_light(flash: Flash, span: Span, a: Firing, b
     (early, late) = if a.span.start < b.span.start { (a, b) } else { (b, a) }
     a_flash_gives_its_firings_light(flash, early, Span { ..span, end: late.span.start })
     a_flash_gives_its_firings_light(flash, late, Span { ..span, start: late.span.start })
-  } else if flash.has_firing(a) {
-    a_flash_gives_its_firings_light(flash, a, span)
-  } else if flash.has_firing(b) {
-    a_flash_gives_its_firings_light(flash, b, span)
   }
 }

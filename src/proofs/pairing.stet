@@ -74,5 +74,6 @@ proof fn fractions_are_ordered(a: Int, b: Int, c: Int, d: Int, e: Int, f: Int) {
     a * f >= e * b and (a * f == e * b) == (a * d == c * b and c * f == e * d)
   }
 
+  // The gap from the first to the last is made of the two gaps between.
   prove (a * f - e * b) * d == (a * d - c * b) * f + (c * f - e * d) * b
 }

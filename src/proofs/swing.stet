@@ -28,8 +28,10 @@ proof fn drift_follows_the_curve(swing: Swing, line: Line, tick: Int) {
   claim swing.drift(line, tick + 1) - swing.drift(line, tick)
     == 2 * swing.curve() * swing.rise_at(tick + 1)
 
-  // The rise is linear in time, and the scaled x is quadratic.
+  // The rise is linear in time.
   prove swing.rise_at(tick) + swing.rise_at(tick + 2) == 2 * swing.rise_at(tick + 1)
+
+  // The scaled x is quadratic.
   prove swing.scaled_x(line, tick) + swing.scaled_x(line, tick + 2)
     == 2 * swing.scaled_x(line, tick + 1) + 2 * swing.curve()
 }
