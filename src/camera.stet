@@ -159,6 +159,8 @@ fn Images.new(take rows: List<(PictureRow, MapRow)>) -> Images {
   }
 
   var picture = List<PictureRow>(), map = List<MapRow>()
+  picture.reserve(rows.size)
+  map.reserve(rows.size)
   for (pictured, mapped) in take rows {
     picture.push(pictured)
     map.push(mapped)

@@ -60,8 +60,9 @@ pub fn Meter.new(lamp: Lamp) -> Meter {
 fn Meter.reading(self, tick: Tick) -> i128 {
   claim result == @total(tick)
 
-  flickered = if @wave is some(wave) { wave.light_before(tick) } else { i128(0) }
-  i128(@steady.units) * tick + flickered + @flashes.sum(flash => flash.light_before(tick))
+  var glow = i128(@steady.units) * tick
+  if @wave is some(wave) { glow += wave.light_before(tick) }
+  glow + @flashes.sum(flash => flash.light_before(tick))
 }
 
 // The light of one span. Its meter leaves out the flashes that miss the span.
