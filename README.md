@@ -25,8 +25,8 @@ the scene, 2 if the run couldn't start, and 3 if a frame couldn't be written.
 }
 ```
 Lengths are in pixels from the sensor's top left corner, with y running down. Angles are in degrees,
-clockwise, rates are per second, and times are in microseconds. A number may have three decimal
-places, or six for a lamp's level. One with more is refused, and so is an unknown field.
+clockwise, rates are per second, and times are in microseconds. An unknown field is refused, and so is
+a number that's beyond the [limits](#in-the-scenes-numbers).
 
 | Field | Default | Meaning |
 |-|-|-|
@@ -52,9 +52,6 @@ places, or six for a lamp's level. One with more is refused, and so is an unknow
 | `changes` | none | A list, in order, of `time_us` with a new `velocity`, `spin` or both |
 | `symmetry` | 1 | From 1 to 360: it looks the same every 360/`symmetry` degrees. Only the score uses it |
 
-To keep the arithmetic exact, lengths and levels go up to a million, rates to a billion, and times
-to 10^11 (about 28 hours). Lengths and rates may be negative, and an angle is from -360 to 360.
-
 ## What it writes
 - `picture-000000.png` is 8-bit gray. A pixel is the shade of what's on top times the lamp's level,
   averaged over its samples and its row's exposure, then rounded and capped at 255.
@@ -79,11 +76,6 @@ map still has them in mid-exposure. So its truth has a `flash`, with `time_us`, 
 and `parts` in the usual form and order. Those positions and angles are the ones at that time. Each
 `seen` describes the map that labeling every row at that time would give, which isn't saved, and
 `unlit` still goes by the picture's rows. The score takes all that it needs of such a frame from `flash`.
-
-- **A flash that misses rows, or is one of several alike, is scored by the map.** So is one that some
-  row gets only a part of. The picture may then show a part far from where it's scored.
-- **Render strobed scenes afresh,** into an empty folder, if their truths were written before there was
-  a `flash`. Those still resume, but they stay as they are, and are scored by the map.
 
 ## Resuming
 `skewcam SCENE FOLDER --resume` carries on with a run that stopped, or whose `frames` you've raised.
@@ -139,6 +131,70 @@ first such line. Bad arguments, an unreadable file or folder, no truth files, or
 exit 2. So does a truth that lacks `symmetry`, `covered`, `unlit` or `at_border`: render its scene
 again. None of those prints any score. If the score can't all be printed, the exit code is 3.
 
+## Limits
+### In the score
+- **A part can be due though no software could find it.** That's so in a picture that's all black or
+  all white, since only a row in which even a shade of 255 would be black counts as unlit. It's also so
+  for a part that's mostly out of view, if another part hides where it crosses the border.
+- **A frame that isn't quite strobed is scored by the map.** That happens if a flash misses some rows,
+  if a row gets only a part of it, or if it's one of several alike. The picture may then show a part far
+  from where it's scored.
+- **Strobed frames from before truths had a `flash` are scored by the map too.** They still resume, but
+  they stay as they are, so render such a scene afresh into an empty folder.
+- **`score` doesn't notice two scenes' truths in one folder.** If you copy frames between folders, it
+  scores them all with no warning.
+
+### In the folder
+- **`--resume` doesn't check a finished frame's picture or map.** It goes by the `scene` in the frame's
+  truth. So it keeps a picture that's damaged or is another scene's, and a truth whose numbers were
+  edited. To have a frame rendered again, remove its files.
+- **SCENE and DETECTIONS can't be links inside FOLDER that lead out of it.** The command exits 2 with
+  "access is denied". Name the file that the link leads to instead.
+
+### In the scene's numbers
+- **A whole number can't have a point, an exponent or quotes.** So `"shade": 200.0` is refused, though
+  a length, a time, a rate or a level may have any of those.
+- **Other numbers may have three decimal places, or six for a lamp's level.** If one with more has an
+  exponent, as a position of `1e-05` does, it's refused as "out of range". Round what a script works out
+  before you save it.
+- **Lengths and levels go up to a million, rates to a billion, and times to 10^11,** which is about 28
+  hours. That keeps the arithmetic exact. Lengths and rates may be negative, and an angle is from -360
+  to 360.
+
+### In the picture
+- **Only an edge that's shared from corner to corner is sure to leave no seam.** If one part's corner
+  lies partway along another's edge, and they're turned by other than a right angle, a crack under
+  0.002 pixel wide can open, with a few darker pixels and labels of 0. Giving both outlines the same
+  origin and the same corners closes it.
+- **A very thin part can come out too dark or too bright.** No light is lost or counted twice, except
+  that an edge may pass a sample up to a nanosecond early or late, and a turned edge may be 0.005 pixel
+  out of place. A hair 0.01 pixel wide, at 6,250,000 pixels a second, is over a sample for 1.6 ns. That
+  counts as 1 ns or 2, so it gives 63 or 125 for 100, and a faster one can jump over a sample. Turned by
+  45°, even a slow one gives 150 for 141. Such a part isn't refused.
+
+### In time and memory
+These times are on four cores. A 1920×1080 frame of 200 sliding gears takes 0.08 s, and one of ten gears
+400 pixels across at 3,000 rpm takes 0.3 s, with an exposure of 1 ms. The time grows with the blurred
+area, with how many parts overlap, and with how far a part turns during an exposure.
+
+- **Listed pulses are far slower than `every_us`, which has no end.** An LED that pulses at 25 kHz can
+  take ten times as long if its pulses are listed, since each one that reaches a row costs time. But
+  listing them is the only way to turn it down or off during the film.
+- **The dark is only skipped under a lamp of flashes alone.** A hundred frames of a blade at 3,000 rpm,
+  with one 20 µs flash in each 20 ms exposure, take 0.5 s. With any steady light or flicker beside that
+  flash, they take over a second each. A gap between two firings is only skipped if one of the row's
+  parts spins through 32 steps in it.
+- **What's out of view costs little, unless it spins fast.** Sixty frames of a punched strip 63,000
+  pixels long take 1.3 s, and ten of a table that turns 4,800 discs past the camera take 0.3 s. But a
+  part that spins a quarter turn or more during a frame is taken to pass through every angle.
+- **A pile of parts takes memory.** Counting `covered` takes four bytes for each covered part in each
+  row of a frame.
+- **Resuming reads every truth before it renders.** A million finished frames of two parts take 10 s and
+  260 MB.
+- **A score holds every frame's seen parts and detections in memory.** A million frames with two of each
+  take 8 s and 400 MB. One frame of 65,535 of each takes 0.3 s if they're spread out, 8 s with
+  `--overlap 0.001`, and 90 s if every box overlaps every other.
+
 ## How it works
 Time is counted in nanoseconds. For each line of samples, `crossing` solves in integers the
 nanosecond at which each edge passes each sample, `sweep` puts those in order, and `camera` adds up
@@ -148,39 +204,6 @@ A spinning part turns in steps, in each of which every corner follows a chord of
 one, and parts on one pivot take the same steps. Three things are approximate: a turned corner is
 rounded to 0.001 pixel, a flicker has 1,024 steps to a period, and a chord is up to 0.004 pixel
 inside its circle.
-
-That leaves two limits:
-- **Only an edge that's shared from corner to corner is sure to leave no seam.** If one part's corner
-  lies partway along another's edge, and they're turned by other than a right angle, a crack under
-  0.002 pixel wide can open, with a few darker pixels and labels of 0. Giving both outlines the same
-  origin and the same corners closes it.
-- **No light is lost or counted twice, except that an edge may pass a sample up to a nanosecond early or
-  late, and a turned edge may be 0.005 pixel out of place.** That matters for a thin part, which isn't
-  refused. A hair 0.01 pixel wide, at 6,250,000 pixels a second, is over a sample for 1.6 ns. That counts
-  as 1 ns or 2, so it gives 63 or 125 for 100, and a faster one can jump over a sample. Turned by 45°,
-  even a slow one gives 150 for 141.
-
-On four cores, a 1920×1080 frame of 200 sliding gears takes 0.08 s, and one of ten gears 400 pixels
-across at 3,000 rpm takes 0.3 s, with an exposure of 1 ms. The time grows with the blurred area, with
-how many parts overlap, with how far a part turns during an exposure, and with how many of the listed
-flashes reach a row. Counting `covered` takes four bytes for each covered part in each row of a frame.
-
-Under a lamp of flashes alone, a row skips the dark before its first firing and after its last, and any
-gap in which one of its parts spins through 32 steps. So a hundred frames of a blade at 3,000 rpm, with
-one 20 µs flash in each 20 ms exposure, take 0.5 s. With any steady light or flicker beside that flash,
-the whole exposure has to be followed, which takes over a second a frame.
-
-Each part is cropped once for each frame, and the rows only look at the holes and corners that come near
-the view. So sixty frames of a punched strip 63,000 pixels long take 1.3 s, as they would if it were in
-pieces, and ten of a table that turns 4,800 discs past the camera take 0.3 s. A part that spins a quarter
-turn or more during a frame is taken to pass through every angle.
-
-Resuming reads every truth before it renders. A million finished frames of two parts take 10 s and
-260 MB.
-
-A score holds every frame's seen parts and detections in memory. A million frames with two of each
-take 8 s and 400 MB. One frame of 65,535 of each takes 0.3 s if they're spread out, 8 s with
-`--overlap 0.001`, and 90 s if every box overlaps every other.
 
 ## What's proved
 The proofs are about runs that finish. The solver for sliding edges is proved not to overflow.
