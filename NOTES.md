@@ -42,8 +42,8 @@ None.
 - `skewcam score out` renders if there's a scene file named `score`, and otherwise exits 2.
 
 ### The folder
-- A frame's file is one with just the name that a run gives it, with six digits. `--resume` and `score`
-  ignore all other files. A score needs no pictures or maps, and frames may be missing.
+- A frame's file is one with just the name that a run gives it, with six digits. A score ignores all
+  files but the truths, so it needs no pictures or maps, and frames may be missing.
 - A link or a folder in place of a frame's file makes `--resume` exit 2, even beyond `frames`. A score
   refuses a truth file that's a link.
 - A run waits for any other that's writing to the same folder, and only then looks at what's there. A

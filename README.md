@@ -1,19 +1,42 @@
 # skewcam
 
-Renders flat, moving parts as a rolling-shutter camera sees them, for testing a robot's vision. Each
-row is exposed a little later than the one above, so a part on a conveyor leans, a fan's blades bend,
-and a flickering lamp leaves bands. Each picture comes with a map of part numbers and the parts' true
-positions, and `skewcam score` scores the vision software against those.
+skewcam makes test pictures for a robot's vision software. You describe some flat, moving parts, a
+sensor and a lamp, and it renders the frames that a cheap rolling-shutter camera would take of them.
+Such a camera exposes each row a little later than the one above. So a part on a conveyor leans, a fan's
+blades bend, and a flickering lamp leaves bands.
+
+Each picture comes with a map of which part is at each pixel, and with the parts' true positions. Once
+your software has looked at the pictures, skewcam can score what it found against those.
+
+## Try it
+Run these commands in this folder. The first builds the program as `tmp/main`, which the rest of this
+page calls `skewcam`.
 
     stet build
     tmp/main examples/conveyor.json tmp/frames
-    tmp/main examples/conveyor.json tmp/frames --resume
-    tmp/main score tmp/frames detections.jsonl
+    tmp/main score tmp/frames examples/detections.jsonl
 
-To render without `--resume`, the folder must be new or empty. The exit code is 1 for a mistake in
-the scene, 2 if the run couldn't start, and 3 if a frame couldn't be written.
+The second command renders three frames, in which two parts slide toward a spinning fan. Open
+`tmp/frames/picture-000000.png` to see the first. To run it again, remove `tmp/frames`.
 
-## The scene
+The third scores examples/detections.jsonl, which stands in for your software's answers. It prints a line
+for each part and each false detection, and ends with this summary. One part was missed, and one detection
+was of nothing.
+```json
+{"frames":3,"found":8,"missed":1,"excused":0,"false":1,"recall":0.889,"precision":0.889,"distance":{"mean":0.526,"worst":1.900},"turn":{"mean":1.040,"worst":1.920}}
+```
+
+The next sections say how to [render](#rendering), [resume](#resuming) and [score](#scoring). After them
+come the [limits](#limits) that you may meet, [what's proved](#whats-proved) and
+[what's only tested](#whats-only-tested).
+
+## Rendering
+`skewcam SCENE FOLDER` reads a scene from a JSON file, and saves its frames in a folder that's new or
+empty. It prints nothing if it succeeds. The exit code is 1 for a mistake in the scene, 2 if the run
+couldn't start, and 3 if a frame couldn't be written.
+
+### The scene
+In this scene, a bar slides to the right under a lamp that flickers.
 ```json
 {
   "sensor": {"width": 320, "height": 240, "exposure_us": 200, "row_delay_us": 30},
@@ -52,22 +75,32 @@ a number that's beyond the [limits](#in-the-scenes-numbers).
 | `changes` | none | A list, in order, of `time_us` with a new `velocity`, `spin` or both |
 | `symmetry` | 1 | From 1 to 360: it looks the same every 360/`symmetry` degrees. Only the score uses it |
 
-## What it writes
+### What it writes
+Each frame is three files, which have its number in their names.
+
 - `picture-000000.png` is 8-bit gray. A pixel is the shade of what's on top times the lamp's level,
   averaged over its samples and its row's exposure, then rounded and capped at 255.
 - `labels-000000.png` is 16-bit gray. A pixel is the number of the topmost part at its center, in the
   middle of its row's exposure, or 0. Small numbers look black in a viewer.
-- `truth-000000.json` has `frame`, `time_us`, `top_row_time_us`, `row_delay_us`, `parts`, a `flash`
-  if the frame is strobed, and `scene`, a SHA-256 fingerprint of everything in the scene but `frames`.
-  Every part has `number`, `position`, `angle`, `seen` and `symmetry`, in that order. The position and
-  the angle are those at `time_us`, the middle of the whole frame's exposure. `seen` describes the
-  part's pixels in the map: how many `pixels`, the left, top, right and bottom edges of their `box`, and
-  their `center`. It's null if there are none, as for a part that's out of view, covered, or on no
-  pixel's center. Row n was labeled at `top_row_time_us` + n × `row_delay_us`. This file is saved last,
-  so a frame that has it is complete. After `center`, a `seen` says how hard the part was to see:
-  - `covered` is how many more pixels of the map it would have with no parts above it.
-  - `unlit` is how many of its `pixels` are in rows so dark that a shade of 255 would come out as 0.
-  - `at_border` is whether any of its `pixels` is in the first or last row or column.
+- `truth-000000.json` says where the parts really were. It's saved last, so a frame that has it is
+  complete.
+
+A truth has these fields:
+- `frame` is the frame's number, and `time_us` is the middle of the whole frame's exposure.
+- `top_row_time_us` and `row_delay_us` say when the map was made. Row n was labeled at
+  `top_row_time_us` + n × `row_delay_us`.
+- `parts` lists every part, in the scene's order. Each has `number`, `position`, `angle`, `seen` and
+  `symmetry`, in that order. The position and the angle are those at `time_us`.
+- `flash` is only there if the frame is [strobed](#strobed-frames).
+- `scene` is a SHA-256 fingerprint of everything in the scene but `frames`.
+
+A part's `seen` describes its pixels in the map. It's null if there are none, as for a part that's out
+of view, covered, or on no pixel's center. Otherwise it has these fields, in this order:
+- `pixels` is how many there are, `box` is their left, top, right and bottom edges, and `center` is
+  their center.
+- `covered` is how many more pixels of the map it would have with no parts above it.
+- `unlit` is how many of its `pixels` are in rows so dark that a shade of 255 would come out as 0.
+- `at_border` is whether any of its `pixels` is in the first or last row or column.
 
 ### Strobed frames
 A frame is *strobed* if every row is open for the whole of one firing of a flash, and gets more than
@@ -87,11 +120,13 @@ new or empty folder gets every frame. When it's done it prints one line, and if 
 ```
 Only `frames` may have changed. If the folder has a frame of any other scene, it exits 2 and saves
 nothing. A finished frame is known by its truth's `scene`. One that was cut short, or whose truth is
-too old to have a `scene`, is first rendered in memory and compared with its files.
+too old to have a `scene`, is first rendered in memory, and is refused if its files differ. A truth that
+an earlier version saved stays as it is, so it may lack a fresh run's `flash` or `scene`.
 
-## The score
-`skewcam score FOLDER DETECTIONS` waits for any run that's writing to the folder, and scores every
-frame that has a truth file. Each nonblank line of DETECTIONS is a JSON object:
+## Scoring
+`skewcam score FOLDER DETECTIONS` compares what your software found with the truths in a folder. It waits
+for any run that's writing there, and scores every frame that has a truth file. Each nonblank line of
+DETECTIONS is a JSON object for one thing that was found:
 ```json
 {"frame": 1, "box": [3, 2, 7, 6], "position": [3.35, 1.6], "angle": 359}
 ```
@@ -100,12 +135,14 @@ fields are ignored. Frames come in any order, and lines count from 1, blank ones
 angles go up to ten million either way, with any decimals or an exponent, and are rounded to the
 nearest thousandth.
 
-A frame is scored by its truth's `flash` if it has one, and otherwise by its `parts`.
-A part is *due* in a frame if it's seen, isn't at the border, and `pixels` − `unlit` is at least half
-of `pixels` + `covered`. A detection and a seen part can pair if their boxes' shared area over their
-union's is at least 0.5, or `--overlap N` (0.001 to 1, with three places at most). Those pairs are put
+A frame is scored by its truth's `flash` if it has one, and otherwise by its `parts`. A part is *due*
+if it's fair to expect your software to find it. That means that it's seen, it isn't at the border, and
+`pixels` − `unlit` is at least half of `pixels` + `covered`.
+
+A detection and a seen part can pair if their boxes' shared area over their union's is at least 0.5.
+`--overlap N` changes that to a number from 0.001 to 1, with three places at most. Those pairs are put
 in order: due parts first, then greater overlap, lower part number and earlier line. Each is kept if
-its members are both still free.
+its members are both still free, which gives these results.
 
 | `result` | Is for |
 |-|-|
@@ -114,7 +151,8 @@ its members are both still free.
 | `missed` | A due part that isn't paired |
 | `false` | A detection that isn't paired |
 
-It prints a line for each: by frame, parts by number, and then false detections by line.
+The score has a line for each result, and then a summary. The frames come in order, and each has its
+parts by number, and then its false detections by line.
 ```json
 {"frame":1,"result":"found","part":9,"line":1,"offset":[0.300,-0.400],"turn":1.000}
 {"frame":1,"result":"false","part":null,"line":2,"offset":null,"turn":null}
@@ -152,8 +190,8 @@ again. None of those prints any score. If the score can't all be printed, the ex
   "access is denied". Name the file that the link leads to instead.
 
 ### In the scene's numbers
-- **A whole number can't have a point, an exponent or quotes.** So `"shade": 200.0` is refused, though
-  a length, a time, a rate or a level may have any of those.
+- **A whole number can't have a point, an exponent or quotes.** So `"shade": 200.0` is refused, and so
+  is a `width` of `320.0`. A position of `2.0`, `2e0` or `"2"` is accepted.
 - **Other numbers may have three decimal places, or six for a lamp's level.** If one with more has an
   exponent, as a position of `1e-05` does, it's refused as "out of range". Round what a script works out
   before you save it.
@@ -195,19 +233,10 @@ area, with how many parts overlap, and with how far a part turns during an expos
   take 8 s and 400 MB. One frame of 65,535 of each takes 0.3 s if they're spread out, 8 s with
   `--overlap 0.001`, and 90 s if every box overlaps every other.
 
-## How it works
-Time is counted in nanoseconds. For each line of samples, `crossing` solves in integers the
-nanosecond at which each edge passes each sample, `sweep` puts those in order, and `camera` adds up
-the lamp's light between them. So a sliding part's blur is exact to the nanosecond.
-A spinning part turns in steps, in each of which every corner follows a chord of its circle, and
-`swing` solves the crossings of those edges. It never jumps, so it can't skip a sample or rest on
-one, and parts on one pivot take the same steps. Three things are approximate: a turned corner is
-rounded to 0.001 pixel, a flicker has 1,024 steps to a period, and a chord is up to 0.004 pixel
-inside its circle.
-
 ## What's proved
-The proofs are about runs that finish. The solver for sliding edges is proved not to overflow.
-Elsewhere, overflows and indexes that the compiler can't rule out are checked at run time.
+`stet prove` checks these rules for every input, and `stet test --scripts` runs the tests. The proofs
+are about runs that finish. The solver for sliding edges is proved not to overflow. Elsewhere,
+overflows and indexes that the compiler can't rule out are checked at run time.
 
 ### The picture, the map and the truth
 These hold for every scene, of a frame as it is in memory, just before it's encoded and saved.
@@ -274,16 +303,19 @@ Taking a strobed frame's parts from its `flash`, deciding which parts are due, a
 detections into their frames, are only tested.
 
 ## What's only tested
+These hold on the cases that the tests try, many of which are generated.
+
 - A corner is within 0.004 pixel of its true place, and a spinning part keeps its size. A hair
   that spins leaves each sample the light that geometry gives it, and one that slides does so to within
   a nanosecond for each edge, and 0.005 pixel more if it's turned.
 - Parts that share an edge from corner to corner leave no seam, even if they spin, differ in size or
   are a quarter turn apart.
-- The flicker's wave, when each frame starts, and a `seen`'s `box` and `center`.
-- Reading the scene, and writing the files. On small generated scenes, the saved pictures and maps
-  equal those of a slow camera that looks at every sample in every nanosecond, and follows the same
-  chords. A saved truth has every field for every part, and its `seen` is null exactly when the saved
-  map has none of that part's pixels.
+- The flicker follows its wave, each frame starts on time, and a `seen`'s `box` and `center` are those of
+  its pixels.
+- The scene is read, and the files are written, as described. On small generated scenes, the saved
+  pictures and maps equal those of a slow camera that looks at every sample in every nanosecond, and
+  turns parts in the same steps. A saved truth has every field for every part, and its `seen` is null
+  exactly when the saved map has none of that part's pixels.
 - Generated scenes with real cameras' sizes, times and lamps, up to 27 hours in, agree on chosen rows
   and pixels with a camera that turns parts smoothly and has no steps. It lets an edge be off by
   about 0.005 pixel.
@@ -297,9 +329,38 @@ detections into their frames, are only tested.
 - On small generated scenes, strobed or nearly so, software that finds just what the slow camera
   pictures gets a perfect score. An earlier version's truths resume, and are scored by the map.
 - A row that's counted as unlit is black in the picture.
-- Reading truth files and detections, rounding their numbers, and printing the score in order.
-- Offsets, turns, lengths, means and ratios. Turns and lengths agree with floats on generated inputs.
+- Truth files and detections are read and rounded as described, and the score is printed in order.
+- The score's offsets, turns, lengths, means and ratios are right on chosen cases. Turns and lengths
+  agree with floats on generated inputs.
 - A score that starts while a run is writing waits for all of its frames.
 - Flashes, parts and changes of motion that miss a frame cost nothing for each of its rows. Nor do the
   far corners of a long part, or the discs that a turning table keeps out of view. A fast part under a few
   brief flashes takes about as long as exposing just those flashes.
+
+## How it works
+Time is counted in nanoseconds. For each line of samples, the program solves in integers the nanosecond
+at which each edge passes each sample, puts those in order, and adds up the lamp's light between them.
+So a sliding part's blur is exact to the nanosecond.
+
+A spinning part turns in steps, in each of which every corner follows a chord of its circle. It never
+jumps, so it can't skip a sample or rest on one, and parts on one pivot take the same steps. Three things
+are approximate: a turned corner is rounded to 0.001 pixel, a flicker has 1,024 steps to a period, and a
+chord is up to 0.004 pixel inside its circle.
+
+Each part is cropped once for each frame, so the rows only look at the holes and corners that come near
+the view. A row also skips the dark before its first firing and after its last.
+
+| To change | Look in src/ at |
+|-|-|
+| The commands, and all use of files | `main`, and its parts in commands/ |
+| What a scene may say | `scene`, `sensor`, `part` and `lamp` |
+| The lamp's light | The parts of `lamp`, in lamp/ |
+| Where a part is | `motion`, `turn`, `sines`, `moves` and `body` |
+| Where a part may be, to skip what's out of view | `travel` first, and then `bounds`, `arcs` and `cropping` |
+| When an edge passes a sample | `crossing`, `swing` and `sweep` |
+| A row of the picture or the map | `camera`, and its parts in camera/ |
+| A frame's files | `frame`, `png`, `truth`, `versions` and `inventory` |
+| The score | `sheet`, `detection`, `target`, `pairing`, `verdict` and `summary` |
+
+The longer proofs are in src/proofs/. The tests in src/commands/ run the real commands on a simulated
+machine, and the scripts in test/ run the built program. NOTES.md has the rules that must always hold.
